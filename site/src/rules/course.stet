@@ -1,0 +1,61 @@
+// A course is where a boat will be after each minute that she spends under way.
+import ./chart { Chart }
+import ./point { Point }
+import ./seabed { Seabed }
+
+// The meters that a boat makes in a minute. Rounding to whole meters can add a little.
+pub const stride = 10
+pub const longest_stride = stride + 1
+
+pub type Course { pub readonly points: List<Point> }
+  claim @points.size >= 1
+  // However fast the pointer moved, a course has no gap in which to jump a sandbar.
+  claim every index in 1..@points.size {
+    @points[index - 1].is_within(longest_stride, @points[index])
+  }
+
+pub fn Course.new(start: Point) -> Course { Course { points: [start] } }
+
+pub fn Course.start(self) -> Point { @points[0] }
+pub fn Course.end(self) -> Point { @points[@points.size - 1] }
+pub fn Course.minutes(self) -> Int { @points.size - 1 }
+
+// Goes straight on until the target is within a stride, or the shore is in the way.
+pub fn Course.extend(edit self, target: Point, seabed: Seabed) {
+  claim @start() == old @start()
+  claim every index in old @points.size..@points.size { not seabed.is_shore(@points[index]) }
+
+  while not @end().is_within(stride, target) {
+    next = step_toward(@end(), target)
+    if seabed.is_shore(next) { return }
+    @points.push(next)
+  }
+}
+
+fn step_toward(from: Point, target: Point) -> Point {
+  claim from.is_within(longest_stride, result)
+
+  share = F64(stride) / from.vector().distance(target.vector())
+  next = Point.nearest(from.vector().toward(target.vector(), share))
+  if not from.is_within(longest_stride, next) { panic("rounding adds less than a meter") }
+  next
+}
+
+// Drawing back along the last few strides rubs them out.
+pub fn Course.retrace(edit self, pen: Point) {
+  for index in max(0, @points.size - 5)..@points.size - 1 {
+    if @points[index].is_within(stride / 2 + 1, pen) {
+      @points.truncate(index + 1)
+      return
+    }
+  }
+}
+
+// A course into a berth stops where the boat's lines first reach, so she never rams the raft.
+pub fn Course.stop_at_berth(edit self, chart: Chart) {
+  goal = chart.goal_at(@end())
+  if goal is not :berth(_) { return }
+  while @points.size > 1 and chart.goal_at(@points[@points.size - 2]) == goal {
+    @points.truncate(@points.size - 1)
+  }
+}

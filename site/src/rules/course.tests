@@ -1,0 +1,28 @@
+import ./samples { at, chart_with, course_through, deep_chart }
+
+test "one flick of the pointer is plotted a minute at a time" {
+  course = course_through(deep_chart(), at(100, 400), [at(145, 400)])
+  expect course.points == [at(100, 400), at(110, 400), at(120, 400), at(130, 400), at(140, 400)]
+  expect course.minutes() == 4
+}
+
+test "a course stops at the shore, though there's water beyond it" {
+  chart = chart_with((x, _) => if 200 <= x <= 240 { 700 } else { 0 })
+  expect course_through(chart, at(100, 400), [at(500, 400)]).end() == at(190, 400)
+}
+
+test "drawing backward rubs out, but crossing an old part of the line doesn't" {
+  var course = course_through(deep_chart(), at(100, 400), [at(305, 400)])
+  course.retrace(at(150, 400))
+  expect course.end() == at(300, 400)
+  course.retrace(at(281, 402))
+  expect course.end() == at(280, 400)
+}
+
+test "a course into a berth stops as soon as the lines reach" {
+  chart = deep_chart()
+  course = course_through(chart, at(300, 300), [at(300, 110)])
+  expect chart.market.middle() == at(300, 134) and course.end() == at(300, 180)
+  expect chart.goal_at(course.end()) == :berth(:market)
+  expect chart.goal_at(at(300, 190)) == :anchor and chart.goal_at(at(44, 190)) == :sea
+}

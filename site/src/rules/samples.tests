@@ -1,0 +1,30 @@
+// Plain harbors for tests, whose answers can be worked out by hand.
+import ../vector { Vector }
+import ./chart { Chart, Quay }
+import ./course { Course }
+import ./point { Point }
+import ./seabed { Seabed }
+import ./tide { Height, Tide }
+
+pub fn at(x: Int, y: Int) -> Point { Point { x, y } }
+
+// The three quays are in a row, facing south, and the tide runs from 60 to 460.
+pub fn chart_with(height: fn(Int, Int) -> Height) -> Chart {
+  south = Vector(0.0, 1.0)
+  Chart {
+    seabed: Seabed(height),
+    tide: Tide(400, 400),
+    market: Quay { wall: Vector(300.0, 100.0), outward: south },
+    pier: Quay { wall: Vector(600.0, 100.0), outward: south },
+    jetty: Quay { wall: Vector(900.0, 100.0), outward: south },
+  }
+}
+
+pub fn deep_chart() -> Chart { chart_with((_, _) => -900) }
+
+pub fn course_through(chart: Chart, start: Point, marks: [Point]) -> Course {
+  var course = Course(start)
+  for mark in marks { course.extend(mark, chart.seabed) }
+  course.stop_at_berth(chart)
+  course
+}
