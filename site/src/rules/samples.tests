@@ -1,5 +1,6 @@
 // Plain harbors for tests, whose answers can be worked out by hand.
 import ../vector { Vector }
+import ./boat { Timetable }
 import ./chart { Chart, Quay }
 import ./course { Course }
 import ./point { Point }
@@ -27,4 +28,9 @@ pub fn course_through(chart: Chart, start: Point, marks: [Point]) -> Course {
   for mark in marks { course.extend(mark, chart.seabed) }
   course.stop_at_berth(chart)
   course
+}
+
+// She's home from the first minute with a full hold, and each trip takes ten hours.
+pub fn home_at(anchorage: Point) -> Timetable {
+  Timetable { first_due: 0, first_fuel: 10, trip_minutes: 600, anchorage }
 }
