@@ -3,6 +3,8 @@ import ../vector { Vector }
 import ./boat { Timetable }
 import ./chart { Chart, Quay }
 import ./course { Course }
+import ./fleet { Vessel }
+import ./harbor { Harbor }
 import ./point { Point }
 import ./seabed { Seabed }
 import ./tide { Height, Tide }
@@ -33,4 +35,17 @@ pub fn course_through(chart: Chart, start: Point, marks: [Point]) -> Course {
 // She's home from the first minute with a full hold, and each trip takes ten hours.
 pub fn home_at(anchorage: Point) -> Timetable {
   Timetable { first_due: 0, first_fuel: 10, trip_minutes: 600, anchorage }
+}
+
+// The first few of the fleet, all loaded and at anchor 166 m south of Market Quay's middle.
+pub fn harbor_with(chart: Chart, boat_count: Int) -> Harbor {
+  Harbor(chart, Vessel.all[..boat_count].map(vessel => (vessel, home_at(at(300, 300)))))
+}
+
+pub fn send(edit harbor: Harbor, id: Int, target: Point) {
+  harbor.order(id, course_through(harbor.chart.value, harbor.boats[id].position, [target]))
+}
+
+pub fn run_until(edit harbor: Harbor, minute: Int) {
+  while harbor.minute < minute { harbor.tick() }
 }

@@ -1,0 +1,155 @@
+// The whole harbor: the clock, the boats, and the rafts that they tie up in.
+import ./boat { Boat, Orders, Room, Start, Timetable, obeys_the_water, sails_if_afloat, stays_put }
+import ./chart { Berth, Chart, Slot }
+import ./course { Course }
+import ./fleet { Vessel }
+import ./hold { Crates }
+import ./tide { Minute, watch_minutes }
+
+pub const crates_per_dump: Crates = 4
+
+// A boat's id is her place in `boats`. The chart is shared, so a copy of a harbor costs little.
+pub type Harbor {
+  pub readonly chart: Frozen<Chart>,
+  pub readonly minute: Minute,
+  pub readonly boats: List<Boat>,
+}
+  claim have_their_own_slots(@boats)
+
+// No two boats are ever tied up in the same place.
+spec fn have_their_own_slots(boats: [Boat]) -> Bool {
+  every one in 0..boats.size {
+    every other in 0..boats.size {
+      one == other
+        or boats[one].place is not :moored(_, _)
+        or boats[one].place != boats[other].place
+    }
+  }
+}
+
+// Whether the two are in one raft, with `outer` further from the wall.
+pub fn lies_outside(outer: Boat, inner: Boat) -> Bool {
+  :moored(outer_berth, outer_slot) = outer.place else return false
+  :moored(inner_berth, inner_slot) = inner.place else return false
+  outer_berth == inner_berth and outer_slot > inner_slot
+}
+
+pub fn Harbor.new(take chart: Chart, fleet: [(Vessel, Timetable)]) -> Harbor {
+  var boats = List<Boat>()
+  for (vessel, timetable) in fleet {
+    invariant every earlier in boats { earlier.place is not :moored(_, _) }
+
+    var boat = Boat(vessel, timetable)
+    if timetable.first_due == 0 { boat.come_home(0) }
+    boats.push(boat)
+  }
+
+  Harbor { chart: Frozen.of(chart), minute: 0, boats }
+}
+
+pub fn Harbor.is_over(self) -> Bool { @minute == watch_minutes }
+pub fn Harbor.level(self) -> Int { @chart.tide.level(@minute) }
+pub fn Harbor.is_aground(self, id: Int) -> Bool { @boats[id].is_aground(@chart.value, @minute) }
+
+pub fn Harbor.is_trapped(self, id: Int) -> Bool {
+  @boats.any(other => lies_outside(other, @boats[id]))
+}
+
+// A newcomer ties up outside everyone who's there already. This is none if the raft is full.
+pub fn Harbor.free_slot(self, berth: Berth) -> Slot? {
+  claim if result is some(slot) {
+    every boat in @boats { width_of_raft(boat, berth) <= slot }
+  }
+
+  var next = 0
+  for id, boat in @boats {
+    invariant every earlier in @boats[..id] { width_of_raft(earlier, berth) <= next }
+
+    next = max(next, width_of_raft(boat, berth))
+  }
+
+  Slot.of(next)
+}
+
+// How many slots of this berth there are from the wall to the boat's outer side.
+fn width_of_raft(boat: Boat, berth: Berth) -> Int {
+  if boat.place is :moored(her_berth, slot) and her_berth == berth { slot + 1 } else { 0 }
+}
+
+// Lets one minute pass. Nothing else moves a boat.
+pub fn Harbor.tick(edit self) {
+  require not @is_over()
+  spec before = old @boats
+  claim @minute == old @minute + 1 and @boats.size == before.size and identical(@chart, old @chart)
+  claim every id in 0..before.size {
+    obeys_the_water(before[id], @boats[id], @chart.value, old @minute)
+      and sails_if_afloat(before[id], @boats[id], @chart.value, old @minute)
+  }
+
+  claim inner_boats_wait(before, @boats)
+
+  for id in 0..@boats.size {
+    invariant inner_boats_wait(before, @boats)
+    invariant every later in id..before.size { identical(@boats[later], before[later]) }
+    invariant every done in 0..id {
+      if before[done].place is :moored(_, _) {
+        stays_put(before[done], @boats[done]) or @boats[done].place == :open_water
+      }
+    }
+
+    @pass_minute_for(id)
+  }
+
+  @minute += 1
+}
+
+// An inner boat stays where she is, unless each boat that lay outside her has cast off.
+spec fn inner_boats_wait(before: [Boat], after: [Boat]) -> Bool {
+  after.size == before.size and every inner in 0..before.size {
+    every outer in 0..before.size {
+      if lies_outside(before[outer], before[inner]) {
+        stays_put(before[inner], after[inner]) or after[outer].place == :open_water
+      }
+    }
+  }
+}
+
+fn Harbor.pass_minute_for(edit self, id: Int) {
+  free_slot = if @boats[id].orders?.goal is some(:berth(berth)) { @free_slot(berth) } else { none }
+  room = Room { is_trapped: @is_trapped(id), free_slot }
+  @boats[id].pass_minute(@chart.value, @minute, room)
+}
+
+// Giving an order never moves a boat, or the clock.
+spec fn is_undisturbed(before: Harbor, after: Harbor) -> Bool {
+  after.minute == before.minute
+    and after.boats.size == before.boats.size
+    and every id in 0..before.boats.size { stays_put(before.boats[id], after.boats[id]) }
+}
+
+// Replaces her orders. A trapped boat takes them too, and follows them once she's free.
+pub fn Harbor.order(edit self, id: Int, take course: Course) {
+  require @boats[id].is_home() and course.start() == @boats[id].position
+  claim is_undisturbed(old self, self)
+
+  @boats[id].orders = Orders { goal: @chart.goal_at(course.end()), course }
+}
+
+pub fn Harbor.set_start(edit self, id: Int, start: Start) {
+  claim is_undisturbed(old self, self)
+
+  if edit @boats[id].orders is some(orders) { orders.start = start }
+}
+
+pub fn Harbor.cancel_orders(edit self, id: Int) {
+  claim is_undisturbed(old self, self)
+
+  @boats[id].orders = none
+}
+
+// Lightens her by throwing good fish away, which counts as spoiled.
+pub fn Harbor.dump_crates(edit self, id: Int) {
+  claim is_undisturbed(old self, self)
+
+  @boats[id].hold.spoil(crates_per_dump)
+}

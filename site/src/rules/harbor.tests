@@ -1,0 +1,94 @@
+import ./point { Point }
+import ./samples { at, chart_with, deep_chart, harbor_with, run_until, send }
+
+const market = at(300, 134)
+const sea = at(0, 300)
+
+// Sends the boats to Market Quay five minutes apart, so that they tie up in this order.
+fn raft_up(ids: [Int]) -> Harbor {
+  var harbor = harbor_with(deep_chart(), 4)
+  for id in ids {
+    send(edit harbor, id, market)
+    run_until(edit harbor, harbor.minute + 5)
+  }
+
+  run_until(edit harbor, 260)
+  harbor
+}
+
+test "boats raft outward as they come, and a fourth stands off until there's room" {
+  var harbor = raft_up([2, 0, 3, 1])
+  expect harbor.boats.map(boat => boat.place)
+    == [:moored(:market, 1), :open_water, :moored(:market, 0), :moored(:market, 2)]
+  expect [0, 1, 2, 3].map(id => harbor.is_trapped(id)) == [true, false, true, false]
+
+  send(edit harbor, 3, sea)
+  run_until(edit harbor, 262)
+  expect harbor.boats[1].place == :moored(:market, 2)
+}
+
+test "an inner boat holds her orders until both outer boats have cast off" {
+  var harbor = raft_up([0, 1, 2])
+  send(edit harbor, 0, sea)
+  send(edit harbor, 2, sea)
+  run_until(edit harbor, 400)
+  expect harbor.boats[0].place == :moored(:market, 0)
+
+  send(edit harbor, 1, sea)
+  run_until(edit harbor, 402)
+  expect harbor.boats[0].place == :open_water
+}
+
+test "a boat at another berth traps nobody" {
+  var harbor = raft_up([0, 1])
+  send(edit harbor, 2, at(600, 134))
+  run_until(edit harbor, 400)
+  expect harbor.boats[2].place == :moored(:pier, 0) and not harbor.is_trapped(2)
+}
+
+test "a boat finishes unloading before she sails, unless she's told to go" {
+  var harbor = harbor_with(deep_chart(), 1)
+  send(edit harbor, 0, market)
+  run_until(edit harbor, 20)
+  send(edit harbor, 0, sea)
+  run_until(edit harbor, 40)
+  expect harbor.boats[0].place == :moored(:market, 0)
+
+  harbor.set_start(0, :from(40))
+  harbor.tick()
+  expect harbor.boats[0].place == :open_water and harbor.boats[0].hold.aboard == 18
+}
+
+type Id = Int where 0 <= it < 5
+type Move = to_market | to_jetty | to_sea | go_now | cancel | dump
+
+test "whatever is ordered, rafts have no gaps and no boat jumps" (moves: List<(Id, Move, u8)>) {
+  var harbor = harbor_with(chart_with((x, y) => (x + 2 * y) % 300 - 150), 5)
+  for (id, move, minutes) in moves {
+    if harbor.boats[id].is_home() { make(edit harbor, id, move) }
+    for _ in 0..min(Int(minutes), watch_minutes - harbor.minute) {
+      before = copy harbor.boats
+      harbor.tick()
+      for index, boat in harbor.boats {
+        if boat.place is :moored(berth, slot) and slot > 0 {
+          expect harbor.boats.any(other => other.place == :moored(berth, slot - 1))
+        }
+
+        if boat.place == :open_water and before[index].is_home() {
+          expect boat.position.is_within(11, before[index].position)
+        }
+      }
+    }
+  }
+}
+
+fn make(edit harbor: Harbor, id: Int, move: Move) {
+  match move {
+    :to_market => send(edit harbor, id, market)
+    :to_jetty => send(edit harbor, id, at(900, 134))
+    :to_sea => send(edit harbor, id, sea)
+    :go_now => harbor.set_start(id, :from(harbor.minute))
+    :cancel => harbor.cancel_orders(id)
+    :dump => harbor.dump_crates(id)
+  }
+}
