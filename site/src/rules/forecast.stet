@@ -1,0 +1,120 @@
+// The course preview. It has no arithmetic of its own: it plays a copy of the harbor forward.
+import ./boat { Place }
+import ./harbor { Harbor }
+import ./point { Point }
+import ./tide { Minute, watch_minutes }
+
+// The preview looks about one tide ahead.
+pub const horizon = 12 * 60
+
+// How one boat stands at one minute.
+pub data Fix {
+  minute: Minute,
+  position: Point,
+  place: Place,
+  draft: Int,
+  is_aground: Bool,
+  is_trapped: Bool,
+  has_orders: Bool,
+  spoiled: Int,
+}
+
+pub fn fix_of(harbor: Harbor, id: Int) -> Fix {
+  boat = harbor.boats[id]
+  Fix {
+    minute: harbor.minute,
+    position: boat.position,
+    place: boat.place,
+    draft: boat.draft(),
+    is_aground: harbor.is_aground(id),
+    is_trapped: harbor.is_trapped(id),
+    has_orders: boat.orders is not none,
+    spoiled: boat.hold.spoiled,
+  }
+}
+
+// The harbor as it really will be after so many minutes, if nobody gives another order.
+spec fn later(harbor: Harbor, minutes: Int) -> Harbor {
+  if minutes <= 0 { harbor } else { ticked(later(harbor, minutes - 1)) }
+}
+
+fn ticked(take harbor: Harbor) -> Harbor {
+  harbor.tick()
+  harbor
+}
+
+// A boat's fix for now, and for each minute up to the horizon or the end of the watch.
+pub fn track(harbor: Harbor, id: Int) -> List<Fix> {
+  claim result.size == min(horizon, watch_minutes - harbor.minute) + 1
+  claim every minutes in 0..result.size { result[minutes] == fix_of(later(harbor, minutes), id) }
+
+  var future = copy harbor
+  var fixes: List<Fix> = [fix_of(future, id)]
+  for done in 0..min(horizon, watch_minutes - harbor.minute) {
+    invariant fixes.size == done + 1 and identical(future, later(harbor, done))
+    invariant every minutes in 0..=done { fixes[minutes] == fix_of(later(harbor, minutes), id) }
+
+    future = ticked(future)
+    fixes.push(fix_of(future, id))
+  }
+
+  fixes
+}
+
+// The whole harbor at a later minute.
+pub fn harbor_at(harbor: Harbor, minute: Minute) -> Harbor {
+  claim identical(result, later(harbor, minute - harbor.minute))
+
+  var future = copy harbor
+  while future.minute < minute { future = ticked(future) }
+  future
+}
+
+// A spell on the mud. `until` is none if she's still there when the track ends.
+pub data Grounding { from: Minute, until: Minute?, position: Point, place: Place }
+
+pub fn groundings(fixes: [Fix]) -> List<Grounding> {
+  var found = List<Grounding>()
+  for index, fix in fixes {
+    if not fix.is_aground or (index > 0 and fixes[index - 1].is_aground) { continue }
+    until = fixes[index..].first_where(next => not next.is_aground)?.minute
+    found.push(Grounding { from: fix.minute, until, position: fix.position, place: fix.place })
+  }
+
+  found
+}
+
+// Whether she grounds between one end of her course and the other.
+pub fn Fix.is_stuck_on_passage(self) -> Bool {
+  @is_aground and @has_orders and @place == :open_water
+}
+
+// The first time, on a ten-minute mark, at which she could start and sail her course without
+// touching bottom. She won't cut short her turn at the crane or the pump for it.
+pub fn first_clear_start(harbor: Harbor, id: Int) -> Minute? {
+  var waiting = copy harbor
+  waiting.set_start(id, :from(watch_minutes))
+  for _ in 0..min(horizon, watch_minutes - harbor.minute) {
+    waiting.tick()
+    can_start = not waiting.is_aground(id) and not waiting.boats[id].is_working()
+    if waiting.minute % 10 == 0 and can_start and is_clear_from_now(waiting, id) {
+      return waiting.minute
+    }
+  }
+
+  none
+}
+
+fn is_clear_from_now(harbor: Harbor, id: Int) -> Bool {
+  if harbor.is_trapped(id) { return false }
+  var trial = copy harbor
+  trial.set_start(id, :from(trial.minute))
+  while not trial.is_over() {
+    trial.tick()
+    fix = fix_of(trial, id)
+    if fix.is_stuck_on_passage() { return false }
+    if not fix.has_orders { return true }
+  }
+
+  false
+}

@@ -1,0 +1,47 @@
+import ./samples { at, chart_with, deep_chart, harbor_with, run_until, send }
+
+// A loaded Kittiwake is bound for Market Quay, over a bar that needs 331 cm of tide. The flood
+// brings that at minute 57.
+fn bound_over_the_bar(bar_height: Int = 150) -> Harbor {
+  var harbor = harbor_with(chart_with((_, y) => if 224 <= y <= 256 { bar_height } else { -900 }), 1)
+  send(edit harbor, 0, at(300, 134))
+  harbor
+}
+
+test "the preview says where she'll ground and when she'll float, and so she does" {
+  var harbor = bound_over_the_bar()
+  expect groundings(track(harbor, 0))
+    == [Grounding { from: 5, until: 57, position: at(300, 250), place: :open_water }]
+  run_until(edit harbor, 200)
+  expect harbor.boats[0].mud_minutes == 52
+}
+
+test "waiting for the first clear start keeps her off the bar" {
+  var harbor = bound_over_the_bar()
+  expect first_clear_start(harbor, 0) == 60
+  harbor.set_start(0, :from(60))
+  run_until(edit harbor, 200)
+  expect harbor.boats[0].mud_minutes == 0 and harbor.boats[0].hold.landed == 32
+}
+
+test "there's no clear start if the tide never stands high enough for long enough" {
+  var harbor = harbor_with(chart_with((_, y) => if 224 <= y <= 256 { 270 } else { -900 }), 3)
+  send(edit harbor, 2, at(300, 134))
+  expect first_clear_start(harbor, 2) is none
+}
+
+test "the preview knows that a boat on her way in will trap this one" {
+  var harbor = harbor_with(deep_chart(), 2)
+  send(edit harbor, 0, at(300, 134))
+  run_until(edit harbor, 20)
+  send(edit harbor, 0, at(0, 300))
+  expect track(harbor, 0).any(fix => fix.place is :at_sea(_))
+  send(edit harbor, 1, at(300, 134))
+  expect track(harbor, 0).all(fix => fix.place == :moored(:market, 0))
+}
+
+test "the preview ends with the watch" {
+  harbor = harbor_at(harbor_with(chart_with((_, _) => 270), 1), watch_minutes - 3)
+  expect track(harbor, 0).size == 4
+  expect groundings(track(harbor, 0)).map(spell => spell.until) == [none]
+}
