@@ -1,4 +1,3 @@
-import ./point { Point }
 import ./samples { at, chart_with, deep_chart, harbor_with, run_until, send }
 
 const market = at(300, 134)

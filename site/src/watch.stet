@@ -1,0 +1,35 @@
+// The watch that's being stood: its harbor and its clock.
+import ./survey/layout { Layout }
+import ./survey/survey
+
+pub table Speed | label: Str | minutes_per_second: F64 {
+  paused        | "Pause"    | 0.0
+  steady        | "Play"     | 6.0
+  fast          | "Fast"     | 30.0
+}
+
+pub var layout = Layout(1)
+pub var harbor = survey.open_harbor(@layout)
+pub var speed = Speed.paused
+
+// The part of a minute that has passed since the last tick.
+var spare_minutes = 0.0
+
+pub fn set_speed(chosen: Speed) { @speed = chosen }
+
+task keep_time {
+  run while @speed != :paused and not @harbor.is_over()
+
+  var last_frame = await Window.next_frame()
+  loop {
+    now = await Window.next_frame()
+
+    // A hidden tab gets no frames, so a long gap counts as a short one.
+    @spare_minutes += min(now - last_frame, 250.0) / 1000.0 * @speed.minutes_per_second
+    last_frame = now
+    while @spare_minutes >= 1.0 and not @harbor.is_over() {
+      @spare_minutes -= 1.0
+      @harbor.tick()
+    }
+  }
+}
