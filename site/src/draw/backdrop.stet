@@ -4,7 +4,9 @@ import ../rules/chart { Chart }
 import ../survey/layout { Layout }
 import ./ground
 import ./lens { Lens }
+import ./marks
 import ./shapes { Pen }
+import ./town
 import ./water
 
 // `dry` never changes. `flooded` is a copy of it with the water on top.
@@ -14,6 +16,7 @@ pub fn Backdrop.new(pen: Pen, lens: Lens, layout: Layout, chart: Chart) -> Backd
   dry = shapes.blank_sheet(pen.canvas.width, pen.canvas.height)
   shapes.aim(dry, lens)
   ground.draw(dry, chart.seabed)
+  town.draw(dry, layout, chart.seabed)
   Backdrop {
     dry,
     flooded: shapes.blank_sheet(pen.canvas.width, pen.canvas.height),
@@ -26,10 +29,11 @@ pub fn Backdrop.suits(self, lens: Lens, layout: Layout) -> Bool {
   @lens == lens and @seed == layout.seed
 }
 
-pub fn Backdrop.draw(edit self, pen: Pen, chart: Chart, level: Int) {
+pub fn Backdrop.draw(edit self, pen: Pen, layout: Layout, chart: Chart, level: Int) {
   if @level != level {
     start_from(@flooded, @dry, @lens)
     water.draw(@flooded, chart.seabed, level)
+    marks.draw(@flooded, @lens, layout)
     @level = level
   }
 

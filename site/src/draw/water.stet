@@ -5,11 +5,11 @@ import ./shapes { Pen }
 
 // Each wash covers whatever is deeper than so many centimeters.
 const washes = [
-  (0, "rgb(104 200 204 / 0.55)"),
-  (50, "rgb(62 176 196 / 0.3)"),
-  (100, "rgb(44 158 188 / 0.26)"),
-  (175, "rgb(30 136 176 / 0.26)"),
-  (275, "rgb(22 112 162 / 0.28)"),
+  (0, "rgb(132 216 216 / 0.62)"),
+  (50, "rgb(66 182 204 / 0.34)"),
+  (100, "rgb(40 156 194 / 0.3)"),
+  (175, "rgb(26 130 180 / 0.3)"),
+  (275, "rgb(18 104 164 / 0.32)"),
   (400, "rgb(16 88 142 / 0.3)"),
   (550, "rgb(12 66 120 / 0.3)"),
 ]

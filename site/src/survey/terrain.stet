@@ -43,7 +43,7 @@ fn meters_inland(layout: Layout, spot: Vector) -> F64 {
 
 fn land_height(layout: Layout, spot: Vector, inland: F64) -> F64 {
   hills = ramp(inland, 20.0, 150.0) * (500.0 + 450.0 * noise(layout, 2, spot, 190.0))
-  mix(F64(shore_height), dry_land + 40.0, min(inland / 16.0, 1.0)) + hills
+  mix(F64(shore_height), dry_land + 40.0, ramp(inland, -1.5, 22.0)) + hills
 }
 
 fn bottom(layout: Layout, spot: Vector) -> F64 {

@@ -28,7 +28,7 @@ fn animate(canvas: HTMLCanvasElement) {
     }
 
     if edit kept is some(backdrop) {
-      backdrop.draw(pen, watch.harbor.chart.value, watch.harbor.level())
+      backdrop.draw(pen, watch.layout, watch.harbor.chart.value, watch.harbor.level())
     }
   }
 }
