@@ -27,6 +27,8 @@ pub fn Berth.minutes_each(self, slot: Slot) -> Int { @pace + slot }
 // Where a course ends. A boat anchors if that's neither a berth nor the sea.
 pub type Goal = anchor | berth(Berth) | sea
 
+pub const destinations: List<Goal> = [:berth(:market), :berth(:pier), :berth(:jetty), :sea]
+
 // `wall` is the middle of the quay's face, and `outward` points from there to the water.
 pub data Quay { wall: Vector, outward: Vector }
 

@@ -51,10 +51,11 @@ pub fn Course.retrace(edit self, pen: Point) {
   }
 }
 
-// A course into a berth stops where the boat's lines first reach, so she never rams the raft.
-pub fn Course.stop_at_berth(edit self, chart: Chart) {
+// A course ends at the edge of the sea, or where the boat's lines first reach her berth, so that
+// she never rams the raft.
+pub fn Course.stop_on_arrival(edit self, chart: Chart) {
   goal = chart.goal_at(@end())
-  if goal is not :berth(_) { return }
+  if goal == :anchor { return }
   while @points.size > 1 and chart.goal_at(@points[@points.size - 2]) == goal {
     @points.truncate(@points.size - 1)
   }

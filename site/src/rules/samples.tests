@@ -28,7 +28,7 @@ pub fn deep_chart() -> Chart { chart_with((_, _) => -900) }
 pub fn course_through(chart: Chart, start: Point, marks: [Point]) -> Course {
   var course = Course(start)
   for mark in marks { course.extend(mark, chart.seabed) }
-  course.stop_at_berth(chart)
+  course.stop_on_arrival(chart)
   course
 }
 

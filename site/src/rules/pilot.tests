@@ -1,0 +1,37 @@
+import ../survey/layout { Layout, Seed }
+import ../survey/survey
+import ./chart { destinations }
+import ./samples { at, chart_with, deep_chart, harbor_with, run_until, send }
+
+test "the pilot goes round a sandbank, and gives up at a shore with no way through" {
+  bank = chart_with((x, y) => if 200 <= x <= 400 and 300 <= y <= 400 { 200 } else { -900 })
+  course = course_to(bank, at(300, 500), :berth(:market)) else panic("there's a way round")
+  expect course.points.all(point => bank.seabed.height_at(point) < 0)
+
+  cut_off = chart_with((_, y) => if 300 <= y <= 400 { 700 } else { -900 })
+  expect course_to(cut_off, at(300, 500), :berth(:market)) is none
+}
+
+test "an outer boat that goes out and back lets the inner one leave, and takes her place" {
+  var harbor = harbor_with(deep_chart(), 2)
+  for id in 0..2 { send(edit harbor, id, at(300, 134)) }
+  run_until(edit harbor, 90)
+  send(edit harbor, 0, at(0, 300))
+  round_trip = course_to(harbor.chart.value, harbor.boats[1].position, :berth(:market))
+  harbor.order(1, round_trip else panic("the water is open"))
+  run_until(edit harbor, 110)
+  expect harbor.boats.map(boat => boat.place) == [:open_water, :moored(:market, 0)]
+}
+
+test "in a surveyed harbor, channels join every berth to the others and to the sea" {
+  seed: Seed = each(0..40) * 251 + 1
+  layout = Layout(seed)
+  harbor = survey.open_harbor(layout)
+  starts = layout.docks.map(dock => dock.quay.slot_point(0)) + [harbor.boats[6].position]
+  for start in starts {
+    for goal in destinations {
+      course = course_to(harbor.chart.value, start, goal) else panic("there's no way through")
+      expect course.points.all(point => harbor.chart.seabed.height_at(point) <= 100)
+    }
+  }
+}
