@@ -61,6 +61,8 @@ pub fn Boat.is_working(self) -> Bool {
   if berth.sells_fuel { @fuel < full_tanks } else { @hold.aboard > 0 }
 }
 
+pub fn Boat.needs_orders(self) -> Bool { @is_home() and @orders is none and not @is_working() }
+
 pub fn Boat.is_due_to_move(self, minute: Minute) -> Bool {
   orders = @orders else return false
   match orders.start {

@@ -106,15 +106,18 @@ pub fn first_clear_start(harbor: Harbor, id: Int) -> Minute? {
 }
 
 fn is_clear_from_now(harbor: Harbor, id: Int) -> Bool {
-  if harbor.is_trapped(id) { return false }
+  orders = harbor.boats[id].orders else return false
   var trial = copy harbor
   trial.set_start(id, :from(trial.minute))
-  while not trial.is_over() {
+
+  // Casting off takes a minute. After the last stride she may have to wait for room, but she's
+  // there.
+  for _ in orders.progress..=orders.course.minutes() {
+    if trial.is_over() { return false }
     trial.tick()
     fix = fix_of(trial, id)
-    if fix.is_stuck_on_passage() { return false }
-    if not fix.has_orders { return true }
+    if fix.is_stuck_on_passage() or (fix.is_trapped and fix.has_orders) { return false }
   }
 
-  false
+  true
 }
