@@ -12,8 +12,11 @@
   --gold: #ffd166;
   --alarm: #ff8f75;
   --fair: #8fe0b4;
+}
 
-  /* The look's own surfaces take the same night blues. */
+/* The look's own surfaces take the same night blues. */
+.office {
+  --secondary: #1b384b;
   --background: var(--night);
   --card: var(--panel);
   --popover: var(--panel);
@@ -57,3 +60,10 @@ body { background: var(--night); }
   border-radius: 10px;
   touch-action: none;
 }
+
+.side-panel { display: flex; flex-direction: column; gap: 0.6rem; overflow-y: auto; position: relative; }
+
+.tone-away { --tone: var(--faint); }
+.tone-busy { --tone: var(--cream); }
+.tone-calling { --tone: var(--gold); }
+.tone-trouble { --tone: var(--alarm); }

@@ -1,5 +1,6 @@
 // Harbor on the Ebb: berth and release fishing boats in a harbor that drains twice a day.
 import ./views/chart_table { ChartTable }
+import ./views/fleet_list { FleetList }
 import ./views/top_bar { TopBar }
 
 view Page() {
@@ -8,5 +9,6 @@ view Page() {
     <main class="desk">
       <div class="chart-frame"><ChartTable/></div>
     </main>
+    <aside class="side-panel"><FleetList/></aside>
   </div>
 }

@@ -13,3 +13,12 @@ test "the clock waits to be started, runs at the chosen speed, and can be paused
   wait(1s)
   expect tab.texts(css("#clock")) == ["06:12"]
 }
+
+test "the fleet is listed with who's home, and when the rest are due" {
+  tab = open_tab("/")
+  expect tab.texts(css(".fleet strong")).size == 7
+  expect tab.texts(css("#kittiwake .doing")) == ["Needs a berth"]
+  expect tab.texts(css(".fleet .doing"))[1..].all(text => text.starts_with("At sea, due "))
+  tab.click(css("#wren"))
+  expect tab.texts(css(".fleet [aria-pressed=true] strong")) == ["Wren"]
+}

@@ -1,0 +1,75 @@
+// What a boat is doing, in a few words.
+import ./rules/boat { Boat }
+import ./rules/chart { Goal }
+import ./rules/fleet { full_tanks }
+import ./rules/harbor { Harbor, lies_outside }
+import ./rules/tide { watch_minutes }
+import ./words
+
+// `calling` is a skipper who wants orders, and `trouble` is one who's stuck.
+pub type Tone = away | busy | calling | trouble
+
+// `brief` is short enough for a tag on the chart.
+pub data Status { tone: Tone, brief: Text, rest: Text = "" }
+
+pub fn Status.text(self) -> Text { @brief + @rest }
+
+pub fn status_of(harbor: Harbor, id: Int) -> Status {
+  boat = harbor.boats[id]
+  if boat.place is :at_sea(due) {
+    rest = if due < watch_minutes { ", due {words.clock(due)}" } else { "" }
+    return Status { tone: :away, brief: "At sea", rest }
+  }
+
+  at_berth = if boat.place is :moored(berth, _) { " at {berth.title}" } else { "" }
+  if harbor.is_aground(id) {
+    return Status { tone: :trouble, brief: "Aground", rest: at_berth }
+  }
+
+  if boat.place is :moored(berth, _) and boat.is_working() {
+    return Status {
+      tone: :busy,
+      brief: if berth.sells_fuel { "Refueling" } else { "Unloading" },
+      rest: at_berth,
+    }
+  }
+
+  if harbor.is_trapped(id) {
+    return Status { tone: :trouble, brief: "Trapped", rest: " by {outer_neighbors(harbor, id)}" }
+  }
+
+  if boat.needs_orders() { return Status { tone: :calling, brief: need(boat) } }
+  Status { tone: :busy, brief: errand(harbor, boat) }
+}
+
+pub fn outer_neighbors(harbor: Harbor, id: Int) -> Text {
+  outside = harbor.boats.filter(other => lies_outside(other, harbor.boats[id]))
+  outside.map(other => other.vessel.title).join(" and ")
+}
+
+fn need(boat: Boat) -> Str {
+  if boat.hold.aboard > 0 { return "Needs a berth" }
+  if boat.fuel < full_tanks { "Needs fuel" } else { "Ready for sea" }
+}
+
+fn errand(harbor: Harbor, boat: Boat) -> Text {
+  orders = boat.orders else panic("a boat with no orders is at work or calling")
+  if orders.start is :from(start) and harbor.minute < start {
+    return "Waiting for water until {words.clock(start)}"
+  }
+
+  is_there = orders.progress == orders.course.minutes()
+  if is_there and orders.goal is :berth(berth) and harbor.free_slot(berth) is none {
+    return "Waiting for room at {berth.title}"
+  }
+
+  "Bound for {goal_name(orders.goal)}"
+}
+
+fn goal_name(goal: Goal) -> Str {
+  match goal {
+    :anchor => "an anchorage"
+    :berth(berth) => berth.title
+    :sea => "the sea"
+  }
+}

@@ -1,0 +1,32 @@
+import ./rules/samples { at, chart_with, deep_chart, harbor_with, run_until, send }
+
+fn statuses(harbor: Harbor) -> List<Text> {
+  List.filled_by(harbor.boats.size, id => status_of(harbor, id).text())
+}
+
+test "each boat in a crowd at the quay says what she's waiting for" {
+  var harbor = harbor_with(deep_chart(), 6)
+  for id in 0..4 { send(edit harbor, id, at(300, 134)) }
+  send(edit harbor, 4, at(0, 300))
+  run_until(edit harbor, 20)
+  expect statuses(harbor)[2..] == [
+    "Unloading at Market Quay",
+    "Waiting for room at Market Quay",
+    "Bound for the sea",
+    "Needs a berth",
+  ]
+
+  run_until(edit harbor, 250)
+  expect statuses(harbor)[..3]
+    == ["Trapped by Puffin and North Star", "Trapped by North Star", "Needs fuel"]
+  expect statuses(harbor)[4] == "At sea, due 16:27"
+}
+
+test "a boat on the mud says so, and a boat that's held back says until when" {
+  expect statuses(harbor_with(chart_with((_, _) => 200), 1)) == ["Aground"]
+
+  var harbor = harbor_with(deep_chart(), 1)
+  send(edit harbor, 0, at(300, 134))
+  harbor.set_start(0, :from(90))
+  expect statuses(harbor) == ["Waiting for water until 07:30"]
+}
