@@ -1,4 +1,5 @@
 import test_tabs { css, open_tab, wait }
+import ./desk { color_at, is_water, kittiwake_red, open_desk }
 
 with test_tabs
 
@@ -21,4 +22,10 @@ test "the fleet is listed with who's home, and when the rest are due" {
   expect tab.texts(css(".fleet .doing"))[1..].all(text => text.starts_with("At sea, due "))
   tab.click(css("#wren"))
   expect tab.texts(css(".fleet [aria-pressed=true] strong")) == ["Wren"]
+}
+
+test "the first boat is drawn at her anchorage, and a boat at sea isn't drawn at hers" {
+  tab = open_desk()
+  expect color_at(tab, 89, 400) == kittiwake_red
+  expect is_water(color_at(tab, 105, 300))
 }

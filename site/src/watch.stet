@@ -13,7 +13,7 @@ pub var harbor = survey.open_harbor(@layout)
 pub var speed = Speed.paused
 
 // The part of a minute that has passed since the last tick.
-var spare_minutes = 0.0
+pub var spare_minutes = 0.0
 
 pub fn set_speed(chosen: Speed) { @speed = chosen }
 

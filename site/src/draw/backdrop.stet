@@ -10,23 +10,14 @@ import ./town
 import ./water
 
 // `dry` never changes. `flooded` is a copy of it with the water on top.
-pub type Backdrop { dry: Pen, flooded: Pen, lens: Lens, seed: Int, level: Int? = none }
+pub type Backdrop { dry: Pen, flooded: Pen, lens: Lens, level: Int? = none }
 
 pub fn Backdrop.new(pen: Pen, lens: Lens, layout: Layout, chart: Chart) -> Backdrop {
   dry = shapes.blank_sheet(pen.canvas.width, pen.canvas.height)
   shapes.aim(dry, lens)
   ground.draw(dry, chart.seabed)
   town.draw(dry, layout, chart.seabed)
-  Backdrop {
-    dry,
-    flooded: shapes.blank_sheet(pen.canvas.width, pen.canvas.height),
-    lens,
-    seed: layout.seed,
-  }
-}
-
-pub fn Backdrop.suits(self, lens: Lens, layout: Layout) -> Bool {
-  @lens == lens and @seed == layout.seed
+  Backdrop { dry, flooded: shapes.blank_sheet(pen.canvas.width, pen.canvas.height), lens }
 }
 
 pub fn Backdrop.draw(edit self, pen: Pen, layout: Layout, chart: Chart, level: Int) {

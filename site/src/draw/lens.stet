@@ -13,9 +13,9 @@ pub fn Lens.to_chart(self, x: F64, y: F64) -> Vector {
   (if @is_turned() { Vector(y, @width - x) } else { Vector(x, y) }) / @scale()
 }
 
-// The direction on the chart that's down on the screen.
-pub fn Lens.down(self) -> Vector {
-  if @is_turned() { Vector(1.0, 0.0) } else { Vector(0.0, 1.0) }
+pub fn Lens.to_screen(self, spot: Vector) -> Vector {
+  pixel = spot * @scale()
+  if @is_turned() { Vector(@width - pixel.y, pixel.x) } else { pixel }
 }
 
 // Lettering grows as the chart shrinks, so that it can still be read.
@@ -23,3 +23,4 @@ pub fn Lens.lettering(self) -> F64 { max(1.0, 0.72 / @scale()) }
 
 expect Lens { width: 600.0, height: 400.0 }.to_chart(50.0, 100.0) == Vector(100.0, 200.0)
 expect Lens { width: 400.0, height: 600.0 }.to_chart(50.0, 100.0) == Vector(200.0, 700.0)
+expect Lens { width: 400.0, height: 600.0 }.to_screen(Vector(200.0, 700.0)) == Vector(50.0, 100.0)

@@ -1,0 +1,82 @@
+// Puts a frame together, from the bottom up.
+import browser
+import ../rules/harbor { Harbor }
+import ../status { status_of }
+import ../survey/layout { Layout }
+import ./backdrop { Backdrop }
+import ./boats { Motion }
+import ./lens { Lens }
+import ./pose { Pose }
+import ./shapes { Pen }
+import ./tags { Tag }
+
+// What a frame shows. It's a share of the way through the minute from `harbor` to `next`.
+pub data Scene { harbor: read Harbor, next: read Harbor, share: F64, chosen: Int }
+
+pub type Painter {
+  pen: Pen,
+  lens: Lens,
+  layout: Layout,
+  backdrop: Backdrop,
+  poses: List<Pose>,
+  seconds: F64 = 0.0,
+}
+
+pub fn Painter.new(pen: Pen, lens: Lens, layout: Layout, harbor: Harbor) -> Painter {
+  chart = harbor.chart.value
+  poses = harbor.boats.map(boat => Pose(boat, boat, 0.0, chart, 0.0))
+  Painter { pen, lens, layout, backdrop: Backdrop(pen, lens, layout, chart), poses }
+}
+
+// A painter serves for one harbor, at one size.
+pub fn Painter.suits(self, lens: Lens, layout: Layout) -> Bool {
+  @lens == lens and @layout.seed == layout.seed
+}
+
+pub fn Painter.paint(edit self, scene: Scene, elapsed_seconds: F64) {
+  harbor = scene.harbor
+  @seconds += elapsed_seconds
+  for id, edit pose in @poses {
+    target =
+      Pose(harbor.boats[id], scene.next.boats[id], scene.share, harbor.chart.value, pose.heading)
+    pose.glide(target, elapsed_seconds)
+  }
+
+  @backdrop.draw(@pen, @layout, harbor.chart.value, harbor.level())
+  for id in 0..harbor.boats.size { @draw_boat(scene, id) }
+  tags.draw(@pen, @lens, @boat_tags(harbor), @poses.map(pose => pose.spot))
+}
+
+fn Painter.draw_boat(self, scene: Scene, id: Int) {
+  boat = scene.harbor.boats[id]
+  pose = @poses[id]
+  if pose.is_offstage() { return }
+  if id == scene.chosen {
+    shapes.ring(@pen, pose.spot, 37.0, "rgb(255 255 255 / 0.75)", 1.6)
+  }
+
+  var motion = Motion.still
+  if scene.next.boats[id].position != boat.position { motion = :sailing }
+  if scene.harbor.is_aground(id) { motion = :aground }
+  shapes.placed(@pen, pose.spot, pose.heading, () => boats.draw(@pen, boat, motion, @seconds))
+  if boat.hold.aboard > 0 and scene.harbor.minute >= boat.ice_until {
+    boats.draw_gulls(@pen, pose.spot, @seconds)
+  }
+}
+
+fn Painter.boat_tags(self, harbor: Harbor) -> List<Tag> {
+  var found = List<Tag>()
+  for id, boat in harbor.boats {
+    if not boat.is_home() { continue }
+    status = status_of(harbor, id)
+    text = if status.tone == :busy {
+      boat.vessel.title
+    } else {
+      "{boat.vessel.title} · {status.brief}"
+    }
+
+    found.push(Tag { spot: @poses[id].spot, text, tone: status.tone, color: boat.vessel.color })
+  }
+
+  found
+}

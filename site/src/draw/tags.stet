@@ -1,0 +1,88 @@
+// Labels on the chart. They're sized in screen pixels, and make room for each other.
+import browser
+import ../status { Tone }
+import ../vector { Vector }
+import ./lens { Lens }
+import ./shapes { Pen }
+
+// `color` is that of the boat that the tag is about.
+pub data Tag { spot: Vector, text: Text, tone: Tone, color: Text }
+
+data Plate { center: Vector, width: F64, height: F64 }
+
+// The plate's color, and the lettering's.
+table colors_of(tone: Tone) -> (Str, Str) {
+  :calling => ("#ffd166", "#2b2205")
+  :trouble => ("#b3301b", "#fff")
+  else     => ("rgb(11 28 40 / 0.82)", "#f6ecd4")
+}
+
+// Earlier tags get the first choice of where to sit. None covers a spot that's in `boats`.
+pub fn draw(pen: Pen, lens: Lens, tags: [Tag], boats: [Vector]) {
+  sharpness = F64(pen.canvas.width) / lens.width
+  font_size = (14.0 * lens.scale()).clamp(10.0, 14.0)
+  pen.set_transform(sharpness, 0, 0, sharpness, 0, 0)
+  pen.font = "600 {font_size}px system-ui, sans-serif"
+  pen.text_align = :center
+  pen.text_baseline = :middle
+
+  boat_size = 38.0 * lens.scale()
+  var taken =
+    boats.map(spot => Plate { center: lens.to_screen(spot), width: boat_size, height: boat_size })
+  for tag in tags {
+    width = pen.measure_text(tag.text).width + 24.0
+    plate = find_room(
+      Plate { center: lens.to_screen(tag.spot), width, height: font_size + 7.0 },
+      taken,
+      lens,
+    )
+    taken.push(plate)
+    draw_plate(pen, plate, tag)
+  }
+}
+
+// Tries above and below the wanted place, a little further each time.
+fn find_room(wanted: Plate, taken: [Plate], lens: Lens) -> Plate {
+  x = max(min(wanted.center.x, lens.width - wanted.width / 2.0 - 3.0), wanted.width / 2.0 + 3.0)
+  for distance in 20..200 by 3 {
+    for y in [wanted.center.y - F64(distance), wanted.center.y + F64(distance)] {
+      plate = Plate { ..wanted, center: Vector(x, y) }
+      is_in_view = wanted.height / 2.0 < y < lens.height - wanted.height / 2.0
+      if is_in_view and not taken.any(other => overlap(plate, other)) { return plate }
+    }
+  }
+
+  wanted
+}
+
+fn overlap(a: Plate, b: Plate) -> Bool {
+  gap = a.center - b.center
+  gap.x.abs() < (a.width + b.width) / 2.0 + 1.0 and gap.y.abs() < (a.height + b.height) / 2.0 + 1.0
+}
+
+fn draw_plate(pen: Pen, plate: Plate, tag: Tag) {
+  (background, ink) = colors_of(tag.tone)
+  left = plate.center.x - plate.width / 2.0
+  pen.begin_path()
+  pen.round_rect(
+    left,
+    plate.center.y - plate.height / 2.0,
+    plate.width,
+    plate.height,
+    plate.height / 2.0,
+  )
+  pen.fill_style = background
+  pen.fill()
+  shapes.disc(pen, Vector(left + 9.5, plate.center.y), 4.8, "#fff")
+  shapes.disc(pen, Vector(left + 9.5, plate.center.y), 3.8, tag.color)
+  pen.fill_style = ink
+  pen.fill_text(tag.text, plate.center.x + 5.0, plate.center.y + 0.5)
+}
+
+test "tags for one corner of the chart stay in view, and clear of each other" {
+  lens = Lens { width: 600.0, height: 400.0 }
+  wanted = Plate { center: Vector(0.0, 0.0), width: 100.0, height: 20.0 }
+  first = find_room(wanted, [], lens)
+  expect first.center == Vector(53.0, 20.0)
+  expect find_room(wanted, [first], lens).center == Vector(53.0, 41.0)
+}
