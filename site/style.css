@@ -61,6 +61,9 @@ body { background: var(--night); }
   touch-action: none;
 }
 
+#chart.can-grab { cursor: grab; }
+#chart.drawing { cursor: crosshair; }
+
 .side-panel { display: flex; flex-direction: column; gap: 0.6rem; overflow-y: auto; position: relative; }
 
 .tone-away { --tone: var(--faint); }

@@ -1,14 +1,17 @@
 // Harbor on the Ebb: berth and release fishing boats in a harbor that drains twice a day.
+import widgets/toasts
+import ./helm
 import ./views/chart_table { ChartTable }
 import ./views/fleet_list { FleetList }
 import ./views/top_bar { TopBar }
 
 view Page() {
-  <div class="office dark">
+  <div class="office dark" on.keydown.escape={helm.drop_gesture()}>
     <TopBar/>
     <main class="desk">
       <div class="chart-frame"><ChartTable/></div>
     </main>
     <aside class="side-panel"><FleetList/></aside>
+    <toasts.ToastList/>
   </div>
 }

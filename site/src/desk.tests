@@ -23,3 +23,29 @@ pub fn is_water(color: TestColor) -> Bool { color.b > color.r }
 
 // The roof of her wheelhouse, which is 15 m aft of her middle, has her color.
 pub const kittiwake_red = TestColor { r: 217, g: 72, b: 47, a: 255 }
+
+// Places on chart 1, which the page opens with.
+pub const anchorage = (105, 400)
+pub const the_bar = (300, 360)
+pub const deep_pier = (535, 625)
+pub const market_quay = (1062, 440)
+
+pub fn point_at(tab: BrowserTab, spot: (Int, Int)) {
+  (left, top) = pixel_of(tab, spot.0, spot.1)
+  tab.point_at(css("#chart"), left, top)
+}
+
+// Presses at the first spot and drags through the rest, without letting go.
+pub fn start_drawing(tab: BrowserTab, spots: [(Int, Int)]) {
+  point_at(tab, spots[0])
+  tab.pointer_down()
+  for spot in spots[1..] { point_at(tab, spot) }
+}
+
+pub fn draw(tab: BrowserTab, spots: [(Int, Int)]) {
+  start_drawing(tab, spots)
+  tab.pointer_up()
+}
+
+pub fn text_of(tab: BrowserTab, selector: Str) -> Text { tab.texts(css(selector)).join(" | ") }
+pub fn doing(tab: BrowserTab, name: Str) -> Text { text_of(tab, "#{name} .doing") }

@@ -1,5 +1,72 @@
-// What the harbormaster has in hand: the chosen boat.
+// What the harbormaster has in hand: the chosen boat, and the course that's being drawn for her.
+import widgets/toasts
+import ./rules/chart { Goal }
+import ./rules/harbor { Harbor }
+import ./rules/pilot
+import ./rules/point { Point }
+import ./rules/sketch { Sketch, aimed_at, boat_near, click_wobble }
+import ./watch
+
+// A press on a boat draws her course. A press anywhere else may turn out to be a click on a berth.
+type Gesture = drawing(Sketch) | clicking(Point)
 
 pub var chosen = 0
+var gesture: Gesture? = none
 
-pub fn choose(id: Int) { @chosen = id }
+pub live is_drawing = @gesture is some(:drawing(_))
+pub live boat = watch.harbor.boats[@chosen]
+pub live can_order = @boat.is_home() and not watch.harbor.is_over() and not @is_drawing
+
+// The harbor as it would be if the pen were lifted now.
+pub live planned = with_sketch(watch.harbor)
+
+fn with_sketch(take harbor: Harbor) -> Harbor {
+  if @gesture is some(:drawing(drawn)) and drawn.course(harbor) is some(course) {
+    harbor.order(drawn.id, course)
+  }
+
+  harbor
+}
+
+pub fn choose(id: Int) {
+  @chosen = id
+  drop_gesture()
+}
+
+pub fn press(point: Point, reach: u16) {
+  if watch.harbor.is_over() { return }
+  if boat_near(watch.harbor, point, reach) is some(id) {
+    @chosen = id
+    @gesture = :drawing(Sketch(watch.harbor, id, point))
+  } else {
+    @gesture = :clicking(point)
+  }
+}
+
+pub fn drag(point: Point) {
+  if edit @gesture is some(:drawing(drawn)) { drawn.move_pen(point, watch.harbor.chart.value) }
+}
+
+pub fn release(point: Point) {
+  drag(point)
+  match @gesture.take() else return {
+    :drawing(drawn) => if drawn.course(watch.harbor) is some(course) {
+      watch.order(drawn.id, course)
+    }
+    :clicking(pressed_at) => {
+      goal = aimed_at(watch.harbor.chart.value, point)
+      if goal != :anchor and point.is_within(click_wobble, pressed_at) { send_with_pilot(goal) }
+    }
+  }
+}
+
+pub fn drop_gesture() { @gesture = none }
+
+pub fn send_with_pilot(goal: Goal) {
+  if not @can_order { return }
+  if pilot.course_to(watch.harbor.chart.value, @boat.position, goal) is some(course) {
+    watch.order(@chosen, course)
+  } else {
+    toasts.show("The pilot can't find a way from there. Draw her a course.", kind: :warning)
+  }
+}

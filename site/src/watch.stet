@@ -1,4 +1,6 @@
 // The watch that's being stood: its harbor and its clock.
+import ./helm
+import ./rules/course { Course }
 import ./survey/layout { Layout }
 import ./survey/survey
 
@@ -17,8 +19,10 @@ pub var spare_minutes = 0.0
 
 pub fn set_speed(chosen: Speed) { @speed = chosen }
 
+pub fn order(id: Int, course: Course) { @harbor.order(id, course) }
+
 task keep_time {
-  run while @speed != :paused and not @harbor.is_over()
+  run while @speed != :paused and not @harbor.is_over() and not helm.is_drawing
 
   var last_frame = await Window.next_frame()
   loop {

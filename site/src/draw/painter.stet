@@ -5,6 +5,7 @@ import ../status { status_of }
 import ../survey/layout { Layout }
 import ./backdrop { Backdrop }
 import ./boats { Motion }
+import ./courses
 import ./lens { Lens }
 import ./pose { Pose }
 import ./shapes { Pen }
@@ -43,6 +44,7 @@ pub fn Painter.paint(edit self, scene: Scene, elapsed_seconds: F64) {
   }
 
   @backdrop.draw(@pen, @layout, harbor.chart.value, harbor.level())
+  for boat in harbor.boats { courses.draw_orders(@pen, boat) }
   for id in 0..harbor.boats.size { @draw_boat(scene, id) }
   tags.draw(@pen, @lens, @boat_tags(harbor), @poses.map(pose => pose.spot))
 }

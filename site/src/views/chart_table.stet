@@ -4,18 +4,50 @@ import ../draw/lens { Lens }
 import ../draw/painter { Painter, Scene }
 import ../helm
 import ../rules/forecast
+import ../rules/point { Point }
+import ../rules/sketch { boat_near }
 import ../rules/tide { watch_minutes }
 import ../watch
 
 live next_harbor = forecast.harbor_at(watch.harbor, min(watch.harbor.minute + 1, watch_minutes))
 
 pub view ChartTable() {
+  // Only the pointer that pressed first is followed, so a second finger can't wrench the line.
+  var pointer = 0
+  var is_over_a_boat = false
+
+  fn press(event: PointerEvent) {
+    if event.button != 0 or (helm.is_drawing and event.id != @pointer) { return }
+    @pointer = event.id
+    helm.press(point_of(event), reach_of(event))
+  }
+
+  fn move(event: PointerEvent) {
+    @is_over_a_boat = boat_near(watch.harbor, point_of(event), reach_of(event)) is not none
+    if helm.is_drawing and event.id == @pointer { helm.drag(point_of(event)) }
+  }
+
   <canvas
     id="chart"
     role="img"
     aria-label="Chart of the harbor"
+    class.can-grab={@is_over_a_boat}
+    class.drawing={helm.is_drawing}
+    on.pointerdown={press(event)}
+    on.pointermove={move(event)}
+    on.pointerup={if event.id == @pointer { helm.release(point_of(event)) }}
+    on.pointercancel={if event.id == @pointer { helm.drop_gesture() }}
     on.mount={await animate(element)}
   ></canvas>
+}
+
+fn point_of(event: PointerEvent) -> Point {
+  Point.nearest(Lens { width: event.width, height: event.height }.to_chart(event.x, event.y))
+}
+
+// How near a boat a press has to be, in meters. A finger is less exact than a mouse.
+fn reach_of(event: PointerEvent) -> u16 {
+  if event.touch { 60 } else { 42 }
 }
 
 fn animate(canvas: HTMLCanvasElement) {
@@ -40,7 +72,7 @@ fn animate(canvas: HTMLCanvasElement) {
 
 fn paint(edit painter: Painter, elapsed_seconds: F64) {
   scene = Scene {
-    harbor: watch.harbor,
+    harbor: helm.planned,
     next: @next_harbor,
     share: watch.spare_minutes,
     chosen: helm.chosen,

@@ -1,0 +1,63 @@
+// A course while it's being drawn, and what a press on the chart is aimed at.
+import ./chart { Berth, Chart, Goal }
+import ./course { Course }
+import ./harbor { Harbor }
+import ./point { Point }
+
+// A press that wanders less than this many meters is only a click.
+pub const click_wobble = 14
+
+// `trail` follows the pen. The course that's ordered is the trail with its end tidied.
+pub type Sketch { pub readonly id: Int, pressed_at: Point, pen: Point, trail: Course }
+
+pub fn Sketch.new(harbor: Harbor, id: Int, pressed_at: Point) -> Sketch {
+  Sketch { id, pressed_at, pen: pressed_at, trail: Course(harbor.boats[id].position) }
+}
+
+pub fn Sketch.move_pen(edit self, pen: Point, chart: Chart) {
+  @pen = pen
+  if @trail.minutes() == 0 and pen.is_within(click_wobble, @pressed_at) { return }
+  @trail.retrace(pen)
+  @trail.extend(pen, chart.seabed)
+}
+
+// The course that lifting the pen would order. There's none if the pen is back where it began.
+pub fn Sketch.course(self, harbor: Harbor) -> Course? {
+  // So the harbor will always accept it.
+  claim if result is some(drawn) {
+    harbor.boats[@id].is_home() and drawn.start() == harbor.boats[@id].position
+  }
+
+  boat = harbor.boats[@id]
+  if @pen.is_within(click_wobble, @pressed_at) { return none }
+  if not boat.is_home() or boat.position != @trail.start() { return none }
+
+  chart = harbor.chart.value
+  var course = @trail
+  match aimed_at(chart, @pen) {
+    :berth(berth) => course.extend(chart.quay(berth).middle(), chart.seabed)
+    :sea => course.extend(Point { x: 0, y: @pen.y }, chart.seabed)
+    :anchor => {}
+  }
+
+  course.stop_on_arrival(chart)
+  if course.minutes() == 0 and boat.place != :open_water { none } else { course }
+}
+
+// The quay and its signboard count as part of a berth, so that nobody has to aim finely.
+pub fn aimed_at(chart: Chart, point: Point) -> Goal {
+  for berth in Berth.all {
+    if point.is_within(80, Point.nearest(chart.quay(berth).wall)) { return :berth(berth) }
+  }
+
+  chart.goal_at(point)
+}
+
+// The nearest boat that's within so many meters of a press.
+pub fn boat_near(harbor: Harbor, point: Point, meters: u16) -> Int? {
+  near = List.filled_by(harbor.boats.size, id => Int(id)).filter(id => {
+    harbor.boats[id].is_home() and harbor.boats[id].position.is_within(meters, point)
+  })
+
+  near.min_by(id => harbor.boats[id].position.vector().distance(point.vector()))
+}

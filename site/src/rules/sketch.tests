@@ -1,0 +1,40 @@
+import ./samples { at, deep_chart, harbor_with, run_until, send }
+
+fn drawn(harbor: Harbor, press: Point, strokes: [Point]) -> Course? {
+  var sketch = Sketch(harbor, 0, press)
+  for pen in strokes { sketch.move_pen(pen, harbor.chart.value) }
+  sketch.course(harbor)
+}
+
+test "a shaky click on her bow orders nothing, and nor does a line that comes back" {
+  harbor = harbor_with(deep_chart(), 1)
+  expect drawn(harbor, at(325, 300), [at(328, 302)]) is none
+  expect drawn(harbor, at(300, 300), [at(500, 300), at(400, 400), at(303, 300)]) is none
+}
+
+test "a line that ends on the quay, or just over the sea's edge, gets there" {
+  harbor = harbor_with(deep_chart(), 1)
+  goals = [at(365, 95), at(44, 300), at(500, 500)].filter_map(pen => {
+    harbor.chart.goal_at((try drawn(harbor, at(300, 300), [pen])).end())
+  })
+
+  expect goals == [:berth(:market), :sea, :anchor]
+}
+
+test "a sketch is void once its boat has moved" {
+  var harbor = harbor_with(deep_chart(), 1)
+  var sketch = Sketch(harbor, 0, at(300, 300))
+  sketch.move_pen(at(500, 500), harbor.chart.value)
+  send(edit harbor, 0, at(0, 300))
+  expect sketch.course(harbor) is not none
+  harbor.tick()
+  expect sketch.course(harbor) is none
+}
+
+test "a press on a raft picks the nearest boat, and a scribble inside the berth orders nothing" {
+  var harbor = harbor_with(deep_chart(), 3)
+  for id in 0..3 { send(edit harbor, id, at(300, 134)) }
+  run_until(edit harbor, 20)
+  expect [115, 130, 160, 200].map(y => boat_near(harbor, at(300, y), 30)) == [0, 1, 2, none]
+  expect drawn(harbor, at(300, 115), [at(310, 160)]) is none
+}
