@@ -1,6 +1,7 @@
 // Harbor on the Ebb: berth and release fishing boats in a harbor that drains twice a day.
 import widgets/toasts
 import ./helm
+import ./views/boat_card { BoatCard }
 import ./views/chart_table { ChartTable }
 import ./views/fleet_list { FleetList }
 import ./views/top_bar { TopBar }
@@ -11,7 +12,7 @@ view Page() {
     <main class="desk">
       <div class="chart-frame"><ChartTable/></div>
     </main>
-    <aside class="side-panel"><FleetList/></aside>
+    <aside class="side-panel"><FleetList/><BoatCard/></aside>
     <toasts.ToastList/>
   </div>
 }

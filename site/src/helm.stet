@@ -1,6 +1,8 @@
 // What the harbormaster has in hand: the chosen boat, and the course that's being drawn for her.
 import widgets/toasts
+import ./outlook
 import ./rules/chart { Goal }
+import ./rules/forecast
 import ./rules/harbor { Harbor }
 import ./rules/pilot
 import ./rules/point { Point }
@@ -19,6 +21,14 @@ pub live can_order = @boat.is_home() and not watch.harbor.is_over() and not @is_
 
 // The harbor as it would be if the pen were lifted now.
 pub live planned = with_sketch(watch.harbor)
+pub live track = this_visit(forecast.track(@planned, @chosen))
+pub live prospects = outlook.prospects(@track)
+
+// Her next homecoming has no bearing on the orders that she's given now.
+fn this_visit(fixes: [forecast.Fix]) -> List<forecast.Fix> {
+  sailing = fixes.find_where(fix => fix.place is :at_sea(_)) else return fixes
+  fixes[..sailing + 1]
+}
 
 fn with_sketch(take harbor: Harbor) -> Harbor {
   if @gesture is some(:drawing(drawn)) and drawn.course(harbor) is some(course) {

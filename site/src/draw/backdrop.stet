@@ -9,8 +9,9 @@ import ./shapes { Pen }
 import ./town
 import ./water
 
-// `dry` never changes. `flooded` is a copy of it with the water on top.
-pub type Backdrop { dry: Pen, flooded: Pen, lens: Lens, level: Int? = none }
+// `dry` never changes. `flooded` is a copy of it with water on top, for the level and draft in
+// `shown`.
+pub type Backdrop { dry: Pen, flooded: Pen, lens: Lens, shown: (Int, Int?)? = none }
 
 pub fn Backdrop.new(pen: Pen, lens: Lens, layout: Layout, chart: Chart) -> Backdrop {
   dry = shapes.blank_sheet(pen.canvas.width, pen.canvas.height)
@@ -20,12 +21,14 @@ pub fn Backdrop.new(pen: Pen, lens: Lens, layout: Layout, chart: Chart) -> Backd
   Backdrop { dry, flooded: shapes.blank_sheet(pen.canvas.width, pen.canvas.height), lens }
 }
 
-pub fn Backdrop.draw(edit self, pen: Pen, layout: Layout, chart: Chart, level: Int) {
-  if @level != level {
+// With a draft, the water that's too shallow for it is hatched.
+pub fn Backdrop.draw(edit self, pen: Pen, layout: Layout, chart: Chart, level: Int, draft: Int?) {
+  if @shown != some((level, draft)) {
     start_from(@flooded, @dry, @lens)
     water.draw(@flooded, chart.seabed, level)
+    if draft is some(needed) { water.draw_shoals(@flooded, chart.seabed, level, needed) }
     marks.draw(@flooded, @lens, layout)
-    @level = level
+    @shown = (level, draft)
   }
 
   start_from(pen, @flooded, @lens)

@@ -1,6 +1,8 @@
 // The boats' courses.
 import browser
 import ../rules/boat { Boat }
+import ../rules/forecast { Fix }
+import ../vector { Vector }
 import ./shapes { Pen }
 
 // What's left of her course, as a dotted line in her color.
@@ -10,4 +12,22 @@ pub fn draw_orders(pen: Pen, boat: Boat) {
     shapes.disc(pen, point.vector(), 2.7, "rgb(255 255 255 / 0.7)")
     shapes.disc(pen, point.vector(), 1.9, boat.vessel.color)
   }
+}
+
+// The forecast: a line as far as she'll get, which is red wherever she'll be aground.
+pub fn draw_track(pen: Pen, fixes: [Fix]) {
+  var spots = List<Vector>(), shoals = List<Vector>()
+  for fix in fixes {
+    if fix.place is :at_sea(_) { break }
+    spot = fix.position.vector()
+    if spots.last() != spot { spots.push(spot) }
+    if fix.is_stuck_on_passage() and shoals.last() != spot { shoals.push(spot) }
+  }
+
+  if spots.size < 2 { return }
+  shapes.line(pen, spots, "rgb(8 30 48 / 0.45)", 7.5)
+  shapes.line(pen, spots, "#fff", 4.5)
+  shapes.disc(pen, spots[spots.size - 1], 7.0, "#fff")
+  for spot in shoals { shapes.disc(pen, spot, 10.0, "#fff") }
+  for spot in shoals { shapes.disc(pen, spot, 8.0, "#d92d16") }
 }

@@ -1,8 +1,11 @@
 // Puts a frame together, from the bottom up.
 import browser
+import ../outlook { Prospect }
+import ../rules/forecast { Fix }
 import ../rules/harbor { Harbor }
 import ../status { status_of }
 import ../survey/layout { Layout }
+import ../words
 import ./backdrop { Backdrop }
 import ./boats { Motion }
 import ./courses
@@ -12,7 +15,14 @@ import ./shapes { Pen }
 import ./tags { Tag }
 
 // What a frame shows. It's a share of the way through the minute from `harbor` to `next`.
-pub data Scene { harbor: read Harbor, next: read Harbor, share: F64, chosen: Int }
+pub data Scene {
+  harbor: read Harbor,
+  next: read Harbor,
+  share: F64,
+  chosen: Int,
+  track: [Fix],
+  prospects: [Prospect],
+}
 
 pub type Painter {
   pen: Pen,
@@ -43,10 +53,13 @@ pub fn Painter.paint(edit self, scene: Scene, elapsed_seconds: F64) {
     pose.glide(target, elapsed_seconds)
   }
 
-  @backdrop.draw(@pen, @layout, harbor.chart.value, harbor.level())
+  chosen = harbor.boats[scene.chosen]
+  draft = if chosen.is_home() { some(chosen.draft()) } else { none }
+  @backdrop.draw(@pen, @layout, harbor.chart.value, harbor.level(), draft)
   for boat in harbor.boats { courses.draw_orders(@pen, boat) }
+  courses.draw_track(@pen, scene.track)
   for id in 0..harbor.boats.size { @draw_boat(scene, id) }
-  tags.draw(@pen, @lens, @boat_tags(harbor), @poses.map(pose => pose.spot))
+  tags.draw(@pen, @lens, @boat_tags(harbor) + forecast_tags(scene), @poses.map(pose => pose.spot))
 }
 
 fn Painter.draw_boat(self, scene: Scene, id: Int) {
@@ -81,4 +94,16 @@ fn Painter.boat_tags(self, harbor: Harbor) -> List<Tag> {
   }
 
   found
+}
+
+fn forecast_tags(scene: Scene) -> List<Tag> {
+  ahead = scene.prospects.filter(
+    it => it.minute > scene.harbor.minute and it.kind is :grounding | :arrival
+  )
+  ahead.map(prospect => Tag {
+    spot: prospect.position.vector(),
+    text: "{words.clock(prospect.minute)} {prospect.brief}",
+    tone: if prospect.is_trouble() { :trouble } else { :busy },
+    color: scene.harbor.boats[scene.chosen].vessel.color,
+  })
 }

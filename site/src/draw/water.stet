@@ -1,5 +1,6 @@
 // The water, as washes of blue that build up with its depth.
 import browser
+import ../rules/point { chart_height, chart_width }
 import ../rules/seabed { Seabed }
 import ./shapes { Pen }
 
@@ -22,4 +23,21 @@ pub fn draw(pen: Pen, seabed: Seabed, level: Int) {
     pen.fill()
     if depth == 0 { shapes.stroke(pen, "rgb(255 255 255 / 0.7)", 1.4) }
   }
+}
+
+// Hatches the water that's too shallow for a draft.
+pub fn draw_shoals(pen: Pen, seabed: Seabed, level: Int, draft: Int) {
+  lowest_shoal = level - draft + 1
+  pen.save()
+  shapes.clip_between(pen, seabed, lowest_shoal, level)
+  pen.begin_path()
+  for x in 0..chart_width + chart_height by 11 {
+    pen.move_to(x, 0)
+    pen.line_to(x - chart_height, chart_height)
+  }
+
+  shapes.stroke(pen, "rgb(190 50 30 / 0.36)", 1.3)
+  pen.restore()
+  shapes.trace_below(pen, seabed, lowest_shoal)
+  shapes.stroke(pen, "rgb(190 50 30 / 0.75)", 1.3)
 }

@@ -15,6 +15,7 @@ pub data Fix {
   draft: Int,
   is_aground: Bool,
   is_trapped: Bool,
+  is_working: Bool,
   has_orders: Bool,
   spoiled: Int,
 }
@@ -28,6 +29,7 @@ pub fn fix_of(harbor: Harbor, id: Int) -> Fix {
     draft: boat.draft(),
     is_aground: harbor.is_aground(id),
     is_trapped: harbor.is_trapped(id),
+    is_working: boat.is_working(),
     has_orders: boat.orders is not none,
     spoiled: boat.hold.spoiled,
   }
@@ -68,20 +70,6 @@ pub fn harbor_at(harbor: Harbor, minute: Minute) -> Harbor {
   var future = copy harbor
   while future.minute < minute { future = ticked(future) }
   future
-}
-
-// A spell on the mud. `until` is none if she's still there when the track ends.
-pub data Grounding { from: Minute, until: Minute?, position: Point, place: Place }
-
-pub fn groundings(fixes: [Fix]) -> List<Grounding> {
-  var found = List<Grounding>()
-  for index, fix in fixes {
-    if not fix.is_aground or (index > 0 and fixes[index - 1].is_aground) { continue }
-    until = fixes[index..].first_where(next => not next.is_aground)?.minute
-    found.push(Grounding { from: fix.minute, until, position: fix.position, place: fix.place })
-  }
-
-  found
 }
 
 // Whether she grounds between one end of her course and the other.

@@ -10,8 +10,9 @@ fn bound_over_the_bar(bar_height: Int = 150) -> Harbor {
 
 test "the preview says where she'll ground and when she'll float, and so she does" {
   var harbor = bound_over_the_bar()
-  expect groundings(track(harbor, 0))
-    == [Grounding { from: 5, until: 57, position: at(300, 250), place: :open_water }]
+  aground = track(harbor, 0).filter(fix => fix.is_aground)
+  expect aground.map(fix => Int(fix.minute)) == List.filled_by(52, index => 5 + index)
+  expect aground.all(fix => fix.position == at(300, 250) and fix.place == :open_water)
   run_until(edit harbor, 200)
   expect harbor.boats[0].mud_minutes == 52
 }
@@ -43,5 +44,5 @@ test "the preview knows that a boat on her way in will trap this one" {
 test "the preview ends with the watch" {
   harbor = harbor_at(harbor_with(chart_with((_, _) => 270), 1), watch_minutes - 3)
   expect track(harbor, 0).size == 4
-  expect groundings(track(harbor, 0)).map(spell => spell.until) == [none]
+  expect track(harbor, 0).all(fix => fix.is_aground)
 }

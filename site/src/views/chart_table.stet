@@ -76,6 +76,8 @@ fn paint(edit painter: Painter, elapsed_seconds: F64) {
     next: @next_harbor,
     share: watch.spare_minutes,
     chosen: helm.chosen,
+    track: helm.track,
+    prospects: helm.prospects,
   }
 
   painter.paint(scene, elapsed_seconds)

@@ -1,7 +1,11 @@
-import test_tabs { css, wait }
+import test_tabs { TestColor, becomes_true, css, wait }
 import ../desk {
-  anchorage, deep_pier, doing, draw, market_quay, open_desk, start_drawing, text_of, the_bar,
+  anchorage, color_at, deep_pier, doing, draw, market_quay, open_desk, start_drawing, text_of,
+  the_bar,
 }
+import ../rules/point { Point }
+import ../survey/layout { Layout }
+import ../survey/survey
 
 with test_tabs
 
@@ -36,4 +40,28 @@ test "a click on a quay sends the chosen boat, unless she's at sea or the click 
   draw(tab, [anchorage])
   draw(tab, [market_quay])
   expect doing(tab, "kittiwake") == "Bound for Market Quay"
+}
+
+test "the preview marks where a short cut grounds, and she grounds at the minute that it gave" {
+  tab = open_desk()
+  start_drawing(tab, [anchorage, (640, 400)])
+  wait(500ms)
+  expect color_at(tab, 200, 400) == TestColor { r: 255, g: 255, b: 255, a: 255 }
+
+  // She makes 10 m a minute due east, so the tide table and the soundings say where she'll stop.
+  harbor = survey.open_harbor(Layout(1))
+  var minute = 0
+  while harbor.chart.depth(Point { x: 105 + 10 * minute, y: 400 }, minute)
+      >= harbor.boats[0].draft() {
+    minute += 1
+  }
+
+  expect color_at(tab, 105 + 10 * minute, 400) == TestColor { r: 217, g: 45, b: 22, a: 255 }
+  expect text_of(tab, "#outlook li").starts_with("06:{minute} Aground for ")
+
+  tab.pointer_up()
+  tab.click("Play")
+  tab.set_frame_rate(7)
+  expect becomes_true(20s, () => doing(tab, "kittiwake") == "Aground")
+  expect text_of(tab, "#clock") == "06:{minute}"
 }

@@ -1,0 +1,81 @@
+// Puts a boat's forecast into words.
+import ./rules/forecast { Fix }
+import ./rules/point { Point }
+import ./rules/tide { Minute }
+import ./words
+
+pub type Kind = departure | arrival | finished | grounding | trapped | spoilage
+
+// `brief` is for a tag on the chart, at `position`.
+pub data Prospect { minute: Minute, position: Point, kind: Kind, brief: Text, rest: Text }
+
+pub fn Prospect.text(self) -> Text { @brief + @rest }
+pub fn Prospect.is_trouble(self) -> Bool { @kind is :grounding | :trapped | :spoilage }
+
+// What will happen along a track, in order.
+pub fn prospects(fixes: [Fix]) -> List<Prospect> {
+  var found = groundings(fixes)
+  for index in 1..fixes.size {
+    if change(fixes[index - 1], fixes[index]) is some(prospect) { found.push(prospect) }
+  }
+
+  if trapping(fixes) is some(prospect) { found.push(prospect) }
+  if spoilage(fixes) is some(prospect) { found.push(prospect) }
+  found.sorted_by(prospect => prospect.minute)
+}
+
+fn at_fix(fix: Fix, kind: Kind, brief: Str, rest: Str = "") -> Prospect {
+  Prospect { minute: fix.minute, position: fix.position, kind, brief, rest }
+}
+
+fn change(before: Fix, fix: Fix) -> Prospect? {
+  match (before.place, fix.place) {
+    (:moored(_, _), :open_water) => at_fix(fix, :departure, "Casts off")
+    (:open_water, :at_sea(_)) => at_fix(fix, :arrival, "Puts to sea")
+    (:open_water, :moored(berth, slot)) => {
+      outside = if slot > 0 { ", outside {slot.with_noun("boat", "boats")}" } else { "" }
+      at_fix(fix, :arrival, "Ties up", rest: " at {berth.title}{outside}")
+    }
+    (:open_water, :open_water) if before.has_orders and not fix.has_orders => {
+      at_fix(fix, :arrival, "Anchors")
+    }
+    (_, :moored(berth, _)) if before.is_working and not fix.is_working => {
+      at_fix(fix, :finished, if berth.sells_fuel { "Tanks full" } else { "Hold empty" })
+    }
+    else => none
+  }
+}
+
+// A boat may bump across a bank many times on the flood, so her groundings are added up: once for
+// the berth that she leaves, once for the passage, and once for where she ends up.
+fn groundings(fixes: [Fix]) -> List<Prospect> {
+  var stages = Map<(Bool, Bool), List<Fix>>()
+  for fix in fixes[..fixes.size - 1] {
+    if fix.is_aground {
+      stages.get_or_insert((fix.has_orders, fix.place == :open_water), []).push(fix)
+    }
+  }
+
+  last = fixes[fixes.size - 1]
+  stages.values().map(aground => {
+    is_cut_short = last.is_aground and aground[aground.size - 1].minute == last.minute - 1
+    span = words.span(aground.size) + if is_cut_short { " or more" } else { "" }
+    if aground[0].has_orders {
+      at_fix(aground[0], :grounding, "Aground for {span}")
+    } else {
+      at_fix(aground[0], :grounding, "Aground if she stays", rest: ", for {span}")
+    }
+  })
+}
+
+// Being trapped only matters once she has nothing left to do at the berth.
+fn trapping(fixes: [Fix]) -> Prospect? {
+  fix = try fixes.first_where(each_fix => each_fix.is_trapped and not each_fix.is_working)
+  at_fix(fix, :trapped, "Trapped", rest: " until the boats outside cast off")
+}
+
+fn spoilage(fixes: [Fix]) -> Prospect? {
+  first = try fixes.first_where(fix => fix.spoiled > fixes[0].spoiled)
+  lost = fixes[fixes.size - 1].spoiled - fixes[0].spoiled
+  at_fix(first, :spoilage, "Fish spoils", rest: ": {lost.with_noun("crate", "crates")} in all")
+}

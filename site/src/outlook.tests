@@ -1,0 +1,34 @@
+import ./rules/harbor { Harbor }
+import ./rules/samples { at, chart_with, deep_chart, harbor_with, run_until, send }
+
+fn lines(harbor: Harbor, id: Int) -> List<Text> {
+  prospects(forecast.track(harbor, id)).map(line => "{words.clock(line.minute)} {line.text()}")
+}
+
+test "a passage over a bar is told from grounding to empty hold" {
+  // She's on the bar from minute 5 to 57, and has 7 strides left. Then 32 crates take 2 minutes
+  // each.
+  var harbor = harbor_with(chart_with((_, y) => if 224 <= y <= 256 { 150 } else { -900 }), 1)
+  send(edit harbor, 0, at(300, 134))
+  expect lines(harbor, 0)
+    == ["06:05 Aground for 52 min", "07:05 Ties up at Market Quay", "08:08 Hold empty"]
+}
+
+test "the bumps on the way up a bank add up to the time that she really spends on the mud" {
+  var harbor = harbor_with(chart_with((x, _) => if 320 <= x <= 600 { x - 340 } else { -900 }), 1)
+  send(edit harbor, 0, at(705, 300))
+  told = lines(harbor, 0).filter(line => line.contains("Aground"))
+  run_until(edit harbor, 300)
+  expect told == ["06:12 Aground for {words.span(harbor.boats[0].mud_minutes)}"]
+}
+
+test "a boat that's left at anchor loses her whole catch" {
+  expect lines(harbor_with(deep_chart(), 1), 0) == ["10:36 Fish spoils: 32 crates in all"]
+}
+
+test "the inner boat is warned that she'll be trapped, and the outer one that she's outside" {
+  var harbor = harbor_with(deep_chart(), 2)
+  for id in 0..2 { send(edit harbor, id, at(300, 134)) }
+  expect lines(harbor, 0)[2] == "07:16 Trapped until the boats outside cast off"
+  expect lines(harbor, 1) == ["06:13 Ties up at Market Quay, outside 1 boat", "07:12 Hold empty"]
+}

@@ -1,0 +1,27 @@
+// The chosen boat: how she sits in the water, and what lies ahead of her.
+import ../helm
+import ../words
+
+pub view BoatCard() {
+  live vessel = helm.boat.vessel
+
+  <section class="boat-card" aria-label="The chosen boat" style.border-top-color={@vessel.color}>
+    <header>
+      <h2>{@vessel.title}</h2>
+      <p>"{@vessel.skipper}’s {@vessel.hull.name}"</p>
+    </header>
+    if helm.boat.is_home() { <Outlook/> } else { <p>"She’s out on the fishing grounds."</p> }
+  </section>
+}
+
+view Outlook() {
+  <h3>"If you give no more orders"</h3>
+  <ol id="outlook">
+    for index, prospect in helm.prospects key index {
+      <li class.trouble={prospect.is_trouble()}>
+        <time>{words.clock(prospect.minute)}</time>" "<span>{prospect.text()}</span>
+      </li>
+    }
+  </ol>
+  if helm.prospects.is_empty() { <p>"She lies safely afloat."</p> }
+}
