@@ -1,5 +1,6 @@
 // Harbor on the Ebb: berth and release fishing boats in a harbor that drains twice a day.
 import widgets/toasts
+import widgets/tooltips
 import ./helm
 import ./views/boat_card { BoatCard }
 import ./views/chart_table { ChartTable }
@@ -14,5 +15,6 @@ view Page() {
     </main>
     <aside class="side-panel"><FleetList/><BoatCard/></aside>
     <toasts.ToastList/>
+    <tooltips.Tooltips/>
   </div>
 }

@@ -3,7 +3,7 @@ import widgets/toasts
 import ./outlook
 import ./rules/chart { Goal }
 import ./rules/forecast
-import ./rules/harbor { Harbor }
+import ./rules/harbor { Harbor, crates_per_dump }
 import ./rules/pilot
 import ./rules/point { Point }
 import ./rules/sketch { Sketch, aimed_at, boat_near, click_wobble }
@@ -18,6 +18,14 @@ var gesture: Gesture? = none
 pub live is_drawing = @gesture is some(:drawing(_))
 pub live boat = watch.harbor.boats[@chosen]
 pub live can_order = @boat.is_home() and not watch.harbor.is_over() and not @is_drawing
+pub live can_cancel = @can_order and @boat.orders is not none
+pub live can_hurry = @can_cancel and not @boat.is_due_to_move(watch.harbor.minute)
+
+pub live can_wait =
+  @can_order and @track.any(fix => fix.is_stuck_on_passage() and fix.position != @boat.position)
+
+pub live can_dump = @can_order and @boat.hold.aboard > 0
+pub live crates_to_dump = min(crates_per_dump, @boat.hold.aboard)
 
 // The harbor as it would be if the pen were lifted now.
 pub live planned = with_sketch(watch.harbor)
@@ -79,4 +87,25 @@ pub fn send_with_pilot(goal: Goal) {
   } else {
     toasts.show("The pilot can't find a way from there. Draw her a course.", kind: :warning)
   }
+}
+
+pub fn wait_for_water() {
+  if not @can_wait { return }
+  if forecast.first_clear_start(watch.harbor, @chosen) is some(start) {
+    watch.set_start(@chosen, start)
+  } else {
+    toasts.show("The next tide won’t carry her all that way. Try deeper water.", kind: :warning)
+  }
+}
+
+pub fn go_now() {
+  if @can_hurry { watch.set_start(@chosen, watch.harbor.minute) }
+}
+
+pub fn cancel_orders() {
+  if @can_cancel { watch.cancel_orders(@chosen) }
+}
+
+pub fn dump_crates() {
+  if @can_dump { watch.dump_crates(@chosen) }
 }

@@ -1,6 +1,7 @@
 // The watch that's being stood: its harbor and its clock.
 import ./helm
 import ./rules/course { Course }
+import ./rules/tide { Minute }
 import ./survey/layout { Layout }
 import ./survey/survey
 
@@ -20,6 +21,9 @@ pub var spare_minutes = 0.0
 pub fn set_speed(chosen: Speed) { @speed = chosen }
 
 pub fn order(id: Int, course: Course) { @harbor.order(id, course) }
+pub fn set_start(id: Int, minute: Minute) { @harbor.set_start(id, :from(minute)) }
+pub fn cancel_orders(id: Int) { @harbor.cancel_orders(id) }
+pub fn dump_crates(id: Int) { @harbor.dump_crates(id) }
 
 task keep_time {
   run while @speed != :paused and not @harbor.is_over() and not helm.is_drawing

@@ -1,6 +1,7 @@
 // The chosen boat: how she sits in the water, and what lies ahead of her.
 import ../helm
 import ../words
+import ./orders { OrderButtons }
 
 pub view BoatCard() {
   live vessel = helm.boat.vessel
@@ -10,7 +11,11 @@ pub view BoatCard() {
       <h2>{@vessel.title}</h2>
       <p>"{@vessel.skipper}’s {@vessel.hull.name}"</p>
     </header>
-    if helm.boat.is_home() { <Outlook/> } else { <p>"She’s out on the fishing grounds."</p> }
+    if helm.boat.is_home() {
+      <OrderButtons/><Outlook/>
+    } else {
+      <p>"She’s out on the fishing grounds."</p>
+    }
   </section>
 }
 
