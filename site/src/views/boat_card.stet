@@ -1,6 +1,8 @@
 // The chosen boat: how she sits in the water, and what lies ahead of her.
 import ../helm
+import ../watch
 import ../words
+import ./gauge { Gauge }
 import ./orders { OrderButtons }
 
 pub view BoatCard() {
@@ -12,7 +14,10 @@ pub view BoatCard() {
       <p>"{@vessel.skipper}’s {@vessel.hull.name}"</p>
     </header>
     if helm.boat.is_home() {
-      <OrderButtons/><Outlook/>
+      minute = watch.harbor.minute
+      <Gauge boat={helm.boat} depth={watch.harbor.chart.depth(helm.boat.position, minute)} minute={minute}/>
+      <OrderButtons/>
+      <Outlook/>
     } else {
       <p>"She’s out on the fishing grounds."</p>
     }
