@@ -51,7 +51,7 @@ body { background: var(--night); }
 .figures small { font-weight: 400; color: var(--faint); }
 
 .desk { display: grid; grid-template: minmax(0, 1fr) auto / minmax(0, 1fr); gap: 0.6rem; }
-.chart-frame { container-type: size; display: grid; place-items: center; }
+.chart-frame { position: relative; container-type: size; display: grid; place-items: center; }
 
 #chart {
   width: min(100cqw, 150cqh);
@@ -63,6 +63,17 @@ body { background: var(--night); }
 
 #chart.can-grab { cursor: grab; }
 #chart.drawing { cursor: crosshair; }
+
+.banner {
+  position: absolute;
+  top: max(0.6rem, 50cqh - 33.33cqw + 0.6rem);
+  margin: 0;
+  padding: 0.3rem 0.9rem;
+  border-radius: 1rem;
+  background: var(--night);
+  font-weight: 600;
+  pointer-events: none;
+}
 
 .side-panel { display: flex; flex-direction: column; gap: 0.6rem; overflow-y: auto; position: relative; }
 

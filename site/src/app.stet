@@ -5,6 +5,7 @@ import ./helm
 import ./views/boat_card { BoatCard }
 import ./views/chart_table { ChartTable }
 import ./views/fleet_list { FleetList }
+import ./views/tide_strip { TideStrip }
 import ./views/top_bar { TopBar }
 
 view Page() {
@@ -12,6 +13,7 @@ view Page() {
     <TopBar/>
     <main class="desk">
       <div class="chart-frame"><ChartTable/></div>
+      <TideStrip/>
     </main>
     <aside class="side-panel"><FleetList/><BoatCard/></aside>
     <toasts.ToastList/>

@@ -7,6 +7,7 @@ import ./rules/harbor { Harbor, crates_per_dump }
 import ./rules/pilot
 import ./rules/point { Point }
 import ./rules/sketch { Sketch, aimed_at, boat_near, click_wobble }
+import ./rules/tide { watch_minutes }
 import ./watch
 
 // A press on a boat draws her course. A press anywhere else may turn out to be a click on a berth.
@@ -14,6 +15,7 @@ type Gesture = drawing(Sketch) | clicking(Point)
 
 pub var chosen = 0
 var gesture: Gesture? = none
+pub var minutes_ahead = 0
 
 pub live is_drawing = @gesture is some(:drawing(_))
 pub live boat = watch.harbor.boats[@chosen]
@@ -31,6 +33,10 @@ pub live crates_to_dump = min(crates_per_dump, @boat.hold.aboard)
 pub live planned = with_sketch(watch.harbor)
 pub live track = this_visit(forecast.track(@planned, @chosen))
 pub live prospects = outlook.prospects(@track)
+
+// What the chart shows, which is the future while the tide strip is held.
+pub live shown = forecast.harbor_at(@planned, min(@planned.minute + @minutes_ahead, watch_minutes))
+pub live holds_the_clock = @is_drawing or @minutes_ahead > 0
 
 // Her next homecoming has no bearing on the orders that she's given now.
 fn this_visit(fixes: [forecast.Fix]) -> List<forecast.Fix> {
@@ -52,6 +58,7 @@ pub fn choose(id: Int) {
 }
 
 pub fn press(point: Point, reach: u16) {
+  drop_gesture()
   if watch.harbor.is_over() { return }
   if boat_near(watch.harbor, point, reach) is some(id) {
     @chosen = id
@@ -78,7 +85,12 @@ pub fn release(point: Point) {
   }
 }
 
-pub fn drop_gesture() { @gesture = none }
+pub fn drop_gesture() {
+  @gesture = none
+  @minutes_ahead = 0
+}
+
+pub fn look_ahead(minutes: Int) { @minutes_ahead = minutes }
 
 pub fn send_with_pilot(goal: Goal) {
   if not @can_order { return }

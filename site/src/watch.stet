@@ -26,7 +26,7 @@ pub fn cancel_orders(id: Int) { @harbor.cancel_orders(id) }
 pub fn dump_crates(id: Int) { @harbor.dump_crates(id) }
 
 task keep_time {
-  run while @speed != :paused and not @harbor.is_over() and not helm.is_drawing
+  run while @speed != :paused and not @harbor.is_over() and not helm.holds_the_clock
 
   var last_frame = await Window.next_frame()
   loop {

@@ -15,7 +15,11 @@ pub view BoatCard() {
     </header>
     if helm.boat.is_home() {
       minute = watch.harbor.minute
-      <Gauge boat={helm.boat} depth={watch.harbor.chart.depth(helm.boat.position, minute)} minute={minute}/>
+      <Gauge
+        boat={helm.boat}
+        depth={watch.harbor.chart.depth(helm.boat.position, minute)}
+        minute={minute}
+      />
       <OrderButtons/>
       <Outlook/>
     } else {

@@ -8,8 +8,9 @@ import ../rules/point { Point }
 import ../rules/sketch { boat_near }
 import ../rules/tide { watch_minutes }
 import ../watch
+import ../words
 
-live next_harbor = forecast.harbor_at(watch.harbor, min(watch.harbor.minute + 1, watch_minutes))
+live next_harbor = forecast.harbor_at(helm.shown, min(helm.shown.minute + 1, watch_minutes))
 
 pub view ChartTable() {
   // Only the pointer that pressed first is followed, so a second finger can't wrench the line.
@@ -39,6 +40,9 @@ pub view ChartTable() {
     on.pointercancel={if event.id == @pointer { helm.drop_gesture() }}
     on.mount={await animate(element)}
   ></canvas>
+  if helm.minutes_ahead > 0 {
+    <p class="banner">"Looking ahead to {words.clock(helm.shown.minute)}"</p>
+  }
 }
 
 fn point_of(event: PointerEvent) -> Point {
@@ -72,7 +76,7 @@ fn animate(canvas: HTMLCanvasElement) {
 
 fn paint(edit painter: Painter, elapsed_seconds: F64) {
   scene = Scene {
-    harbor: helm.planned,
+    harbor: helm.shown,
     next: @next_harbor,
     share: watch.spare_minutes,
     chosen: helm.chosen,
