@@ -45,6 +45,8 @@ body { background: var(--night); }
 .top-bar h1 { margin: 0; font-size: 1.6rem; white-space: nowrap; }
 .top-bar h1 em { font-weight: 400; color: var(--faint); }
 
+.controls { display: flex; align-items: center; gap: 0.4rem; }
+
 .figures { display: flex; flex: 1; gap: 0 1.4rem; margin: 0; white-space: nowrap; }
 .figures dt { font-size: 0.7rem; letter-spacing: 0.06em; text-transform: uppercase; color: var(--faint); }
 .figures dd { margin: 0; font-size: 1.1rem; font-weight: 600; line-height: 1.2; font-variant-numeric: tabular-nums; }

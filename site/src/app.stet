@@ -1,6 +1,8 @@
 // Harbor on the Ebb: berth and release fishing boats in a harbor that drains twice a day.
+import widgets/shortcuts
 import widgets/toasts
 import widgets/tooltips
+import ./keys { commands, run }
 import ./helm
 import ./views/boat_card { BoatCard }
 import ./views/chart_table { ChartTable }
@@ -9,7 +11,14 @@ import ./views/tide_strip { TideStrip }
 import ./views/top_bar { TopBar }
 
 view Page() {
-  <div class="office dark" on.keydown.escape={helm.drop_gesture()}>
+  var listener = shortcuts.Listener()
+
+  fn hear_key(event: KeyEvent) {
+    if event.key == "Escape" { helm.drop_gesture() }
+    if @listener.press(event, commands) is some(chosen) { run(chosen) }
+  }
+
+  <div class="office dark" on.keydown={hear_key(event)}>
     <TopBar/>
     <main class="desk">
       <div class="chart-frame"><ChartTable/></div>

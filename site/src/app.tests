@@ -1,5 +1,8 @@
 import test_tabs { css, open_tab, wait }
-import ./desk { color_at, is_water, kittiwake_red, open_desk }
+import ./desk {
+  anchorage, color_at, doing, is_water, kittiwake_red, open_desk, press, start_drawing, text_of,
+  the_bar,
+}
 
 with test_tabs
 
@@ -28,4 +31,49 @@ test "the first boat is drawn at her anchorage, and a boat at sea isn't drawn at
   tab = open_desk()
   expect color_at(tab, 89, 400) == kittiwake_red
   expect is_water(color_at(tab, 105, 300))
+}
+
+test "a boat can be taken from the sea to the quay, the pump and back by keys alone" {
+  tab = open_desk()
+  press(tab, "d n")
+  expect doing(tab, "puffin") == "Needs a berth" and text_of(tab, "#clock") == "07:25"
+  press(tab, "n n")
+  expect doing(tab, "kittiwake") == "Needs fuel" and text_of(tab, "#landed") == "32"
+  expect text_of(tab, "#draft") == "0.85 m"
+
+  press(tab, "j n")
+  while doing(tab, "kittiwake") != "Ready for sea" and text_of(tab, "#clock") < "14:00" {
+    press(tab, "n")
+  }
+
+  expect text_of(tab, "#draft") == "1.45 m" and text_of(tab, "#fuel") == "10 of 10"
+  press(tab, "s b")
+  expect doing(tab, "kittiwake") == "Bound for the sea"
+    and text_of(tab, ".boat-card h2") == "Puffin"
+}
+
+test "a boat that's trapped at the pier stays there until the outer one is sent away" {
+  tab = open_desk()
+  press(tab, "d n b d")
+  tab.click(css("#kittiwake"))
+  press(tab, "s n n n")
+  expect doing(tab, "kittiwake") == "Trapped by Puffin"
+
+  press(tab, "b j n")
+  expect doing(tab, "kittiwake").starts_with("At sea")
+}
+
+test "running fast eases off when a skipper calls" {
+  tab = open_desk()
+  tab.click("Fast")
+  wait(3500ms)
+  expect doing(tab, "puffin") == "Needs a berth" and tab.attribute("Play", "aria-pressed") == "true"
+}
+
+test "keys can't skip time or give orders under the pen" {
+  tab = open_desk()
+  start_drawing(tab, [anchorage, the_bar])
+  press(tab, "m n")
+  tab.pointer_up()
+  expect text_of(tab, "#clock") == "06:00" and doing(tab, "kittiwake") == "Bound for an anchorage"
 }

@@ -57,6 +57,13 @@ pub fn choose(id: Int) {
   drop_gesture()
 }
 
+// Goes on down the fleet list to the next boat that's home.
+pub fn choose_next() {
+  count = watch.harbor.boats.size
+  ids = List.filled_by(count, step => (@chosen + 1 + step) % count)
+  if ids.first_where(id => watch.harbor.boats[id].is_home()) is some(id) { choose(id) }
+}
+
 pub fn press(point: Point, reach: u16) {
   drop_gesture()
   if watch.harbor.is_over() { return }

@@ -1,9 +1,13 @@
 // The watch that's being stood: its harbor and its clock.
 import ./helm
 import ./rules/course { Course }
+import ./rules/tally { Tally }
 import ./rules/tide { Minute }
 import ./survey/layout { Layout }
 import ./survey/survey
+
+// If every skipper is calling already there'll be no next call, and a skip mustn't lose the watch.
+const longest_skip = 120
 
 pub table Speed | label: Str | minutes_per_second: F64 {
   paused        | "Pause"    | 0.0
@@ -14,6 +18,7 @@ pub table Speed | label: Str | minutes_per_second: F64 {
 pub var layout = Layout(1)
 pub var harbor = survey.open_harbor(@layout)
 pub var speed = Speed.paused
+pub live tally = Tally(@harbor.boats)
 
 // The part of a minute that has passed since the last tick.
 pub var spare_minutes = 0.0
@@ -24,6 +29,20 @@ pub fn order(id: Int, course: Course) { @harbor.order(id, course) }
 pub fn set_start(id: Int, minute: Minute) { @harbor.set_start(id, :from(minute)) }
 pub fn cancel_orders(id: Int) { @harbor.cancel_orders(id) }
 pub fn dump_crates(id: Int) { @harbor.dump_crates(id) }
+
+// Returns true if a skipper has just called for orders.
+fn pass_minute() -> Bool {
+  were_calling = @harbor.boats.map(boat => boat.needs_orders())
+  @harbor.tick()
+  were_calling != @harbor.boats.map(boat => boat.needs_orders())
+}
+
+pub fn skip_to_next_call() {
+  if helm.holds_the_clock { return }
+  for _ in 0..longest_skip {
+    if @harbor.is_over() or pass_minute() { return }
+  }
+}
 
 task keep_time {
   run while @speed != :paused and not @harbor.is_over() and not helm.holds_the_clock
@@ -37,7 +56,10 @@ task keep_time {
     last_frame = now
     while @spare_minutes >= 1.0 and not @harbor.is_over() {
       @spare_minutes -= 1.0
-      @harbor.tick()
+      if pass_minute() and @speed == :fast {
+        @speed = :steady
+        @spare_minutes = 0.0
+      }
     }
   }
 }

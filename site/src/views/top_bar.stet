@@ -20,7 +20,17 @@ pub view TopBar() {
           </small>
         </dd>
       </div>
+      <div><dt>"Landed"</dt><dd id="landed">"{watch.tally.landed}"</dd></div>
+      <div><dt>"Aboard"</dt><dd id="aboard">"{watch.tally.aboard}"</dd></div>
+      <div><dt>"Spoiled"</dt><dd id="spoiled">"{watch.tally.spoiled}"</dd></div>
+      <div><dt>"On the mud"</dt><dd id="mud">{words.span(watch.tally.mud_minutes)}</dd></div>
     </dl>
+    <ClockControls/>
+  </header>
+}
+
+view ClockControls() {
+  <div class="controls">
     <div class="segmented" role="group" aria-label="Speed">
       for speed in Speed.all {
         <button
@@ -36,5 +46,13 @@ pub view TopBar() {
         </button>
       }
     </div>
-  </header>
+    <button
+      data-tip="Skip ahead until a skipper wants orders, or two hours at most."
+      data-tip-keys="N"
+      disabled={watch.harbor.is_over()}
+      on.click={watch.skip_to_next_call()}
+    >
+      <Icon name={icons.skip_forward}/>"Next call"
+    </button>
+  </div>
 }
