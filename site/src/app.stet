@@ -7,6 +7,8 @@ import ./helm
 import ./views/boat_card { BoatCard }
 import ./views/chart_table { ChartTable }
 import ./views/fleet_list { FleetList }
+import ./views/new_watch { NewWatch }
+import ./watch
 import ./views/tide_strip { TideStrip }
 import ./views/top_bar { TopBar }
 
@@ -25,6 +27,7 @@ view Page() {
       <TideStrip/>
     </main>
     <aside class="side-panel"><FleetList/><BoatCard/></aside>
+    if watch.sheet == :new_watch { <NewWatch on.close={watch.show_sheet(none)}/> }
     <toasts.ToastList/>
     <tooltips.Tooltips/>
   </div>

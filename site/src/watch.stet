@@ -1,9 +1,10 @@
 // The watch that's being stood: its harbor and its clock.
+import router
 import ./helm
 import ./rules/course { Course }
 import ./rules/tally { Tally }
 import ./rules/tide { Minute }
-import ./survey/layout { Layout }
+import ./survey/layout { Layout, Seed, last_seed }
 import ./survey/survey
 
 // If every skipper is calling already there'll be no next call, and a skip mustn't lose the watch.
@@ -15,13 +16,31 @@ pub table Speed | label: Str | minutes_per_second: F64 {
   fast          | "Fast"     | 30.0
 }
 
-pub var layout = Layout(1)
+pub var layout = Layout(seed_in_address() else 1)
 pub var harbor = survey.open_harbor(@layout)
 pub var speed = Speed.paused
 pub live tally = Tally(@harbor.boats)
 
 // The part of a minute that has passed since the last tick.
 pub var spare_minutes = 0.0
+
+// The clock waits while one of these covers the chart.
+pub type Sheet = | new_watch
+pub var sheet: Sheet? = none
+
+pub fn show_sheet(chosen: Sheet?) { @sheet = chosen }
+
+fn seed_in_address() -> Seed? { Seed.of(try (try router.query("chart")).to_int()) }
+pub fn random_seed() -> Seed { 1 + Random.below(last_seed) }
+
+pub fn begin(seed: Seed) {
+  @layout = Layout(seed)
+  @harbor = survey.open_harbor(@layout)
+  @speed = :paused
+  @spare_minutes = 0.0
+  helm.choose(0)
+  router.replace("/?chart={seed}")
+}
 
 pub fn set_speed(chosen: Speed) { @speed = chosen }
 
@@ -45,7 +64,10 @@ pub fn skip_to_next_call() {
 }
 
 task keep_time {
-  run while @speed != :paused and not @harbor.is_over() and not helm.holds_the_clock
+  run while @speed != :paused
+    and not @harbor.is_over()
+    and not helm.holds_the_clock
+    and @sheet is none
 
   var last_frame = await Window.next_frame()
   loop {

@@ -4,7 +4,8 @@ import ../rules/chart { Berth, Quay }
 import ../rules/point { chart_height }
 import ../vector { Vector }
 
-pub type Seed = Int where 1 <= it <= 9999
+pub const last_seed = 9999
+pub type Seed = Int where 1 <= it <= last_seed, "Choose a number from 1 to 9999."
 
 // The harbor is an oval basin, with the sea to its west.
 pub const basin_center = Vector(715.0, 400.0)

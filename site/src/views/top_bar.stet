@@ -54,5 +54,12 @@ view ClockControls() {
     >
       <Icon name={icons.skip_forward}/>"Next call"
     </button>
+    <button
+      class="ghost"
+      data-tip="Start again, or change charts."
+      on.click={watch.show_sheet(:new_watch)}
+    >
+      <Icon name={icons.map}/>"Chart {watch.layout.seed}"
+    </button>
   </div>
 }
