@@ -9,6 +9,7 @@ import ./views/chart_table { ChartTable }
 import ./views/fleet_list { FleetList }
 import ./views/new_watch { NewWatch }
 import ./watch
+import ./views/report { Report }
 import ./views/tide_strip { TideStrip }
 import ./views/top_bar { TopBar }
 
@@ -27,7 +28,12 @@ view Page() {
       <TideStrip/>
     </main>
     <aside class="side-panel"><FleetList/><BoatCard/></aside>
-    if watch.sheet == :new_watch { <NewWatch on.close={watch.show_sheet(none)}/> }
+    if watch.sheet is some(sheet) {
+      match sheet {
+        :new_watch => <NewWatch on.close={watch.show_sheet(none)}/>
+        :report => <Report on.close={watch.show_sheet(none)}/>
+      }
+    }
     <toasts.ToastList/>
     <tooltips.Tooltips/>
   </div>

@@ -1,6 +1,7 @@
 // The watch that's being stood: its harbor and its clock.
 import router
 import ./helm
+import ./logbook
 import ./rules/course { Course }
 import ./rules/tally { Tally }
 import ./rules/tide { Minute }
@@ -25,7 +26,7 @@ pub live tally = Tally(@harbor.boats)
 pub var spare_minutes = 0.0
 
 // The clock waits while one of these covers the chart.
-pub type Sheet = | new_watch
+pub type Sheet = new_watch | report
 pub var sheet: Sheet? = none
 
 pub fn show_sheet(chosen: Sheet?) { @sheet = chosen }
@@ -38,6 +39,7 @@ pub fn begin(seed: Seed) {
   @harbor = survey.open_harbor(@layout)
   @speed = :paused
   @spare_minutes = 0.0
+  @sheet = none
   helm.choose(0)
   router.replace("/?chart={seed}")
 }
@@ -53,6 +55,11 @@ pub fn dump_crates(id: Int) { @harbor.dump_crates(id) }
 fn pass_minute() -> Bool {
   were_calling = @harbor.boats.map(boat => boat.needs_orders())
   @harbor.tick()
+  if @harbor.is_over() {
+    logbook.enter(@layout.seed, @tally.score())
+    @sheet = :report
+  }
+
   were_calling != @harbor.boats.map(boat => boat.needs_orders())
 }
 

@@ -6,14 +6,9 @@ import ../watch
 pub view NewWatch(on.close) {
   var seed: Seed? = watch.layout.seed
 
-  fn begin(chosen: Seed?) {
-    watch.begin(chosen else return)
-    on.close()
-  }
-
   <dialog.Dialog aria-label="Start a new watch" on.close={on.close()}>
     <h2>"Start a new watch"</h2>
-    <form on.submit={begin(@seed)}>
+    <form on.submit={watch.begin(@seed else return)}>
       <label>
         "Chart number"
         <input inputmode="numeric" value={edit @seed}/>
@@ -21,7 +16,7 @@ pub view NewWatch(on.close) {
       </label>
       <footer>
         <button type="button" class="ghost" on.click={on.close()}>"Keep this watch"</button>
-        <button type="button" on.click={begin(watch.random_seed())}>"Surprise me"</button>
+        <button type="button" on.click={watch.begin(watch.random_seed())}>"Surprise me"</button>
         <button class="primary" disabled={@seed is none}>"Start"</button>
       </footer>
     </form>

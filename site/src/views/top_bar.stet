@@ -46,14 +46,17 @@ view ClockControls() {
         </button>
       }
     </div>
-    <button
-      data-tip="Skip ahead until a skipper wants orders, or two hours at most."
-      data-tip-keys="N"
-      disabled={watch.harbor.is_over()}
-      on.click={watch.skip_to_next_call()}
-    >
-      <Icon name={icons.skip_forward}/>"Next call"
-    </button>
+    if watch.harbor.is_over() {
+      <button class="primary" on.click={watch.show_sheet(:report)}>"Report"</button>
+    } else {
+      <button
+        data-tip="Skip ahead until a skipper wants orders, or two hours at most."
+        data-tip-keys="N"
+        on.click={watch.skip_to_next_call()}
+      >
+        <Icon name={icons.skip_forward}/>"Next call"
+      </button>
+    }
     <button
       class="ghost"
       data-tip="Start again, or change charts."
