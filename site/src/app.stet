@@ -7,6 +7,7 @@ import ./helm
 import ./views/boat_card { BoatCard }
 import ./views/chart_table { ChartTable }
 import ./views/fleet_list { FleetList }
+import ./views/help { Help }
 import ./views/new_watch { NewWatch }
 import ./watch
 import ./views/report { Report }
@@ -30,6 +31,7 @@ view Page() {
     <aside class="side-panel"><FleetList/><BoatCard/></aside>
     if watch.sheet is some(sheet) {
       match sheet {
+        :help => <Help on.close={watch.show_sheet(none)}/>
         :new_watch => <NewWatch on.close={watch.show_sheet(none)}/>
         :report => <Report on.close={watch.show_sheet(none)}/>
       }

@@ -77,3 +77,13 @@ test "keys can't skip time or give orders under the pen" {
   tab.pointer_up()
   expect text_of(tab, "#clock") == "06:00" and doing(tab, "kittiwake") == "Bound for an anchorage"
 }
+
+test "the first screen says what to do, and the help keeps its keys from the boats" {
+  tab = open_desk()
+  expect tab.is_visible("Drag a course from Kittiwake to Market Quay or Deep Pier.")
+  tab.click("How to play")
+  expect tab.is_visible("To Deep Pier")
+  press(tab, "d")
+  tab.click("Aye aye")
+  expect doing(tab, "kittiwake") == "Needs a berth"
+}

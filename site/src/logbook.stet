@@ -10,7 +10,9 @@ Logbook is Json
 
 live logbook = storage.slot("logbook", Logbook {})
 
-pub fn best_on(chart: Int) -> Int? { @logbook.value.bests.first_where(best => best.chart == chart)?.score }
+pub fn best_on(chart: Int) -> Int? {
+  @logbook.value.bests.first_where(best => best.chart == chart)?.score
+}
 
 pub fn enter(chart: Int, score: Int) { @logbook.change(it => it.add(chart, score)) }
 

@@ -26,7 +26,7 @@ pub live tally = Tally(@harbor.boats)
 pub var spare_minutes = 0.0
 
 // The clock waits while one of these covers the chart.
-pub type Sheet = new_watch | report
+pub type Sheet = help | new_watch | report
 pub var sheet: Sheet? = none
 
 pub fn show_sheet(chosen: Sheet?) { @sheet = chosen }

@@ -3,6 +3,7 @@ import browser
 import ../draw/lens { Lens }
 import ../draw/painter { Painter, Scene }
 import ../helm
+import ../hints
 import ../rules/forecast
 import ../rules/point { Point }
 import ../rules/sketch { boat_near }
@@ -40,8 +41,14 @@ pub view ChartTable() {
     on.pointercancel={if event.id == @pointer { helm.drop_gesture() }}
     on.mount={await animate(element)}
   ></canvas>
+  <Banner/>
+}
+
+view Banner() {
   if helm.minutes_ahead > 0 {
     <p class="banner">"Looking ahead to {words.clock(helm.shown.minute)}"</p>
+  } else if hints.hint_for(watch.harbor, watch.speed == :paused) is some(hint) {
+    <p class="banner" role="status">{hint}</p>
   }
 }
 

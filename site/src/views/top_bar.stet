@@ -35,6 +35,7 @@ view ClockControls() {
       for speed in Speed.all {
         <button
           aria-label={speed.label}
+          data-tip={speed.label}
           aria-pressed={watch.speed == speed}
           on.click={watch.set_speed(speed)}
         >
@@ -63,6 +64,14 @@ view ClockControls() {
       on.click={watch.show_sheet(:new_watch)}
     >
       <Icon name={icons.map}/>"Chart {watch.layout.seed}"
+    </button>
+    <button
+      class="ghost icon"
+      aria-label="How to play"
+      data-tip="How to play"
+      on.click={watch.show_sheet(:help)}
+    >
+      <Icon name={icons.circle_question_mark}/>
     </button>
   </div>
 }

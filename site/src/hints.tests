@@ -1,0 +1,22 @@
+import ./rules/samples { at, deep_chart, harbor_with, run_until, send }
+
+test "the hints follow the first boat round, and then stop" {
+  var harbor = harbor_with(deep_chart(), 1)
+  var hints = List<Text?>()
+  for (target, until) in [(at(300, 134), 100), (at(900, 134), 250), (at(0, 300), 1000)] {
+    hints.push(hint_for(harbor, true))
+    send(edit harbor, 0, target)
+    hints.push(hint_for(harbor, true))
+    run_until(edit harbor, until)
+  }
+
+  expect hints == [
+    "Drag a course from Kittiwake to Market Quay or Deep Pier.",
+    "Now press Play, or skip to the next call.",
+    "Kittiwake rides higher now. Take her to the Fuel Jetty.",
+    none,
+    "Draw Kittiwake out to the open sea, for another catch.",
+    none,
+  ]
+  expect harbor.boats[0].needs_orders() and hint_for(harbor, true) is none
+}
