@@ -83,3 +83,16 @@ pub fn draw_gulls(pen: Pen, over: Vector, seconds: F64) {
     })
   }
 }
+
+// Crates swing ashore from a boat that's unloading, and drums swing aboard one that's refueling.
+pub fn draw_cargo(pen: Pen, deck: Vector, quayside: Vector, is_fuel: Bool, seconds: F64) {
+  share = (seconds * 1.2).floor_mod(1.0)
+  if is_fuel {
+    disc(pen, quayside.toward(deck, share), 4.4, "#fff")
+    disc(pen, quayside.toward(deck, share), 3.4, "#8d2f24")
+  } else {
+    spot = deck.toward(quayside, share)
+    block(pen, spot.x - 4.0, spot.y - 4.0, 8.0, 8.0, "#fff")
+    block(pen, spot.x - 3.0, spot.y - 3.0, 6.0, 6.0, "#33658a")
+  }
+}

@@ -13,6 +13,8 @@ import ./lens { Lens }
 import ./pose { Pose }
 import ./shapes { Pen }
 import ./tags { Tag }
+import ./town
+import ./weather
 
 // What a frame shows. It's a share of the way through the minute from `harbor` to `next`.
 pub data Scene {
@@ -46,7 +48,7 @@ pub fn Painter.suits(self, lens: Lens, layout: Layout) -> Bool {
 
 pub fn Painter.paint(edit self, scene: Scene, elapsed_seconds: F64) {
   harbor = scene.harbor
-  @seconds += elapsed_seconds
+  if not Window.matches_media("(prefers-reduced-motion: reduce)") { @seconds += elapsed_seconds }
   for id, edit pose in @poses {
     target =
       Pose(harbor.boats[id], scene.next.boats[id], scene.share, harbor.chart.value, pose.heading)
@@ -56,10 +58,18 @@ pub fn Painter.paint(edit self, scene: Scene, elapsed_seconds: F64) {
   chosen = harbor.boats[scene.chosen]
   draft = if chosen.is_home() { some(chosen.draft()) } else { none }
   @backdrop.draw(@pen, @layout, harbor.chart.value, harbor.level(), draft)
+  @draw_weather(harbor)
   for boat in harbor.boats { courses.draw_orders(@pen, boat) }
   courses.draw_track(@pen, scene.track)
   for id in 0..harbor.boats.size { @draw_boat(scene, id) }
   tags.draw(@pen, @lens, @boat_tags(harbor) + forecast_tags(scene), @poses.map(pose => pose.spot))
+}
+
+fn Painter.draw_weather(self, harbor: Harbor) {
+  weather.draw_wavelets(@pen, harbor, @seconds)
+  lamps = @poses.map(pose => pose.spot) + @layout.docks.map(dock => dock.offing(-45.0))
+  lighthouse = town.lighthouse(@layout, harbor.chart.seabed)
+  weather.draw_night(@pen, weather.darkness(harbor.minute), lamps, lighthouse, @seconds)
 }
 
 fn Painter.draw_boat(self, scene: Scene, id: Int) {
@@ -74,6 +84,11 @@ fn Painter.draw_boat(self, scene: Scene, id: Int) {
   if scene.next.boats[id].position != boat.position { motion = :sailing }
   if scene.harbor.is_aground(id) { motion = :aground }
   shapes.placed(@pen, pose.spot, pose.heading, () => boats.draw(@pen, boat, motion, @seconds))
+  if boat.place is :moored(berth, _) and boat.is_working() {
+    quayside = @layout.dock(berth).offing(-16.0)
+    boats.draw_cargo(@pen, pose.spot, quayside, berth.sells_fuel, @seconds + F64(id) * 0.3)
+  }
+
   if boat.hold.aboard > 0 and scene.harbor.minute >= boat.ice_until {
     boats.draw_gulls(@pen, pose.spot, @seconds)
   }

@@ -81,7 +81,7 @@ pub fn Layout.new(seed: Seed) -> Layout {
   }
 }
 
-pub fn Layout.quay(self, berth: Berth) -> Quay { @docks[Int(berth)].quay }
+pub fn Layout.dock(self, berth: Berth) -> Dock { @docks[Int(berth)] }
 
 // The spot that's so many meters straight out from the wall.
 pub fn Dock.offing(self, meters: F64) -> Vector { @quay.wall + @quay.outward * meters }

@@ -22,9 +22,9 @@ pub fn open_harbor(layout: Layout) -> Harbor {
       terrain.height(layout, Vector(F64(x), F64(y))).round().to_int_clamped(-2000, 2000)
     }),
     tide: Tide(340 + rng.below(40), 470 + rng.below(50)),
-    market: layout.quay(:market),
-    pier: layout.quay(:pier),
-    jetty: layout.quay(:jetty),
+    market: layout.dock(:market).quay,
+    pier: layout.dock(:pier).quay,
+    jetty: layout.dock(:jetty).quay,
   }
 
   Harbor(chart, Vessel.all.map(vessel => (vessel, timetable(edit rng, Int(vessel)))))
