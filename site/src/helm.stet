@@ -23,6 +23,7 @@ pub live can_order = @boat.is_home() and not watch.harbor.is_over() and not @is_
 pub live can_cancel = @can_order and @boat.orders is not none
 pub live can_hurry = @can_cancel and not @boat.is_due_to_move(watch.harbor.minute)
 
+// Waiting can't help with a grounding on the spot where she'd wait.
 pub live can_wait =
   @can_order and @track.any(fix => fix.is_stuck_on_passage() and fix.position != @boat.position)
 

@@ -4,13 +4,14 @@ import ./rules/point { Point }
 import ./rules/tide { Minute }
 import ./words
 
-pub type Kind = departure | arrival | finished | grounding | trapped | spoilage
+// `drying` is a grounding that only comes if she's left lying idle.
+pub type Kind = departure | arrival | finished | grounding | drying | no_room | trapped | spoilage
 
 // `brief` is for a tag on the chart, at `position`.
 pub data Prospect { minute: Minute, position: Point, kind: Kind, brief: Text, rest: Text }
 
 pub fn Prospect.text(self) -> Text { @brief + @rest }
-pub fn Prospect.is_trouble(self) -> Bool { @kind is :grounding | :trapped | :spoilage }
+pub fn Prospect.is_trouble(self) -> Bool { @kind is not :departure | :arrival | :finished }
 
 // What will happen along a track, in order.
 pub fn prospects(fixes: [Fix]) -> List<Prospect> {
@@ -29,6 +30,10 @@ fn at_fix(fix: Fix, kind: Kind, brief: Str, rest: Str = "") -> Prospect {
 }
 
 fn change(before: Fix, fix: Fix) -> Prospect? {
+  if fix.is_standing_off and not before.is_standing_off {
+    return at_fix(fix, :no_room, "No room", rest: " until a boat casts off")
+  }
+
   match (before.place, fix.place) {
     (:moored(_, _), :open_water) => at_fix(fix, :departure, "Casts off")
     (:open_water, :at_sea(_)) => at_fix(fix, :arrival, "Puts to sea")
@@ -60,10 +65,10 @@ fn groundings(fixes: [Fix]) -> List<Prospect> {
   stages.values().map(aground => {
     is_cut_short = last.is_aground and aground[aground.size - 1].minute == last.minute - 1
     span = words.span(aground.size) + if is_cut_short { " or more" } else { "" }
-    if aground[0].has_orders {
+    if aground[0].has_orders or aground[0].is_working {
       at_fix(aground[0], :grounding, "Aground for {span}")
     } else {
-      at_fix(aground[0], :grounding, "Aground if she stays", rest: ", for {span}")
+      at_fix(aground[0], :drying, "Aground if she stays", rest: ", for {span}")
     }
   })
 }

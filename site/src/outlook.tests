@@ -32,3 +32,16 @@ test "the inner boat is warned that she'll be trapped, and the outer one that sh
   expect lines(harbor, 0)[2] == "07:16 Trapped until the boats outside cast off"
   expect lines(harbor, 1) == ["06:13 Ties up at Market Quay, outside 1 boat", "07:12 Hold empty"]
 }
+
+test "a fourth boat is warned that the raft will be full" {
+  var harbor = harbor_with(deep_chart(), 4)
+  for id in 0..4 { send(edit harbor, id, at(300, 134)) }
+  expect lines(harbor, 3)[0] == "06:13 No room until a boat casts off"
+}
+
+test "a berth that will dry under an idle boat is told apart from a grounding" {
+  var harbor = harbor_with(chart_with((_, _) => 0), 1)
+  send(edit harbor, 0, at(300, 134))
+  expect prospects(forecast.track(harbor, 0)).map(prospect => prospect.kind)
+    == [:arrival, :finished, :drying]
+}

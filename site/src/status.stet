@@ -39,7 +39,7 @@ pub fn status_of(harbor: Harbor, id: Int) -> Status {
   }
 
   if boat.needs_orders() { return Status { tone: :calling, brief: need(boat) } }
-  Status { tone: :busy, brief: errand(harbor, boat) }
+  Status { tone: :busy, brief: errand(harbor, id) }
 }
 
 pub fn outer_neighbors(harbor: Harbor, id: Int) -> Text {
@@ -52,17 +52,13 @@ fn need(boat: Boat) -> Str {
   if boat.fuel < full_tanks { "Needs fuel" } else { "Ready for sea" }
 }
 
-fn errand(harbor: Harbor, boat: Boat) -> Text {
-  orders = boat.orders else panic("a boat with no orders is at work or calling")
+fn errand(harbor: Harbor, id: Int) -> Text {
+  orders = harbor.boats[id].orders else panic("a boat with no orders is at work or calling")
   if orders.start is :from(start) and harbor.minute < start {
     return "Waiting for water until {words.clock(start)}"
   }
 
-  is_there = orders.progress == orders.course.minutes()
-  if is_there and orders.goal is :berth(berth) and harbor.free_slot(berth) is none {
-    return "Waiting for room at {berth.title}"
-  }
-
+  if harbor.is_standing_off(id) { return "Waiting for room at {goal_name(orders.goal)}" }
   "Bound for {goal_name(orders.goal)}"
 }
 

@@ -113,7 +113,7 @@ fn Painter.boat_tags(self, harbor: Harbor) -> List<Tag> {
 
 fn forecast_tags(scene: Scene) -> List<Tag> {
   ahead = scene.prospects.filter(
-    it => it.minute > scene.harbor.minute and it.kind is :grounding | :arrival
+    it => it.minute > scene.harbor.minute and it.kind is :grounding | :arrival | :no_room
   )
   ahead.map(prospect => Tag {
     spot: prospect.position.vector(),

@@ -15,6 +15,7 @@ pub data Fix {
   draft: Int,
   is_aground: Bool,
   is_trapped: Bool,
+  is_standing_off: Bool,
   is_working: Bool,
   has_orders: Bool,
   spoiled: Int,
@@ -29,6 +30,7 @@ pub fn fix_of(harbor: Harbor, id: Int) -> Fix {
     draft: boat.draft(),
     is_aground: harbor.is_aground(id),
     is_trapped: harbor.is_trapped(id),
+    is_standing_off: harbor.is_standing_off(id),
     is_working: boat.is_working(),
     has_orders: boat.orders is not none,
     spoiled: boat.hold.spoiled,
@@ -74,7 +76,7 @@ pub fn harbor_at(harbor: Harbor, minute: Minute) -> Harbor {
 
 // Whether she grounds between one end of her course and the other.
 pub fn Fix.is_stuck_on_passage(self) -> Bool {
-  @is_aground and @has_orders and @place == :open_water
+  @is_aground and @has_orders and @place == :open_water and not @is_standing_off
 }
 
 // The first time, on a ten-minute mark, at which she could start and sail her course without

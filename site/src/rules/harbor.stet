@@ -71,6 +71,13 @@ pub fn Harbor.free_slot(self, berth: Berth) -> Slot? {
   Slot.of(next)
 }
 
+// Whether she has come to a berth and found its raft full.
+pub fn Harbor.is_standing_off(self, id: Int) -> Bool {
+  orders = @boats[id].orders else return false
+  :berth(berth) = orders.goal else return false
+  orders.progress == orders.course.minutes() and @free_slot(berth) is none
+}
+
 // How many slots of this berth there are from the wall to the boat's outer side.
 fn width_of_raft(boat: Boat, berth: Berth) -> Int {
   if boat.place is :moored(her_berth, slot) and her_berth == berth { slot + 1 } else { 0 }

@@ -20,8 +20,9 @@ pub view BoatCard() {
         depth={watch.harbor.chart.depth(helm.boat.position, minute)}
         minute={minute}
       />
+      <h3>"Drag a course, or have the pilot take her"</h3>
       <OrderButtons/>
-      <Outlook/>
+      if not watch.harbor.is_over() { <Outlook/> }
     } else {
       <p>"She’s out on the fishing grounds."</p>
     }
