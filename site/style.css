@@ -66,12 +66,16 @@ body { background: var(--night); }
 #chart.can-grab { cursor: grab; }
 #chart.drawing { cursor: crosshair; }
 
+/* The banner sits in the chart's northeast corner, which is always land. */
 .banner {
   position: absolute;
   top: max(0.6rem, 50cqh - 33.33cqw + 0.6rem);
+  right: max(0.6rem, 50cqw - 75cqh + 0.6rem);
+  max-width: 16rem;
   margin: 0;
-  padding: 0.3rem 0.9rem;
-  border-radius: 1rem;
+  padding: 0.5rem 0.8rem;
+  border-left: 4px solid var(--gold);
+  border-radius: 7px;
   background: var(--night);
   font-weight: 600;
   pointer-events: none;

@@ -14,13 +14,12 @@ pub fn draw(pen: Pen, lens: Lens, layout: Layout) {
   draw_open_sea(pen, lens)
   for spot in buoys(layout) {
     disc(pen, spot + Vector(1.0, 1.5), 4.0, "rgb(0 20 40 / 0.25)")
-    disc(pen, spot, 3.6, "#d8452f")
-    disc(pen, spot, 1.4, "#fff")
+    disc(pen, spot, 3.6, "#f5c542")
+    disc(pen, spot, 1.4, "#23313a")
   }
 
   for dock in layout.docks {
     shapes.placed(pen, dock.quay.wall, dock.quay.outward.angle(), () => draw_quay(pen, dock))
-    shapes.upright(pen, lens, dock.offing(-60.0), () => draw_signboard(pen, dock.berth.title))
   }
 
   shapes.upright(pen, lens, layout.mouth + Vector(20.0, 0.0), () => {
@@ -91,6 +90,15 @@ fn draw_crane(pen: Pen) {
 
   disc(pen, Vector(-14.0, -44.0), 8.0, "#3a4048")
   shapes.line(pen, [Vector(-17.0, -50.0), Vector(-1.0, -16.0)], "#f2b632", 4.0)
+}
+
+pub fn signboard_of(dock: Dock) -> Vector { dock.offing(-58.0) }
+
+// These are drawn apart from the rest, so that the night doesn't dim them.
+pub fn draw_signboards(pen: Pen, lens: Lens, layout: Layout) {
+  for dock in layout.docks {
+    shapes.upright(pen, lens, signboard_of(dock), () => draw_signboard(pen, dock.berth.title))
+  }
 }
 
 // A name is set a word to a line, so that it fits on the land behind its quay.

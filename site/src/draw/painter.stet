@@ -10,6 +10,7 @@ import ./backdrop { Backdrop }
 import ./boats { Motion }
 import ./courses
 import ./lens { Lens }
+import ./marks
 import ./pose { Pose }
 import ./shapes { Pen }
 import ./tags { Tag }
@@ -59,10 +60,12 @@ pub fn Painter.paint(edit self, scene: Scene, elapsed_seconds: F64) {
   draft = if chosen.is_home() { some(chosen.draft()) } else { none }
   @backdrop.draw(@pen, @layout, harbor.chart.value, harbor.level(), draft)
   @draw_weather(harbor)
+  marks.draw_signboards(@pen, @lens, @layout)
   for boat in harbor.boats { courses.draw_orders(@pen, boat) }
   courses.draw_track(@pen, scene.track)
   for id in 0..harbor.boats.size { @draw_boat(scene, id) }
-  tags.draw(@pen, @lens, @boat_tags(harbor) + forecast_tags(scene), @poses.map(pose => pose.spot))
+  keep_clear = @poses.map(pose => pose.spot) + @layout.docks.map(marks.signboard_of)
+  tags.draw(@pen, @lens, @boat_tags(harbor) + forecast_tags(scene), keep_clear)
 }
 
 fn Painter.draw_weather(self, harbor: Harbor) {

@@ -17,8 +17,8 @@ table colors_of(tone: Tone) -> (Str, Str) {
   else     => ("rgb(11 28 40 / 0.82)", "#f6ecd4")
 }
 
-// Earlier tags get the first choice of where to sit. None covers a spot that's in `boats`.
-pub fn draw(pen: Pen, lens: Lens, tags: [Tag], boats: [Vector]) {
+// Earlier tags get the first choice of where to sit. None covers a spot that's in `keep_clear`.
+pub fn draw(pen: Pen, lens: Lens, tags: [Tag], keep_clear: [Vector]) {
   sharpness = F64(pen.canvas.width) / lens.width
   font_size = (14.0 * lens.scale()).clamp(10.0, 14.0)
   pen.set_transform(sharpness, 0, 0, sharpness, 0, 0)
@@ -26,9 +26,13 @@ pub fn draw(pen: Pen, lens: Lens, tags: [Tag], boats: [Vector]) {
   pen.text_align = :center
   pen.text_baseline = :middle
 
-  boat_size = 38.0 * lens.scale()
-  var taken =
-    boats.map(spot => Plate { center: lens.to_screen(spot), width: boat_size, height: boat_size })
+  clearing = 44.0 * lens.scale()
+  var taken = keep_clear.map(spot => Plate {
+    center: lens.to_screen(spot),
+    width: clearing,
+    height: clearing,
+  })
+
   for tag in tags {
     width = pen.measure_text(tag.text).width + 24.0
     plate = find_room(

@@ -37,7 +37,7 @@ expect darkness(0) == 0.0 and darkness(6 * 60) == 0.0 and darkness(18 * 60) == 1
 pub fn draw_night(pen: Pen, dark: F64, lamps: [Vector], lighthouse: Vector, seconds: F64) {
   if dark == 0.0 { return }
   pen.global_alpha = dark
-  shapes.block(pen, 0.0, 0.0, F64(chart_width), F64(chart_height) + 2.0, "rgb(10 18 62 / 0.52)")
+  shapes.block(pen, 0.0, 0.0, F64(chart_width), F64(chart_height) + 2.0, "rgb(10 18 62 / 0.46)")
   for lamp in lamps { glow(pen, lamp, 62.0, 0.0, tau) }
   glow(pen, lighthouse, 34.0, 0.0, tau)
   for beam in [seconds * 0.6, seconds * 0.6 + pi] {

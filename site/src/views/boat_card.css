@@ -11,7 +11,7 @@
 }
 
 header { display: flex; align-items: baseline; justify-content: space-between; }
-h2 { margin: 0; font-size: 1.3rem; }
+h2 { margin: 0; font: 700 1.4rem/1.2 var(--font-heading); }
 h3 { margin: 0.2rem 0 0; font: 0.7rem var(--font-sans); letter-spacing: 0.06em; text-transform: uppercase; }
 h3, p { color: var(--faint); }
 p { margin: 0; }

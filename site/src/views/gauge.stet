@@ -41,7 +41,7 @@ view Section(boat: Boat, depth: Int) {
   surface = bottom - F64(max(depth, 0)) * pixels_per_cm
 
   <svg viewBox="0 -10 310 88" role="img" aria-label="Her hull, the water and the bottom">
-    <rect x="108" y={deck - 11.0} width="26" height="12" rx="2" fill="#f6ecd4"/>
+    <rect x="108" y={deck - 11.0} width="26" height="12" rx="2" fill="#fff"/>
     <rect x="122" y={deck - 8.0} width="9" height="4" fill="#33658a"/>
     for index in 0..boat.hold.aboard.ceil_div(4) {
       <rect
@@ -49,14 +49,14 @@ view Section(boat: Boat, depth: Int) {
         y={deck - 5.0 * F64(1 + index / 6)}
         width="9"
         height="4.4"
-        fill="#bcd7e6"
+        fill="#33658a"
       />
     }
     <path
       d="M 96 {deck} L 205 {deck} L 226 {deck - 4.0} Q 218 {keel} 194 {keel} L 110 {keel} Q 98 {keel} 96 {deck}"
       fill={boat.vessel.color}
     />
-    <rect y={surface} width="310" height={bottom - surface} fill="#3fa7c4" opacity="0.55"/>
+    <rect y={surface} width="310" height={bottom - surface} fill="#1f8fb8" opacity="0.5"/>
     <rect y={bottom} width="310" height="80" fill="#b39a6e"/>
   </svg>
 }

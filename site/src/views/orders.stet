@@ -43,7 +43,11 @@ pub view OrderButtons() {
       disabled={not helm.can_dump}
       on.click={helm.dump_crates()}
     >
-      "Dump {helm.crates_to_dump.with_noun("crate", "crates")}"
+      if helm.crates_to_dump == 0 {
+        "Dump crates"
+      } else {
+        "Dump {helm.crates_to_dump.with_noun("crate", "crates")}"
+      }
     </button>
   </div>
 }
