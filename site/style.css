@@ -87,3 +87,28 @@ body { background: var(--night); }
 .tone-busy { --tone: var(--cream); }
 .tone-calling { --tone: var(--gold); }
 .tone-trouble { --tone: var(--alarm); }
+
+/* On a narrow screen the parts are stacked, and the page scrolls. */
+@media (max-width: 56rem) {
+  .office { display: flex; flex-direction: column; height: auto; padding: 0.5rem; }
+  .top-bar { justify-content: space-between; gap: 0.3rem 1rem; }
+  .top-bar h1 { font-size: 1.25rem; }
+  .figures { flex-basis: 100%; flex-wrap: wrap; justify-content: space-between; gap: 0 0.5rem; order: 1; }
+  .chart-frame { container-type: normal; }
+  #chart { width: min(100%, 135dvh); }
+  .banner { position: static; width: 100%; max-width: none; margin-top: 0.4rem; background: var(--panel); }
+  .side-panel { flex-direction: column-reverse; overflow: visible; }
+}
+
+@media (min-width: 36rem) and (max-width: 56rem) {
+  .side-panel { display: grid; grid-template-columns: 1fr 1fr; }
+}
+
+/* On a phone the chart is turned, with the sea at the top. */
+@media (max-width: 36rem) and (orientation: portrait) {
+  #chart { width: min(100%, 44svh); aspect-ratio: 2 / 3; }
+  .controls { flex: 1 1 100%; flex-wrap: wrap; justify-content: space-between; gap: 0.1rem; }
+  .controls button { padding-inline: 0.5rem; }
+  .figures dt { font-size: 0.6rem; letter-spacing: 0; }
+  .figures dd { font-size: 0.85rem; }
+}

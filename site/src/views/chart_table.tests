@@ -1,7 +1,7 @@
-import test_tabs { TestColor, becomes_true, css, wait }
+import test_tabs { TestColor, becomes_true, css, open_blank_tab, wait }
 import ../desk {
-  anchorage, color_at, deep_pier, doing, draw, market_quay, open_desk, start_drawing, text_of,
-  the_bar,
+  anchorage, color_at, deep_pier, doing, draw, kittiwake_red, market_quay, open_desk, start_drawing,
+  text_of, the_bar,
 }
 import ../rules/point { Point }
 import ../survey/layout { Layout }
@@ -64,4 +64,26 @@ test "the preview marks where a short cut grounds, and she grounds at the minute
   tab.set_frame_rate(7)
   expect becomes_true(20s, () => doing(tab, "kittiwake") == "Aground")
   expect text_of(tab, "#clock") == "06:{minute}"
+}
+
+test "on a phone the chart is turned to fit, and a finger draws the course" {
+  tab = open_blank_tab()
+  tab.add_touch_screen()
+  tab.resize(390, 800)
+  tab.visit("/")
+  tab.set_frame_rate(4)
+  wait(500ms)
+  expect not tab.overflows_horizontally(css("html"))
+
+  // East is down the screen, and south is to the left.
+  chart = css("#chart")
+  scale = tab.bounding_box(chart).height / 1200.0
+  expect tab.color_at(chart, 400.0 * scale, 90.0 * scale) == kittiwake_red
+  tab.finger_down(chart, 400.0 * scale, 105.0 * scale)
+  for (x, y) in [the_bar, (420, 420), deep_pier] {
+    tab.finger_move(chart, F64(800 - y) * scale, F64(x) * scale)
+  }
+
+  tab.finger_up()
+  expect doing(tab, "kittiwake") == "Bound for Deep Pier"
 }

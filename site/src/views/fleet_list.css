@@ -23,3 +23,7 @@ strong { white-space: nowrap; }
 .doing { font-size: 0.78rem; line-height: 1.1; color: var(--tone); }
 .cargo { display: flex; align-items: center; gap: 0.2rem; font-variant-numeric: tabular-nums; }
 .warm { color: var(--alarm); }
+
+@media (max-height: 46rem) and (min-width: 56rem) {
+  button { min-height: 1.5rem; }
+}

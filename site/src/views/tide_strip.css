@@ -16,7 +16,7 @@ polyline { fill: none; stroke: var(--gold); stroke-width: 2; stroke-linejoin: ro
 .watch-end { position: absolute; inset-block: 0; padding: 1.3rem 0.5rem; border-left: 1px dashed var(--faint); font-size: 0.75rem; white-space: nowrap; }
 .due { position: absolute; bottom: 0.4rem; width: 0.9rem; height: 0.8rem; clip-path: polygon(0 0, 100% 50%, 0 100%); }
 
-input { margin: 0; appearance: none; background: none; cursor: ew-resize; outline: none; touch-action: none; }
+input { margin: 0; appearance: none; background: none; cursor: ew-resize; outline: none; touch-action: pan-y; }
 input::-webkit-slider-runnable-track { height: 100%; background: none; }
 input::-webkit-slider-thumb { appearance: none; width: 3px; height: 100%; margin: 0; border: 0; border-radius: 0; background: var(--cream); }
 input::-moz-range-track { background: none; }
