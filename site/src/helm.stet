@@ -6,7 +6,7 @@ import ./rules/forecast
 import ./rules/harbor { Harbor, crates_per_dump }
 import ./rules/pilot
 import ./rules/point { Point }
-import ./rules/sketch { Sketch, aimed_at, boat_near, click_wobble }
+import ./rules/sketch { Sketch, aimed_at, click_wobble }
 import ./rules/tide { watch_minutes }
 import ./watch
 
@@ -60,15 +60,14 @@ pub fn choose(id: Int) {
 
 // Goes on down the fleet list to the next boat that's home.
 pub fn choose_next() {
-  count = watch.harbor.boats.size
-  ids = List.filled_by(count, step => (@chosen + 1 + step) % count)
-  if ids.first_where(id => watch.harbor.boats[id].is_home()) is some(id) { choose(id) }
+  home = watch.harbor.ids_at_home()
+  choose(home.first_where(id => id > @chosen) else home.first() else return)
 }
 
-pub fn press(point: Point, reach: u16) {
+pub fn press(point: Point, grabbed: Int?) {
   drop_gesture()
   if watch.harbor.is_over() { return }
-  if boat_near(watch.harbor, point, reach) is some(id) {
+  if grabbed is some(id) {
     @chosen = id
     @gesture = :drawing(Sketch(watch.harbor, id, point))
   } else {

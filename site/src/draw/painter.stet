@@ -13,7 +13,7 @@ import ./lens { Lens }
 import ./marks
 import ./pose { Pose }
 import ./shapes { Pen }
-import ./tags { Tag }
+import ./tags { Plate, Tag }
 import ./town
 import ./weather
 
@@ -47,7 +47,8 @@ pub fn Painter.suits(self, lens: Lens, layout: Layout) -> Bool {
   @lens == lens and @layout.seed == layout.seed
 }
 
-pub fn Painter.paint(edit self, scene: Scene, elapsed_seconds: F64) {
+// Returns where each boat's tag went, by her id.
+pub fn Painter.paint(edit self, scene: Scene, elapsed_seconds: F64) -> List<(Int, Plate)> {
   harbor = scene.harbor
   if not Window.matches_media("(prefers-reduced-motion: reduce)") { @seconds += elapsed_seconds }
   for id, edit pose in @poses {
@@ -64,8 +65,7 @@ pub fn Painter.paint(edit self, scene: Scene, elapsed_seconds: F64) {
   for boat in harbor.boats { courses.draw_orders(@pen, boat) }
   courses.draw_track(@pen, scene.track)
   for id in 0..harbor.boats.size { @draw_boat(scene, id) }
-  keep_clear = @poses.map(pose => pose.spot) + @layout.docks.map(marks.signboard_of)
-  tags.draw(@pen, @lens, @boat_tags(harbor) + forecast_tags(scene), keep_clear)
+  @draw_tags(scene)
 }
 
 fn Painter.draw_weather(self, harbor: Harbor) {
@@ -97,21 +97,19 @@ fn Painter.draw_boat(self, scene: Scene, id: Int) {
   }
 }
 
-fn Painter.boat_tags(self, harbor: Harbor) -> List<Tag> {
-  var found = List<Tag>()
-  for id, boat in harbor.boats {
-    if not boat.is_home() { continue }
-    status = status_of(harbor, id)
-    text = if status.tone == :busy {
-      boat.vessel.title
-    } else {
-      "{boat.vessel.title} · {status.brief}"
-    }
+fn Painter.draw_tags(self, scene: Scene) -> List<(Int, Plate)> {
+  home = scene.harbor.ids_at_home()
+  names = home.map(id => @name_tag(scene.harbor, id))
+  keep_clear = @poses.map(pose => pose.spot) + @layout.docks.map(marks.signboard_of)
+  plates = tags.draw(@pen, @lens, names + forecast_tags(scene), keep_clear)
+  List.filled_by(home.size, index => (home[index], plates[index]))
+}
 
-    found.push(Tag { spot: @poses[id].spot, text, tone: status.tone, color: boat.vessel.color })
-  }
-
-  found
+fn Painter.name_tag(self, harbor: Harbor, id: Int) -> Tag {
+  vessel = harbor.boats[id].vessel
+  status = status_of(harbor, id)
+  text = if status.tone == :busy { vessel.title } else { "{vessel.title} · {status.brief}" }
+  Tag { spot: @poses[id].spot, text, tone: status.tone, color: vessel.color }
 }
 
 fn forecast_tags(scene: Scene) -> List<Tag> {

@@ -8,7 +8,11 @@ import ./shapes { Pen }
 // `color` is that of the boat that the tag is about.
 pub data Tag { spot: Vector, text: Text, tone: Tone, color: Text }
 
-data Plate { center: Vector, width: F64, height: F64 }
+pub data Plate { center: Vector, width: F64, height: F64 }
+
+pub fn Plate.covers(self, pixel: Vector) -> Bool {
+  overlap(self, Plate { center: pixel, width: 0.0, height: 0.0 })
+}
 
 // The plate's color, and the lettering's.
 table colors_of(tone: Tone) -> (Str, Str) {
@@ -17,8 +21,9 @@ table colors_of(tone: Tone) -> (Str, Str) {
   else     => ("rgb(11 28 40 / 0.82)", "#f6ecd4")
 }
 
-// Earlier tags get the first choice of where to sit. None covers a spot that's in `keep_clear`.
-pub fn draw(pen: Pen, lens: Lens, tags: [Tag], keep_clear: [Vector]) {
+// Returns where each tag went. Earlier ones get the first choice, and none covers a spot that's in
+// `keep_clear`.
+pub fn draw(pen: Pen, lens: Lens, tags: [Tag], keep_clear: [Vector]) -> List<Plate> {
   sharpness = F64(pen.canvas.width) / lens.width
   font_size = (14.0 * lens.scale()).clamp(10.0, 14.0)
   pen.set_transform(sharpness, 0, 0, sharpness, 0, 0)
@@ -43,6 +48,8 @@ pub fn draw(pen: Pen, lens: Lens, tags: [Tag], keep_clear: [Vector]) {
     taken.push(plate)
     draw_plate(pen, plate, tag)
   }
+
+  taken[keep_clear.size..]
 }
 
 // Tries above and below the wanted place, a little further each time.

@@ -51,6 +51,10 @@ pub fn Harbor.is_over(self) -> Bool { @minute == watch_minutes }
 pub fn Harbor.level(self) -> Int { @chart.tide.level(@minute) }
 pub fn Harbor.is_aground(self, id: Int) -> Bool { @boats[id].is_aground(@chart.value, @minute) }
 
+pub fn Harbor.ids_at_home(self) -> List<Int> {
+  List.filled_by(@boats.size, id => Int(id)).filter(id => @boats[id].is_home())
+}
+
 pub fn Harbor.is_trapped(self, id: Int) -> Bool {
   @boats.any(other => lies_outside(other, @boats[id]))
 }

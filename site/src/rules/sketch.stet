@@ -55,9 +55,6 @@ pub fn aimed_at(chart: Chart, point: Point) -> Goal {
 
 // The nearest boat that's within so many meters of a press.
 pub fn boat_near(harbor: Harbor, point: Point, meters: u16) -> Int? {
-  near = List.filled_by(harbor.boats.size, id => Int(id)).filter(id => {
-    harbor.boats[id].is_home() and harbor.boats[id].position.is_within(meters, point)
-  })
-
+  near = harbor.ids_at_home().filter(id => harbor.boats[id].position.is_within(meters, point))
   near.min_by(id => harbor.boats[id].position.vector().distance(point.vector()))
 }

@@ -2,15 +2,18 @@
 import browser
 import ../draw/lens { Lens }
 import ../draw/painter { Painter, Scene }
+import ../draw/tags { Plate }
 import ../helm
 import ../hints
 import ../rules/forecast
 import ../rules/point { Point }
 import ../rules/sketch { boat_near }
 import ../rules/tide { watch_minutes }
+import ../vector { Vector }
 import ../watch
 import ../words
 
+var name_tags: List<(Int, Plate)> = []
 live next_harbor = forecast.harbor_at(helm.shown, min(helm.shown.minute + 1, watch_minutes))
 
 pub view ChartTable() {
@@ -21,11 +24,11 @@ pub view ChartTable() {
   fn press(event: PointerEvent) {
     if event.button != 0 or (helm.is_drawing and event.id != @pointer) { return }
     @pointer = event.id
-    helm.press(point_of(event), reach_of(event))
+    helm.press(point_of(event), boat_under(event))
   }
 
   fn move(event: PointerEvent) {
-    @is_over_a_boat = boat_near(watch.harbor, point_of(event), reach_of(event)) is not none
+    @is_over_a_boat = boat_under(event) is not none
     if helm.is_drawing and event.id == @pointer { helm.drag(point_of(event)) }
   }
 
@@ -56,9 +59,14 @@ fn point_of(event: PointerEvent) -> Point {
   Point.nearest(Lens { width: event.width, height: event.height }.to_chart(event.x, event.y))
 }
 
-// How near a boat a press has to be, in meters. A finger is less exact than a mouse.
-fn reach_of(event: PointerEvent) -> u16 {
-  if event.touch { 60 } else { 42 }
+// A boat can be picked up by her tag too, which is the easier target in a raft.
+fn boat_under(event: PointerEvent) -> Int? {
+  for (id, plate) in @name_tags {
+    if plate.covers(Vector(event.x, event.y)) and watch.harbor.boats[id].is_home() { return id }
+  }
+
+  // A finger is less exact than a mouse.
+  boat_near(watch.harbor, point_of(event), if event.touch { 60 } else { 42 })
 }
 
 fn animate(canvas: HTMLCanvasElement) {
@@ -91,5 +99,5 @@ fn paint(edit painter: Painter, elapsed_seconds: F64) {
     prospects: helm.prospects,
   }
 
-  painter.paint(scene, elapsed_seconds)
+  @name_tags = painter.paint(scene, elapsed_seconds)
 }

@@ -87,3 +87,11 @@ test "on a phone the chart is turned to fit, and a finger draws the course" {
   tab.finger_up()
   expect doing(tab, "kittiwake") == "Bound for Deep Pier"
 }
+
+test "a boat can be dragged by the end of her tag, but not by the water beside it" {
+  tab = open_desk()
+  draw(tab, [(190, 430), the_bar])
+  expect doing(tab, "kittiwake") == "Needs a berth"
+  draw(tab, [(190, 362), the_bar])
+  expect doing(tab, "kittiwake") == "Bound for an anchorage"
+}
