@@ -95,6 +95,15 @@ pub spec fn sails_if_afloat(before: Boat, after: Boat, chart: Chart, minute: Min
   not is_under_way or before.is_aground(chart, minute) or after.position == next
 }
 
+// No crate appears or vanishes while she's home, and none is landed except alongside a fish quay.
+pub spec fn accounts_for_her_crates(before: Boat, after: Boat) -> Bool {
+  is_at_a_crane = after.place is :moored(:market | :pier, _)
+  (after.hold.caught == before.hold.caught or not before.is_home())
+    and (after.hold.landed == before.hold.landed or is_at_a_crane)
+    and after.hold.landed >= before.hold.landed
+    and after.hold.spoiled >= before.hold.spoiled
+}
+
 // Takes her from `minute` to the one after it.
 pub fn Boat.pass_minute(edit self, chart: Chart, minute: Minute, room: Room) {
   claim obeys_the_water(old self, self, chart, minute)

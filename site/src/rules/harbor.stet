@@ -1,5 +1,8 @@
 // The whole harbor: the clock, the boats, and the rafts that they tie up in.
-import ./boat { Boat, Orders, Room, Start, Timetable, obeys_the_water, sails_if_afloat, stays_put }
+import ./boat {
+  Boat, Orders, Room, Start, Timetable, accounts_for_her_crates, obeys_the_water, sails_if_afloat,
+  stays_put,
+}
 import ./chart { Berth, Chart, Slot }
 import ./course { Course }
 import ./fleet { Vessel }
@@ -97,6 +100,7 @@ pub fn Harbor.tick(edit self) {
       and sails_if_afloat(before[id], @boats[id], @chart.value, old @minute)
   }
 
+  claim every id in 0..before.size { accounts_for_her_crates(before[id], @boats[id]) }
   claim inner_boats_wait(before, @boats)
 
   for id in 0..@boats.size {
