@@ -7,6 +7,7 @@ import ./desk {
 with test_tabs
 
 test "the clock waits to be started, runs at the chosen speed, and can be paused" {
+  set_time_limit(2m)
   tab = open_tab("/")
   tab.set_frame_rate(10)
   wait(1s)
@@ -19,6 +20,7 @@ test "the clock waits to be started, runs at the chosen speed, and can be paused
 }
 
 test "the fleet is listed with who's home, and when the rest are due" {
+  set_time_limit(2m)
   tab = open_tab("/")
   expect tab.texts(css(".fleet strong")).size == 7
   expect tab.texts(css("#kittiwake .doing")) == ["Needs a berth"]
@@ -28,12 +30,14 @@ test "the fleet is listed with who's home, and when the rest are due" {
 }
 
 test "the first boat is drawn at her anchorage, and a boat at sea isn't drawn at hers" {
+  set_time_limit(2m)
   tab = open_desk()
   expect color_at(tab, 89, 400) == kittiwake_red
   expect is_water(color_at(tab, 105, 300))
 }
 
 test "a boat can be taken from the sea to the quay, the pump and back by keys alone" {
+  set_time_limit(2m)
   tab = open_desk()
   press(tab, "d n")
   expect doing(tab, "puffin") == "Needs a berth" and text_of(tab, "#clock") == "07:25"
@@ -53,6 +57,7 @@ test "a boat can be taken from the sea to the quay, the pump and back by keys al
 }
 
 test "a boat that's trapped at the pier stays there until the outer one is sent away" {
+  set_time_limit(2m)
   tab = open_desk()
   press(tab, "d n b d")
   tab.click(css("#kittiwake"))
@@ -64,6 +69,7 @@ test "a boat that's trapped at the pier stays there until the outer one is sent 
 }
 
 test "running fast eases off when a skipper calls" {
+  set_time_limit(2m)
   tab = open_desk()
   tab.click("Fast")
   wait(3500ms)
@@ -71,6 +77,7 @@ test "running fast eases off when a skipper calls" {
 }
 
 test "keys can't skip time or give orders under the pen" {
+  set_time_limit(2m)
   tab = open_desk()
   start_drawing(tab, [anchorage, the_bar])
   press(tab, "m n")
@@ -79,6 +86,7 @@ test "keys can't skip time or give orders under the pen" {
 }
 
 test "the first screen says what to do, and the help keeps its keys from the boats" {
+  set_time_limit(2m)
   tab = open_desk()
   expect tab.is_visible("Drag a course from Kittiwake to Market Quay or Deep Pier.")
   tab.click("How to play")

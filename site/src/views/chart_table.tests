@@ -1,4 +1,4 @@
-import test_tabs { TestColor, becomes_true, css, open_blank_tab, wait }
+import test_tabs { BrowserTab, TestColor, becomes_true, css, open_blank_tab, wait }
 import ../desk {
   anchorage, color_at, deep_pier, doing, draw, kittiwake_red, market_quay, open_desk, start_drawing,
   text_of, the_bar,
@@ -10,6 +10,7 @@ import ../survey/survey
 with test_tabs
 
 test "a boat follows the course that's drawn, and ties up where it ends" {
+  set_time_limit(2m)
   tab = open_desk()
   draw(tab, [anchorage, the_bar, (420, 420), deep_pier])
   expect doing(tab, "kittiwake") == "Bound for Deep Pier"
@@ -19,6 +20,7 @@ test "a boat follows the course that's drawn, and ties up where it ends" {
 }
 
 test "the clock stands still while the pen is down, and Escape drops the line" {
+  set_time_limit(2m)
   tab = open_desk()
   tab.click("Play")
   start_drawing(tab, [anchorage, the_bar])
@@ -31,6 +33,7 @@ test "the clock stands still while the pen is down, and Escape drops the line" {
 }
 
 test "a click on a quay sends the chosen boat, unless she's at sea or the click was a drag" {
+  set_time_limit(2m)
   tab = open_desk()
   draw(tab, [the_bar, market_quay])
   tab.click(css("#wren"))
@@ -43,6 +46,7 @@ test "a click on a quay sends the chosen boat, unless she's at sea or the click 
 }
 
 test "the preview marks where a short cut grounds, and she grounds at the minute that it gave" {
+  set_time_limit(2m)
   tab = open_desk()
   start_drawing(tab, [anchorage, (640, 400)])
   wait(500ms)
@@ -67,6 +71,7 @@ test "the preview marks where a short cut grounds, and she grounds at the minute
 }
 
 test "on a phone the chart is turned to fit, and a finger draws the course" {
+  set_time_limit(2m)
   tab = open_blank_tab()
   tab.add_touch_screen()
   tab.resize(390, 800)
@@ -89,9 +94,33 @@ test "on a phone the chart is turned to fit, and a finger draws the course" {
 }
 
 test "a boat can be dragged by the end of her tag, but not by the water beside it" {
+  set_time_limit(2m)
   tab = open_desk()
   draw(tab, [(190, 430), the_bar])
   expect doing(tab, "kittiwake") == "Needs a berth"
   draw(tab, [(190, 362), the_bar])
   expect doing(tab, "kittiwake") == "Bound for an anchorage"
+}
+
+// The colors along 12 m of the chart, which is enough to cross a line of hatching.
+fn colors_near(tab: BrowserTab, x: Int, y: Int) -> List<TestColor> {
+  List.filled_by(12, step => color_at(tab, x + step, y))
+}
+
+test "water is hatched if it's too shallow for the chosen boat, and clears as she's lightened" {
+  set_time_limit(2m)
+
+  // She draws 181 cm loaded, and 85 cm empty.
+  chart = survey.open_harbor(Layout(1)).chart
+  expect 100 < chart.depth(Point { x: 610, y: 470 }, 0) < 175
+  expect chart.depth(Point { x: 530, y: 560 }, 0) > 300
+
+  tab = open_desk()
+  tab.set_reduced_motion(true)
+  wait(500ms)
+  (flats, channel) = (colors_near(tab, 604, 470), colors_near(tab, 524, 560))
+  for _ in 0..8 { tab.click("Dump 4 crates") }
+  wait(500ms)
+  expect colors_near(tab, 604, 470).sum(color => color.r) < flats.sum(color => color.r)
+  expect colors_near(tab, 524, 560) == channel
 }

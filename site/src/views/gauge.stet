@@ -56,7 +56,14 @@ view Section(boat: Boat, depth: Int) {
       d="M 96 {deck} L 205 {deck} L 226 {deck - 4.0} Q 218 {keel} 194 {keel} L 110 {keel} Q 98 {keel} 96 {deck}"
       fill={boat.vessel.color}
     />
-    <rect y={surface} width="310" height={bottom - surface} fill="#1f8fb8" opacity="0.5"/>
+    <rect
+      id="water-column"
+      y={surface}
+      width="310"
+      height={bottom - surface}
+      fill="#1f8fb8"
+      opacity="0.5"
+    />
     <rect y={bottom} width="310" height="80" fill="#b39a6e"/>
   </svg>
 }

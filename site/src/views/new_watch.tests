@@ -4,6 +4,7 @@ import ../desk { doing, open_desk, press, text_of }
 with test_tabs
 
 test "a new watch starts clean, and its address opens the same chart" {
+  set_time_limit(2m)
   tab = open_desk()
   press(tab, "d n b")
   tab.click("Chart 1")
@@ -20,6 +21,7 @@ test "a new watch starts clean, and its address opens the same chart" {
 }
 
 test "the clock waits while the dialog is open, and backing out keeps the watch" {
+  set_time_limit(2m)
   tab = open_desk(address: "/?chart=nonsense")
   press(tab, "d p")
   tab.click("Chart 1")

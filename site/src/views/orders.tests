@@ -4,6 +4,7 @@ import ../desk { anchorage, doing, draw, market_quay, open_desk, text_of }
 with test_tabs
 
 test "waiting for water takes the grounding out of a course, and going at once puts it back" {
+  set_time_limit(2m)
   tab = open_desk()
   expect tab.is_disabled("Wait for water") and tab.is_disabled("Go at once")
   draw(tab, [anchorage, (600, 330), (800, 300), market_quay])
@@ -20,6 +21,7 @@ test "waiting for water takes the grounding out of a course, and going at once p
 }
 
 test "sending a loaded boat to sea warns that her catch will spoil" {
+  set_time_limit(2m)
   tab = open_desk()
   tab.click("Dump 4 crates")
   expect text_of(tab, "#kittiwake .cargo") == "28 crates"

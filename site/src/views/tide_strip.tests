@@ -6,6 +6,7 @@ import ../survey/survey
 with test_tabs
 
 test "looking ahead drains the chart and holds the clock, until the strip is let go" {
+  set_time_limit(2m)
   tab = open_desk()
   tide = survey.open_harbor(Layout(1)).chart.tide
   expect text_of(tab, ".turn")
@@ -31,6 +32,7 @@ fn heights(points: Str?) -> List<Int> {
 }
 
 test "the strip is red for just those minutes when her line is above the tide" {
+  set_time_limit(2m)
   tab = open_desk()
   draw(tab, [anchorage, (620, 470)])
   levels = heights(tab.attribute(css("#tide-curve"), "points"))[1..]
