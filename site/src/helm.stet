@@ -104,7 +104,7 @@ pub fn send_with_pilot(goal: Goal) {
   if pilot.course_to(watch.harbor.chart.value, @boat.position, goal) is some(course) {
     watch.order(@chosen, course)
   } else {
-    toasts.show("The pilot can't find a way from there. Draw her a course.", kind: :warning)
+    toasts.show("The pilot can’t find a way from there. Draw her a course.", kind: :warning)
   }
 }
 

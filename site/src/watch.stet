@@ -17,17 +17,17 @@ pub table Speed | label: Str | minutes_per_second: F64 {
   fast          | "Fast"     | 30.0
 }
 
+// The clock waits while one of these covers the chart.
+pub type Sheet = help | new_watch | report
+
 pub var layout = Layout(seed_in_address() else 1)
 pub var harbor = survey.open_harbor(@layout)
 pub var speed = Speed.paused
+pub var sheet: Sheet? = none
 pub live tally = Tally(@harbor.boats)
 
 // The part of a minute that has passed since the last tick.
 pub var spare_minutes = 0.0
-
-// The clock waits while one of these covers the chart.
-pub type Sheet = help | new_watch | report
-pub var sheet: Sheet? = none
 
 pub fn show_sheet(chosen: Sheet?) { @sheet = chosen }
 

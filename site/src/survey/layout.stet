@@ -10,6 +10,7 @@ pub type Seed = Int where 1 <= it <= last_seed, "Choose a number from 1 to 9999.
 // The harbor is an oval basin, with the sea to its west.
 pub const basin_center = Vector(715.0, 400.0)
 pub const basin_radii = Vector(385.0, 300.0)
+const sandbar_sites = [(590.0, 450.0), (850.0, 340.0), (800.0, 190.0)]
 
 // `bed` is the height of the bottom along the middle of the channel.
 pub data Channel { line: List<Vector>, half_width: F64, bed: F64 }
@@ -40,7 +41,27 @@ pub fn Layout.new(seed: Seed) -> Layout {
 
   first_bend = spot(edit rng, 560.0, 255.0, side)
   second_bend = spot(edit rng, 830.0, 555.0, side)
-  bends = [
+  creek_bend = spot(edit rng, 720.0, 590.0, side)
+  back_way = [spot(edit rng, 520.0, 600.0, side), spot(edit rng, 470.0, 490.0, side), mouth]
+
+  Layout {
+    seed,
+    mouth,
+    bar_height: -45.0 + vary(edit rng, 20.0),
+    docks: [market, pier, jetty],
+    fairway: fairway(mouth, first_bend, second_bend, market),
+    creeks: [
+      channel([first_bend, pier.offing(90.0), pier.offing(30.0)], 40.0, bed: -150.0),
+      channel([second_bend, creek_bend, jetty.offing(120.0), jetty.offing(30.0)], 30.0, bed: 0.0),
+      channel([jetty.offing(70.0)] + back_way, 26.0, bed: 45.0),
+    ],
+    sandbars: sandbar_sites.map(((x, y)) => sandbar(edit rng, x, y, side)),
+  }
+}
+
+// The fairway winds in an S, so that there are always corners to cut at high water.
+fn fairway(mouth: Vector, first_bend: Vector, second_bend: Vector, market: Dock) -> Channel {
+  corners = [
     mouth - Vector(200.0, 0.0),
     mouth + Vector(130.0, 0.0),
     first_bend - Vector(70.0, 0.0),
@@ -50,35 +71,11 @@ pub fn Layout.new(seed: Seed) -> Layout {
     market.offing(130.0),
     market.offing(30.0),
   ]
-  to_pier = [first_bend, pier.offing(90.0), pier.offing(30.0)]
-  to_jetty = [
-    second_bend,
-    spot(edit rng, 720.0, 590.0, side),
-    jetty.offing(120.0),
-    jetty.offing(30.0),
-  ]
-  swatchway = [
-    jetty.offing(70.0),
-    spot(edit rng, 520.0, 600.0, side),
-    spot(edit rng, 470.0, 490.0, side),
-    mouth,
-  ]
+  channel(corners, 44.0, bed: -150.0)
+}
 
-  Layout {
-    seed,
-    mouth,
-    bar_height: -45.0 + vary(edit rng, 20.0),
-    docks: [market, pier, jetty],
-    fairway: Channel { line: rounded(bends), half_width: 44.0, bed: -150.0 },
-    creeks: [
-      Channel { line: rounded(to_pier), half_width: 40.0, bed: -150.0 },
-      Channel { line: rounded(to_jetty), half_width: 30.0, bed: 0.0 },
-      Channel { line: rounded(swatchway), half_width: 26.0, bed: 45.0 },
-    ],
-    sandbars: [(590.0, 450.0), (850.0, 340.0), (800.0, 190.0)].map(((x, y)) => {
-      sandbar(edit rng, x, y, side)
-    }),
-  }
+fn channel(corners: [Vector], half_width: F64, bed: F64) -> Channel {
+  Channel { line: rounded(corners), half_width, bed }
 }
 
 pub fn Layout.dock(self, berth: Berth) -> Dock { @docks[Int(berth)] }
