@@ -95,3 +95,15 @@ test "the first screen says what to do, and the help keeps its keys from the boa
   tab.click("Aye aye")
   expect doing(tab, "kittiwake") == "Needs a berth"
 }
+
+test "the top bar follows the tide over high water, and counts the crates in every hold" {
+  set_time_limit(2m)
+  tab = open_desk()
+  expect text_of(tab, "#level, #aboard") == "2.40 m rising | 32"
+  press(tab, "n n n")
+  expect text_of(tab, "#clock") == "10:38" and text_of(tab, "#level").ends_with(" m falling")
+
+  // Kittiwake's ice ran out at 10:30, and she has lost one crate since.
+  expect text_of(tab, ".fleet .cargo") == "31 crates | 20 crates | 37 crates | 24 crates"
+  expect text_of(tab, "#aboard, #spoiled") == "112 | 1"
+}

@@ -1,8 +1,9 @@
 import test_tabs { BrowserTab, TestColor, becomes_true, css, open_blank_tab, wait }
 import ../desk {
-  anchorage, color_at, deep_pier, doing, draw, kittiwake_red, market_quay, open_desk, start_drawing,
-  text_of, the_bar,
+  anchorage, color_at, deep_pier, doing, draw, is_water, kittiwake_red, market_quay, open_desk,
+  start_drawing, text_of, the_bar,
 }
+import ../rules/chart { Chart }
 import ../rules/point { Point }
 import ../survey/layout { Layout }
 import ../survey/survey
@@ -123,4 +124,32 @@ test "water is hatched if it's too shallow for the chosen boat, and clears as sh
   wait(500ms)
   expect colors_near(tab, 604, 470).sum(color => color.r) < flats.sum(color => color.r)
   expect colors_near(tab, 524, 560) == channel
+}
+
+// Some places where the depth stays in a range for a few meters round, clear of the line of foam.
+fn places_with_depth(chart: Chart, least: Int, most: Int) -> List<Point> {
+  grid =
+    List.filled_by(100 * 60, index => Point { x: 500 + index % 100 * 5, y: 280 + index / 100 * 5 })
+  grid.filter(point => {
+    [(-4, -4), (4, -4), (-4, 4), (4, 4)].all(((east, south)) => {
+      least <= chart.depth(Point { x: point.x + east, y: point.y + south }, 0) <= most
+    })
+  })
+}
+
+test "the water's edge is drawn where the tide table puts it" {
+  set_time_limit(2m)
+  chart = survey.open_harbor(Layout(1)).chart.value
+  tab = open_desk()
+
+  // With a boat chosen that's at sea, nothing is hatched.
+  tab.click(css("#wren"))
+  wait(500ms)
+  for point in places_with_depth(chart, 3, 25)[..5] {
+    expect is_water(color_at(tab, point.x, point.y))
+  }
+
+  for point in places_with_depth(chart, -25, -1)[..5] {
+    expect not is_water(color_at(tab, point.x, point.y))
+  }
 }
