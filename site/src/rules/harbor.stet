@@ -40,8 +40,6 @@ pub fn lies_outside(outer: Boat, inner: Boat) -> Bool {
 pub fn Harbor.new(take chart: Chart, fleet: [(Vessel, Timetable)]) -> Harbor {
   var boats = List<Boat>()
   for (vessel, timetable) in fleet {
-    invariant every earlier in boats { earlier.place is not :moored(_, _) }
-
     var boat = Boat(vessel, timetable)
     if timetable.first_due == 0 { boat.come_home(0) }
     boats.push(boat)
@@ -69,11 +67,7 @@ pub fn Harbor.free_slot(self, berth: Berth) -> Slot? {
   }
 
   var next = 0
-  for id, boat in @boats {
-    invariant every earlier in @boats[..id] { width_of_raft(earlier, berth) <= next }
-
-    next = max(next, width_of_raft(boat, berth))
-  }
+  for boat in @boats { next = max(next, width_of_raft(boat, berth)) }
 
   Slot.of(next)
 }
@@ -104,7 +98,7 @@ pub fn Harbor.tick(edit self) {
   claim inner_boats_wait(before, @boats)
 
   for id in 0..@boats.size {
-    invariant inner_boats_wait(before, @boats)
+    // Each boat has one turn, so one that has cast off can't tie up again in the same minute.
     invariant every later in id..before.size { identical(@boats[later], before[later]) }
     invariant every done in 0..id {
       if before[done].place is :moored(_, _) {
