@@ -16,18 +16,28 @@ pub fn draw_orders(pen: Pen, boat: Boat) {
 
 // The forecast: a line as far as she'll get, which is red wherever she'll be aground.
 pub fn draw_track(pen: Pen, fixes: [Fix]) {
-  var spots = List<Vector>(), shoals = List<Vector>()
+  var spots = List<Vector>()
   for fix in fixes {
     if fix.place is :at_sea(_) { break }
     spot = fix.position.vector()
     if spots.last() != spot { spots.push(spot) }
-    if fix.is_stuck_on_passage() and shoals.last() != spot { shoals.push(spot) }
   }
 
   if spots.size < 2 { return }
   shapes.line(pen, spots, "rgb(8 30 48 / 0.45)", 7.5)
   shapes.line(pen, spots, "#fff", 4.5)
   shapes.disc(pen, spots[spots.size - 1], 7.0, "#fff")
+  shoals = shoals_on(fixes)
   for spot in shoals { shapes.disc(pen, spot, 10.0, "#fff") }
   for spot in shoals { shapes.disc(pen, spot, 8.0, "#d92d16") }
+}
+
+pub fn shoals_on(fixes: [Fix]) -> List<Vector> {
+  var shoals = List<Vector>()
+  for fix in fixes {
+    spot = fix.position.vector()
+    if fix.is_stuck_on_passage() and shoals.last() != spot { shoals.push(spot) }
+  }
+
+  shoals
 }

@@ -35,7 +35,7 @@ fn draw_open_sea(pen: Pen, lens: Lens) {
   pen.set_line_dash([2, 8])
   shapes.line(pen, [Vector(edge, 0.0), Vector(edge, length)], "rgb(255 255 255 / 0.5)", 1.5)
   pen.set_line_dash(List<F64>())
-  shapes.placed(pen, Vector(edge / 2.0, length / 2.0), -pi / 2.0, () => {
+  shapes.placed(pen, Vector(edge / 2.0, length * 0.8), -pi / 2.0, () => {
     pen.font = "italic {15.0 * lens.lettering()}px {serif}"
     pen.letter_spacing = "6px"
     pen.text_align = :center
