@@ -107,3 +107,8 @@ test "the top bar follows the tide over high water, and counts the crates in eve
   expect text_of(tab, ".fleet .cargo") == "31 crates | 20 crates | 37 crates | 24 crates"
   expect text_of(tab, "#aboard, #spoiled") == "112 | 1"
 }
+
+test "clicking about at random breaks nothing" {
+  set_time_limit(3m)
+  open_desk().run_random_steps(60)
+}
