@@ -100,7 +100,9 @@ fn Painter.draw_boat(self, scene: Scene, id: Int) {
 fn Painter.draw_tags(self, scene: Scene) -> List<(Int, Plate)> {
   home = scene.harbor.ids_at_home()
   names = home.map(id => @name_tag(scene.harbor, id))
-  keep_clear = @poses.map(pose => pose.spot) + @layout.docks.map(marks.signboard_of) + courses.shoals_on(scene.track)
+  keep_clear = @poses.map(pose => pose.spot)
+    + @layout.docks.map(marks.signboard_of)
+    + courses.shoals_on(scene.track)
   plates = tags.draw(@pen, @lens, names + forecast_tags(scene), keep_clear)
   List.filled_by(home.size, index => (home[index], plates[index]))
 }
