@@ -4,6 +4,9 @@ import ./course { Course }
 import ./fleet { Drums, Vessel, full_tanks }
 import ./hold { Crates, Hold }
 import ./point { Point }
+import ./rulebook {
+  has_work_left, hull_reach, obeys_the_water, sails_if_afloat, touches_bottom, wants_to_go,
+}
 import ./tide { Minute }
 
 // A catch keeps this long after the boat comes home. Then a crate spoils every few minutes.
@@ -44,19 +47,36 @@ pub fn Boat.new(vessel: Vessel, timetable: Timetable) -> Boat {
   }
 }
 
-pub fn Boat.draft(self) -> Int { @vessel.hull.draft(@hold.aboard, @fuel) }
+pub fn Boat.draft(self) -> Int {
+  claim result == hull_reach(self)
+
+  @vessel.hull.draft(@hold.aboard, @fuel)
+}
+
 pub fn Boat.is_home(self) -> Bool { @place is not :at_sea(_) }
 
 // This is never stored, so it can't fall behind the tide or the cargo.
 pub fn Boat.is_aground(self, chart: Chart, minute: Minute) -> Bool {
-  spec keel = chart.tide.level(minute) - @draft()
-  claim result == (@is_home() and keel < chart.seabed.height_at(@position))
+  claim result == touches_bottom(self, chart, minute)
 
   @is_home() and chart.depth(@position, minute) < @draft()
 }
 
+// Taking crates or fuel out of a boat always lifts her, and is never what grounds her.
+pub proof fn a_lighter_boat_rides_higher(light: Boat, heavy: Boat, chart: Chart, minute: Minute) {
+  require light.vessel == heavy.vessel
+    and light.place == heavy.place
+    and light.position == heavy.position
+  require light.hold.aboard <= heavy.hold.aboard and light.fuel <= heavy.fuel
+  claim (light.draft() < heavy.draft())
+    == (light.hold.aboard < heavy.hold.aboard or light.fuel < heavy.fuel)
+  claim if light.is_aground(chart, minute) { heavy.is_aground(chart, minute) }
+}
+
 // Whether the crane or the pump is still at work on her.
 pub fn Boat.is_working(self) -> Bool {
+  claim result == has_work_left(self)
+
   :moored(berth, _) = @place else return false
   if berth.sells_fuel { @fuel < full_tanks } else { @hold.aboard > 0 }
 }
@@ -64,6 +84,8 @@ pub fn Boat.is_working(self) -> Bool {
 pub fn Boat.needs_orders(self) -> Bool { @is_home() and @orders is none and not @is_working() }
 
 pub fn Boat.is_due_to_move(self, minute: Minute) -> Bool {
+  claim result == wants_to_go(self, minute)
+
   orders = @orders else return false
   match orders.start {
     :when_ready => not @is_working()
@@ -73,36 +95,6 @@ pub fn Boat.is_due_to_move(self, minute: Minute) -> Bool {
 
 // What the other boats leave her free to do. `free_slot` is at the berth that she's bound for.
 pub data Room { is_trapped: Bool = false, free_slot: Slot? = none }
-
-// A minute aground is a minute on the mud, in which she goes nowhere. No other minute counts.
-pub spec fn obeys_the_water(before: Boat, after: Boat, chart: Chart, minute: Minute) -> Bool {
-  if before.is_aground(chart, minute) {
-    stays_put(before, after) and after.mud_minutes == before.mud_minutes + 1
-  } else {
-    after.mud_minutes == before.mud_minutes
-  }
-}
-
-pub spec fn stays_put(before: Boat, after: Boat) -> Bool {
-  after.place == before.place and after.position == before.position
-}
-
-// Nothing but the mud stops a boat that's under way.
-pub spec fn sails_if_afloat(before: Boat, after: Boat, chart: Chart, minute: Minute) -> Bool {
-  orders = before.orders else return true
-  next = orders.course.points.get(orders.progress + 1) else return true
-  is_under_way = before.place == :open_water and before.is_due_to_move(minute)
-  not is_under_way or before.is_aground(chart, minute) or after.position == next
-}
-
-// No crate appears or vanishes while she's home, and none is landed except alongside a fish quay.
-pub spec fn accounts_for_her_crates(before: Boat, after: Boat) -> Bool {
-  is_at_a_crane = after.place is :moored(:market | :pier, _)
-  (after.hold.caught == before.hold.caught or not before.is_home())
-    and (after.hold.landed == before.hold.landed or is_at_a_crane)
-    and after.hold.landed >= before.hold.landed
-    and after.hold.spoiled >= before.hold.spoiled
-}
 
 // Takes her from `minute` to the one after it.
 pub fn Boat.pass_minute(edit self, chart: Chart, minute: Minute, room: Room) {

@@ -1,12 +1,10 @@
 // The whole harbor: the clock, the boats, and the rafts that they tie up in.
-import ./boat {
-  Boat, Orders, Room, Start, Timetable, accounts_for_her_crates, obeys_the_water, sails_if_afloat,
-  stays_put,
-}
+import ./boat { Boat, Orders, Room, Start, Timetable }
 import ./chart { Berth, Chart, Slot }
 import ./course { Course }
 import ./fleet { Vessel }
 import ./hold { Crates }
+import ./rulebook { accounts_for_her_crates, obeys_the_water, sails_if_afloat, stays_put }
 import ./tide { Minute, watch_minutes }
 
 pub const crates_per_dump: Crates = 4
