@@ -4,7 +4,10 @@ import ./chart { Berth, Chart, Slot }
 import ./course { Course }
 import ./fleet { Vessel }
 import ./hold { Crates }
-import ./rulebook { accounts_for_her_crates, obeys_the_water, sails_if_afloat, stays_put }
+import ./rulebook {
+  accounts_for_her_crates, free_boats_leave, have_their_own_slots, inner_boats_wait, is_shut_in,
+  is_taken, rafts_have_no_gaps, shuts_in, obeys_the_water, sails_if_afloat, stays_put,
+}
 import ./tide { Minute, watch_minutes }
 
 pub const crates_per_dump: Crates = 4
@@ -16,20 +19,12 @@ pub type Harbor {
   pub readonly boats: List<Boat>,
 }
   claim have_their_own_slots(@boats)
-
-// No two boats are ever tied up in the same place.
-spec fn have_their_own_slots(boats: [Boat]) -> Bool {
-  every one in 0..boats.size {
-    every other in 0..boats.size {
-      one == other
-        or boats[one].place is not :moored(_, _)
-        or boats[one].place != boats[other].place
-    }
-  }
-}
+  claim rafts_have_no_gaps(@boats)
 
 // Whether the two are in one raft, with `outer` further from the wall.
 pub fn lies_outside(outer: Boat, inner: Boat) -> Bool {
+  claim result == shuts_in(outer, inner)
+
   :moored(outer_berth, outer_slot) = outer.place else return false
   :moored(inner_berth, inner_slot) = inner.place else return false
   outer_berth == inner_berth and outer_slot > inner_slot
@@ -55,13 +50,17 @@ pub fn Harbor.ids_at_home(self) -> List<Int> {
 }
 
 pub fn Harbor.is_trapped(self, id: Int) -> Bool {
+  require 0 <= id < @boats.size
+  claim result == is_shut_in(@boats[id], @boats)
+
   @boats.any(other => lies_outside(other, @boats[id]))
 }
 
 // A newcomer ties up outside everyone who's there already. This is none if the raft is full.
 pub fn Harbor.free_slot(self, berth: Berth) -> Slot? {
+  claim (result is none) == is_taken(berth, 2, @boats)
   claim if result is some(slot) {
-    every boat in @boats { width_of_raft(boat, berth) <= slot }
+    every other: Slot { is_taken(berth, other, @boats) == (other < slot) }
   }
 
   var next = 0
@@ -94,6 +93,7 @@ pub fn Harbor.tick(edit self) {
 
   claim every id in 0..before.size { accounts_for_her_crates(before[id], @boats[id]) }
   claim inner_boats_wait(before, @boats)
+  claim free_boats_leave(before, @boats, @chart.value, old @minute)
 
   for id in 0..@boats.size {
     // Each boat has one turn, so one that has cast off can't tie up again in the same minute.
@@ -108,17 +108,6 @@ pub fn Harbor.tick(edit self) {
   }
 
   @minute += 1
-}
-
-// An inner boat stays where she is, unless each boat that lay outside her has cast off.
-spec fn inner_boats_wait(before: [Boat], after: [Boat]) -> Bool {
-  after.size == before.size and every inner in 0..before.size {
-    every outer in 0..before.size {
-      if lies_outside(before[outer], before[inner]) {
-        stays_put(before[inner], after[inner]) or after[outer].place == :open_water
-      }
-    }
-  }
 }
 
 fn Harbor.pass_minute_for(edit self, id: Int) {

@@ -1,7 +1,7 @@
 // The rules in README.md, written out again for the claims to quote. They read a boat's fields, and
 // have their own numbers. If they called the code that they judge, one slip would change both.
 import ./boat { Boat }
-import ./chart { Chart }
+import ./chart { Berth, Chart, Slot }
 import ./tide { Minute }
 
 // A crate weighs her down 3 cm, and a drum of fuel 6 cm.
@@ -60,4 +60,62 @@ pub spec fn accounts_for_her_crates(before: Boat, after: Boat) -> Bool {
     and (after.hold.landed == before.hold.landed or is_at_a_crane)
     and after.hold.landed >= before.hold.landed
     and after.hold.spoiled >= before.hold.spoiled
+}
+
+// A raft is three boats deep, and slot 0 is against the wall.
+pub spec fn shuts_in(outer: Boat, inner: Boat) -> Bool {
+  match inner.place {
+    :moored(berth, 0) => outer.place == :moored(berth, 1) or outer.place == :moored(berth, 2)
+    :moored(berth, 1) => outer.place == :moored(berth, 2)
+    else => false
+  }
+}
+
+pub spec fn is_shut_in(boat: Boat, boats: [Boat]) -> Bool {
+  any other in boats { shuts_in(other, boat) }
+}
+
+pub spec fn is_taken(berth: Berth, slot: Slot, boats: [Boat]) -> Bool {
+  any boat in boats { boat.place == :moored(berth, slot) }
+}
+
+// No two boats are ever tied up in the same place.
+pub spec fn have_their_own_slots(boats: [Boat]) -> Bool {
+  every one in 0..boats.size {
+    every other in 0..boats.size {
+      one == other
+        or boats[one].place is not :moored(_, _)
+        or boats[one].place != boats[other].place
+    }
+  }
+}
+
+// Every boat in a raft has the wall or another boat to tie to, so none has slipped out from inside.
+pub spec fn rafts_have_no_gaps(boats: [Boat]) -> Bool {
+  every boat in boats {
+    if boat.place is :moored(berth, slot) and slot > 0 { is_taken(berth, slot - 1, boats) }
+  }
+}
+
+// An inner boat stays where she is, unless each boat that lay outside her has cast off.
+pub spec fn inner_boats_wait(before: [Boat], after: [Boat]) -> Bool {
+  after.size == before.size and every inner in 0..before.size {
+    every outer in 0..before.size {
+      if shuts_in(before[outer], before[inner]) {
+        stays_put(before[inner], after[inner]) or after[outer].place == :open_water
+      }
+    }
+  }
+}
+
+// A boat that's afloat and wants to go casts off, unless a boat lay outside her at the start of the
+// minute or does at its end.
+pub spec fn free_boats_leave(before: [Boat], after: [Boat], chart: Chart, minute: Minute) -> Bool {
+  after.size == before.size and every id, boat in before {
+    if boat.place is :moored(_, _)
+        and wants_to_go(boat, minute)
+        and not touches_bottom(boat, chart, minute) {
+      after[id].place == :open_water or is_shut_in(boat, before) or is_shut_in(boat, after)
+    }
+  }
 }
