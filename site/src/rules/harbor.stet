@@ -116,36 +116,52 @@ fn Harbor.pass_minute_for(edit self, id: Int) {
   @boats[id].pass_minute(@chart.value, @minute, room)
 }
 
-// Giving an order never moves a boat, or the clock.
-spec fn is_undisturbed(before: Harbor, after: Harbor) -> Bool {
-  after.minute == before.minute
+// A command is about one boat, and leaves the chart, the clock and every other boat alone.
+pub spec fn changes_only(id: Int, before: Harbor, after: Harbor) -> Bool {
+  identical(after.chart, before.chart)
+    and after.minute == before.minute
     and after.boats.size == before.boats.size
-    and every id in 0..before.boats.size { stays_put(before.boats[id], after.boats[id]) }
+    and every other, boat in before.boats { other == id or identical(after.boats[other], boat) }
 }
 
 // Replaces her orders. A trapped boat takes them too, and follows them once she's free.
 pub fn Harbor.order(edit self, id: Int, take course: Course) {
+  require 0 <= id < @boats.size
   require @boats[id].is_home() and course.start() == @boats[id].position
-  claim is_undisturbed(old self, self)
+  spec goal = (old @chart).goal_at((old course).end())
+  spec given = Orders { course: old course, goal, start: :when_ready, progress: 0 }
+  claim changes_only(id, old self, self)
+  claim identical(@boats[id], Boat { ..old @boats[id], orders: given })
 
   @boats[id].orders = Orders { goal: @chart.goal_at(course.end()), course }
 }
 
 pub fn Harbor.set_start(edit self, id: Int, start: Start) {
-  claim is_undisturbed(old self, self)
+  require 0 <= id < @boats.size
+  spec retimed = (old @boats[id]).orders.map(orders => Orders { ..orders, start })
+  claim changes_only(id, old self, self)
+  claim identical(@boats[id], Boat { ..old @boats[id], orders: retimed })
 
   if edit @boats[id].orders is some(orders) { orders.start = start }
 }
 
 pub fn Harbor.cancel_orders(edit self, id: Int) {
-  claim is_undisturbed(old self, self)
+  require 0 <= id < @boats.size
+  claim changes_only(id, old self, self)
+  claim identical(@boats[id], Boat { ..old @boats[id], orders: none })
 
   @boats[id].orders = none
 }
 
 // Lightens her by throwing good fish away, which counts as spoiled.
 pub fn Harbor.dump_crates(edit self, id: Int) {
-  claim is_undisturbed(old self, self)
+  require 0 <= id < @boats.size
+  spec before = old @boats[id]
+  claim changes_only(id, old self, self)
+  claim identical(@boats[id], Boat { ..before, hold: @boats[id].hold })
+  claim @boats[id].hold.aboard == max(before.hold.aboard - 4, 0)
+  claim @boats[id].hold.caught == before.hold.caught
+    and @boats[id].hold.landed == before.hold.landed
 
   @boats[id].hold.spoil(crates_per_dump)
 }
