@@ -2,6 +2,7 @@
 import ./boat { Place }
 import ./harbor { Harbor }
 import ./point { Point }
+import ./rulebook { finds_no_room, has_work_left, hull_reach, is_shut_in, touches_bottom }
 import ./tide { Minute, watch_minutes }
 
 // The preview looks about one tide ahead.
@@ -21,7 +22,24 @@ pub data Fix {
   spoiled: Int,
 }
 
+// Whether a fix is true of a boat, by the same rules that each minute is proved to keep.
+spec fn Fix.describes(self, harbor: Harbor, id: Int) -> Bool {
+  boat = harbor.boats.get(id) else return false
+  @minute == harbor.minute
+    and @position == boat.position
+    and @place == boat.place
+    and @draft == hull_reach(boat)
+    and @is_aground == touches_bottom(boat, harbor.chart.value, harbor.minute)
+    and @is_trapped == is_shut_in(boat, harbor.boats)
+    and @is_standing_off == finds_no_room(boat, harbor.boats)
+    and @is_working == has_work_left(boat)
+    and @has_orders == (boat.orders is not none)
+    and @spoiled == boat.hold.spoiled
+}
+
 pub fn fix_of(harbor: Harbor, id: Int) -> Fix {
+  claim result.describes(harbor, id)
+
   boat = harbor.boats[id]
   Fix {
     minute: harbor.minute,
@@ -42,6 +60,7 @@ spec fn later(harbor: Harbor, minutes: Int) -> Harbor {
   if minutes <= 0 { harbor } else { ticked(later(harbor, minutes - 1)) }
 }
 
+// Only claims call this. If the forecast did too, a slip here would change both.
 fn ticked(take harbor: Harbor) -> Harbor {
   harbor.tick()
   harbor
@@ -50,15 +69,15 @@ fn ticked(take harbor: Harbor) -> Harbor {
 // A boat's fix for now, and for each minute up to the horizon or the end of the watch.
 pub fn track(harbor: Harbor, id: Int) -> List<Fix> {
   claim result.size == min(horizon, watch_minutes - harbor.minute) + 1
-  claim every minutes in 0..result.size { result[minutes] == fix_of(later(harbor, minutes), id) }
+  claim every minutes in 0..result.size { result[minutes].describes(later(harbor, minutes), id) }
 
   var future = copy harbor
   var fixes: List<Fix> = [fix_of(future, id)]
   for done in 0..min(horizon, watch_minutes - harbor.minute) {
     invariant fixes.size == done + 1 and identical(future, later(harbor, done))
-    invariant every minutes in 0..=done { fixes[minutes] == fix_of(later(harbor, minutes), id) }
+    invariant every minutes in 0..=done { fixes[minutes].describes(later(harbor, minutes), id) }
 
-    future = ticked(future)
+    future.tick()
     fixes.push(fix_of(future, id))
   }
 
@@ -70,7 +89,7 @@ pub fn harbor_at(harbor: Harbor, minute: Minute) -> Harbor {
   claim identical(result, later(harbor, minute - harbor.minute))
 
   var future = copy harbor
-  while future.minute < minute { future = ticked(future) }
+  while future.minute < minute { future.tick() }
   future
 }
 

@@ -17,6 +17,20 @@ test "the preview says where she'll ground and when she'll float, and so she doe
   expect harbor.boats[0].mud_minutes == 52
 }
 
+test "the preview warns that the pump will set her down, and so it does" {
+  // She's at the jetty by minute 63. Empty, she'd float there at low water, in just her 85 cm.
+  var harbor = harbor_with(chart_with((_, _) => -25), 1)
+  for _ in 0..8 { harbor.dump_crates(0) }
+  expect not track(harbor, 0).any(fix => fix.is_aground)
+
+  send(edit harbor, 0, at(900, 134))
+  aground = track(harbor, 0).filter(fix => fix.is_aground)
+  expect aground.map(fix => Int(fix.minute)) == List.filled_by(188, index => 479 + index)
+  expect aground.all(fix => fix.draft == 145)
+  run_until(edit harbor, horizon)
+  expect harbor.boats[0].mud_minutes == 188
+}
+
 test "waiting for the first clear start keeps her off the bar" {
   var harbor = bound_over_the_bar()
   expect first_clear_start(harbor, 0) == 60

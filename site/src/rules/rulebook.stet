@@ -79,6 +79,17 @@ pub spec fn is_taken(berth: Berth, slot: Slot, boats: [Boat]) -> Bool {
   any boat in boats { boat.place == :moored(berth, slot) }
 }
 
+// The berth that she's bound for, once she has sailed the whole of her course.
+pub spec fn berth_reached(boat: Boat) -> Berth? {
+  orders = try boat.orders
+  :berth(berth) = orders.goal else return none
+  if orders.progress == orders.course.points.size - 1 { berth } else { none }
+}
+
+pub spec fn finds_no_room(boat: Boat, boats: [Boat]) -> Bool {
+  berth_reached(boat) is some(berth) and is_taken(berth, 2, boats)
+}
+
 // No two boats are ever tied up in the same place.
 pub spec fn have_their_own_slots(boats: [Boat]) -> Bool {
   every one in 0..boats.size {
