@@ -42,6 +42,10 @@ pub proof fn unloading_lifts_and_refueling_lowers(
 
 // Full tanks reach the far banks and fill the hold. With dry ones, she fills a quarter of it.
 pub fn Hull.catch_with(self, fuel: Drums) -> Crates {
+  claim @capacity <= 4 * result and result <= @capacity
+  claim (result == @capacity) == (fuel == full_tanks)
+  claim (4 * result == @capacity) == (fuel == 0)
+
   @capacity * (full_tanks + 3 * fuel) / (4 * full_tanks)
 }
 

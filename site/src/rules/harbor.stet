@@ -5,8 +5,9 @@ import ./course { Course }
 import ./fleet { Vessel }
 import ./hold { Crates }
 import ./rulebook {
-  accounts_for_her_crates, free_boats_leave, have_their_own_slots, inner_boats_wait, is_shut_in,
-  is_taken, rafts_have_no_gaps, shuts_in, obeys_the_water, sails_if_afloat, stays_put,
+  accounts_for_her_crates, comes_home_on_time, is_worked_on_time, spoils_on_time, free_boats_leave,
+  have_their_own_slots, inner_boats_wait, is_shut_in, is_taken, rafts_have_no_gaps, shuts_in,
+  obeys_the_water, sails_if_afloat, stays_put,
 }
 import ./tide { Minute, watch_minutes }
 
@@ -91,7 +92,13 @@ pub fn Harbor.tick(edit self) {
       and sails_if_afloat(before[id], @boats[id], @chart.value, old @minute)
   }
 
-  claim every id in 0..before.size { accounts_for_her_crates(before[id], @boats[id]) }
+  claim every id in 0..before.size {
+    accounts_for_her_crates(before[id], @boats[id])
+      and is_worked_on_time(before[id], @boats[id], old @minute)
+      and spoils_on_time(before[id], @boats[id], old @minute)
+      and comes_home_on_time(before[id], @boats[id], old @minute)
+  }
+
   claim inner_boats_wait(before, @boats)
   claim free_boats_leave(before, @boats, @chart.value, old @minute)
 

@@ -62,6 +62,50 @@ pub spec fn accounts_for_her_crates(before: Boat, after: Boat) -> Bool {
     and after.hold.spoiled >= before.hold.spoiled
 }
 
+// Whether a crate or a drum comes across at this minute. Each deck that it crosses slows it.
+spec fn is_served(boat: Boat, minute: Int) -> Bool {
+  match boat.place {
+    :moored(:market, slot) => minute % (2 + slot) == 0
+    :moored(:pier, slot) => minute % (5 + slot) == 0
+    :moored(:jetty, slot) => minute % (4 + slot) == 0
+    else => false
+  }
+}
+
+// The crane and the pump keep their pace, afloat or not, and nothing else lands fish or adds fuel.
+pub spec fn is_worked_on_time(before: Boat, after: Boat, minute: Minute) -> Bool {
+  if is_away(before) { return after.hold.landed == before.hold.landed }
+  loads = if is_served(after, minute + 1) { 1 } else { 0 }
+  if after.place is :moored(:jetty, _) {
+    after.fuel == min(before.fuel + loads, 10) and after.hold.landed == before.hold.landed
+  } else {
+    after.fuel == before.fuel
+      and after.hold.landed == before.hold.landed + min(loads, before.hold.aboard)
+  }
+}
+
+// Once the ice has gone a crate spoils every 6 minutes, and all that's carried to sea spoils.
+pub spec fn spoils_on_time(before: Boat, after: Boat, minute: Minute) -> Bool {
+  lost = after.hold.spoiled - before.hold.spoiled
+  if is_away(before) { return lost == 0 }
+  if is_away(after) { return lost == before.hold.aboard }
+
+  left = before.hold.aboard - (after.hold.landed - before.hold.landed)
+  is_due = minute >= before.ice_until and (minute + 1 - before.ice_until) % 6 == 0
+  after.ice_until == before.ice_until and lost == if is_due { min(1, left) } else { 0 }
+}
+
+// She comes home just when she's due, with 4½ hours of ice and the catch that her fuel bought.
+pub spec fn comes_home_on_time(before: Boat, after: Boat, minute: Minute) -> Bool {
+  :at_sea(due) = before.place else return true
+  if minute + 1 < due { return identical(after, before) }
+  after.place == :open_water
+    and after.position == before.timetable.anchorage
+    and after.ice_until == minute + 1 + 270
+    and after.fuel == 0
+    and after.hold.aboard == before.vessel.hull.capacity * (10 + 3 * before.fuel) / 40
+}
+
 // A raft is three boats deep, and slot 0 is against the wall.
 pub spec fn shuts_in(outer: Boat, inner: Boat) -> Bool {
   match inner.place {

@@ -8,6 +8,10 @@ pub data Tally { caught: Int, aboard: Int, landed: Int, spoiled: Int, mud_minute
 
 pub fn Tally.new(boats: [Boat]) -> Tally {
   claim result.caught == result.aboard + result.landed + result.spoiled
+  claim result.caught == boats.sum(boat => boat.hold.caught)
+  claim result.landed == boats.sum(boat => boat.hold.landed)
+  claim result.spoiled == boats.sum(boat => boat.hold.spoiled)
+  claim result.mud_minutes == boats.sum(boat => boat.mud_minutes)
 
   Tally {
     caught: boats.sum(boat => boat.hold.caught),
