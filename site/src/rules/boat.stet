@@ -7,7 +7,7 @@ import ./point { Point }
 import ./rulebook {
   has_work_left, hull_reach, obeys_the_water, sails_if_afloat, touches_bottom, wants_to_go,
 }
-import ./tide { Minute }
+import ./tide { Minute, watch_minutes }
 
 // A catch keeps this long after the boat comes home. Then a crate spoils every few minutes.
 pub const ice_minutes = 270
@@ -33,7 +33,7 @@ pub data Boat {
   fuel: Drums,
   hold: Hold = Hold(),
   orders: Orders? = none,
-  ice_until: Int = 0,
+  ice_until: Size = 0,
   mud_minutes: Int = 0,
 }
 
@@ -98,6 +98,8 @@ pub data Room { is_trapped: Bool = false, free_slot: Slot? = none }
 
 // Takes her from `minute` to the one after it.
 pub fn Boat.pass_minute(edit self, chart: Chart, minute: Minute, room: Room) {
+  require minute < watch_minutes and @mud_minutes < watch_minutes
+  require @is_home() or @hold.aboard == 0
   claim obeys_the_water(old self, self, chart, minute)
   claim room.is_trapped or sails_if_afloat(old self, self, chart, minute)
 
@@ -116,7 +118,9 @@ pub fn Boat.pass_minute(edit self, chart: Chart, minute: Minute, room: Room) {
   @let_catch_age(minute + 1)
 }
 
-pub fn Boat.come_home(edit self, minute: Int) {
+pub fn Boat.come_home(edit self, minute: Minute) {
+  require @hold.aboard == 0
+
   @hold.stow(@vessel.hull.catch_with(@fuel))
   @fuel = 0
   @place = :open_water
@@ -148,7 +152,7 @@ fn Boat.tie_up(edit self, chart: Chart, berth: Berth, slot: Slot) {
 }
 
 // Fish that's carried back out to sea doesn't last the trip.
-fn Boat.put_to_sea(edit self, minute: Int) {
+fn Boat.put_to_sea(edit self, minute: Minute) {
   @hold.spoil(@hold.aboard)
   @place = :at_sea(minute + @timetable.trip_minutes)
   @orders = none
@@ -156,13 +160,13 @@ fn Boat.put_to_sea(edit self, minute: Int) {
 
 // The work goes on even while she sits on the mud, so a crane can float her and a pump can ground
 // her.
-fn Boat.work_cargo(edit self, minute: Int) {
+fn Boat.work_cargo(edit self, minute: Minute) {
   :moored(berth, slot) = @place else return
   if minute % berth.minutes_each(slot) != 0 { return }
   if berth.sells_fuel { @fuel = min(@fuel + 1, full_tanks) } else { @hold.land() }
 }
 
-fn Boat.let_catch_age(edit self, minute: Int) {
+fn Boat.let_catch_age(edit self, minute: Minute) {
   warm_minutes = minute - @ice_until
   if warm_minutes > 0 and warm_minutes % minutes_to_spoil_a_crate == 0 { @hold.spoil(1) }
 }

@@ -62,7 +62,9 @@ spec fn later(harbor: Harbor, minutes: Int) -> Harbor {
 
 // Only claims call this. If the forecast did too, a slip here would change both.
 fn ticked(take harbor: Harbor) -> Harbor {
-  harbor.tick()
+  claim never panics
+
+  if not harbor.is_over() { harbor.tick() }
   harbor
 }
 

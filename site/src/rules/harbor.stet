@@ -5,9 +5,9 @@ import ./course { Course }
 import ./fleet { Vessel }
 import ./hold { Crates }
 import ./rulebook {
-  accounts_for_her_crates, comes_home_on_time, is_worked_on_time, spoils_on_time, free_boats_leave,
-  have_their_own_slots, inner_boats_wait, is_shut_in, is_taken, rafts_have_no_gaps, shuts_in,
-  obeys_the_water, sails_if_afloat, stays_put,
+  accounts_for_her_crates, boats_arrive, is_shipshape, moves_only_as_ordered, comes_home_on_time,
+  is_worked_on_time, spoils_on_time, free_boats_leave, have_their_own_slots, inner_boats_wait,
+  is_shut_in, is_taken, rafts_have_no_gaps, shuts_in, obeys_the_water, sails_if_afloat, stays_put,
 }
 import ./tide { Minute, watch_minutes }
 
@@ -19,6 +19,10 @@ pub type Harbor {
   pub readonly minute: Minute,
   pub readonly boats: List<Boat>,
 }
+  claim every boat in @boats { is_shipshape(boat) }
+  claim every boat in @boats { 0 <= boat.mud_minutes <= @minute }
+  // This bound only serves to show that no count of crates can overflow.
+  claim every boat in @boats { boat.hold.caught <= 100 * (@minute + 1) }
   claim have_their_own_slots(@boats)
   claim rafts_have_no_gaps(@boats)
 
@@ -86,10 +90,16 @@ fn width_of_raft(boat: Boat, berth: Berth) -> Int {
 pub fn Harbor.tick(edit self) {
   require not @is_over()
   spec before = old @boats
+  claim never panics
   claim @minute == old @minute + 1 and @boats.size == before.size and identical(@chart, old @chart)
   claim every id in 0..before.size {
     obeys_the_water(before[id], @boats[id], @chart.value, old @minute)
       and sails_if_afloat(before[id], @boats[id], @chart.value, old @minute)
+  }
+
+  claim every id in 0..before.size { moves_only_as_ordered(before[id], @boats[id], old @minute) }
+  claim every id, boat in before {
+    @boats[id].vessel == boat.vessel and @boats[id].timetable == boat.timetable
   }
 
   claim every id in 0..before.size {
@@ -99,9 +109,12 @@ pub fn Harbor.tick(edit self) {
       and comes_home_on_time(before[id], @boats[id], old @minute)
   }
 
+  claim boats_arrive(before, @boats, @chart.value, old @minute)
   claim inner_boats_wait(before, @boats)
   claim free_boats_leave(before, @boats, @chart.value, old @minute)
 
+  minute = @minute
+  @minute += 1
   for id in 0..@boats.size {
     // Each boat has one turn, so one that has cast off can't tie up again in the same minute.
     invariant every later in id..before.size { identical(@boats[later], before[later]) }
@@ -111,16 +124,16 @@ pub fn Harbor.tick(edit self) {
       }
     }
 
-    @pass_minute_for(id)
+    room = @room_for(id)
+    @boats[id].pass_minute(@chart.value, minute, room)
   }
-
-  @minute += 1
 }
 
-fn Harbor.pass_minute_for(edit self, id: Int) {
+fn Harbor.room_for(self, id: Int) -> Room {
+  require 0 <= id < @boats.size
+
   free_slot = if @boats[id].orders?.goal is some(:berth(berth)) { @free_slot(berth) } else { none }
-  room = Room { is_trapped: @is_trapped(id), free_slot }
-  @boats[id].pass_minute(@chart.value, @minute, room)
+  Room { is_trapped: @is_trapped(id), free_slot }
 }
 
 // A command is about one boat, and leaves the chart, the clock and every other boat alone.

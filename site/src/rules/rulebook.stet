@@ -1,6 +1,6 @@
 // The rules in README.md, written out again for the claims to quote. They read a boat's fields, and
 // have their own numbers. If they called the code that they judge, one slip would change both.
-import ./boat { Boat }
+import ./boat { Boat, Orders }
 import ./chart { Berth, Chart, Slot }
 import ./tide { Minute }
 
@@ -51,6 +51,36 @@ pub spec fn sails_if_afloat(before: Boat, after: Boat, chart: Chart, minute: Min
   next = orders.course.points.get(orders.progress + 1) else return true
   is_under_way = before.place == :open_water and wants_to_go(before, minute)
   not is_under_way or touches_bottom(before, chart, minute) or after.position == next
+}
+
+// She only moves when she wants to, and then by one step of her orders: casting off, a stride, or
+// arriving.
+pub spec fn moves_only_as_ordered(before: Boat, after: Boat, minute: Minute) -> Bool {
+  if is_away(before) { return after.orders is none }
+  if stays_put(before, after) and identical(after.orders, before.orders) { return true }
+  orders = before.orders else return false
+  if not wants_to_go(before, minute) { return false }
+  if before.place is :moored(_, _) {
+    return after.place == :open_water and identical(after.orders, before.orders)
+  }
+
+  if orders.progress + 1 < orders.course.points.size {
+    advanced = Orders { ..orders, progress: orders.progress + 1 }
+    return after.place == :open_water and identical(after.orders, some(advanced))
+  }
+
+  after.orders is none and match orders.goal {
+    :anchor => stays_put(before, after)
+    :sea => after.place is :at_sea(due) and due == minute + 1 + before.timetable.trip_minutes
+    :berth(berth) => after.place is :moored(hers, _) and hers == berth
+  }
+}
+
+// A boat with orders is on her course, and a boat at sea has neither orders nor fish.
+pub spec fn is_shipshape(boat: Boat) -> Bool {
+  if is_away(boat) { return boat.orders is none and boat.hold.aboard == 0 }
+  orders = boat.orders else return true
+  orders.course.points.get(orders.progress) == boat.position
 }
 
 // No crate appears or vanishes while she's home, and none is landed except alongside a fish quay.
@@ -123,15 +153,12 @@ pub spec fn is_taken(berth: Berth, slot: Slot, boats: [Boat]) -> Bool {
   any boat in boats { boat.place == :moored(berth, slot) }
 }
 
-// The berth that she's bound for, once she has sailed the whole of her course.
-pub spec fn berth_reached(boat: Boat) -> Berth? {
-  orders = try boat.orders
-  :berth(berth) = orders.goal else return none
-  if orders.progress == orders.course.points.size - 1 { berth } else { none }
+pub spec fn is_at_course_end(boat: Boat) -> Bool {
+  boat.orders is some(orders) and orders.progress == orders.course.points.size - 1
 }
 
 pub spec fn finds_no_room(boat: Boat, boats: [Boat]) -> Bool {
-  berth_reached(boat) is some(berth) and is_taken(berth, 2, boats)
+  is_at_course_end(boat) and boat.orders?.goal is some(:berth(berth)) and is_taken(berth, 2, boats)
 }
 
 // No two boats are ever tied up in the same place.
@@ -171,6 +198,19 @@ pub spec fn free_boats_leave(before: [Boat], after: [Boat], chart: Chart, minute
         and wants_to_go(boat, minute)
         and not touches_bottom(boat, chart, minute) {
       after[id].place == :open_water or is_shut_in(boat, before) or is_shut_in(boat, after)
+    }
+  }
+}
+
+// A boat that's afloat at the end of her course is done with it, unless her raft was full at the
+// start of the minute or is at its end.
+pub spec fn boats_arrive(before: [Boat], after: [Boat], chart: Chart, minute: Minute) -> Bool {
+  after.size == before.size and every id, boat in before {
+    if boat.place == :open_water
+        and is_at_course_end(boat)
+        and wants_to_go(boat, minute)
+        and not touches_bottom(boat, chart, minute) {
+      after[id].orders is none or finds_no_room(boat, before) or finds_no_room(boat, after)
     }
   }
 }
