@@ -107,28 +107,28 @@ pub fn first_clear_start(harbor: Harbor, id: Int) -> Minute? {
   waiting.set_start(id, :from(watch_minutes))
   for _ in 0..min(horizon, watch_minutes - harbor.minute) {
     waiting.tick()
-    can_start = not waiting.is_aground(id) and not waiting.boats[id].is_working()
-    if waiting.minute % 10 == 0 and can_start and is_clear_from_now(waiting, id) {
-      return waiting.minute
-    }
+    if waiting.minute % 10 == 0 and is_clear_from_now(waiting, id) { return waiting.minute }
   }
 
   none
 }
 
 fn is_clear_from_now(harbor: Harbor, id: Int) -> Bool {
-  orders = harbor.boats[id].orders else return false
+  boat = harbor.boats[id]
+  orders = boat.orders else return false
+  if boat.is_working() or is_held_fast(harbor, id) { return false }
   var trial = copy harbor
   trial.set_start(id, :from(trial.minute))
 
-  // Casting off takes a minute. After the last stride she may have to wait for room, but she's
-  // there.
-  for _ in orders.progress..=orders.course.minutes() {
+  // After the last stride she may have to wait for room, but she's there.
+  minutes_to_cast_off = if boat.place is :moored(_, _) { 1 } else { 0 }
+  for _ in 0..minutes_to_cast_off + orders.course.minutes() - orders.progress {
     if trial.is_over() { return false }
     trial.tick()
-    fix = fix_of(trial, id)
-    if fix.is_stuck_on_passage() or (fix.is_trapped and fix.has_orders) { return false }
+    if is_held_fast(trial, id) { return false }
   }
 
   true
 }
+
+fn is_held_fast(harbor: Harbor, id: Int) -> Bool { harbor.is_aground(id) or harbor.is_trapped(id) }

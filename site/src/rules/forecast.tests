@@ -1,4 +1,5 @@
-import ./samples { at, chart_with, deep_chart, harbor_with, run_until, send }
+import ./fleet { Vessel }
+import ./samples { at, chart_with, deep_chart, harbor_with, home_at, run_until, send }
 
 // A loaded Kittiwake is bound for Market Quay, over a bar that needs 331 cm of tide. The flood
 // brings that at minute 57.
@@ -43,6 +44,47 @@ test "there's no clear start if the tide never stands high enough for long enoug
   var harbor = harbor_with(chart_with((_, y) => if 224 <= y <= 256 { 270 } else { -900 }), 3)
   send(edit harbor, 2, at(300, 134))
   expect first_clear_start(harbor, 2) is none
+}
+
+test "a clear start comes after her turn at the crane or the pump" {
+  // Her last crate is landed at minute 76. At the jetty, her last drum comes aboard at minute 96.
+  (quay, start) = each((at(300, 134), 80), (at(900, 134), 100))
+  var harbor = harbor_with(deep_chart(), 1)
+  send(edit harbor, 0, quay)
+  run_until(edit harbor, 62)
+  send(edit harbor, 0, at(0, 300))
+  expect first_clear_start(harbor, 0) == start
+}
+
+test "a clear start comes after the boat outside her has cast off, and not in the same minute" {
+  var harbor = harbor_with(deep_chart(), 2)
+  for id in 0..2 { send(edit harbor, id, at(300, 134)) }
+  run_until(edit harbor, 100)
+  send(edit harbor, 0, at(0, 300))
+  expect first_clear_start(harbor, 0) is none
+
+  send(edit harbor, 1, at(0, 300))
+  harbor.set_start(1, :from(150))
+  expect first_clear_start(harbor, 0) == 160
+}
+
+// Three boats fill the raft. The last of Marigold's five strides toward it is onto a shoal that
+// needs 411 cm of tide.
+fn bound_for_a_full_raft() -> Harbor {
+  chart = chart_with((x, y) => if 336 <= x <= 352 and y <= 144 { 230 } else { -900 })
+  var fleet = Vessel.all[..3].map(vessel => (vessel, home_at(at(300, 300))))
+  fleet.push((:marigold, home_at(at(400, 134))))
+  var harbor = Harbor(chart, fleet)
+  for id in 0..3 { send(edit harbor, id, at(300, 134)) }
+  run_until(edit harbor, 20)
+  send(edit harbor, 3, at(300, 134))
+  harbor
+}
+
+test "a start isn't clear if her last stride grounds her off a full raft" {
+  harbor = bound_for_a_full_raft()
+  expect harbor.chart.tide.level(114) == 410 and harbor.chart.tide.level(115) == 411
+  expect first_clear_start(harbor, 3) == 110
 }
 
 test "the preview knows that a boat on her way in will trap this one" {
