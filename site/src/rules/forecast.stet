@@ -1,9 +1,14 @@
 // The course preview. It has no arithmetic of its own: it plays a copy of the harbor forward.
-import ./boat { Place }
-import ./harbor { Harbor }
+import ./boat { Boat, Orders, Place, Room }
+import ./chart { Chart }
+import ./harbor { Harbor, boats_take_turns, took_turn }
 import ./point { Point }
-import ./rulebook { finds_no_room, has_work_left, hull_reach, is_shut_in, touches_bottom }
+import ./rulebook {
+  finds_no_room, has_work_left, hull_reach, is_shut_in, room_among, touches_bottom, wants_to_go,
+}
 import ./tide { Minute, watch_minutes }
+
+part proofs/forecast
 
 // The preview looks about one tide ahead.
 pub const horizon = 12 * 60
@@ -100,13 +105,66 @@ pub fn Fix.is_stuck_on_passage(self) -> Bool {
   @is_aground and @has_orders and @place == :open_water and not @is_standing_off
 }
 
+// Whether her work is done, and from now to the end of her course she's never aground or trapped.
+spec fn has_clear_passage(harbor: Harbor, id: Int) -> Bool {
+  boat = harbor.boats.get(id) else return false
+  minutes = minutes_to_go(boat) else return false
+  not has_work_left(boat)
+    and harbor.minute + minutes <= watch_minutes
+    and every ahead in 0..=minutes { is_free_and_afloat(later(harbor, ahead), id) }
+}
+
+// Each stride takes a minute, and so does casting off.
+spec fn minutes_to_go(boat: Boat) -> Int? {
+  orders = try boat.orders
+  strides = orders.course.points.size - 1 - orders.progress
+  if boat.place == :open_water { strides } else { strides + 1 }
+}
+
+spec fn is_free_and_afloat(harbor: Harbor, id: Int) -> Bool {
+  boat = harbor.boats.get(id) else return false
+  not touches_bottom(boat, harbor.chart.value, harbor.minute) and not is_shut_in(boat, harbor.boats)
+}
+
+// Only claims call this.
+fn held_until(take harbor: Harbor, id: Int, start: Minute) -> Harbor {
+  claim never panics
+
+  if 0 <= id < harbor.boats.size { harbor.set_start(id, :from(start)) }
+  harbor
+}
+
+// Whether she really will have a clear passage, if she's given this start now.
+spec fn is_clear_start(harbor: Harbor, id: Int, start: Minute) -> Bool {
+  has_clear_passage(later(held_until(harbor, id, start), start - harbor.minute), id)
+}
+
 // The first time, on a ten-minute mark, at which she could start and sail her course without
 // touching bottom. She won't cut short her turn at the crane or the pump for it.
 pub fn first_clear_start(harbor: Harbor, id: Int) -> Minute? {
+  require 0 <= id < harbor.boats.size
+  spec last = min(harbor.minute + 12 * 60, watch_minutes)
+  claim if result is some(start) {
+    harbor.minute < start <= last and start % 10 == 0 and is_clear_start(harbor, id, start)
+  }
+
+  claim every mark in harbor.minute + 1..=last {
+    if mark % 10 == 0 and is_clear_start(harbor, id, mark) {
+      result is some(start) and start <= mark
+    }
+  }
+
   var waiting = copy harbor
   waiting.set_start(id, :from(watch_minutes))
-  for _ in 0..min(horizon, watch_minutes - harbor.minute) {
+  for done in 0..min(horizon, watch_minutes - harbor.minute) {
+    invariant identical(waiting, later(held_until(harbor, id, watch_minutes), done))
+    invariant waiting.minute == harbor.minute + done
+    invariant every mark in harbor.minute + 1..=waiting.minute {
+      mark % 10 != 0 or not is_clear_start(harbor, id, mark)
+    }
+
     waiting.tick()
+    proof a_start_can_be_given_late(harbor, id, waiting.minute, done + 1)
     if waiting.minute % 10 == 0 and is_clear_from_now(waiting, id) { return waiting.minute }
   }
 
@@ -114,7 +172,16 @@ pub fn first_clear_start(harbor: Harbor, id: Int) -> Minute? {
 }
 
 fn is_clear_from_now(harbor: Harbor, id: Int) -> Bool {
+  claim result == has_clear_passage(held_until(harbor, id, harbor.minute), id)
+
+  spec released = held_until(harbor, id, harbor.minute)
+  prove identical(later(released, 0), released)
   boat = harbor.boats[id]
+  prove every other in 0..harbor.boats.size {
+    released.boats[other].place == harbor.boats[other].place
+  }
+
+  prove is_free_and_afloat(released, id) == is_free_and_afloat(harbor, id)
   orders = boat.orders else return false
   if boat.is_working() or is_held_fast(harbor, id) { return false }
   var trial = copy harbor
@@ -122,13 +189,38 @@ fn is_clear_from_now(harbor: Harbor, id: Int) -> Bool {
 
   // After the last stride she may have to wait for room, but she's there.
   minutes_to_cast_off = if boat.place is :moored(_, _) { 1 } else { 0 }
-  for _ in 0..minutes_to_cast_off + orders.course.minutes() - orders.progress {
+  for done in 0..minutes_to_cast_off + orders.course.minutes() - orders.progress {
+    invariant identical(trial, later(released, done)) and trial.minute == harbor.minute + done
+    invariant every ahead in 0..=done { is_free_and_afloat(later(released, ahead), id) }
+
     if trial.is_over() { return false }
     trial.tick()
+    prove identical(trial, later(released, done + 1))
+    prove if has_clear_passage(released, id) { is_free_and_afloat(later(released, done + 1), id) }
     if is_held_fast(trial, id) { return false }
   }
 
   true
 }
 
-fn is_held_fast(harbor: Harbor, id: Int) -> Bool { harbor.is_aground(id) or harbor.is_trapped(id) }
+fn is_held_fast(harbor: Harbor, id: Int) -> Bool {
+  claim result == not is_free_and_afloat(harbor, id)
+
+  harbor.is_aground(id) or harbor.is_trapped(id)
+}
+
+// A boat that sets out on a clear passage gains a minute's way in each minute of it, and no mud.
+pub proof fn a_clear_passage_costs_no_mud(harbor: Harbor, id: Int, ahead: Int) {
+  require 0 <= id < harbor.boats.size and wants_to_go(harbor.boats[id], harbor.minute)
+  require has_clear_passage(harbor, id) and 0 <= ahead <= (minutes_to_go(harbor.boats[id]) else 0)
+
+  spec future = later(harbor, ahead)
+  claim future.minute == harbor.minute + ahead and future.boats.size == harbor.boats.size
+  claim future.boats[id].mud_minutes == harbor.boats[id].mud_minutes
+  claim minutes_to_go(future.boats[id]) == (minutes_to_go(harbor.boats[id]) else 0) - ahead
+  claim wants_to_go(future.boats[id], future.minute)
+
+  if ahead == 0 { return }
+  a_clear_passage_costs_no_mud(harbor, id, ahead - 1)
+  prove is_free_and_afloat(later(harbor, ahead - 1), id) and is_free_and_afloat(future, id)
+}

@@ -5,9 +5,10 @@ import ./course { Course }
 import ./fleet { Vessel }
 import ./hold { Crates }
 import ./rulebook {
-  accounts_for_her_crates, boats_arrive, is_shipshape, moves_only_as_ordered, comes_home_on_time,
-  is_worked_on_time, spoils_on_time, free_boats_leave, have_their_own_slots, inner_boats_wait,
-  is_shut_in, is_taken, rafts_have_no_gaps, shuts_in, obeys_the_water, sails_if_afloat, stays_put,
+  accounts_for_her_crates, room_among, boats_arrive, is_shipshape, moves_only_as_ordered,
+  comes_home_on_time, is_worked_on_time, spoils_on_time, free_boats_leave, have_their_own_slots,
+  inner_boats_wait, is_shut_in, is_taken, rafts_have_no_gaps, shuts_in, obeys_the_water,
+  sails_if_afloat, stays_put,
 }
 import ./tide { Minute, watch_minutes }
 
@@ -109,6 +110,7 @@ pub fn Harbor.tick(edit self) {
       and comes_home_on_time(before[id], @boats[id], old @minute)
   }
 
+  claim boats_take_turns(before, @boats, @chart.value, old @minute)
   claim boats_arrive(before, @boats, @chart.value, old @minute)
   claim inner_boats_wait(before, @boats)
   claim free_boats_leave(before, @boats, @chart.value, old @minute)
@@ -124,13 +126,53 @@ pub fn Harbor.tick(edit self) {
       }
     }
 
+    invariant every done in 0..id {
+      took_turn(
+        before[done],
+        @boats[done],
+        @chart.value,
+        minute,
+        room_among(@boats[..done] + before[done..], before[done]),
+      )
+    }
+
+    spec found = @boats
+    prove identical(found[..], found[..id] + before[id..])
     room = @room_for(id)
     @boats[id].pass_minute(@chart.value, minute, room)
+    prove took_turn(before[id], @boats[id], @chart.value, minute, room)
+    prove every done in 0..=id { identical(@boats[..done], found[..done]) }
   }
+}
+
+// Each boat finds those above her in the list as they end the minute, and the rest as they began
+// it.
+pub spec fn boats_take_turns(before: [Boat], after: [Boat], chart: Chart, minute: Minute) -> Bool {
+  after.size == before.size and every id in 0..before.size {
+    took_turn(
+      before[id],
+      after[id],
+      chart,
+      minute,
+      room_among(after[..id] + before[id..], before[id]),
+    )
+  }
+}
+
+pub spec fn took_turn(before: Boat, after: Boat, chart: Chart, minute: Minute, room: Room) -> Bool {
+  opaque
+  identical(after_turn(before, chart, minute, room), some(after))
+}
+
+// Only claims call this.
+fn after_turn(take boat: Boat, chart: Chart, minute: Minute, room: Room) -> Boat? {
+  boat.pass_minute(chart, minute, room)
+  boat
 }
 
 fn Harbor.room_for(self, id: Int) -> Room {
   require 0 <= id < @boats.size
+  claim result == room_among(@boats, @boats[id])
 
   free_slot = if @boats[id].orders?.goal is some(:berth(berth)) { @free_slot(berth) } else { none }
   Room { is_trapped: @is_trapped(id), free_slot }

@@ -1,6 +1,6 @@
 // The rules in README.md, written out again for the claims to quote. They read a boat's fields, and
 // have their own numbers. If they called the code that they judge, one slip would change both.
-import ./boat { Boat, Orders }
+import ./boat { Boat, Orders, Room }
 import ./chart { Berth, Chart, Slot }
 import ./tide { Minute }
 
@@ -159,6 +159,24 @@ pub spec fn is_at_course_end(boat: Boat) -> Bool {
 
 pub spec fn finds_no_room(boat: Boat, boats: [Boat]) -> Bool {
   is_at_course_end(boat) and boat.orders?.goal is some(:berth(berth)) and is_taken(berth, 2, boats)
+}
+
+// What the other boats leave her free to do.
+pub spec fn room_among(boats: [Boat], boat: Boat) -> Room {
+  opaque
+  free_slot = if boat.orders?.goal is some(:berth(berth)) {
+    first_free_slot(berth, boats)
+  } else {
+    none
+  }
+
+  Room { is_trapped: is_shut_in(boat, boats), free_slot }
+}
+
+spec fn first_free_slot(berth: Berth, boats: [Boat]) -> Slot? {
+  if not is_taken(berth, 0, boats) { return 0 }
+  if not is_taken(berth, 1, boats) { return 1 }
+  if is_taken(berth, 2, boats) { none } else { 2 }
 }
 
 // No two boats are ever tied up in the same place.
