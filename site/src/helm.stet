@@ -25,7 +25,7 @@ pub live can_hurry = @can_cancel and not @boat.is_due_to_move(watch.harbor.minut
 
 // Waiting can't help with a grounding on the spot where she'd wait.
 pub live can_wait =
-  @can_order and @track.any(fix => fix.is_stuck_on_passage() and fix.position != @boat.position)
+  @can_order and forecast.strandings(@track).any(fix => fix.position != @boat.position)
 
 pub live can_dump = @can_order and @boat.hold.aboard > 0
 pub live crates_to_dump = min(crates_per_dump, @boat.hold.aboard)

@@ -1,7 +1,7 @@
 // The boats' courses.
 import browser
 import ../rules/boat { Boat }
-import ../rules/forecast { Fix }
+import ../rules/forecast { Fix, strandings }
 import ../vector { Vector }
 import ./shapes { Pen }
 
@@ -34,9 +34,9 @@ pub fn draw_track(pen: Pen, fixes: [Fix]) {
 
 pub fn shoals_on(fixes: [Fix]) -> List<Vector> {
   var shoals = List<Vector>()
-  for fix in fixes {
+  for fix in strandings(fixes) {
     spot = fix.position.vector()
-    if fix.is_stuck_on_passage() and shoals.last() != spot { shoals.push(spot) }
+    if shoals.last() != spot { shoals.push(spot) }
   }
 
   shoals

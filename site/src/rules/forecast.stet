@@ -100,9 +100,28 @@ pub fn harbor_at(harbor: Harbor, minute: Minute) -> Harbor {
   future
 }
 
-// Whether she grounds between one end of her course and the other.
-pub fn Fix.is_stuck_on_passage(self) -> Bool {
-  @is_aground and @has_orders and @place == :open_water and not @is_standing_off
+// The fixes at which she's aground between one end of her course and the other. Her last stride
+// counts, even if the raft is full, but drying out later while she waits for room doesn't.
+pub fn strandings(fixes: [Fix]) -> List<Fix> {
+  claim every fix in result { fix.is_aground and fixes.has(fix) }
+  claim every index in 1..fixes.size {
+    if fixes[index].is_aground
+        and fixes[index].has_orders
+        and fixes[index].place == :open_water
+        and fixes[index].position != fixes[index - 1].position {
+      result.has(fixes[index])
+    }
+  }
+
+  var found = List<Fix>()
+  for index, fix in fixes {
+    has_just_moved = index > 0 and fix.position != fixes[index - 1].position
+    is_on_passage =
+      fix.has_orders and fix.place == :open_water and (has_just_moved or not fix.is_standing_off)
+    if fix.is_aground and is_on_passage { found.push(fix) }
+  }
+
+  found
 }
 
 // Whether her work is done, and from now to the end of her course she's never aground or trapped.

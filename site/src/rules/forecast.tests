@@ -87,6 +87,14 @@ test "a start isn't clear if her last stride grounds her off a full raft" {
   expect first_clear_start(harbor, 3) == 110
 }
 
+test "a last stride that grounds her off a full raft is marked, but drying out there later isn't" {
+  var harbor = bound_for_a_full_raft()
+  expect strandings(track(harbor, 3)).map(fix => (fix.minute, fix.position)) == [(25, at(350, 134))]
+
+  harbor.set_start(3, :from(110))
+  expect track(harbor, 3).any(fix => fix.is_aground) and strandings(track(harbor, 3)).is_empty()
+}
+
 test "the preview knows that a boat on her way in will trap this one" {
   var harbor = harbor_with(deep_chart(), 2)
   send(edit harbor, 0, at(300, 134))

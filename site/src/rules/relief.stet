@@ -27,7 +27,7 @@ fn give_orders(edit harbor: Harbor, id: Int) {
   goal = next_goal(harbor, harbor.boats[id])
   course = pilot.course_to(harbor.chart.value, harbor.boats[id].position, goal) else return
   harbor.order(id, course)
-  if not forecast.track(harbor, id).any(fix => fix.is_stuck_on_passage()) { return }
+  if forecast.strandings(forecast.track(harbor, id)).is_empty() { return }
   if forecast.first_clear_start(harbor, id) is some(start) { harbor.set_start(id, :from(start)) }
 }
 
