@@ -1,6 +1,7 @@
 // The harbormaster's chart: everything about a harbor that the boats can't change.
 import ../vector { Vector }
 import ./point { Point }
+import ./rulebook { are_within }
 import ./seabed { Seabed }
 import ./tide { Minute, Tide }
 
@@ -54,6 +55,12 @@ pub fn Chart.depth(self, point: Point, minute: Minute) -> Int {
 }
 
 pub fn Chart.goal_at(self, point: Point) -> Goal {
+  claim (result == :sea) == (point.x <= 44)
+  claim if result is :berth(berth) { are_within(50, point, @quay(berth).middle()) }
+  claim if result == :anchor {
+    every berth: Berth { not are_within(50, point, @quay(berth).middle()) }
+  }
+
   if point.x <= sea_edge { return :sea }
   for berth in Berth.all {
     if point.is_within(line_reach, @quay(berth).middle()) { return :berth(berth) }

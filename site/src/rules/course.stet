@@ -1,6 +1,7 @@
 // A course is where a boat will be after each minute that she spends under way.
 import ./chart { Chart }
 import ./point { Point }
+import ./rulebook { are_within }
 import ./seabed { Seabed }
 
 // The meters that a boat makes in a minute. Rounding to whole meters can add a little.
@@ -10,9 +11,7 @@ pub const longest_stride = stride + 1
 pub type Course { pub readonly points: List<Point> }
   claim @points.size >= 1
   // However fast the pointer moved, a course has no gap in which to jump a sandbar.
-  claim every index in 1..@points.size {
-    @points[index - 1].is_within(longest_stride, @points[index])
-  }
+  claim every index in 1..@points.size { are_within(11, @points[index - 1], @points[index]) }
 
 pub fn Course.new(start: Point) -> Course { Course { points: [start] } }
 
@@ -22,7 +21,7 @@ pub fn Course.minutes(self) -> Int { @points.size - 1 }
 
 // Goes straight on until the target is within a stride, or the shore is in the way.
 pub fn Course.extend(edit self, target: Point, seabed: Seabed) {
-  claim @start() == old @start()
+  claim @points.starts_with(old @points)
   claim every index in old @points.size..@points.size { not seabed.is_shore(@points[index]) }
 
   while not @end().is_within(stride, target) {
@@ -43,6 +42,8 @@ fn step_toward(from: Point, target: Point) -> Point {
 
 // Drawing back along the last few strides rubs them out.
 pub fn Course.retrace(edit self, pen: Point) {
+  claim (old @points).starts_with(@points)
+
   for index in max(0, @points.size - 5)..@points.size - 1 {
     if @points[index].is_within(stride / 2 + 1, pen) {
       @points.truncate(index + 1)
@@ -54,6 +55,9 @@ pub fn Course.retrace(edit self, pen: Point) {
 // A course ends at the edge of the sea, or where the boat's lines first reach her berth, so that
 // she never rams the raft.
 pub fn Course.stop_on_arrival(edit self, chart: Chart) {
+  claim (old @points).starts_with(@points)
+  claim chart.goal_at(@end()) == chart.goal_at(old @end())
+
   goal = chart.goal_at(@end())
   if goal == :anchor { return }
   while @points.size > 1 and chart.goal_at(@points[@points.size - 2]) == goal {

@@ -26,3 +26,12 @@ test "a course into a berth stops as soon as the lines reach" {
   expect chart.goal_at(course.end()) == :berth(:market)
   expect chart.goal_at(at(300, 190)) == :anchor and chart.goal_at(at(44, 190)) == :sea
 }
+
+test "in open water, a course reaches any point from any other" (from: Point, to: Point) {
+  var course = Course(from)
+  course.extend(to, deep_chart().seabed)
+  expect course.end().vector().distance(to.vector()) <= 10.0
+  for index in 1..course.points.size {
+    expect 9.0 <= course.points[index - 1].vector().distance(course.points[index].vector()) <= 11.0
+  }
+}

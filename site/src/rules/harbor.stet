@@ -8,7 +8,7 @@ import ./rulebook {
   accounts_for_her_crates, room_among, boats_arrive, is_shipshape, moves_only_as_ordered,
   comes_home_on_time, is_worked_on_time, spoils_on_time, free_boats_leave, have_their_own_slots,
   inner_boats_wait, is_shut_in, is_taken, rafts_have_no_gaps, shuts_in, obeys_the_water,
-  sails_if_afloat, stays_put,
+  sails_if_afloat, stays_put, starts_afresh,
 }
 import ./tide { Minute, watch_minutes }
 
@@ -37,6 +37,11 @@ pub fn lies_outside(outer: Boat, inner: Boat) -> Bool {
 }
 
 pub fn Harbor.new(take chart: Chart, fleet: [(Vessel, Timetable)]) -> Harbor {
+  claim result.minute == 0 and result.boats.size == fleet.size
+  claim every id, boat in result.boats {
+    (boat.vessel, boat.timetable) == fleet[id] and starts_afresh(boat)
+  }
+
   var boats = List<Boat>()
   for (vessel, timetable) in fleet {
     var boat = Boat(vessel, timetable)

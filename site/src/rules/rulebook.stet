@@ -2,7 +2,13 @@
 // have their own numbers. If they called the code that they judge, one slip would change both.
 import ./boat { Boat, Orders, Room }
 import ./chart { Berth, Chart, Slot }
+import ./point { Point }
 import ./tide { Minute }
+
+pub spec fn are_within(meters: Int, one: Point, other: Point) -> Bool {
+  (east, south) = (other.x - one.x, other.y - one.y)
+  east * east + south * south <= meters * meters
+}
 
 // A crate weighs her down 3 cm, and a drum of fuel 6 cm.
 pub spec fn hull_reach(boat: Boat) -> Int {
@@ -81,6 +87,18 @@ pub spec fn is_shipshape(boat: Boat) -> Bool {
   if is_away(boat) { return boat.orders is none and boat.hold.aboard == 0 }
   orders = boat.orders else return true
   orders.course.points.get(orders.progress) == boat.position
+}
+
+pub spec fn starts_afresh(boat: Boat) -> Bool {
+  due = boat.timetable.first_due
+  boat.orders is none
+    and boat.hold.landed == 0
+    and boat.hold.spoiled == 0
+    and if due == 0 {
+      boat.place == :open_water and boat.ice_until == 270
+    } else {
+      boat.place == :at_sea(due)
+    }
 }
 
 // No crate appears or vanishes while she's home, and none is landed except alongside a fish quay.

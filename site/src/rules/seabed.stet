@@ -21,8 +21,20 @@ pub fn Seabed.new(height: fn(Int, Int) -> Height) -> Seabed {
   Seabed { soundings }
 }
 
+// The corners of the square that a point is in, starting from the northwest.
+pub spec fn Seabed.soundings_around(self, point: Point) -> [Height] {
+  (column, row) = (point.x / spacing, point.y / spacing)
+  (north, south) = (row * columns + column, (row + 1) * columns + column)
+  [@soundings[north], @soundings[north + 1], @soundings[south], @soundings[south + 1]]
+}
+
 // The height of the bottom above chart datum, blended from the four nearest soundings.
 pub fn Seabed.height_at(self, point: Point) -> Height {
+  spec around = @soundings_around(point)
+  claim any sounding in around { sounding <= result }
+  claim any sounding in around { sounding >= result }
+  claim if point.x % spacing == 0 and point.y % spacing == 0 { result == around[0] }
+
   corner = point.y / spacing * columns + point.x / spacing
   (east, south) = (point.x % spacing, point.y % spacing)
   upper = @soundings[corner] * (spacing - east) + @soundings[corner + 1] * east

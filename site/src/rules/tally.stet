@@ -23,6 +23,11 @@ pub fn Tally.new(boats: [Boat]) -> Tally {
 }
 
 pub fn Tally.mud_penalty(self) -> Int { @mud_minutes / mud_minutes_per_point }
-pub fn Tally.score(self) -> Int { @landed - @mud_penalty() }
+
+pub fn Tally.score(self) -> Int {
+  claim result == @landed - @mud_minutes / 15
+
+  @landed - @mud_penalty()
+}
 
 expect Tally { caught: 50, aboard: 3, landed: 40, spoiled: 7, mud_minutes: 74 }.score() == 36
