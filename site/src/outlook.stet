@@ -15,13 +15,22 @@ pub fn Prospect.is_trouble(self) -> Bool { @kind is not :departure | :arrival | 
 
 // What will happen along a track, in order.
 pub fn prospects(fixes: [Fix]) -> List<Prospect> {
+  // A grounding never goes untold. The last fix starts a minute that's beyond the preview.
+  claim if any index in 0..fixes.size - 1 { fixes[index].is_aground } {
+    any prospect in result { prospect.kind is :grounding | :drying }
+  }
+
   var found = groundings(fixes)
+  spec first = found.first()
   for index in 1..fixes.size {
+    invariant first is none or found.first() == first
+
     if change(fixes[index - 1], fixes[index]) is some(prospect) { found.push(prospect) }
   }
 
   if trapping(fixes) is some(prospect) { found.push(prospect) }
   if spoilage(fixes) is some(prospect) { found.push(prospect) }
+  prove if first is some(grounding) { found.has(grounding) }
   found.sorted_by(prospect => prospect.minute)
 }
 
@@ -54,6 +63,9 @@ fn change(before: Fix, fix: Fix) -> Prospect? {
 // A boat may bump across a bank many times on the flood, so her groundings are added up: once for
 // the berth that she leaves, once for the passage, and once for where she ends up.
 fn groundings(fixes: [Fix]) -> List<Prospect> {
+  claim result.is_empty() == every index in 0..fixes.size - 1 { not fixes[index].is_aground }
+  claim every prospect in result { prospect.kind is :grounding | :drying }
+
   var stages = Map<(Bool, Bool), List<Fix>>()
   for fix in fixes[..fixes.size - 1] {
     if fix.is_aground {

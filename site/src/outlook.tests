@@ -1,5 +1,6 @@
 import ./rules/harbor { Harbor }
-import ./rules/samples { at, chart_with, deep_chart, harbor_with, run_until, send }
+import ./rules/samples { Id, Move, at, chart_with, deep_chart, harbor_with, make, run_until, send }
+import ./rules/tide { watch_minutes }
 
 fn lines(harbor: Harbor, id: Int) -> List<Text> {
   prospects(forecast.track(harbor, id)).map(line => "{words.clock(line.minute)} {line.text()}")
@@ -44,4 +45,51 @@ test "a berth that will dry under an idle boat is told apart from a grounding" {
   send(edit harbor, 0, at(300, 134))
   expect prospects(forecast.track(harbor, 0)).map(prospect => prospect.kind)
     == [:arrival, :finished, :drying]
+}
+
+test "a visit to the pump is told from casting off to the mud that full tanks put her on" {
+  // She has 56 strides to go. Then she draws 145 cm, and has less from minute 479 to 666.
+  var harbor = harbor_with(chart_with((_, _) => -25), 1)
+  send(edit harbor, 0, at(300, 134))
+  run_until(edit harbor, 100)
+  send(edit harbor, 0, at(900, 134))
+  expect lines(harbor, 0) == [
+    "07:41 Casts off",
+    "08:38 Ties up at Fuel Jetty",
+    "09:16 Tanks full",
+    "13:59 Aground if she stays, for 3 h 08 min",
+  ]
+}
+
+test "a grounding that outlasts the preview says so" {
+  expect lines(harbor_with(chart_with((_, _) => 400), 1), 0)[0]
+    == "06:00 Aground if she stays, for 12 h 00 min or more"
+}
+
+// Reads "52 min" or "3 h 08 min" out of a line.
+fn minutes_in(line: Str) -> Int {
+  parts = line.split(' ').list()
+  number_before(parts, "h") * 60 + number_before(parts, "min")
+}
+
+fn number_before(parts: [Str], unit: Str) -> Int {
+  index = parts.find(unit) else return 0
+  parts[index - 1].to_int() else panic("a number comes before its unit")
+}
+
+test "whatever is ordered, the mud that each skipper is told of is the mud that she gets" (
+  moves: List<(Id, Move, u8)>,
+) {
+  var harbor = harbor_with(chart_with((x, y) => (x + 2 * y) % 300 - 150), 5)
+  for (id, move, minutes) in moves {
+    run_until(edit harbor, min(harbor.minute + minutes, watch_minutes))
+    if harbor.boats[id].is_home() { make(edit harbor, id, move) }
+  }
+
+  var future = copy harbor
+  run_until(edit future, min(harbor.minute + 12 * 60, watch_minutes))
+  for id, boat in harbor.boats {
+    expect lines(harbor, id).sum(line => minutes_in(line))
+      == future.boats[id].mud_minutes - boat.mud_minutes
+  }
 }

@@ -1,4 +1,4 @@
-import ./samples { at, chart_with, deep_chart, harbor_with, run_until, send }
+import ./samples { Id, Move, at, chart_with, deep_chart, harbor_with, make, run_until, send }
 
 const market = at(300, 134)
 const sea = at(0, 300)
@@ -58,9 +58,6 @@ test "a boat finishes unloading before she sails, unless she's told to go" {
   expect harbor.boats[0].place == :open_water and harbor.boats[0].hold.aboard == 18
 }
 
-type Id = Int where 0 <= it < 5
-type Move = to_market | to_jetty | to_sea | go_now | cancel | dump
-
 test "whatever is ordered, rafts have no gaps and no boat jumps" (moves: List<(Id, Move, u8)>) {
   var harbor = harbor_with(chart_with((x, y) => (x + 2 * y) % 300 - 150), 5)
   for (id, move, minutes) in moves {
@@ -78,16 +75,5 @@ test "whatever is ordered, rafts have no gaps and no boat jumps" (moves: List<(I
         }
       }
     }
-  }
-}
-
-fn make(edit harbor: Harbor, id: Int, move: Move) {
-  match move {
-    :to_market => send(edit harbor, id, market)
-    :to_jetty => send(edit harbor, id, at(900, 134))
-    :to_sea => send(edit harbor, id, sea)
-    :go_now => harbor.set_start(id, :from(harbor.minute))
-    :cancel => harbor.cancel_orders(id)
-    :dump => harbor.dump_crates(id)
   }
 }

@@ -49,3 +49,18 @@ pub fn send(edit harbor: Harbor, id: Int, target: Point) {
 pub fn run_until(edit harbor: Harbor, minute: Int) {
   while harbor.minute < minute { harbor.tick() }
 }
+
+// Orders for a fleet of five, for tests to generate.
+pub type Id = Int where 0 <= it < 5
+pub type Move = to_market | to_jetty | to_sea | go_now | cancel | dump
+
+pub fn make(edit harbor: Harbor, id: Int, move: Move) {
+  match move {
+    :to_market => send(edit harbor, id, at(300, 134))
+    :to_jetty => send(edit harbor, id, at(900, 134))
+    :to_sea => send(edit harbor, id, at(0, 300))
+    :go_now => harbor.set_start(id, :from(harbor.minute))
+    :cancel => harbor.cancel_orders(id)
+    :dump => harbor.dump_crates(id)
+  }
+}
