@@ -1,5 +1,9 @@
 import test_tabs { css, wait }
-import ../desk { anchorage, doing, draw, market_quay, open_desk, text_of }
+import ../desk { anchorage, doing, draw, market_quay, open_desk, press, text_of }
+import ../rules/pilot
+import ../rules/samples { run_until }
+import ../survey/layout { Layout }
+import ../survey/survey
 
 with test_tabs
 
@@ -30,4 +34,48 @@ test "sending a loaded boat to sea warns that her catch will spoil" {
   tab.click("Fast")
   wait(1s)
   expect doing(tab, "kittiwake").starts_with("At sea") and tab.count(css(".orders")) == 0
+}
+
+// Plays out the pilot's course for North Star to Market Quay, with no forecast.
+fn mud_if_north_star_starts_at(minute: Int) -> Int {
+  var harbor = survey.open_harbor(Layout(1))
+  run_until(edit harbor, minute)
+  course = pilot.course_to(harbor.chart.value, harbor.boats[2].position, :berth(:market))
+  harbor.order(2, course else panic("the fairway leads there"))
+  while harbor.boats[2].orders is not none { harbor.tick() }
+  harbor.boats[2].mud_minutes
+}
+
+test "a boat that waits for water leaves at the first clear start, and comes in with no mud" {
+  set_time_limit(2m)
+
+  // These are 16:00 and 16:10.
+  expect mud_if_north_star_starts_at(600) > 0 and mud_if_north_star_starts_at(610) == 0
+
+  tab = open_desk()
+  press(tab, "n n n n b b m")
+  expect text_of(tab, "#outlook").contains("Aground for")
+  tab.click("Wait for water")
+  expect doing(tab, "north_star") == "Waiting for water until 16:10"
+  while doing(tab, "north_star") != "Needs fuel" and text_of(tab, "#clock") < "20:00" {
+    press(tab, "n")
+  }
+
+  expect doing(tab, "north_star") == "Needs fuel" and text_of(tab, "#mud") == "0 min"
+}
+
+test "each button orders the chosen boat, and leaves the first one alone" {
+  set_time_limit(2m)
+  tab = open_desk()
+  press(tab, "n n n n d b b m w")
+  both = "#kittiwake .doing, #north_star .doing"
+  tab.click("Go at once")
+  expect text_of(tab, both) == "Bound for Deep Pier | Bound for Market Quay"
+  tab.click("Cancel course")
+  expect text_of(tab, both) == "Bound for Deep Pier | Needs a berth"
+
+  holds = "#kittiwake .cargo, #north_star .cargo"
+  expect text_of(tab, holds) == "14 crates | 37 crates"
+  tab.click("Dump 4 crates")
+  expect text_of(tab, holds) == "14 crates | 33 crates"
 }

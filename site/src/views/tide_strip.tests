@@ -43,3 +43,18 @@ test "the strip is red for just those minutes when her line is above the tide" {
     expect bands.contains("M{ahead},") == (height > levels[ahead])
   }
 }
+
+test "her line rises by 6 cm with each drum that she'll take on" {
+  set_time_limit(2m)
+  tab = open_desk()
+  for _ in 0..8 { tab.click("Dump 4 crates") }
+  tab.click("Fuel Jetty")
+  chart = survey.open_harbor(Layout(1)).chart
+  bed = chart.seabed.height_at(chart.jetty.slot_point(0))
+  needed = heights(tab.attribute(css("#tide-needed"), "points"))
+  filled =
+    (needed.find_last_where(height => height != bed + 145) else panic("she starts empty")) + 1
+  for drums in 1..=10 {
+    expect needed[filled - 4 * (10 - drums)] == bed + 85 + 6 * drums
+  }
+}
