@@ -97,6 +97,7 @@ pub fn Harbor.tick(edit self) {
   require not @is_over()
   spec before = old @boats
   claim never panics
+  claim terminates
   claim @minute == old @minute + 1 and @boats.size == before.size and identical(@chart, old @chart)
   claim every id in 0..before.size {
     obeys_the_water(before[id], @boats[id], @chart.value, old @minute)
@@ -141,12 +142,8 @@ pub fn Harbor.tick(edit self) {
       )
     }
 
-    spec found = @boats
-    prove identical(found[..], found[..id] + before[id..])
     room = @room_for(id)
     @boats[id].pass_minute(@chart.value, minute, room)
-    prove took_turn(before[id], @boats[id], @chart.value, minute, room)
-    prove every done in 0..=id { identical(@boats[..done], found[..done]) }
   }
 }
 
@@ -169,8 +166,15 @@ pub spec fn took_turn(before: Boat, after: Boat, chart: Chart, minute: Minute, r
   identical(after_turn(before, chart, minute, room), some(after))
 }
 
-// Only claims call this.
+// Only claims call this. It's none for a boat that no harbor could hold.
 fn after_turn(take boat: Boat, chart: Chart, minute: Minute, room: Room) -> Boat? {
+  claim never panics
+
+  if minute == watch_minutes or boat.mud_minutes > minute { return none }
+  if boat.hold.caught > 100 * (minute + 1) or (not boat.is_home() and boat.hold.aboard > 0) {
+    return none
+  }
+
   boat.pass_minute(chart, minute, room)
   boat
 }
