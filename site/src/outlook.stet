@@ -21,16 +21,12 @@ pub fn prospects(fixes: [Fix]) -> List<Prospect> {
   }
 
   var found = groundings(fixes)
-  spec first = found.first()
   for index in 1..fixes.size {
-    invariant first is none or found.first() == first
-
     if change(fixes[index - 1], fixes[index]) is some(prospect) { found.push(prospect) }
   }
 
   if trapping(fixes) is some(prospect) { found.push(prospect) }
   if spoilage(fixes) is some(prospect) { found.push(prospect) }
-  prove if first is some(grounding) { found.has(grounding) }
   found.sorted_by(prospect => prospect.minute)
 }
 

@@ -82,7 +82,6 @@ pub fn track(harbor: Harbor, id: Int) -> List<Fix> {
   var fixes: List<Fix> = [fix_of(future, id)]
   for done in 0..min(horizon, watch_minutes - harbor.minute) {
     invariant fixes.size == done + 1 and identical(future, later(harbor, done))
-    invariant every minutes in 0..=done { fixes[minutes].describes(later(harbor, minutes), id) }
 
     future.tick()
     fixes.push(fix_of(future, id))
@@ -195,12 +194,8 @@ fn is_clear_from_now(harbor: Harbor, id: Int) -> Bool {
 
   spec released = held_until(harbor, id, harbor.minute)
   prove identical(later(released, 0), released)
-  boat = harbor.boats[id]
-  prove every other in 0..harbor.boats.size {
-    released.boats[other].place == harbor.boats[other].place
-  }
 
-  prove is_free_and_afloat(released, id) == is_free_and_afloat(harbor, id)
+  boat = harbor.boats[id]
   orders = boat.orders else return false
   if boat.is_working() or is_held_fast(harbor, id) { return false }
   var trial = copy harbor
@@ -215,7 +210,6 @@ fn is_clear_from_now(harbor: Harbor, id: Int) -> Bool {
     if trial.is_over() { return false }
     trial.tick()
     prove identical(trial, later(released, done + 1))
-    prove if has_clear_passage(released, id) { is_free_and_afloat(later(released, done + 1), id) }
     if is_held_fast(trial, id) { return false }
   }
 

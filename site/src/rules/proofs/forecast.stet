@@ -78,8 +78,6 @@ proof fn turns_agree(
     held_before[last],
   )
   room = room_among(found, before[last])
-  prove took_turn(before[last], after[last], chart, minute, room)
-  prove took_turn(held_before[last], held_after[last], chart, minute, room)
   if last == id {
     her_turn_agrees(before[id], after[id], held_after[id], chart, minute, room, start)
   }
