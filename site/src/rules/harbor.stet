@@ -26,6 +26,10 @@ pub type Harbor {
   claim every boat in @boats { boat.hold.caught <= 100 * (@minute + 1) }
   claim have_their_own_slots(@boats)
   claim rafts_have_no_gaps(@boats)
+  // A boat that's tied up lies in her slot, so it's the bottom there that she grounds on.
+  claim every boat in @boats {
+    if boat.place is :moored(berth, slot) { boat.position == @chart.quay(berth).slot_point(slot) }
+  }
 
 // Whether the two are in one raft, with `outer` further from the wall.
 pub fn lies_outside(outer: Boat, inner: Boat) -> Bool {

@@ -77,3 +77,11 @@ test "whatever is ordered, rafts have no gaps and no boat jumps" (moves: List<(I
     }
   }
 }
+
+test "the boats that trap her are those that lie further from her wall" {
+  harbor = raft_up([2, 0, 3])
+  expect [2, 0, 3].map(id => harbor.boats[id].position)
+    == [at(300, 113), at(300, 134), at(300, 155)]
+  expect [2, 0, 3].map(id => lies_outside(harbor.boats[id], harbor.boats[0]))
+    == [false, false, true]
+}
