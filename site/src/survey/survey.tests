@@ -29,3 +29,10 @@ test "every harbor has safe anchorages and level berths, and drains at low water
   wet_at_low_water = soundings.count(height => height < harbor.chart.tide.level(lowest))
   expect wet_at_low_water * 2 < wet_at_high_water
 }
+
+test "each boat's trip takes from 7 to 9½ hours" (seed: Seed) {
+  var rng = random.stream(seed, 1)
+  for id in 0..Vessel.all.size {
+    expect 7 * 60 <= timetable(edit rng, id).trip_minutes <= 9 * 60 + 30
+  }
+}
