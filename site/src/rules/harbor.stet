@@ -5,10 +5,10 @@ import ./course { Course }
 import ./fleet { Vessel }
 import ./hold { Crates }
 import ./rulebook {
-  accounts_for_her_crates, room_among, boats_arrive, is_shipshape, moves_only_as_ordered,
-  comes_home_on_time, is_worked_on_time, spoils_on_time, free_boats_leave, have_their_own_slots,
-  inner_boats_wait, is_shut_in, is_taken, rafts_have_no_gaps, shuts_in, obeys_the_water,
-  sails_if_afloat, stays_put, starts_afresh,
+  accounts_for_her_crates, boats_arrive, comes_home_on_time, free_boats_leave, have_their_own_slots,
+  inner_boats_wait, is_shipshape, is_shut_in, is_taken, is_worked_on_time, moves_only_as_ordered,
+  obeys_the_water, rafts_have_no_gaps, room_among, sails_if_afloat, shuts_in, spoils_on_time,
+  starts_afresh, stays_put,
 }
 import ./tide { Minute, watch_minutes }
 
