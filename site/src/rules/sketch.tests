@@ -1,3 +1,5 @@
+import ../survey/layout { Layout }
+import ../survey/survey
 import ./samples { at, deep_chart, harbor_with, run_until, send }
 
 fn drawn(harbor: Harbor, press: Point, strokes: [Point]) -> Course? {
@@ -37,4 +39,13 @@ test "a press on a raft picks the nearest boat, and a scribble inside the berth 
   run_until(edit harbor, 20)
   expect [115, 130, 160, 200].map(y => boat_near(harbor, at(300, y), 30)) == [0, 1, 2, none]
   expect drawn(harbor, at(300, 115), [at(310, 160)]) is none
+}
+
+test "a line that's let go near either end of Deep Pier berths her, with no mud" {
+  var harbor = survey.open_harbor(Layout(1))
+  pen = each(at(450, 660), at(570, 690), at(585, 710))
+  course = drawn(harbor, at(105, 400), [at(300, 360), at(420, 420), at(550, 560), pen])
+  harbor.order(0, course else panic("the pen has moved"))
+  run_until(edit harbor, 90)
+  expect (harbor.boats[0].place, harbor.boats[0].mud_minutes) == (:moored(:pier, 0), 0)
 }
