@@ -1,6 +1,8 @@
-import ../survey/layout { Layout }
+import random
+import ../survey/layout { Dock, Layout, Seed, vary }
 import ../survey/survey
-import ./samples { at, deep_chart, harbor_with, run_until, send }
+import ../vector { Vector }
+import ./samples { at, deep_chart, harbor_with, home_at, run_until, send }
 
 fn drawn(harbor: Harbor, press: Point, strokes: [Point]) -> Course? {
   var sketch = Sketch(harbor, 0, press)
@@ -48,4 +50,28 @@ test "a line that's let go near either end of Deep Pier berths her, with no mud"
   harbor.order(0, course else panic("the pen has moved"))
   run_until(edit harbor, 90)
   expect (harbor.boats[0].place, harbor.boats[0].mud_minutes) == (:moored(:pier, 0), 0)
+}
+
+// A quay is drawn 160 m long, and reaches 30 m back from its wall.
+fn spot_on_quay(edit rng: random.Rng, dock: Dock) -> Point {
+  along = Vector(-dock.quay.outward.y, dock.quay.outward.x)
+  Point.nearest(dock.offing(-30.0 * rng.float()) + along * vary(edit rng, 80.0))
+}
+
+test "wherever the pen wanders on a quay, she's berthed without leaving the dredged water" {
+  seed: Seed = each(0..8) * 1249 + 1
+  layout = Layout(seed)
+  chart = survey.open_harbor(layout).chart.value
+  var rng = random.new(seed)
+  for dock in layout.docks {
+    start = Point.nearest(dock.offing(95.0))
+    harbor = Harbor(copy chart, [(:kittiwake, home_at(start))])
+    dredged = max(chart.seabed.height_at(start), chart.seabed.height_at(dock.quay.middle()))
+    for _ in 0..200 {
+      strokes = List.filled_by(1 + rng.below(3), _ => spot_on_quay(edit rng, dock))
+      course = drawn(harbor, start, strokes) else panic("the pen has moved")
+      expect chart.goal_at(course.end()) == :berth(dock.berth)
+      for point in course.points { expect chart.seabed.height_at(point) <= dredged }
+    }
+  }
 }
