@@ -59,8 +59,12 @@ pub fn Course.stop_on_arrival(edit self, chart: Chart) {
   claim chart.goal_at(@end()) == chart.goal_at(old @end())
 
   goal = chart.goal_at(@end())
-  if goal == :anchor { return }
-  while @points.size > 1 and chart.goal_at(@points[@points.size - 2]) == goal {
+  if goal != :anchor { @stop_on_entering(point => chart.goal_at(point) == goal) }
+}
+
+// Cuts a course that ends in an area back to where it last came in.
+pub fn Course.stop_on_entering(edit self, is_inside: fn(Point) -> Bool) {
+  while @points.size > 1 and is_inside(@points[@points.size - 2]) {
     @points.truncate(@points.size - 1)
   }
 }

@@ -7,6 +7,9 @@ import ./point { Point }
 // A press that wanders less than this many meters is only a click.
 pub const click_wobble = 14
 
+// The back corners of a quay are within this many meters of the middle of its wall.
+const quay_reach = 87
+
 // `trail` follows the pen. The course that's ordered is the trail with its end tidied.
 pub type Sketch { pub readonly id: Int, pressed_at: Point, pen: Point, trail: Course }
 
@@ -35,7 +38,11 @@ pub fn Sketch.course(self, harbor: Harbor) -> Course? {
   chart = harbor.chart.value
   var course = @trail
   match aimed_at(chart, @pen) {
-    :berth(berth) => course.extend(chart.quay(berth).middle(), chart.seabed)
+    :berth(berth) => {
+      // The trail follows the pen right up to the shore, where she'd ground.
+      course.stop_on_entering(point => aimed_at(chart, point) == :berth(berth))
+      course.extend(chart.quay(berth).middle(), chart.seabed)
+    }
     :sea => course.extend(Point { x: 0, y: @pen.y }, chart.seabed)
     :anchor => {}
   }
@@ -47,7 +54,7 @@ pub fn Sketch.course(self, harbor: Harbor) -> Course? {
 // The quay and its signboard count as part of a berth, so that nobody has to aim finely.
 pub fn aimed_at(chart: Chart, point: Point) -> Goal {
   for berth in Berth.all {
-    if point.is_within(80, Point.nearest(chart.quay(berth).wall)) { return :berth(berth) }
+    if point.is_within(quay_reach, Point.nearest(chart.quay(berth).wall)) { return :berth(berth) }
   }
 
   chart.goal_at(point)

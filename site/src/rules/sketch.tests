@@ -75,3 +75,11 @@ test "wherever the pen wanders on a quay, she's berthed without leaving the dred
     }
   }
 }
+
+test "a line from her berth, out past the quay's reach and back, still casts her off" {
+  var harbor = harbor_with(deep_chart(), 1)
+  send(edit harbor, 0, at(300, 134))
+  run_until(edit harbor, 20)
+  course = drawn(harbor, at(300, 113), [at(300, 205), at(340, 100)]) else panic("it's a round trip")
+  expect course.points.has(at(300, 203)) and harbor.chart.goal_at(course.end()) == :berth(:market)
+}
