@@ -66,6 +66,18 @@ test "a grounding that outlasts the preview says so" {
     == "06:00 Aground if she stays, for 12 h 00 min or more"
 }
 
+test "a boat that's about to float isn't told the next ebb's mud as part of this one's" {
+  // With full tanks she's aground from minute 479 to 666, and again a tide later.
+  var harbor = harbor_with(chart_with((_, _) => -25), 1)
+  for _ in 0..8 { harbor.dump_crates(0) }
+  send(edit harbor, 0, at(900, 134))
+  run_until(edit harbor, 660)
+  expect lines(harbor, 0) == [
+    "17:00 Aground if she stays, for 7 min",
+    "02:24 Aground if she stays, for 2 h 36 min or more",
+  ]
+}
+
 // Reads "52 min" or "3 h 08 min" out of a line.
 fn minutes_in(line: Str) -> Int {
   parts = line.split(' ').list()
