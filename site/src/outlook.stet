@@ -13,11 +13,29 @@ pub data Prospect { minute: Minute, position: Point, kind: Kind, brief: Text, re
 pub fn Prospect.text(self) -> Text { @brief + @rest }
 pub fn Prospect.is_trouble(self) -> Bool { @kind is not :departure | :arrival | :finished }
 
+// Whether she's aground at this fix, and at none in the half hour before it.
+spec fn grounds_afresh(fixes: [Fix], index: Int) -> Bool {
+  fixes[index].is_aground
+    and every earlier in max(index - 30, 0)..index { not fixes[earlier].is_aground }
+}
+
+spec fn warns_of_mud(told: [Prospect], fix: Fix) -> Bool {
+  any prospect in told {
+    prospect.kind is :grounding | :drying
+      and prospect.minute == fix.minute
+      and prospect.position == fix.position
+  }
+}
+
 // What will happen along a track, in order.
 pub fn prospects(fixes: [Fix]) -> List<Prospect> {
   // A grounding never goes untold. The last fix starts a minute that's beyond the preview.
   claim if any index in 0..fixes.size - 1 { fixes[index].is_aground } {
     any prospect in result { prospect.kind is :grounding | :drying }
+  }
+
+  claim every index in 0..fixes.size - 1 {
+    if grounds_afresh(fixes, index) { warns_of_mud(result, fixes[index]) }
   }
 
   var found = groundings(fixes)
