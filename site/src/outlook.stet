@@ -38,7 +38,7 @@ pub fn prospects(fixes: [Fix]) -> List<Prospect> {
     if grounds_afresh(fixes, index) { warns_of_mud(result, fixes[index]) }
   }
 
-  var found = groundings(fixes)
+  var found = spells_aground(fixes).map(spell => grounding(fixes, spell))
   for index in 1..fixes.size {
     if change(fixes[index - 1], fixes[index]) is some(prospect) { found.push(prospect) }
   }
@@ -74,29 +74,52 @@ fn change(before: Fix, fix: Fix) -> Prospect? {
   }
 }
 
-// A boat may bump across a bank many times on the flood, so her groundings are added up: once for
-// the berth that she leaves, once for the passage, and once for where she ends up.
-fn groundings(fixes: [Fix]) -> List<Prospect> {
-  claim result.is_empty() == every index in 0..fixes.size - 1 { not fixes[index].is_aground }
-  claim every prospect in result { prospect.kind is :grounding | :drying }
+// A boat may bump across a bank many times on the flood, so groundings that come close together are
+// added up as one spell. `first` and `last` are indexes of her fixes.
+data Spell { first: Int, last: Int, minutes: Int }
 
-  var stages = Map<(Bool, Bool), List<Fix>>()
-  for fix in fixes[..fixes.size - 1] {
-    if fix.is_aground {
-      stages.get_or_insert((fix.has_orders, fix.place == :open_water), []).push(fix)
+const longest_break_in_a_spell = 29
+
+// The berth that she leaves, the passage, and where she ends up each have their own spells.
+fn stage(fix: Fix) -> (Bool, Bool) { (fix.has_orders, fix.place == :open_water) }
+
+fn spells_aground(fixes: [Fix]) -> List<Spell> {
+  claim every spell in result { 0 <= spell.first < fixes.size }
+  claim result.is_empty() == every index in 0..fixes.size - 1 { not fixes[index].is_aground }
+  claim every index in 0..fixes.size - 1 {
+    if grounds_afresh(fixes, index) {
+      any spell in result { spell.first == index }
     }
   }
 
-  last = fixes[fixes.size - 1]
-  stages.values().map(aground => {
-    is_cut_short = last.is_aground and aground[aground.size - 1].minute == last.minute - 1
-    span = words.span(aground.size) + if is_cut_short { " or more" } else { "" }
-    if aground[0].has_orders or aground[0].is_working {
-      at_fix(aground[0], :grounding, "Aground for {span}")
-    } else {
-      at_fix(aground[0], :drying, "Aground if she stays", rest: ", for {span}")
+  var spells = List<Spell>()
+  for index in 0..fixes.size - 1 {
+    invariant every spell in spells {
+      0 <= spell.first <= spell.last < index and fixes[spell.last].is_aground
     }
-  })
+
+    if not fixes[index].is_aground { continue }
+    if spells.last() is some(spell)
+        and index - spell.last - 1 <= longest_break_in_a_spell
+        and stage(fixes[spell.last]) == stage(fixes[index]) {
+      spells[spells.size - 1] = Spell { ..spell, last: index, minutes: spell.minutes + 1 }
+    } else {
+      spells.push(Spell { first: index, last: index, minutes: 1 })
+    }
+  }
+
+  spells
+}
+
+fn grounding(fixes: [Fix], spell: Spell) -> Prospect {
+  is_cut_short = spell.last == fixes.size - 2 and fixes[fixes.size - 1].is_aground
+  span = words.span(spell.minutes) + if is_cut_short { " or more" } else { "" }
+  fix = fixes[spell.first]
+  if fix.has_orders or fix.is_working {
+    at_fix(fix, :grounding, "Aground for {span}")
+  } else {
+    at_fix(fix, :drying, "Aground if she stays", rest: ", for {span}")
+  }
 }
 
 // Being trapped only matters once she has nothing left to do at the berth.
