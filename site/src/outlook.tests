@@ -1,5 +1,7 @@
 import ./rules/harbor { Harbor }
-import ./rules/samples { Id, Move, at, chart_with, deep_chart, harbor_with, make, run_until, send }
+import ./rules/samples {
+  Id, Move, at, chart_with, course_through, deep_chart, harbor_with, make, run_until, send,
+}
 import ./rules/tide { watch_minutes }
 
 fn lines(harbor: Harbor, id: Int) -> List<Text> {
@@ -32,6 +34,28 @@ test "the inner boat is warned that she'll be trapped, and the outer one that sh
   for id in 0..2 { send(edit harbor, id, at(300, 134)) }
   expect lines(harbor, 0)[2] == "07:16 Trapped until the boats outside cast off"
   expect lines(harbor, 1) == ["06:13 Ties up at Market Quay, outside 1 boat", "07:12 Hold empty"]
+}
+
+test "an inner boat that's told to go at once is warned that she can't, though she's unloading" {
+  var harbor = harbor_with(deep_chart(), 2)
+  for id in 0..2 { send(edit harbor, id, at(300, 134)) }
+  run_until(edit harbor, 20)
+  for id in 0..2 { send(edit harbor, id, at(0, 300)) }
+  harbor.set_start(0, :from(20))
+  expect lines(harbor, 0)[..2]
+    == ["06:20 Trapped until the boats outside cast off", "07:14 Casts off"]
+}
+
+test "a boat that's trapped at the quay is warned that she'll be trapped at the pump too" {
+  // Puffin lets her out, and then follows her to the jetty by a longer way.
+  var harbor = harbor_with(deep_chart(), 2)
+  for id in 0..2 { send(edit harbor, id, at(300, 134)) }
+  run_until(edit harbor, 100)
+  send(edit harbor, 0, at(900, 134))
+  way = [at(600, 400), at(900, 134)]
+  harbor.order(1, course_through(harbor.chart.value, harbor.boats[1].position, way))
+  expect prospects(forecast.track(harbor, 0)).map(prospect => prospect.kind)
+    == [:trapped, :departure, :arrival, :finished, :trapped]
 }
 
 test "a fourth boat is warned that the raft will be full" {

@@ -30,3 +30,13 @@ test "a boat on the mud says so, and a boat that's held back says until when" {
   harbor.set_start(0, :from(90))
   expect statuses(harbor) == ["Waiting for water until 07:30"]
 }
+
+test "an inner boat that's told to go at once says who's in her way, though she's unloading" {
+  var harbor = harbor_with(deep_chart(), 2)
+  for id in 0..2 { send(edit harbor, id, at(300, 134)) }
+  run_until(edit harbor, 20)
+  send(edit harbor, 0, at(600, 134))
+  expect statuses(harbor)[0] == "Unloading at Market Quay"
+  harbor.set_start(0, :from(20))
+  expect statuses(harbor)[0] == "Trapped by Puffin"
+}
