@@ -27,6 +27,11 @@ spec fn warns_of_mud(told: [Prospect], fix: Fix) -> Bool {
   }
 }
 
+// Whether she's shut in when she has been told to go, or has nothing to stay for.
+spec fn is_kept_from_leaving(fix: Fix) -> Bool {
+  fix.is_trapped and (fix.is_due_to_move or not fix.is_working)
+}
+
 // What will happen along a track, in order.
 pub fn prospects(fixes: [Fix]) -> List<Prospect> {
   // A grounding never goes untold. The last fix starts a minute that's beyond the preview.
@@ -36,6 +41,12 @@ pub fn prospects(fixes: [Fix]) -> List<Prospect> {
 
   claim every index in 0..fixes.size - 1 {
     if grounds_afresh(fixes, index) { warns_of_mud(result, fixes[index]) }
+  }
+
+  claim every index, fix in fixes {
+    if is_kept_from_leaving(fix) and (index == 0 or not is_kept_from_leaving(fixes[index - 1])) {
+      any prospect in result { prospect.kind == :trapped and prospect.minute == fix.minute }
+    }
   }
 
   var found = spells_aground(fixes).map(spell => grounding(fixes, spell))

@@ -3,6 +3,7 @@ import ./rules/boat { Boat }
 import ./rules/chart { Goal }
 import ./rules/fleet { full_tanks }
 import ./rules/harbor { Harbor, lies_outside }
+import ./rules/rulebook { is_shut_in, touches_bottom, wants_to_go }
 import ./rules/tide { watch_minutes }
 import ./words
 
@@ -15,6 +16,13 @@ pub data Status { tone: Tone, brief: Text, rest: Text = "" }
 pub fn Status.text(self) -> Text { @brief + @rest }
 
 pub fn status_of(harbor: Harbor, id: Int) -> Status {
+  // A boat that the mud or the raft is holding never looks as if all were well.
+  spec her = harbor.boats[id]
+  claim if touches_bottom(her, harbor.chart.value, harbor.minute) { result.tone == :trouble }
+  claim if is_shut_in(her, harbor.boats) and wants_to_go(her, harbor.minute) {
+    result.tone == :trouble
+  }
+
   boat = harbor.boats[id]
   if boat.place is :at_sea(due) {
     rest = if due < watch_minutes { ", due {words.clock(due)}" } else { "" }

@@ -24,6 +24,7 @@ pub data Fix {
   is_standing_off: Bool,
   is_working: Bool,
   has_orders: Bool,
+  is_due_to_move: Bool,
   spoiled: Int,
 }
 
@@ -39,6 +40,7 @@ spec fn Fix.describes(self, harbor: Harbor, id: Int) -> Bool {
     and @is_standing_off == finds_no_room(boat, harbor.boats)
     and @is_working == has_work_left(boat)
     and @has_orders == (boat.orders is not none)
+    and @is_due_to_move == wants_to_go(boat, harbor.minute)
     and @spoiled == boat.hold.spoiled
 }
 
@@ -56,6 +58,7 @@ pub fn fix_of(harbor: Harbor, id: Int) -> Fix {
     is_standing_off: harbor.is_standing_off(id),
     is_working: boat.is_working(),
     has_orders: boat.orders is not none,
+    is_due_to_move: boat.is_due_to_move(harbor.minute),
     spoiled: boat.hold.spoiled,
   }
 }
