@@ -32,6 +32,14 @@ spec fn is_kept_from_leaving(fix: Fix) -> Bool {
   fix.is_trapped and (fix.is_due_to_move or not fix.is_working)
 }
 
+spec fn tells_each_trapping(told: [Prospect], fixes: [Fix]) -> Bool {
+  every index, fix in fixes {
+    if is_kept_from_leaving(fix) and (index == 0 or not is_kept_from_leaving(fixes[index - 1])) {
+      any prospect in told { prospect.kind == :trapped and prospect.minute == fix.minute }
+    }
+  }
+}
+
 // What will happen along a track, in order.
 pub fn prospects(fixes: [Fix]) -> List<Prospect> {
   // A grounding never goes untold. The last fix starts a minute that's beyond the preview.
@@ -43,18 +51,14 @@ pub fn prospects(fixes: [Fix]) -> List<Prospect> {
     if grounds_afresh(fixes, index) { warns_of_mud(result, fixes[index]) }
   }
 
-  claim every index, fix in fixes {
-    if is_kept_from_leaving(fix) and (index == 0 or not is_kept_from_leaving(fixes[index - 1])) {
-      any prospect in result { prospect.kind == :trapped and prospect.minute == fix.minute }
-    }
-  }
+  claim tells_each_trapping(result, fixes)
 
   var found = spells_aground(fixes).map(spell => grounding(fixes, spell))
   for index in 1..fixes.size {
     if change(fixes[index - 1], fixes[index]) is some(prospect) { found.push(prospect) }
   }
 
-  if trapping(fixes) is some(prospect) { found.push(prospect) }
+  found += trappings(fixes)
   if spoilage(fixes) is some(prospect) { found.push(prospect) }
   found.sorted_by(prospect => prospect.minute)
 }
@@ -133,10 +137,24 @@ fn grounding(fixes: [Fix], spell: Spell) -> Prospect {
   }
 }
 
-// Being trapped only matters once she has nothing left to do at the berth.
-fn trapping(fixes: [Fix]) -> Prospect? {
-  fix = try fixes.first_where(each_fix => each_fix.is_trapped and not each_fix.is_working)
-  at_fix(fix, :trapped, "Trapped", rest: " until the boats outside cast off")
+// Being trapped doesn't matter while she's staying for the crane or the pump.
+fn trappings(fixes: [Fix]) -> List<Prospect> {
+  claim tells_each_trapping(result, fixes)
+
+  var found = List<Prospect>(), was_held = false
+  for index, fix in fixes {
+    invariant was_held == (index > 0 and is_kept_from_leaving(fixes[index - 1]))
+    invariant tells_each_trapping(found, fixes[..index])
+
+    is_held = fix.is_trapped and (fix.is_due_to_move or not fix.is_working)
+    if is_held and not was_held {
+      found.push(at_fix(fix, :trapped, "Trapped", rest: " until the boats outside cast off"))
+    }
+
+    was_held = is_held
+  }
+
+  found
 }
 
 fn spoilage(fixes: [Fix]) -> Prospect? {

@@ -34,7 +34,8 @@ pub fn status_of(harbor: Harbor, id: Int) -> Status {
     return Status { tone: :trouble, brief: "Aground", rest: at_berth }
   }
 
-  if boat.place is :moored(berth, _) and boat.is_working() {
+  is_held = harbor.is_trapped(id) and boat.is_due_to_move(harbor.minute)
+  if boat.place is :moored(berth, _) and boat.is_working() and not is_held {
     return Status {
       tone: :busy,
       brief: if berth.sells_fuel { "Refueling" } else { "Unloading" },
