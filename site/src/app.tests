@@ -112,3 +112,20 @@ test "clicking about at random breaks nothing" {
   set_time_limit(3m)
   open_desk().run_random_steps(60)
 }
+
+test "the browser asks before a reload gives up a watch, but only if it's been begun and isn't over" {
+  set_time_limit(3m)
+  tab = open_desk()
+  tab.reload()
+  expect tab.browser_messages().is_empty()
+
+  for asked, keys in ["m", "n"] {
+    press(tab, keys)
+    tab.reload()
+    expect tab.browser_messages()[asked..] == ["Leave site?"]
+  }
+
+  while tab.count(css("dialog")) == 0 { press(tab, "n") }
+  tab.reload()
+  expect tab.browser_messages().size == 2
+}
