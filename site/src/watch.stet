@@ -70,6 +70,14 @@ pub fn skip_to_next_call() {
   }
 }
 
+// A watch isn't saved, so leaving the page gives it up.
+task guard_the_watch {
+  run while not @harbor.is_over()
+    and (@harbor.minute > 0 or @harbor.boats.any(boat => boat.orders is not none))
+
+  await router.ask_before_leaving("Give up this watch?")
+}
+
 task keep_time {
   run while @speed != :paused
     and not @harbor.is_over()
