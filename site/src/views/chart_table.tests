@@ -1,7 +1,7 @@
 import test_tabs { BrowserTab, TestColor, becomes_true, css, open_blank_tab, wait }
 import ../desk {
   anchorage, color_at, deep_pier, doing, draw, is_water, kittiwake_red, market_quay, open_desk,
-  start_drawing, text_of, the_bar,
+  press, start_drawing, text_of, the_bar,
 }
 import ../rules/chart { Chart }
 import ../rules/point { Point }
@@ -152,4 +152,17 @@ test "the water's edge is drawn where the tide table puts it" {
   for point in places_with_depth(chart, -25, -1)[..5] {
     expect not is_water(color_at(tab, point.x, point.y))
   }
+}
+
+test "the arrow keys draw a course with the clock stopped, and Enter orders it" {
+  set_time_limit(2m)
+  tab = open_desk()
+  tab.click("Play")
+  tab.focus("How to play")
+  press(tab, "tab right right right")
+  wait(1s)
+  expect text_of(tab, "#clock, #kittiwake .doing") == "06:00 | Needs a berth"
+  expect text_of(tab, "#outlook li").starts_with("06:05 Anchors")
+  press(tab, "enter")
+  expect doing(tab, "kittiwake") == "Bound for an anchorage"
 }
