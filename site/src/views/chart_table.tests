@@ -1,3 +1,4 @@
+import random
 import test_tabs { BrowserTab, TestColor, becomes_true, css, open_blank_tab, wait }
 import ../desk {
   anchorage, color_at, deep_pier, doing, draw, is_water, kittiwake_red, market_quay, open_desk,
@@ -165,4 +166,45 @@ test "the arrow keys draw a course with the clock stopped, and Enter orders it" 
   expect text_of(tab, "#outlook li").starts_with("06:05 Anchors")
   press(tab, "enter")
   expect doing(tab, "kittiwake") == "Bound for an anchorage"
+}
+
+fn arrow_for(way: Vector) -> Str {
+  if way.x.abs() > way.y.abs() {
+    return if way.x > 0.0 { "right" } else { "left" }
+  }
+
+  if way.y > 0.0 { "down" } else { "up" }
+}
+
+// A line in steps of 15 m, east from the anchorage to the flats, and then every which way.
+fn ramble() -> List<Vector> {
+  var spots = List.filled_by(32, step => Vector(105.0 + 15.0 * F64(step), 400.0))
+  var rng = random.new(1)
+  for _ in 0..30 {
+    spots.push(spots[spots.size - 1] + Vector.at_angle(F64(90 * rng.below(4)).to_radians()) * 15.0)
+  }
+
+  spots
+}
+
+test "keys draw whatever a pointer that goes the same way does, however the chart is turned" {
+  set_time_limit(2m)
+  tab = open_desk()
+  tab.resize(each(1280, 390), 800)
+  wait(500ms)
+  box = tab.bounding_box(css("#chart"))
+  pixels = ramble().map(spot => Lens { width: box.width, height: box.height }.to_screen(spot))
+  for index, pixel in pixels {
+    tab.point_at(css("#chart"), pixel.x, pixel.y)
+    if index == 0 { tab.pointer_down() }
+  }
+
+  // Her line on the tide strip gives the bottom under each step of her course.
+  dragged = tab.attribute(css("#tide-needed"), "points")
+  press(tab, "escape")
+  tab.pointer_up()
+  expect tab.attribute(css("#tide-needed"), "points") != dragged
+
+  for index in 1..pixels.size { tab.press(arrow_for(pixels[index] - pixels[index - 1])) }
+  expect tab.attribute(css("#tide-needed"), "points") == dragged
 }
