@@ -8,6 +8,7 @@ import ./rules/pilot
 import ./rules/point { Point }
 import ./rules/sketch { Sketch, aimed_at, click_wobble }
 import ./rules/tide { watch_minutes }
+import ./vector { Vector }
 import ./watch
 
 // A press on a boat draws her course. A press anywhere else may turn out to be a click on a berth.
@@ -82,14 +83,26 @@ pub fn drag(point: Point) {
 pub fn release(point: Point) {
   drag(point)
   match @gesture.take() else return {
-    :drawing(drawn) => if drawn.course(watch.harbor) is some(course) {
-      watch.order(drawn.id, course)
-    }
+    :drawing(drawn) => order_sketch(drawn)
     :clicking(pressed_at) => {
       goal = aimed_at(watch.harbor.chart.value, point)
       if goal != :anchor and point.is_within(click_wobble, pressed_at) { send_with_pilot(goal) }
     }
   }
+}
+
+// Draws a step of the chosen boat's course, without a pointer.
+pub fn steer(way: Vector) {
+  if @can_order { press(@boat.position, @chosen) }
+  if edit @gesture is some(:drawing(drawn)) { drawn.nudge_pen(way, watch.harbor.chart.value) }
+}
+
+pub fn lift_pen() {
+  if @gesture.take() is some(:drawing(drawn)) { order_sketch(drawn) }
+}
+
+fn order_sketch(drawn: Sketch) {
+  if drawn.course(watch.harbor) is some(course) { watch.order(drawn.id, course) }
 }
 
 pub fn drop_gesture() {

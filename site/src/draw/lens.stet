@@ -18,6 +18,11 @@ pub fn Lens.to_screen(self, spot: Vector) -> Vector {
   if @is_turned() { Vector(@width - pixel.y, pixel.x) } else { pixel }
 }
 
+// The direction on the chart that a direction on the screen points in.
+pub fn Lens.way_on_chart(self, way: Vector) -> Vector {
+  if @is_turned() { Vector(way.y, -way.x) } else { way }
+}
+
 // Lettering grows as the chart shrinks, so that it can still be read.
 pub fn Lens.lettering(self) -> F64 { max(1.0, 0.72 / @scale()) }
 

@@ -1,4 +1,5 @@
 // A course while it's being drawn, and what a press on the chart is aimed at.
+import ../vector { Vector }
 import ./chart { Berth, Chart, Goal }
 import ./course { Course }
 import ./harbor { Harbor }
@@ -6,6 +7,9 @@ import ./point { Point }
 
 // A press that wanders less than this many meters is only a click.
 pub const click_wobble = 14
+
+// An arrow key moves the pen this many meters, which is more than a click's wobble.
+const key_step = 15.0
 
 // The back corners of a quay are within this many meters of the middle of its wall.
 const quay_reach = 87
@@ -22,6 +26,12 @@ pub fn Sketch.move_pen(edit self, pen: Point, chart: Chart) {
   if @trail.minutes() == 0 and pen.is_within(click_wobble, @pressed_at) { return }
   @trail.retrace(pen)
   @trail.extend(pen, chart.seabed)
+}
+
+// Keys move a pen that can't be seen, so it isn't let wander ashore.
+pub fn Sketch.nudge_pen(edit self, way: Vector, chart: Chart) {
+  pen = Point.nearest(@pen.vector() + way * key_step)
+  if not chart.seabed.is_shore(pen) { @move_pen(pen, chart) }
 }
 
 // The course that lifting the pen would order. There's none if the pen is back where it began.

@@ -2,7 +2,7 @@ import random
 import ../survey/layout { Dock, Layout, Seed, vary }
 import ../survey/survey
 import ../vector { Vector }
-import ./samples { at, deep_chart, harbor_with, home_at, run_until, send }
+import ./samples { at, chart_with, deep_chart, harbor_with, home_at, run_until, send }
 
 fn drawn(harbor: Harbor, press: Point, strokes: [Point]) -> Course? {
   var sketch = Sketch(harbor, 0, press)
@@ -82,4 +82,12 @@ test "a line from her berth, out past the quay's reach and back, still casts her
   run_until(edit harbor, 20)
   course = drawn(harbor, at(300, 113), [at(300, 205), at(340, 100)]) else panic("it's a round trip")
   expect course.points.has(at(300, 203)) and harbor.chart.goal_at(course.end()) == :berth(:market)
+}
+
+test "keys that push the pen against the shore don't lose it there" {
+  harbor = harbor_with(chart_with((x, _) => if x >= 360 { 700 } else { 0 }), 1)
+  var sketch = Sketch(harbor, 0, at(300, 300))
+  for _ in 0..20 { sketch.nudge_pen(Vector(1.0, 0.0), harbor.chart.value) }
+  sketch.nudge_pen(Vector(-1.0, 0.0), harbor.chart.value)
+  expect sketch.course(harbor)?.end() == at(330, 300)
 }

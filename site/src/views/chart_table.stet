@@ -1,5 +1,6 @@
 // The canvas that the harbor is drawn on.
 import browser
+import page
 import ../draw/lens { Lens }
 import ../draw/painter { Painter, Scene }
 import ../draw/tags { Plate }
@@ -18,11 +19,14 @@ live next_harbor = forecast.harbor_at(helm.shown, min(helm.shown.minute + 1, wat
 
 pub view ChartTable() {
   // Only the pointer that pressed first is followed, so a second finger can't wrench the line.
-  var pointer = 0
+  // It's none while the keys have the pen.
+  var pointer: Int? = none
   var is_over_a_boat = false
+  live is_steering = helm.is_drawing and @pointer is none
 
   fn press(event: PointerEvent) {
-    if event.button != 0 or (helm.is_drawing and event.id != @pointer) { return }
+    is_second_finger = helm.is_drawing and @pointer is some(first) and first != event.id
+    if event.button != 0 or is_second_finger { return }
     @pointer = event.id
     helm.press(point_of(event), boat_under(event))
   }
@@ -32,23 +36,45 @@ pub view ChartTable() {
     if helm.is_drawing and event.id == @pointer { helm.drag(point_of(event)) }
   }
 
+  fn steer(event: KeyEvent) {
+    if event.alt or event.ctrl or event.meta { return }
+    way = way_of(event.key) else return
+    box = page.rect("#chart") else panic("the chart has just heard a key")
+    event.prevent_default()
+    @pointer = none
+    helm.steer(Lens { width: box.width, height: box.height }.way_on_chart(way))
+  }
+
   <canvas
     id="chart"
-    role="img"
-    aria-label="Chart of the harbor"
+    role="application"
+    aria-label="Chart of the harbor. The arrow keys draw a course."
+    tabindex="0"
     class.can-grab={@is_over_a_boat}
     class.drawing={helm.is_drawing}
     on.pointerdown={press(event)}
     on.pointermove={move(event)}
     on.pointerup={if event.id == @pointer { helm.release(point_of(event)) }}
     on.pointercancel={if event.id == @pointer { helm.drop_gesture() }}
+    on.keydown={if event.key == "Enter" { helm.lift_pen() } else { steer(event) }}
+    on.blur={if @is_steering { helm.drop_gesture() }}
     on.mount={await animate(element)}
   ></canvas>
-  <Banner/>
+  <Banner is_steering={@is_steering}/>
 }
 
-view Banner() {
-  if helm.minutes_ahead > 0 {
+table way_of(key: Str) -> Vector? {
+  "ArrowLeft"  => Vector(-1.0, 0.0)
+  "ArrowRight" => Vector(1.0, 0.0)
+  "ArrowUp"    => Vector(0.0, -1.0)
+  "ArrowDown"  => Vector(0.0, 1.0)
+  else         => none
+}
+
+view Banner(is_steering: Bool) {
+  if is_steering {
+    <p class="banner" role="status">"Enter orders this course, and Escape drops it."</p>
+  } else if helm.minutes_ahead > 0 {
     <p class="banner">"Looking ahead to {words.clock(helm.shown.minute)}"</p>
   } else if hints.hint_for(watch.harbor, watch.speed == :paused) is some(hint) {
     <p class="banner" role="status">{hint}</p>

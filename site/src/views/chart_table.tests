@@ -2,7 +2,7 @@ import random
 import test_tabs { BrowserTab, TestColor, becomes_true, css, open_blank_tab, wait }
 import ../desk {
   anchorage, color_at, deep_pier, doing, draw, is_water, kittiwake_red, market_quay, open_desk,
-  press, start_drawing, text_of, the_bar,
+  point_at, press, start_drawing, text_of, the_bar,
 }
 import ../rules/chart { Chart }
 import ../rules/point { Point }
@@ -207,4 +207,28 @@ test "keys draw whatever a pointer that goes the same way does, however the char
 
   for index in 1..pixels.size { tab.press(arrow_for(pixels[index] - pixels[index - 1])) }
   expect tab.attribute(css("#tide-needed"), "points") == dragged
+}
+
+test "a line drawn by keys ignores a passing mouse, and is dropped when the focus leaves" {
+  set_time_limit(2m)
+  tab = open_desk()
+  draw(tab, [anchorage])
+  press(tab, "right right right")
+  point_at(tab, the_bar)
+  expect text_of(tab, "#outlook li").starts_with("06:05 Anchors")
+  expect tab.is_visible("Enter orders this course, and Escape drops it.")
+  press(tab, "tab n")
+  expect text_of(tab, "#clock, #kittiwake .doing") == "07:25 | Needs a berth"
+}
+
+test "a press takes the pen back from the keys, which draw nothing for a boat at sea" {
+  set_time_limit(2m)
+  tab = open_desk()
+  tab.press_in(css("#chart"), "right")
+  draw(tab, [market_quay])
+  expect doing(tab, "kittiwake") == "Bound for Market Quay"
+
+  tab.click(css("#wren"))
+  tab.press_in(css("#chart"), "right")
+  expect not tab.is_visible("Enter orders this course, and Escape drops it.")
 }

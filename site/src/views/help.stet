@@ -51,5 +51,6 @@ view Warnings() {
       <b>"Click a quay, "</b>"and the pilot takes her the long way, by the channel. The relief "
       "harbormaster always does. Cut corners to beat his score."
     </li>
+    <li><b>"To draw by keys, "</b>"tab to the chart, steer with the arrows, and press Enter."</li>
   </ul>
 }
