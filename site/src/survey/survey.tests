@@ -1,4 +1,4 @@
-import ../rules/chart { raft_size }
+import ../rules/chart { line_reach, raft_size }
 import ../rules/tide { turns }
 import ./layout { Seed }
 
@@ -28,6 +28,25 @@ test "every harbor has safe anchorages and level berths, and drains at low water
   wet_at_high_water = soundings.count(height => height < harbor.chart.tide.level(highest))
   wet_at_low_water = soundings.count(height => height < harbor.chart.tide.level(lowest))
   expect wet_at_low_water * 2 < wet_at_high_water
+}
+
+test "a boat that floats where her lines reach floats in her slot, so tying up hides no shoal" {
+  layout = Layout(each(1, 2, 3, 58, 777, 9999))
+  chart = open_harbor(layout).chart.value
+  for dock in layout.docks {
+    middle = dock.quay.middle().vector()
+    for east in -line_reach..=line_reach {
+      for south in -line_reach..=line_reach {
+        point = Point.nearest(middle + Vector(F64(east), F64(south)))
+        if chart.goal_at(point) != :berth(dock.berth) { continue }
+
+        // The bottom only rises in the last square of soundings before the wall.
+        height = F64(chart.seabed.height_at(point))
+        is_by_the_wall = (point.vector() - dock.quay.wall).dot(dock.quay.outward) < 11.4
+        expect if is_by_the_wall { height >= dock.bed } else { height == dock.bed }
+      }
+    }
+  }
 }
 
 test "each boat's trip takes from 7 to 9½ hours" (seed: Seed) {
