@@ -10,7 +10,7 @@ pub const longest_stride = stride + 1
 
 pub type Course { pub readonly points: List<Point> }
   claim @points.size >= 1
-  // However fast the pointer moved, a course has no gap in which to jump a sandbar.
+  // However fast the pointer moved, she sounds at least every 11 m.
   claim every index in 1..@points.size { are_within(11, @points[index - 1], @points[index]) }
 
 pub fn Course.new(start: Point) -> Course { Course { points: [start] } }
@@ -23,6 +23,8 @@ pub fn Course.minutes(self) -> Int { @points.size - 1 }
 pub fn Course.extend(edit self, target: Point, seabed: Seabed) {
   claim @points.starts_with(old @points)
   claim every index in old @points.size..@points.size { not seabed.is_shore(@points[index]) }
+  claim are_within(10, @end(), target)
+    or any shore: Point { are_within(11, @end(), shore) and seabed.is_shore(shore) }
 
   while not @end().is_within(stride, target) {
     next = step_toward(@end(), target)
@@ -43,6 +45,11 @@ fn step_toward(from: Point, target: Point) -> Point {
 // Drawing back along the last few strides rubs them out.
 pub fn Course.retrace(edit self, pen: Point) {
   claim (old @points).starts_with(@points)
+  claim @points.size >= old @points.size - 4
+  claim if @points.size < old @points.size { are_within(6, @end(), pen) }
+  claim every index in max(0, old @points.size - 5)..@points.size - 1 {
+    not are_within(6, @points[index], pen)
+  }
 
   for index in max(0, @points.size - 5)..@points.size - 1 {
     if @points[index].is_within(stride / 2 + 1, pen) {
@@ -56,7 +63,14 @@ pub fn Course.retrace(edit self, pen: Point) {
 // she never rams the raft.
 pub fn Course.stop_on_arrival(edit self, chart: Chart) {
   claim (old @points).starts_with(@points)
-  claim chart.goal_at(@end()) == chart.goal_at(old @end())
+  spec bound_for = chart.goal_at(old @end())
+  claim every point in (old @points)[@points.size - 1..] { chart.goal_at(point) == bound_for }
+  claim chart.goal_at(@end()) == bound_for
+  claim if bound_for == :anchor {
+    @points == old @points
+  } else {
+    @points.size == 1 or chart.goal_at(@points[@points.size - 2]) != bound_for
+  }
 
   goal = chart.goal_at(@end())
   if goal != :anchor { @stop_on_entering(point => chart.goal_at(point) == goal) }

@@ -91,13 +91,18 @@ pub spec fn is_shipshape(boat: Boat) -> Bool {
 
 pub spec fn starts_afresh(boat: Boat) -> Bool {
   due = boat.timetable.first_due
+  first_catch = boat.vessel.hull.capacity * (10 + 3 * boat.timetable.first_fuel) / 40
   boat.orders is none
+    and boat.position == boat.timetable.anchorage
     and boat.hold.landed == 0
     and boat.hold.spoiled == 0
     and if due == 0 {
-      boat.place == :open_water and boat.ice_until == 270
+      boat.place == :open_water
+        and boat.ice_until == 270
+        and boat.fuel == 0
+        and boat.hold.aboard == first_catch
     } else {
-      boat.place == :at_sea(due)
+      boat.place == :at_sea(due) and boat.fuel == boat.timetable.first_fuel
     }
 }
 
