@@ -79,3 +79,11 @@ test "each button orders the chosen boat, and leaves the first one alone" {
   tab.click("Dump 4 crates")
   expect text_of(tab, holds) == "14 crates | 33 crates"
 }
+
+test "a last crate is read out as one crate" {
+  set_time_limit(2m)
+  tab = open_desk()
+  press(tab, "n n b b")
+  for _ in 0..9 { tab.click("Dump 4 crates") }
+  expect text_of(tab, "#north_star .cargo") == "1 crate" and tab.is_visible("Dump 1 crate")
+}
