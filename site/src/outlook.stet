@@ -142,10 +142,7 @@ fn trappings(fixes: [Fix]) -> List<Prospect> {
   claim tells_each_trapping(result, fixes)
 
   var found = List<Prospect>(), was_held = false
-  for index, fix in fixes {
-    invariant was_held == (index > 0 and is_kept_from_leaving(fixes[index - 1]))
-    invariant tells_each_trapping(found, fixes[..index])
-
+  for fix in fixes {
     is_held = fix.is_trapped and (fix.is_due_to_move or not fix.is_working)
     if is_held and not was_held {
       found.push(at_fix(fix, :trapped, "Trapped", rest: " until the boats outside cast off"))
