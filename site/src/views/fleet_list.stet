@@ -21,7 +21,9 @@ pub view FleetList() {
           if boat.hold.aboard > 0 {
             <span class="cargo" class.warm={watch.harbor.minute >= boat.ice_until}>
               "{boat.hold.aboard}"
-              <span class="sr-only">if boat.hold.aboard == 1 { " crate" } else { " crates" }</span>
+              <span class="sr-only">
+                if boat.hold.aboard == 1 { " crate" } else { " crates" }
+              </span>
               <Icon name={icons.fish}/>
             </span>
           }
