@@ -232,3 +232,19 @@ test "a press takes the pen back from the keys, which draw nothing for a boat at
   tab.press_in(css("#chart"), "right")
   expect not tab.is_visible("Enter orders this course, and Escape drops it.")
 }
+
+test "a crest between two steps grounds her when, where and for as long as the preview shows" {
+  set_time_limit(2m)
+  tab = open_desk(address: "/?chart=84")
+  draw(tab, [anchorage, (200, 660)])
+  wait(500ms)
+  expect text_of(tab, "#outlook li").starts_with("06:27 Aground for 7 min | 06:37 Anchors")
+  expect color_at(tab, 192, 638) == TestColor { r: 217, g: 45, b: 22, a: 255 }
+
+  tab.click("Play")
+  tab.set_frame_rate(7)
+  expect becomes_true(20s, () => doing(tab, "kittiwake") == "Aground")
+  expect text_of(tab, "#clock") == "06:27"
+  press(tab, "p n")
+  expect (text_of(tab, "#clock"), text_of(tab, "#mud")) == ("06:37", "7 min")
+}

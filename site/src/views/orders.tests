@@ -87,3 +87,20 @@ test "a last crate is read out as one crate" {
   for _ in 0..9 { tab.click("Dump 4 crates") }
   expect text_of(tab, "#north_star .cargo") == "1 crate" and tab.is_visible("Dump 1 crate")
 }
+
+test "waiting for water keeps her off a crest that lies between two steps" {
+  set_time_limit(2m)
+  tab = open_desk(address: "/?chart=84")
+  draw(tab, [anchorage, (200, 660)])
+  press(tab, "w")
+  expect doing(tab, "kittiwake") == "Waiting for water until 06:10"
+  press(tab, "n")
+  expect (text_of(tab, "#clock"), text_of(tab, "#mud")) == ("06:39", "0 min")
+}
+
+test "a passage with water all the way loses no time to sounding" {
+  set_time_limit(2m)
+  tab = open_desk()
+  press(tab, "m")
+  expect text_of(tab, "#outlook li").starts_with("08:03 Ties up at Market Quay")
+}
