@@ -5,7 +5,8 @@ import ./fleet { Drums, Vessel, full_tanks }
 import ./hold { Crates, Hold }
 import ./point { Point }
 import ./rulebook {
-  has_work_left, hull_reach, obeys_the_water, sails_if_afloat, touches_bottom, wants_to_go,
+  has_work_left, hull_reach, jumps_no_crest, obeys_the_water, sails_if_afloat, touches_bottom,
+  wants_to_go,
 }
 import ./tide { Minute, watch_minutes }
 
@@ -102,6 +103,7 @@ pub fn Boat.pass_minute(edit self, chart: Chart, minute: Minute, room: Room) {
   require @is_home() or @hold.aboard == 0
   claim obeys_the_water(old self, self, chart, minute)
   claim room.is_trapped or sails_if_afloat(old self, self, chart, minute)
+  claim jumps_no_crest(old self, self, chart, minute + 1)
 
   if @place is :at_sea(due) {
     if minute + 1 >= due { @come_home(minute + 1) }

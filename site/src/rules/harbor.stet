@@ -6,9 +6,9 @@ import ./fleet { Vessel }
 import ./hold { Crates }
 import ./rulebook {
   accounts_for_her_crates, boats_arrive, comes_home_on_time, free_boats_leave, have_their_own_slots,
-  inner_boats_wait, is_shipshape, is_shut_in, is_taken, is_worked_on_time, moves_only_as_ordered,
-  obeys_the_water, rafts_have_no_gaps, room_among, sails_if_afloat, shuts_in, spoils_on_time,
-  starts_afresh, stays_put,
+  inner_boats_wait, is_shipshape, is_shut_in, is_taken, is_worked_on_time, jumps_no_crest,
+  moves_only_as_ordered, obeys_the_water, rafts_have_no_gaps, room_among, sails_if_afloat, shuts_in,
+  spoils_on_time, starts_afresh, stays_put,
 }
 import ./tide { Minute, watch_minutes }
 
@@ -106,6 +106,10 @@ pub fn Harbor.tick(edit self) {
   claim every id in 0..before.size {
     obeys_the_water(before[id], @boats[id], @chart.value, old @minute)
       and sails_if_afloat(before[id], @boats[id], @chart.value, old @minute)
+  }
+
+  claim every id in 0..before.size {
+    jumps_no_crest(before[id], @boats[id], @chart.value, @minute)
   }
 
   claim every id in 0..before.size { moves_only_as_ordered(before[id], @boats[id], old @minute) }

@@ -3,6 +3,7 @@
 import ./boat { Boat, Orders, Room }
 import ./chart { Berth, Chart, Slot }
 import ./point { Point }
+import ./step { Meter, Step }
 import ./tide { Minute }
 
 pub spec fn are_within(meters: Int, one: Point, other: Point) -> Bool {
@@ -57,6 +58,30 @@ pub spec fn sails_if_afloat(before: Boat, after: Boat, chart: Chart, minute: Min
   next = orders.course.points.get(orders.progress + 1) else return true
   is_under_way = before.place == :open_water and wants_to_go(before, minute)
   not is_under_way or touches_bottom(before, chart, minute) or after.position == next
+}
+
+// The step of her course that she's about to begin.
+spec fn step_ahead(boat: Boat) -> Step? {
+  orders = try boat.orders
+  to = try orders.course.points.get(orders.progress + 1)
+  if orders.course.points[orders.progress] != boat.position { return none }
+  Step { from: boat.position, to }
+}
+
+// Whether a meter of the step is above both of its ends, and above this boat's keel.
+spec fn has_crest_in_the_way(step: Step, boat: Boat, chart: Chart, minute: Minute) -> Bool {
+  keel = chart.tide.level(minute) - hull_reach(boat)
+  ends = max(chart.seabed.height_at(step.from), chart.seabed.height_at(step.to))
+  any meter: Meter { chart.seabed.height_at(step.at(meter)) > max(ends, keel) }
+}
+
+// She never makes a whole step over a crest that's too shallow for her when that minute has ended.
+pub spec fn jumps_no_crest(before: Boat, after: Boat, chart: Chart, ended: Minute) -> Bool {
+  step = step_ahead(before) else return true
+  is_away(before)
+    or after.position == before.position
+    or after.position != step.to
+    or not has_crest_in_the_way(step, after, chart, ended)
 }
 
 // She only moves when she wants to, and then by one step of her orders: casting off, a stride, or
