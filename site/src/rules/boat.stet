@@ -19,7 +19,8 @@ pub type Place = at_sea(due: Int) | open_water | moored(berth: Berth, slot: Slot
 // A boat is ready once the crane or the pump has finished with her.
 pub type Start = when_ready | from(Minute)
 
-// She has covered `progress` minutes of the course.
+// She has covered `progress` whole steps of the course, and part of the next if a crest stopped
+// her.
 pub data Orders { course: Course, goal: Goal, start: Start = :when_ready, progress: Size = 0 }
 
 // When a boat first comes home and with what, how long each later trip takes, and where she
@@ -117,7 +118,7 @@ pub fn Boat.pass_minute(edit self, chart: Chart, minute: Minute, room: Room) {
   }
 
   @work_cargo(minute + 1)
-  @let_catch_age(minute + 1)
+  @hold.spoil(@crates_spoiling(minute + 1))
 }
 
 pub fn Boat.come_home(edit self, minute: Minute) {
@@ -132,12 +133,22 @@ pub fn Boat.come_home(edit self, minute: Minute) {
 
 // Casting off takes a minute, and so do each stride and tying up.
 fn Boat.follow_orders(edit self, chart: Chart, minute: Minute, free_slot: Slot?) {
+  // A crate that spoils in this minute has lifted her by the end of it.
+  draft_at_end = @vessel.hull.draft(@hold.aboard - @crates_spoiling(minute + 1), @fuel)
+
   edit orders = @orders else return
   if @place is :moored(_, _) {
     @place = :open_water
   } else if orders.progress < orders.course.minutes() {
-    orders.progress += 1
-    @position = orders.course.points[orders.progress]
+    step = orders.course.step(orders.progress)
+    if @position == step.from
+        and step.crest(chart.seabed) is some(crest)
+        and chart.depth(crest, minute + 1) < draft_at_end {
+      @position = crest
+    } else {
+      orders.progress += 1
+      @position = step.to
+    }
   } else {
     match orders.goal {
       :anchor => @orders = none
@@ -168,7 +179,8 @@ fn Boat.work_cargo(edit self, minute: Minute) {
   if berth.sells_fuel { @fuel = min(@fuel + 1, full_tanks) } else { @hold.land() }
 }
 
-fn Boat.let_catch_age(edit self, minute: Minute) {
+fn Boat.crates_spoiling(self, minute: Minute) -> Crates {
   warm_minutes = minute - @ice_until
-  if warm_minutes > 0 and warm_minutes % minutes_to_spoil_a_crate == 0 { @hold.spoil(1) }
+  is_due = warm_minutes > 0 and warm_minutes % minutes_to_spoil_a_crate == 0
+  if is_due { min(@hold.aboard, 1) } else { 0 }
 }

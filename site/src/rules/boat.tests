@@ -69,3 +69,35 @@ test "the fuel that she sails with decides her next catch, and old fish doesn't 
   run(edit boat, chart, 606, 607)
   expect (boat.hold.aboard, boat.fuel, boat.position, boat.ice_until) == (20, 0, at(100, 400), 877)
 }
+
+// She's bound east from x = 100 to 120, and her first step crosses a ridge at x = 104.
+fn bound_over_a_ridge(height: Int) -> (Boat, Chart) {
+  chart = chart_with((x, _) => if x == 104 { height } else { -200 })
+  var boat = loaded_boat()
+  boat.orders = Orders {
+    course: course_through(chart, boat.position, [at(125, 400)]),
+    goal: :anchor,
+  }
+
+  (boat, chart)
+}
+
+test "she stops on top of a crest, and once she floats the rest of the step takes a minute" {
+  var (boat, chart) = bound_over_a_ridge(150)
+  run(edit boat, chart, 0, 57)
+  expect boat.position == at(104, 400) and boat.mud_minutes == 56
+  run(edit boat, chart, 57, 58)
+  expect boat.position == at(110, 400) and boat.mud_minutes == 56
+}
+
+test "a crest is judged by the tide and her draft as the minute ends" {
+  // The tide is rising, then falling, and then falling as her first crate spoils.
+  (minute, draft) = each((56, 181), (270, 181), (275, 178))
+  tide = deep_chart().tide
+  expect tide.level(minute + 1) != tide.level(minute)
+
+  (too_high_by, x) = each((0, 110), (1, 104))
+  var (boat, chart) = bound_over_a_ridge(tide.level(minute + 1) - draft + too_high_by)
+  run(edit boat, chart, minute, minute + 1)
+  expect boat.position == at(x, 400) and boat.is_aground(chart, minute + 1) == (x == 104)
+}

@@ -3,6 +3,7 @@ import ./chart { Chart }
 import ./point { Point }
 import ./rulebook { are_within }
 import ./seabed { Seabed }
+import ./step { Step }
 
 // The meters that a boat makes in a minute. Rounding to whole meters can add a little.
 pub const stride = 10
@@ -10,7 +11,7 @@ pub const longest_stride = stride + 1
 
 pub type Course { pub readonly points: List<Point> }
   claim @points.size >= 1
-  // However fast the pointer moved, she sounds at least every 11 m.
+  // However fast the pointer moved, no step is over 11 m.
   claim every index in 1..@points.size { are_within(11, @points[index - 1], @points[index]) }
 
 pub fn Course.new(start: Point) -> Course { Course { points: [start] } }
@@ -18,6 +19,10 @@ pub fn Course.new(start: Point) -> Course { Course { points: [start] } }
 pub fn Course.start(self) -> Point { @points[0] }
 pub fn Course.end(self) -> Point { @points[@points.size - 1] }
 pub fn Course.minutes(self) -> Int { @points.size - 1 }
+
+pub fn Course.step(self, index: Int) -> Step {
+  Step { from: @points[index], to: @points[index + 1] }
+}
 
 // Goes straight on until the target is within a stride, or the shore is in the way.
 pub fn Course.extend(edit self, target: Point, seabed: Seabed) {

@@ -85,3 +85,12 @@ test "the boats that trap her are those that lie further from her wall" {
   expect [2, 0, 3].map(id => lies_outside(harbor.boats[id], harbor.boats[0]))
     == [false, false, true]
 }
+
+test "a boat that's stopped on a crest takes new orders from there" {
+  var harbor = harbor_with(chart_with((_, y) => if y == 296 { 150 } else { -200 }), 1)
+  send(edit harbor, 0, market)
+  run_until(edit harbor, 20)
+  send(edit harbor, 0, at(300, 400))
+  run_until(edit harbor, 58)
+  expect harbor.boats[0].position == at(300, 306) and harbor.boats[0].mud_minutes == 56
+}

@@ -3,6 +3,7 @@
 import ./boat { Boat, Orders, Room }
 import ./chart { Berth, Chart, Slot }
 import ./point { Point }
+import ./seabed { Seabed }
 import ./step { Meter, Step }
 import ./tide { Minute }
 
@@ -52,12 +53,31 @@ pub spec fn stays_put(before: Boat, after: Boat) -> Bool {
   after.place == before.place and after.position == before.position
 }
 
-// Nothing but the mud stops a boat that's under way.
+// Nothing but the mud stops a boat that's under way. A crest stops her aground on its highest
+// meter, with the rest of that step still to go.
 pub spec fn sails_if_afloat(before: Boat, after: Boat, chart: Chart, minute: Minute) -> Bool {
   orders = before.orders else return true
   next = orders.course.points.get(orders.progress + 1) else return true
   is_under_way = before.place == :open_water and wants_to_go(before, minute)
-  not is_under_way or touches_bottom(before, chart, minute) or after.position == next
+  if not is_under_way or touches_bottom(before, chart, minute) { return true }
+
+  ended = Minute.of(minute + 1) else return false
+  if step_ahead(before) is some(step) and has_crest_in_the_way(step, after, chart, ended) {
+    is_highest_meter(after.position, step, chart.seabed)
+      and touches_bottom(after, chart, ended)
+      and after.orders?.progress == orders.progress
+  } else {
+    after.position == next and after.orders?.progress == orders.progress + 1
+  }
+}
+
+spec fn is_on_step(point: Point, step: Step) -> Bool {
+  any meter: Meter { step.at(meter) == point }
+}
+
+pub spec fn is_highest_meter(point: Point, step: Step, seabed: Seabed) -> Bool {
+  is_on_step(point, step)
+    and every meter: Meter { seabed.height_at(step.at(meter)) <= seabed.height_at(point) }
 }
 
 // The step of her course that she's about to begin.
@@ -79,13 +99,12 @@ spec fn has_crest_in_the_way(step: Step, boat: Boat, chart: Chart, minute: Minut
 pub spec fn jumps_no_crest(before: Boat, after: Boat, chart: Chart, ended: Minute) -> Bool {
   step = step_ahead(before) else return true
   is_away(before)
-    or after.position == before.position
     or after.position != step.to
     or not has_crest_in_the_way(step, after, chart, ended)
 }
 
-// She only moves when she wants to, and then by one step of her orders: casting off, a stride, or
-// arriving.
+// She only moves when she wants to, and then by one step of her orders: casting off, a stride or
+// part of one, or arriving.
 pub spec fn moves_only_as_ordered(before: Boat, after: Boat, minute: Minute) -> Bool {
   if is_away(before) { return after.orders is none }
   if stays_put(before, after) and identical(after.orders, before.orders) { return true }
@@ -97,7 +116,8 @@ pub spec fn moves_only_as_ordered(before: Boat, after: Boat, minute: Minute) -> 
 
   if orders.progress + 1 < orders.course.points.size {
     advanced = Orders { ..orders, progress: orders.progress + 1 }
-    return after.place == :open_water and identical(after.orders, some(advanced))
+    return after.place == :open_water
+      and (identical(after.orders, some(advanced)) or identical(after.orders, before.orders))
   }
 
   after.orders is none and match orders.goal {
@@ -111,7 +131,10 @@ pub spec fn moves_only_as_ordered(before: Boat, after: Boat, minute: Minute) -> 
 pub spec fn is_shipshape(boat: Boat) -> Bool {
   if is_away(boat) { return boat.orders is none and boat.hold.aboard == 0 }
   orders = boat.orders else return true
-  orders.course.points.get(orders.progress) == boat.position
+  from = orders.course.points.get(orders.progress) else return false
+  if boat.position == from { return true }
+  to = orders.course.points.get(orders.progress + 1) else return false
+  boat.place == :open_water and is_on_step(boat.position, Step { from, to })
 }
 
 pub spec fn starts_afresh(boat: Boat) -> Bool {

@@ -1,5 +1,7 @@
 // One minute's step of a course, a meter at a time.
 import ./point { Point }
+import ./rulebook { is_highest_meter }
+import ./seabed { Seabed }
 
 // No step is longer than this, so as many equal parts are each a meter at most.
 const last_meter = 11
@@ -17,4 +19,27 @@ pub fn Step.at(self, meter: Meter) -> Point {
     x: (@from.x * rest + @to.x * meter + last_meter / 2) / last_meter,
     y: (@from.y * rest + @to.y * meter + last_meter / 2) / last_meter,
   }
+}
+
+// Sounds every meter. Of several that are as high, this is the first.
+fn Step.highest(self, seabed: Seabed) -> Point {
+  claim is_highest_meter(result, self, seabed)
+
+  var top = @at(0), top_height = seabed.height_at(top)
+  for meter in 1..=last_meter {
+    invariant top_height == seabed.height_at(top)
+    invariant every done in 0..meter { seabed.height_at(@at(done)) <= top_height }
+
+    height = seabed.height_at(@at(meter))
+    if height > top_height { (top, top_height) = (@at(meter), height) }
+  }
+
+  top
+}
+
+// The highest meter, if it's above both ends.
+pub fn Step.crest(self, seabed: Seabed) -> Point? {
+  top = @highest(seabed)
+  ends = max(seabed.height_at(@from), seabed.height_at(@to))
+  if seabed.height_at(top) > ends { top } else { none }
 }
