@@ -1,4 +1,6 @@
-import ./samples { at, chart_with, course_through, deep_chart }
+import ../survey/layout { Layout }
+import ../survey/survey
+import ./samples { at, chart_with, course_through, deep_chart, meters_ashore }
 
 test "one flick of the pointer is plotted a minute at a time" {
   course = course_through(deep_chart(), at(100, 400), [at(145, 400)])
@@ -34,4 +36,11 @@ test "in open water, a course reaches any point from any other" (from: Point, to
   for index in 1..course.points.size {
     expect 9.0 <= course.points[index - 1].vector().distance(course.points[index].vector()) <= 11.0
   }
+}
+
+test "a course stops at a corner of the shore that's narrower than a step" {
+  chart = survey.open_harbor(Layout(1)).chart.value
+  course = course_through(chart, at(105, 400), [at(960, 620)])
+  expect meters_ashore(course, chart) == []
+  expect course.end().is_within(11, at(330, 458))
 }

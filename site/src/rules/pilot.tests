@@ -1,7 +1,7 @@
 import ../survey/layout { Layout, Seed }
 import ../survey/survey
 import ./chart { destinations }
-import ./samples { at, chart_with, deep_chart, harbor_with, run_until, send }
+import ./samples { at, chart_with, deep_chart, harbor_with, meters_ashore, run_until, send }
 
 test "the pilot goes round a sandbank, and gives up at a shore with no way through" {
   bank = chart_with((x, y) => if 200 <= x <= 400 and 300 <= y <= 400 { 200 } else { -900 })
@@ -34,4 +34,15 @@ test "in a surveyed harbor, channels join every berth to the others and to the s
       expect course.points.all(point => harbor.chart.seabed.height_at(point) <= 100)
     }
   }
+}
+
+test "the pilot takes a boat that's behind a narrow spit round it" {
+  (seed, start, goal) = each(
+    (4, at(205, 343), Goal.berth(:market)),
+    (21, at(283, 251), Goal.sea),
+    (44, at(1088, 534), Goal.berth(:market)),
+  )
+  chart = survey.open_harbor(Layout(seed)).chart.value
+  course = course_to(chart, start, goal) else panic("there's a way round")
+  expect meters_ashore(course, chart) == []
 }

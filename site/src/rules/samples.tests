@@ -32,6 +32,12 @@ pub fn course_through(chart: Chart, start: Point, marks: [Point]) -> Course {
   course
 }
 
+pub fn meters_ashore(course: Course, chart: Chart) -> List<Point> {
+  steps = List.filled_by(course.minutes(), index => course.step(index))
+  meters = steps.flat_map(step => List.filled_by(12, meter => step.at(meter)))
+  meters.filter(point => chart.seabed.is_shore(point))
+}
+
 // She's home from the first minute with a full hold, and each trip takes ten hours.
 pub fn home_at(anchorage: Point) -> Timetable {
   Timetable { first_due: 0, first_fuel: 10, trip_minutes: 600, anchorage }
