@@ -1,7 +1,7 @@
 // A course is where a boat will be after each minute that she spends under way.
 import ./chart { Chart }
 import ./point { Point }
-import ./rulebook { are_within }
+import ./rulebook { are_within, keeps_off_shore }
 import ./seabed { Seabed }
 import ./step { Step }
 
@@ -28,6 +28,7 @@ pub fn Course.step(self, index: Int) -> Step {
 pub fn Course.extend(edit self, target: Point, seabed: Seabed) {
   claim @points.starts_with(old @points)
   claim every index in old @points.size..@points.size { not seabed.is_shore(@points[index]) }
+  claim if keeps_off_shore(old @points, seabed) { keeps_off_shore(@points, seabed) }
   claim are_within(10, @end(), target)
     or any shore: Point { are_within(11, @end(), shore) and seabed.is_shore(shore) }
 

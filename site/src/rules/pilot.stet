@@ -4,6 +4,7 @@ import ../vector { Vector }
 import ./chart { Chart, Goal }
 import ./course { Course }
 import ./point { Point, chart_height, chart_width }
+import ./rulebook { keeps_off_shore }
 
 // The pilot searches a grid of marks that are this many meters apart.
 const mark_spacing = 16
@@ -18,6 +19,8 @@ const moves = [
 
 // For a boat that's at the berth already, the course goes out and back, to let an inner boat go.
 pub fn course_to(chart: Chart, start: Point, goal: Goal) -> Course? {
+  claim if result is some(laid) { keeps_off_shore(laid.points, chart.seabed) }
+
   var course = Course(start)
   match goal {
     :anchor => return none

@@ -103,6 +103,17 @@ pub spec fn jumps_no_crest(before: Boat, after: Boat, chart: Chart, ended: Minut
     or not has_crest_in_the_way(step, after, chart, ended)
 }
 
+pub spec fn touches_shore(step: Step, seabed: Seabed) -> Bool {
+  any meter: Meter { seabed.height_at(step.at(meter)) >= 280 }
+}
+
+// No meter of a course through these points is on the shore.
+pub spec fn keeps_off_shore(points: [Point], seabed: Seabed) -> Bool {
+  every index in 1..points.size {
+    not touches_shore(Step { from: points[index - 1], to: points[index] }, seabed)
+  }
+}
+
 // She only moves when she wants to, and then by one step of her orders: casting off, a stride or
 // part of one, or arriving.
 pub spec fn moves_only_as_ordered(before: Boat, after: Boat, minute: Minute) -> Bool {

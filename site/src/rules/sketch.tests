@@ -2,7 +2,9 @@ import random
 import ../survey/layout { Dock, Layout, Seed, vary }
 import ../survey/survey
 import ../vector { Vector }
-import ./samples { at, chart_with, deep_chart, harbor_with, home_at, run_until, send }
+import ./samples {
+  at, chart_with, deep_chart, harbor_with, home_at, meters_ashore, run_until, send,
+}
 
 fn drawn(harbor: Harbor, press: Point, strokes: [Point]) -> Course? {
   var sketch = Sketch(harbor, 0, press)
@@ -90,4 +92,17 @@ test "keys that push the pen against the shore don't lose it there" {
   for _ in 0..20 { sketch.nudge_pen(Vector(1.0, 0.0), harbor.chart.value) }
   sketch.nudge_pen(Vector(-1.0, 0.0), harbor.chart.value)
   expect sketch.course(harbor)?.end() == at(330, 300)
+}
+
+fn anywhere(edit rng: random.Rng) -> Point { at(rng.below(1200), rng.below(800)) }
+
+test "no scribble puts a meter of her course on the shore" {
+  seed: Seed = each(0..8) * 1249 + 1
+  harbor = survey.open_harbor(Layout(seed))
+  var rng = random.new(seed)
+  for _ in 0..300 {
+    strokes = List.filled_by(1 + rng.below(4), _ => anywhere(edit rng))
+    course = drawn(harbor, at(105, 400), strokes) else continue
+    expect meters_ashore(course, harbor.chart.value) == []
+  }
 }
