@@ -1,7 +1,7 @@
 // A course is where a boat will be after each minute that she spends under way.
 import ./chart { Chart }
 import ./point { Point }
-import ./rulebook { are_within, keeps_off_shore }
+import ./rulebook { are_within, keeps_off_shore, touches_shore }
 import ./seabed { Seabed }
 import ./step { Step }
 
@@ -29,17 +29,30 @@ pub fn Course.extend(edit self, target: Point, seabed: Seabed) {
   claim @points.starts_with(old @points)
   claim every index in old @points.size..@points.size { not seabed.is_shore(@points[index]) }
   claim if keeps_off_shore(old @points, seabed) { keeps_off_shore(@points, seabed) }
-  claim are_within(10, @end(), target)
-    or any shore: Point { are_within(11, @end(), shore) and seabed.is_shore(shore) }
+  claim are_within(10, @end(), target) or any next: Point {
+    are_within(11, @end(), next) and touches_shore(Step { from: @end(), to: next }, seabed)
+  }
 
   while not @end().is_within(stride, target) {
     next = step_toward(@end(), target)
-    if seabed.is_shore(next) { return }
-    @points.push(next)
+    if not @step_to(next, seabed) { return }
   }
 }
 
-fn step_toward(from: Point, target: Point) -> Point {
+// Adds a step, or returns false if it's too long or the shore is in its way.
+pub fn Course.step_to(edit self, next: Point, seabed: Seabed) -> Bool {
+  spec step = Step { from: old @end(), to: next }
+  claim result == (are_within(11, step.from, next) and not touches_shore(step, seabed))
+  claim @points == if result { old @points + [next] } else { old @points }
+  claim if result { not seabed.is_shore(next) } by { prove step.at(11) == next }
+
+  is_fair =
+    @end().is_within(longest_stride, next) and Step { from: @end(), to: next }.is_off_shore(seabed)
+  if is_fair { @points.push(next) }
+  is_fair
+}
+
+pub fn step_toward(from: Point, target: Point) -> Point {
   claim from.is_within(longest_stride, result)
 
   share = F64(stride) / from.vector().distance(target.vector())

@@ -2,9 +2,10 @@
 // whatever the tide is doing, so a short cut drawn by hand will often beat him.
 import ../vector { Vector }
 import ./chart { Chart, Goal }
-import ./course { Course }
+import ./course { Course, step_toward, stride }
 import ./point { Point, chart_height, chart_width }
 import ./rulebook { keeps_off_shore }
+import ./seabed { Seabed }
 
 // The pilot searches a grid of marks that are this many meters apart.
 const mark_spacing = 16
@@ -17,6 +18,8 @@ const moves = [
   (-1, -2), (0, -1), (1, -2), (1, -1), (2, -1),
 ]
 
+const neighbors = [(1, 0), (0, 1), (-1, 0), (0, -1), (1, 1), (-1, 1), (-1, -1), (1, -1)]
+
 // For a boat that's at the berth already, the course goes out and back, to let an inner boat go.
 pub fn course_to(chart: Chart, start: Point, goal: Goal) -> Course? {
   claim if result is some(laid) { keeps_off_shore(laid.points, chart.seabed) }
@@ -25,23 +28,71 @@ pub fn course_to(chart: Chart, start: Point, goal: Goal) -> Course? {
   match goal {
     :anchor => return none
     :sea => {
-      for mark in deepest_way(chart, start, goal) { course.extend(mark, chart.seabed) }
-      course.extend(Point { x: 0, y: course.end().y }, chart.seabed)
+      for mark in deepest_way(chart, start, goal) { steer_for(edit course, mark, chart.seabed) }
+      steer_for(edit course, Point { x: 0, y: course.end().y }, chart.seabed)
     }
     :berth(berth) => {
       quay = chart.quay(berth)
       if chart.goal_at(start) == goal {
-        course.extend(Point.nearest(quay.wall + quay.outward * 105.0), chart.seabed)
+        steer_for(edit course, Point.nearest(quay.wall + quay.outward * 105.0), chart.seabed)
       } else {
-        for mark in deepest_way(chart, start, goal) { course.extend(mark, chart.seabed) }
+        for mark in deepest_way(chart, start, goal) { steer_for(edit course, mark, chart.seabed) }
       }
 
-      course.extend(quay.middle(), chart.seabed)
+      steer_for(edit course, quay.middle(), chart.seabed)
     }
   }
 
   course.stop_on_arrival(chart)
   if chart.goal_at(course.end()) == goal { course } else { none }
+}
+
+// Goes straight on until the mark is within a stride, or a step would end on the shore. If a step
+// would cross it, he goes round.
+fn steer_for(edit course: Course, mark: Point, seabed: Seabed) {
+  claim if keeps_off_shore(old course.points, seabed) { keeps_off_shore(course.points, seabed) }
+
+  var next = course.end()
+  while not next.is_within(stride, mark) {
+    next = step_toward(next, mark)
+    if seabed.is_shore(next) { return }
+    if not course.step_to(next, seabed) { go_round(edit course, next, seabed) }
+  }
+}
+
+// Each step goes as far along the way as it can.
+fn go_round(edit course: Course, target: Point, seabed: Seabed) {
+  claim if keeps_off_shore(old course.points, seabed) { keeps_off_shore(course.points, seabed) }
+
+  way = way_by_water(course.end(), target, seabed) else return
+  while course.end() != target {
+    for point in reverse way {
+      if course.step_to(point, seabed) { break }
+    }
+  }
+}
+
+// A shortest chain of neighboring meters that are off the shore, by a search back from its end.
+fn way_by_water(from: Point, to: Point, seabed: Seabed) -> List<Point>? {
+  var leads_to = Map<Point, Point>(), frontier = Deque<Point>()
+  frontier.push_back(to)
+  while not leads_to.has(from) {
+    point = try frontier.pop_front()
+    for (east, south) in neighbors {
+      near = Point.nearest(point.vector() + Vector(F64(east), F64(south)))
+      if leads_to.has(near) or seabed.is_shore(near) { continue }
+      leads_to[near] = point
+      frontier.push_back(near)
+    }
+  }
+
+  var way = List<Point>(), last = from
+  while last != to {
+    last = leads_to[last]
+    way.push(last)
+  }
+
+  way
 }
 
 // The marks that lead to the goal at the least cost, by Dijkstra's search.

@@ -46,3 +46,9 @@ test "the pilot takes a boat that's behind a narrow spit round it" {
   course = course_to(chart, start, goal) else panic("there's a way round")
   expect meters_ashore(course, chart) == []
 }
+
+test "the pilot doesn't take a boat over a wall, however thin it is" {
+  // The soundings of 300 make a ring of shore that's a meter wide.
+  pond = chart_with((x, y) => if max((x - 96).abs(), (y - 96).abs()) == 48 { 300 } else { 0 })
+  expect course_to(pond, at(96, 96), :sea) is none
+}

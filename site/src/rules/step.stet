@@ -1,6 +1,6 @@
 // One minute's step of a course, a meter at a time.
 import ./point { Point }
-import ./rulebook { is_highest_meter }
+import ./rulebook { is_highest_meter, touches_shore }
 import ./seabed { Seabed }
 
 // No step is longer than this, so as many equal parts are each a meter at most.
@@ -42,4 +42,10 @@ pub fn Step.crest(self, seabed: Seabed) -> Point? {
   top = @highest(seabed)
   ends = max(seabed.height_at(@from), seabed.height_at(@to))
   if seabed.height_at(top) > ends { top } else { none }
+}
+
+pub fn Step.is_off_shore(self, seabed: Seabed) -> Bool {
+  claim result == not touches_shore(self, seabed)
+
+  not seabed.is_shore(@highest(seabed))
 }
