@@ -248,3 +248,32 @@ test "a crest between two steps grounds her when, where and for as long as the p
   press(tab, "p n")
   expect (text_of(tab, "#clock"), text_of(tab, "#mud")) == ("06:37", "7 min")
 }
+
+const shore_warning = "The shore is in the way. Draw round it."
+
+test "a line to water that's beyond the shore is refused, and she keeps her orders" {
+  set_time_limit(2m)
+  tab = open_desk()
+  press(tab, "m")
+  draw(tab, [anchorage, (960, 620)])
+  expect tab.is_visible(shore_warning) and doing(tab, "kittiwake") == "Bound for Market Quay"
+  expect text_of(tab, "#outlook li").starts_with("08:03 Ties up at Market Quay")
+}
+
+test "a line to a quay across a headland is refused, but one to the headland anchors her short" {
+  set_time_limit(2m)
+  tab = open_desk()
+  press(tab, "n n n")
+  draw(tab, [(105, 200), market_quay])
+  expect tab.is_visible(shore_warning) and doing(tab, "marigold") == "Needs a berth"
+  draw(tab, [(105, 200), (280, 200)])
+  expect doing(tab, "marigold") == "Bound for an anchorage"
+}
+
+test "a line that the keys take across a spit is refused" {
+  set_time_limit(2m)
+  tab = open_desk(address: "/?chart=6")
+  draw(tab, [anchorage])
+  press(tab, "down ".repeat(5) + "right ".repeat(14) + "enter")
+  expect tab.is_visible(shore_warning) and doing(tab, "kittiwake") == "Needs a berth"
+}
