@@ -4,6 +4,7 @@ import ./chart { Berth, Chart, Goal }
 import ./course { Course }
 import ./harbor { Harbor }
 import ./point { Point }
+import ./rulebook { are_within }
 
 // A press that wanders less than this many meters is only a click.
 pub const click_wobble = 14
@@ -34,12 +35,23 @@ pub fn Sketch.nudge_pen(edit self, way: Vector, chart: Chart) {
   if not chart.seabed.is_shore(pen) { @move_pen(pen, chart) }
 }
 
+// Whether a course gets to the quay or the water that the pen is on. One that ends just by a berth
+// or the sea is cut where it arrives there.
+spec fn Sketch.is_honored_by(self, course: Course, chart: Chart) -> Bool {
+  (aim, goal) = (aimed_at(chart, @pen), chart.goal_at(course.end()))
+  if aim != :anchor { return goal == aim }
+  end = if goal == :anchor { course.end() } else { @trail.end() }
+  chart.seabed.is_shore(@pen) or are_within(10, end, @pen)
+}
+
 // The course that lifting the pen would order. There's none if the pen is back where it began.
 pub fn Sketch.course(self, harbor: Harbor) -> Course? {
   // So the harbor will always accept it.
   claim if result is some(drawn) {
     harbor.boats[@id].is_home() and drawn.start() == harbor.boats[@id].position
   }
+
+  claim if result is some(drawn) { @is_honored_by(drawn, harbor.chart.value) }
 
   boat = harbor.boats[@id]
   if @pen.is_within(click_wobble, @pressed_at) { return none }
