@@ -36,6 +36,9 @@ pub live planned = with_sketch(watch.harbor)
 pub live track = this_visit(forecast.track(@planned, @chosen))
 pub live prospects = outlook.prospects(@track)
 
+// A line that the shore has stopped has no preview, but has to be seen to be drawn on from.
+pub live blocked_line = trail_if_blocked()
+
 // What the chart shows, which is the future while the tide strip is held.
 pub live shown = forecast.harbor_at(@planned, min(@planned.minute + @minutes_ahead, watch_minutes))
 pub live holds_the_clock = @is_drawing or @minutes_ahead > 0
@@ -52,6 +55,11 @@ fn with_sketch(take harbor: Harbor) -> Harbor {
   }
 
   harbor
+}
+
+fn trail_if_blocked() -> List<Point> {
+  some(:drawing(drawn)) = @gesture else return []
+  if drawn.is_blocked(watch.harbor.chart.value) { drawn.trail.points } else { [] }
 }
 
 pub fn choose(id: Int) {
@@ -102,7 +110,11 @@ pub fn lift_pen() {
 }
 
 fn order_sketch(drawn: Sketch) {
-  if drawn.course(watch.harbor) is some(course) { watch.order(drawn.id, course) }
+  if drawn.course(watch.harbor) is some(course) {
+    watch.order(drawn.id, course)
+  } else if drawn.is_blocked(watch.harbor.chart.value) {
+    toasts.show("The shore is in the way. Draw round it.", kind: :warning)
+  }
 }
 
 pub fn drop_gesture() {

@@ -2,6 +2,7 @@
 import browser
 import ../rules/boat { Boat }
 import ../rules/forecast { Fix, strandings }
+import ../rules/point { Point }
 import ../vector { Vector }
 import ./shapes { Pen }
 
@@ -30,6 +31,13 @@ pub fn draw_track(pen: Pen, fixes: [Fix]) {
   shoals = shoals_on(fixes)
   for spot in shoals { shapes.disc(pen, spot, 10.0, "#fff") }
   for spot in shoals { shapes.disc(pen, spot, 8.0, "#d92d16") }
+}
+
+// A faint line, which ends in a ring where the shore stopped it.
+pub fn draw_blocked_line(pen: Pen, points: [Point]) {
+  end = points.last() else return
+  shapes.line(pen, points.map(point => point.vector()), "rgb(255 255 255 / 0.6)", 3.0)
+  shapes.ring(pen, end.vector(), 7.0, "#fff", 2.5)
 }
 
 pub fn shoals_on(fixes: [Fix]) -> List<Vector> {

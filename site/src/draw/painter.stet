@@ -3,6 +3,7 @@ import browser
 import ../outlook { Prospect }
 import ../rules/forecast { Fix }
 import ../rules/harbor { Harbor }
+import ../rules/point { Point }
 import ../status { status_of }
 import ../survey/layout { Layout }
 import ../words
@@ -25,6 +26,7 @@ pub data Scene {
   chosen: Int,
   track: [Fix],
   prospects: [Prospect],
+  blocked_line: [Point],
 }
 
 pub type Painter {
@@ -64,6 +66,7 @@ pub fn Painter.paint(edit self, scene: Scene, elapsed_seconds: F64) -> List<(Int
   marks.draw_signboards(@pen, @lens, @layout)
   for boat in harbor.boats { courses.draw_orders(@pen, boat) }
   courses.draw_track(@pen, scene.track)
+  courses.draw_blocked_line(@pen, scene.blocked_line)
   for id in 0..harbor.boats.size { @draw_boat(scene, id) }
   @draw_tags(scene)
 }

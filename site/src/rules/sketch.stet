@@ -1,7 +1,7 @@
 // A course while it's being drawn, and what a press on the chart is aimed at.
 import ../vector { Vector }
 import ./chart { Berth, Chart, Goal }
-import ./course { Course }
+import ./course { Course, stride }
 import ./harbor { Harbor }
 import ./point { Point }
 import ./rulebook { are_within }
@@ -16,15 +16,17 @@ const key_step = 15.0
 const quay_reach = 87
 
 // `trail` follows the pen. The course that's ordered is the trail with its end tidied.
-pub type Sketch { pub readonly id: Int, pressed_at: Point, pen: Point, trail: Course }
+pub type Sketch { pub readonly id: Int, pressed_at: Point, pen: Point, pub readonly trail: Course }
 
 pub fn Sketch.new(harbor: Harbor, id: Int, pressed_at: Point) -> Sketch {
   Sketch { id, pressed_at, pen: pressed_at, trail: Course(harbor.boats[id].position) }
 }
 
+fn Sketch.is_a_click(self) -> Bool { @pen.is_within(click_wobble, @pressed_at) }
+
 pub fn Sketch.move_pen(edit self, pen: Point, chart: Chart) {
   @pen = pen
-  if @trail.minutes() == 0 and pen.is_within(click_wobble, @pressed_at) { return }
+  if @trail.minutes() == 0 and @is_a_click() { return }
   @trail.retrace(pen)
   @trail.extend(pen, chart.seabed)
 }
@@ -44,7 +46,8 @@ spec fn Sketch.is_honored_by(self, course: Course, chart: Chart) -> Bool {
   chart.seabed.is_shore(@pen) or are_within(10, end, @pen)
 }
 
-// The course that lifting the pen would order. There's none if the pen is back where it began.
+// The course that lifting the pen would order. There's none if the pen is back where it began, or
+// the shore is in the way.
 pub fn Sketch.course(self, harbor: Harbor) -> Course? {
   // So the harbor will always accept it.
   claim if result is some(drawn) {
@@ -54,23 +57,42 @@ pub fn Sketch.course(self, harbor: Harbor) -> Course? {
   claim if result is some(drawn) { @is_honored_by(drawn, harbor.chart.value) }
 
   boat = harbor.boats[@id]
-  if @pen.is_within(click_wobble, @pressed_at) { return none }
+  if @is_a_click() { return none }
   if not boat.is_home() or boat.position != @trail.start() { return none }
 
-  chart = harbor.chart.value
+  course = try @tidied(harbor.chart.value)
+  if course.minutes() == 0 and boat.place != :open_water { none } else { course }
+}
+
+// Whether the pen is at a quay or on the water, and the shore keeps her course from getting there.
+pub fn Sketch.is_blocked(self, chart: Chart) -> Bool {
+  not @is_a_click() and @tidied(chart) is none
+}
+
+fn Sketch.tidied(self, chart: Chart) -> Course? {
+  claim if result is some(drawn) {
+    drawn.start() == @trail.start() and @is_honored_by(drawn, chart)
+  }
+
+  aim = aimed_at(chart, @pen)
   var course = @trail
-  match aimed_at(chart, @pen) {
+  match aim {
     :berth(berth) => {
       // The trail follows the pen right up to the shore, where she'd ground.
       course.stop_on_entering(point => aimed_at(chart, point) == :berth(berth))
       course.extend(chart.quay(berth).middle(), chart.seabed)
     }
     :sea => course.extend(Point { x: 0, y: @pen.y }, chart.seabed)
-    :anchor => {}
+    :anchor => {
+      // A line that's let go on land anchors her short of it.
+      if not course.end().is_within(stride, @pen) and not chart.seabed.is_shore(@pen) {
+        return none
+      }
+    }
   }
 
   course.stop_on_arrival(chart)
-  if course.minutes() == 0 and boat.place != :open_water { none } else { course }
+  if aim == :anchor or chart.goal_at(course.end()) == aim { course } else { none }
 }
 
 // The quay and its signboard count as part of a berth, so that nobody has to aim finely.

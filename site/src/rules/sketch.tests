@@ -106,3 +106,34 @@ test "no scribble puts a meter of her course on the shore" {
     expect meters_ashore(course, harbor.chart.value) == []
   }
 }
+
+test "the shore blocks a line to a quay, the sea or the water, but not one to other land" {
+  // She lies in a pond.
+  chart =
+    chart_with((x, y) => if 48 <= max((x - 300).abs(), (y - 300).abs()) <= 80 { 700 } else { 0 })
+  harbor = harbor_with(chart, 1)
+  (pen, end) = each<(Point, Point?)>(
+    (at(300, 100), none),
+    (at(20, 300), none),
+    (at(500, 300), none),
+    (at(365, 300), some(at(340, 300))),
+    (at(345, 300), some(at(340, 300))),
+  )
+  var sketch = Sketch(harbor, 0, at(300, 300))
+  sketch.move_pen(pen, chart)
+  expect sketch.course(harbor)?.end() == end and sketch.is_blocked(chart) == (end is none)
+}
+
+test "a line that the shore has stopped can still be drawn round it" {
+  chart = chart_with((x, y) => if 400 <= x <= 440 and y <= 340 { 700 } else { 0 })
+  strokes = [at(500, 300), at(380, 400), at(500, 400), at(500, 300)]
+  course = drawn(harbor_with(chart, 1), at(300, 300), strokes) else panic("it's open to the south")
+  expect course.end().is_within(10, at(500, 300))
+}
+
+test "in open water, no line is blocked" (strokes: List<Point>) {
+  harbor = harbor_with(deep_chart(), 1)
+  var sketch = Sketch(harbor, 0, at(300, 300))
+  for pen in strokes { sketch.move_pen(pen, harbor.chart.value) }
+  expect not sketch.is_blocked(harbor.chart.value)
+}

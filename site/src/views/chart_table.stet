@@ -123,6 +123,7 @@ fn paint(edit painter: Painter, elapsed_seconds: F64) {
     chosen: helm.chosen,
     track: helm.track,
     prospects: helm.prospects,
+    blocked_line: helm.blocked_line,
   }
 
   @name_tags = painter.paint(scene, elapsed_seconds)

@@ -277,3 +277,16 @@ test "a line that the keys take across a spit is refused" {
   press(tab, "down ".repeat(5) + "right ".repeat(14) + "enter")
   expect tab.is_visible(shore_warning) and doing(tab, "kittiwake") == "Needs a berth"
 }
+
+test "a line that the shore has stopped stays in sight, while the preview keeps to her orders" {
+  set_time_limit(2m)
+  tab = open_desk()
+  tab.set_reduced_motion(true)
+  press(tab, "m")
+  wait(500ms)
+  water = color_at(tab, 280, 445)
+  start_drawing(tab, [anchorage, (960, 620)])
+  wait(500ms)
+  expect color_at(tab, 280, 445).r > water.r + 30
+  expect text_of(tab, "#outlook li").starts_with("08:03 Ties up at Market Quay")
+}
