@@ -104,3 +104,24 @@ test "a passage with water all the way loses no time to sounding" {
   press(tab, "m")
   expect text_of(tab, "#outlook li").starts_with("08:03 Ties up at Market Quay")
 }
+
+test "she isn't held for water if her berth would cost her more mud than going" {
+  set_time_limit(2m)
+  tab = open_desk(address: "/?chart=10")
+  press(tab, "d n n j n n n s w")
+  expect tab.is_visible(
+    "Waiting would cost her 4 h 59 min on the mud, against 2 h 53 min as she is."
+  )
+  outlook = text_of(tab, "#outlook li")
+  expect outlook.contains("12:49 Casts off") and outlook.contains("17:36 Puts to sea")
+}
+
+test "she waits for water if that costs just as much mud as going" {
+  set_time_limit(2m)
+  tab = open_desk(address: "/?chart=3")
+  press(tab, "d n n j n n n s")
+  expect text_of(tab, "#outlook").contains("Aground for 4 h 40 min")
+  press(tab, "w")
+  expect text_of(tab, "#outlook").contains("Aground for 4 h 40 min")
+  expect doing(tab, "kittiwake") == "Waiting for water until 18:00"
+}
