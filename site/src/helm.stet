@@ -113,7 +113,7 @@ fn order_sketch(drawn: Sketch) {
   if drawn.course(watch.harbor) is some(course) {
     watch.order(drawn.id, course)
   } else if drawn.is_blocked(watch.harbor.chart.value) {
-    toasts.show("The shore is in the way. Draw round it.", kind: :warning)
+    warn("The shore is in the way. Draw round it.")
   }
 }
 
@@ -129,16 +129,15 @@ pub fn send_with_pilot(goal: Goal) {
   if pilot.course_to(watch.harbor.chart.value, @boat.position, goal) is some(course) {
     watch.order(@chosen, course)
   } else {
-    toasts.show("The pilot can’t find a way from there. Draw her a course.", kind: :warning)
+    warn("The pilot can’t find a way from there. Draw her a course.")
   }
 }
 
 pub fn wait_for_water() {
   if not @can_wait { return }
-  if forecast.first_clear_start(watch.harbor, @chosen) is some(start) {
-    watch.set_start(@chosen, start)
-  } else {
-    toasts.show("The next tide won’t carry her all that way. Try deeper water.", kind: :warning)
+  match forecast.advice_on_waiting(watch.harbor, @chosen) {
+    :wait_until(start) => watch.set_start(@chosen, start)
+    :no_water => warn("The next tide won’t carry her all that way. Try deeper water.")
   }
 }
 
@@ -153,3 +152,5 @@ pub fn cancel_orders() {
 pub fn dump_crates() {
   if @can_dump { watch.dump_crates(@chosen) }
 }
+
+fn warn(text: Str) { toasts.show(text, kind: :warning) }

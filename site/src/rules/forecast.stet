@@ -4,7 +4,8 @@ import ./chart { Chart }
 import ./harbor { Harbor, boats_take_turns, took_turn }
 import ./point { Point }
 import ./rulebook {
-  finds_no_room, has_work_left, hull_reach, is_shut_in, room_among, touches_bottom, wants_to_go,
+  finds_no_room, has_work_left, hull_reach, is_at_course_end, is_shut_in, room_among,
+  touches_bottom, wants_to_go,
 }
 import ./tide { Minute, watch_minutes }
 
@@ -239,4 +240,29 @@ pub proof fn a_clear_passage_costs_no_mud(harbor: Harbor, id: Int, ahead: Int) {
   if ahead == 0 { return }
   a_clear_passage_costs_no_mud(harbor, id, ahead - 1)
   prove is_free_and_afloat(later(harbor, ahead - 1), id) and is_free_and_afloat(future, id)
+}
+
+// Her minutes aground from now until she reaches the end of her course, or the watch ends.
+spec fn mud_ahead(harbor: Harbor, id: Int) -> Int {
+  decreases watch_minutes - harbor.minute
+
+  boat = harbor.boats.get(id) else return 0
+  if harbor.minute == watch_minutes or boat.orders is none or is_at_course_end(boat) { return 0 }
+  now = if touches_bottom(boat, harbor.chart.value, harbor.minute) { 1 } else { 0 }
+  now + mud_ahead(ticked(harbor), id)
+}
+
+// What comes of asking her to wait for water.
+pub type Advice = wait_until(Minute) | no_water
+
+pub fn advice_on_waiting(harbor: Harbor, id: Int) -> Advice {
+  require 0 <= id < harbor.boats.size
+
+  // Waiting never adds to her mud.
+  claim if result is :wait_until(start) {
+    mud_ahead(held_until(harbor, id, start), id) <= mud_ahead(harbor, id)
+  }
+
+  start = first_clear_start(harbor, id) else return :no_water
+  :wait_until(start)
 }
