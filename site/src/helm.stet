@@ -10,6 +10,7 @@ import ./rules/sketch { Sketch, aimed_at, click_wobble }
 import ./rules/tide { watch_minutes }
 import ./vector { Vector }
 import ./watch
+import ./words
 
 // A press on a boat draws her course. A press anywhere else may turn out to be a click on a berth.
 type Gesture = drawing(Sketch) | clicking(Point)
@@ -137,6 +138,10 @@ pub fn wait_for_water() {
   if not @can_wait { return }
   match forecast.advice_on_waiting(watch.harbor, @chosen) {
     :wait_until(start) => watch.set_start(@chosen, start)
+    :more_mud(waiting, going) => warn(
+      "Waiting would cost her {words.span(waiting)} on the mud, "
+        + "against {words.span(going)} as she is."
+    )
     :no_water => warn("The next tide won’t carry her all that way. Try deeper water.")
   }
 }

@@ -85,6 +85,10 @@ pub fn Boat.is_working(self) -> Bool {
 
 pub fn Boat.needs_orders(self) -> Bool { @is_home() and @orders is none and not @is_working() }
 
+pub fn Boat.has_way_to_go(self) -> Bool {
+  @orders is some(orders) and orders.progress < orders.course.minutes()
+}
+
 pub fn Boat.is_due_to_move(self, minute: Minute) -> Bool {
   claim result == wants_to_go(self, minute)
 

@@ -252,8 +252,25 @@ spec fn mud_ahead(harbor: Harbor, id: Int) -> Int {
   now + mud_ahead(ticked(harbor), id)
 }
 
+// This plays on past the preview's horizon if it has to.
+fn count_mud_ahead(harbor: Harbor, id: Int) -> Int {
+  require 0 <= id < harbor.boats.size
+  claim result == mud_ahead(harbor, id)
+
+  before = harbor.boats[id].mud_minutes
+  var future = copy harbor
+  while not future.is_over() and future.boats[id].has_way_to_go() {
+    invariant future.boats.size == harbor.boats.size
+    invariant future.boats[id].mud_minutes + mud_ahead(future, id) == before + mud_ahead(harbor, id)
+
+    future.tick()
+  }
+
+  future.boats[id].mud_minutes - before
+}
+
 // What comes of asking her to wait for water.
-pub type Advice = wait_until(Minute) | no_water
+pub type Advice = wait_until(Minute) | more_mud(waiting: Int, going: Int) | no_water
 
 pub fn advice_on_waiting(harbor: Harbor, id: Int) -> Advice {
   require 0 <= id < harbor.boats.size
@@ -263,6 +280,20 @@ pub fn advice_on_waiting(harbor: Harbor, id: Int) -> Advice {
     mud_ahead(held_until(harbor, id, start), id) <= mud_ahead(harbor, id)
   }
 
+  claim if first_clear_start(harbor, id) is some(start) {
+    (if_held, if_not) = (mud_ahead(held_until(harbor, id, start), id), mud_ahead(harbor, id))
+    if if_held <= if_not {
+      result == :wait_until(start)
+    } else {
+      result is :more_mud(one, other) and one == if_held and other == if_not
+    }
+  } else {
+    result == :no_water
+  }
+
   start = first_clear_start(harbor, id) else return :no_water
-  :wait_until(start)
+  var held = copy harbor
+  held.set_start(id, :from(start))
+  (waiting, going) = (count_mud_ahead(held, id), count_mud_ahead(harbor, id))
+  if waiting > going { :more_mud(waiting, going) } else { :wait_until(start) }
 }

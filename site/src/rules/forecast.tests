@@ -1,5 +1,7 @@
 import ./fleet { Vessel }
-import ./samples { at, chart_with, deep_chart, harbor_with, home_at, run_until, send }
+import ./samples {
+  at, chart_with, course_through, deep_chart, harbor_with, home_at, run_until, send,
+}
 
 // A loaded Kittiwake is bound for Market Quay, over a bar that needs 331 cm of tide. The flood
 // brings that at minute 57.
@@ -109,4 +111,19 @@ test "the preview ends with the watch" {
   harbor = harbor_at(harbor_with(chart_with((_, _) => 270), 1), watch_minutes - 3)
   expect track(harbor, 0).size == 4
   expect track(harbor, 0).all(fix => fix.is_aground)
+}
+
+test "her mud is counted past the preview's twelve hours, to the end of the watch" {
+  // Even when all her fish has spoiled, no tide floats her here.
+  var harbor = harbor_with(chart_with((_, _) => 400), 1)
+  harbor.order(0, course_through(deep_chart(), at(300, 300), [at(300, 134)]))
+  run_until(edit harbor, 100)
+  expect count_mud_ahead(harbor, 0) == watch_minutes - 100
+}
+
+test "her mud is counted on the way, but not once she's at the end of her course" {
+  expect count_mud_ahead(bound_over_the_bar(), 0) == 52
+  expect advice_on_waiting(bound_over_the_bar(), 0) == :wait_until(60)
+  expect count_mud_ahead(bound_for_a_full_raft(), 3) == 0
+  expect advice_on_waiting(bound_for_a_full_raft(), 3) == :wait_until(110)
 }
