@@ -125,3 +125,22 @@ test "she waits for water if that costs just as much mud as going" {
   expect text_of(tab, "#outlook").contains("Aground for 4 h 40 min")
   expect doing(tab, "kittiwake") == "Waiting for water until 18:00"
 }
+
+test "the pilot leaves a boat that's waiting for room where she is, but will take her elsewhere" {
+  set_time_limit(2m)
+  tab = open_desk()
+  press(tab, "n n n d b d b d b d n")
+  expect doing(tab, "marigold") == "Waiting for room at Deep Pier"
+  outlook = text_of(tab, "#outlook li")
+  press(tab, "d")
+  expect text_of(tab, ".boat-card h2") == "Marigold" and text_of(tab, "#outlook li") == outlook
+
+  tab.click("Play")
+  for _ in 0..4 {
+    expect doing(tab, "marigold") == "Waiting for room at Deep Pier"
+    wait(250ms)
+  }
+
+  press(tab, "m")
+  expect doing(tab, "marigold") == "Bound for Market Quay"
+}
