@@ -4,7 +4,6 @@ import ./outlook
 import ./rules/chart { Goal }
 import ./rules/forecast
 import ./rules/harbor { Harbor, crates_per_dump }
-import ./rules/pilot
 import ./rules/point { Point }
 import ./rules/sketch { Sketch, aimed_at, click_wobble }
 import ./rules/tide { watch_minutes }
@@ -127,9 +126,7 @@ pub fn look_ahead(minutes: Int) { @minutes_ahead = minutes }
 
 pub fn send_with_pilot(goal: Goal) {
   if not @can_order { return }
-  if pilot.course_to(watch.harbor.chart.value, @boat.position, goal) is some(course) {
-    watch.order(@chosen, course)
-  } else {
+  if not watch.send_with_pilot(@chosen, goal) {
     warn("The pilot can’t find a way from there. Draw her a course.")
   }
 }

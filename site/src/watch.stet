@@ -2,7 +2,9 @@
 import router
 import ./helm
 import ./logbook
+import ./rules/chart { Goal }
 import ./rules/course { Course }
+import ./rules/pilot
 import ./rules/tally { Tally }
 import ./rules/tide { Minute }
 import ./survey/layout { Layout, Seed, last_seed }
@@ -47,6 +49,7 @@ pub fn begin(seed: Seed) {
 pub fn set_speed(chosen: Speed) { @speed = chosen }
 
 pub fn order(id: Int, course: Course) { @harbor.order(id, course) }
+pub fn send_with_pilot(id: Int, goal: Goal) -> Bool { pilot.take_to(edit @harbor, id, goal) }
 pub fn set_start(id: Int, minute: Minute) { @harbor.set_start(id, :from(minute)) }
 pub fn cancel_orders(id: Int) { @harbor.cancel_orders(id) }
 pub fn dump_crates(id: Int) { @harbor.dump_crates(id) }

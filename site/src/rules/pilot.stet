@@ -3,8 +3,9 @@
 import ../vector { Vector }
 import ./chart { Chart, Goal }
 import ./course { Course, step_toward, stride }
+import ./harbor { Harbor }
 import ./point { Point, chart_height, chart_width }
-import ./rulebook { keeps_off_shore }
+import ./rulebook { finds_no_room, keeps_off_shore }
 import ./seabed { Seabed }
 
 // The pilot searches a grid of marks that are this many meters apart.
@@ -19,6 +20,20 @@ const moves = [
 ]
 
 const neighbors = [(1, 0), (0, 1), (-1, 0), (0, -1), (1, 1), (-1, 1), (-1, -1), (1, -1)]
+
+// Gives her his course to the goal. Returns false if he can't find one.
+pub fn take_to(edit harbor: Harbor, id: Int, goal: Goal) -> Bool {
+  require 0 <= id < harbor.boats.size
+  spec her = old harbor.boats[id]
+  claim if result { harbor.boats[id].orders?.goal == goal } else { identical(harbor, old harbor) }
+  claim if finds_no_room(her, old harbor.boats) and her.orders?.goal == goal {
+    result and identical(harbor, old harbor)
+  }
+
+  course = course_to(harbor.chart.value, harbor.boats[id].position, goal) else return false
+  harbor.order(id, course)
+  true
+}
 
 // For a boat that's at the berth already, the course goes out and back, to let an inner boat go.
 pub fn course_to(chart: Chart, start: Point, goal: Goal) -> Course? {

@@ -25,8 +25,7 @@ pub fn stand_watch(take harbor: Harbor) -> Harbor {
 
 fn give_orders(edit harbor: Harbor, id: Int) {
   goal = next_goal(harbor, harbor.boats[id])
-  course = pilot.course_to(harbor.chart.value, harbor.boats[id].position, goal) else return
-  harbor.order(id, course)
+  if not pilot.take_to(edit harbor, id, goal) { return }
   if forecast.strandings(forecast.track(harbor, id)).is_empty() { return }
   if forecast.first_clear_start(harbor, id) is some(start) { harbor.set_start(id, :from(start)) }
 }
