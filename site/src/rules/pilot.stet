@@ -21,7 +21,8 @@ const moves = [
 
 const neighbors = [(1, 0), (0, 1), (-1, 0), (0, -1), (1, 1), (-1, 1), (-1, -1), (1, -1)]
 
-// Gives her his course to the goal. Returns false if he can't find one.
+// Gives her his course to the goal, unless she's already waiting for room there. Returns false if
+// he can't find one.
 pub fn take_to(edit harbor: Harbor, id: Int, goal: Goal) -> Bool {
   require 0 <= id < harbor.boats.size
   spec her = old harbor.boats[id]
@@ -30,6 +31,7 @@ pub fn take_to(edit harbor: Harbor, id: Int, goal: Goal) -> Bool {
     result and identical(harbor, old harbor)
   }
 
+  if harbor.is_standing_off(id) and harbor.boats[id].orders?.goal == goal { return true }
   course = course_to(harbor.chart.value, harbor.boats[id].position, goal) else return false
   harbor.order(id, course)
   true
@@ -38,6 +40,7 @@ pub fn take_to(edit harbor: Harbor, id: Int, goal: Goal) -> Bool {
 // For a boat that's at the berth already, the course goes out and back, to let an inner boat go.
 pub fn course_to(chart: Chart, start: Point, goal: Goal) -> Course? {
   claim if result is some(laid) { keeps_off_shore(laid.points, chart.seabed) }
+  claim if result is some(laid) { chart.goal_at(laid.end()) == goal }
 
   var course = Course(start)
   match goal {

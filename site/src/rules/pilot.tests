@@ -17,8 +17,7 @@ test "an outer boat that goes out and back lets the inner one leave, and takes h
   for id in 0..2 { send(edit harbor, id, at(300, 134)) }
   run_until(edit harbor, 90)
   send(edit harbor, 0, at(0, 300))
-  round_trip = course_to(harbor.chart.value, harbor.boats[1].position, :berth(:market))
-  harbor.order(1, round_trip else panic("the water is open"))
+  expect take_to(edit harbor, 1, :berth(:market))
   run_until(edit harbor, 110)
   expect harbor.boats.map(boat => boat.place) == [:open_water, :moored(:market, 0)]
 }
