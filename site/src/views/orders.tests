@@ -144,3 +144,28 @@ test "the pilot leaves a boat that's waiting for room where she is, but will tak
   press(tab, "m")
   expect doing(tab, "marigold") == "Bound for Market Quay"
 }
+
+test "when no start is clear in the last hours of the watch, it isn't the tide that's blamed" {
+  set_time_limit(2m)
+  tab = open_desk()
+  press(tab, "n ".repeat(26) + "m w")
+  expect text_of(tab, "#clock, #kittiwake .doing") == "04:38 | Waiting for water until 05:30"
+
+  press(tab, "b b m")
+  orders = text_of(tab, "#north_star .doing, #outlook li")
+  press(tab, "w")
+  expect tab.is_visible("The watch ends before she can make a clear passage.")
+  expect text_of(tab, ".boat-card h2") == "North Star"
+  expect text_of(tab, "#north_star .doing, #outlook li") == orders
+}
+
+test "when no start is clear in a whole twelve hours, the tide is blamed" {
+  set_time_limit(2m)
+  tab = open_desk()
+
+  // Going to and fro between two sandbanks takes longer than any tide covers them.
+  banks = List.filled_by(20, leg => if leg % 2 == 0 { (560, 370) } else { (830, 450) })
+  draw(tab, [anchorage] + banks)
+  press(tab, "w")
+  expect tab.is_visible("The next tide won’t carry her all that way. Try deeper water.")
+}
