@@ -280,6 +280,9 @@ pub fn advice_on_waiting(harbor: Harbor, id: Int) -> Advice {
     mud_ahead(held_until(harbor, id, start), id) <= mud_ahead(harbor, id)
   }
 
+  // The tide is only blamed once twelve hours of it have been tried.
+  claim if result == :no_water { harbor.minute + 12 * 60 <= watch_minutes }
+
   claim if first_clear_start(harbor, id) is some(start) {
     (if_held, if_not) = (mud_ahead(held_until(harbor, id, start), id), mud_ahead(harbor, id))
     if if_held <= if_not {
