@@ -140,6 +140,7 @@ pub fn wait_for_water() {
         + "against {words.span(going)} as she is."
     )
     :no_water => warn("The next tide won’t carry her all that way. Try deeper water.")
+    :no_time => warn("The watch ends before she can make a clear passage.")
   }
 }
 

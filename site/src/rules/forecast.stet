@@ -270,7 +270,7 @@ fn count_mud_ahead(harbor: Harbor, id: Int) -> Int {
 }
 
 // What comes of asking her to wait for water.
-pub type Advice = wait_until(Minute) | more_mud(waiting: Int, going: Int) | no_water
+pub type Advice = wait_until(Minute) | more_mud(waiting: Int, going: Int) | no_water | no_time
 
 pub fn advice_on_waiting(harbor: Harbor, id: Int) -> Advice {
   require 0 <= id < harbor.boats.size
@@ -291,10 +291,13 @@ pub fn advice_on_waiting(harbor: Harbor, id: Int) -> Advice {
       result is :more_mud(one, other) and one == if_held and other == if_not
     }
   } else {
-    result == :no_water
+    result == if harbor.minute + 12 * 60 <= watch_minutes { :no_water } else { :no_time }
   }
 
-  start = first_clear_start(harbor, id) else return :no_water
+  start = first_clear_start(harbor, id) else {
+    return if watch_minutes - harbor.minute < horizon { :no_time } else { :no_water }
+  }
+
   var held = copy harbor
   held.set_start(id, :from(start))
   (waiting, going) = (count_mud_ahead(held, id), count_mud_ahead(harbor, id))

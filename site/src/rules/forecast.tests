@@ -127,3 +127,12 @@ test "her mud is counted on the way, but not once she's at the end of her course
   expect count_mud_ahead(bound_for_a_full_raft(), 3) == 0
   expect advice_on_waiting(bound_for_a_full_raft(), 3) == :wait_until(110)
 }
+
+test "the tide is blamed with twelve hours left, and the watch with a minute less" {
+  var harbor = harbor_with(chart_with((_, _) => 400), 1)
+  harbor.order(0, course_through(deep_chart(), at(300, 300), [at(300, 134)]))
+  run_until(edit harbor, watch_minutes - 720)
+  expect advice_on_waiting(harbor, 0) == :no_water
+  harbor.tick()
+  expect advice_on_waiting(harbor, 0) == :no_time
+}
