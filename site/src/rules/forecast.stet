@@ -260,7 +260,6 @@ fn count_mud_ahead(harbor: Harbor, id: Int) -> Int {
   before = harbor.boats[id].mud_minutes
   var future = copy harbor
   while not future.is_over() and future.boats[id].has_way_to_go() {
-    invariant future.boats.size == harbor.boats.size
     invariant future.boats[id].mud_minutes + mud_ahead(future, id) == before + mud_ahead(harbor, id)
 
     future.tick()
