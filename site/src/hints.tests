@@ -20,3 +20,18 @@ test "the hints follow the first boat round, and then stop" {
   ]
   expect harbor.boats[0].needs_orders() and hint_for(harbor, true) is none
 }
+
+test "while the first boat is trapped, the hint is to move the boats outside her" {
+  var harbor = harbor_with(deep_chart(), 3)
+  for id in 0..3 { send(edit harbor, id, at(300, 134)) }
+  run_until(edit harbor, 20)
+  expect harbor.boats[0].is_working() and hint_for(harbor, true) is none
+
+  run_until(edit harbor, 250)
+  expect hint_for(harbor, true)
+    == "Kittiwake is trapped by Puffin and North Star. Move the boats outside her."
+
+  for id in 1..3 { send(edit harbor, id, at(0, 300)) }
+  run_until(edit harbor, 252)
+  expect hint_for(harbor, true) == "Kittiwake rides higher now. Take her to the Fuel Jetty."
+}

@@ -99,6 +99,11 @@ pub fn Boat.is_due_to_move(self, minute: Minute) -> Bool {
   }
 }
 
+// Being trapped doesn't matter while she's staying for the crane or the pump.
+pub fn Boat.is_idle_or_due(self, minute: Minute) -> Bool {
+  not @is_working() or @is_due_to_move(minute)
+}
+
 // What the other boats leave her free to do. `free_slot` is at the berth that she's bound for.
 pub data Room { is_trapped: Bool = false, free_slot: Slot? = none }
 
