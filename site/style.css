@@ -104,9 +104,26 @@ body { background: var(--night); }
   .side-panel { display: grid; grid-template-columns: 1fr 1fr; }
 }
 
+/* On a phone held sideways the whole chart stays in view, and the rest scrolls beside it. */
+@media (max-height: 30rem) and (min-width: 36rem) {
+  .office { display: grid; grid-template: none / minmax(0, 1fr) 19.5rem; gap: 0.5rem; height: auto; min-height: 0; padding: 0.5rem; }
+  .desk { display: contents; }
+  .chart-frame { position: sticky; top: 0.5rem; grid-row: 1 / 4; align-self: start; container-type: normal; }
+  #chart { width: min(100%, 150svh - 1.5rem); }
+  .banner { position: static; width: 100%; max-width: none; margin-top: 0.3rem; padding-block: 0.2rem; font-size: 0.8rem; background: var(--panel); }
+  .top-bar { grid-column: 2; gap: 0.3rem; }
+  .top-bar h1 { font-size: 1.25rem; }
+  .figures { display: grid; grid-template-columns: repeat(3, 1fr); flex-basis: 100%; gap: 0 0.5rem; order: 1; }
+  .side-panel { display: flex; flex-direction: column-reverse; overflow: visible; }
+}
+
 /* On a phone the chart is turned, with the sea at the top. */
 @media (max-width: 36rem) and (orientation: portrait) {
   #chart { width: min(100%, 44svh); aspect-ratio: 2 / 3; }
+}
+
+/* Either way up, a phone gives the top bar little width. */
+@media (max-width: 36rem) and (orientation: portrait), (max-height: 30rem) and (min-width: 36rem) {
   .controls { flex: 1 1 100%; flex-wrap: wrap; justify-content: space-between; gap: 0.1rem; }
   .controls button { padding-inline: 0.5rem; }
   .figures dt { font-size: 0.6rem; letter-spacing: 0; }

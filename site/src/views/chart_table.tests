@@ -95,6 +95,20 @@ test "on a phone the chart is turned to fit, and a finger draws the course" {
   expect doing(tab, "kittiwake") == "Bound for Deep Pier"
 }
 
+test "on a phone held sideways the whole chart fits the screen, even beside her orders" {
+  set_time_limit(2m)
+  (width, height) = each((844, 390), (667, 375), (932, 430))
+  tab = open_desk()
+  tab.resize(width, height)
+  for button in ["Pause", "Deep Pier"] {
+    tab.click(button)
+    box = tab.bounding_box(css("#chart"))
+    expect box.x >= 0.0 and box.x + box.width <= F64(width) and box.width > F64(width) / 2.1
+    expect box.y >= 0.0 and box.y + box.height <= F64(height)
+    expect not tab.overflows_horizontally(css("html"))
+  }
+}
+
 test "a boat can be dragged by the end of her tag, but not by the water beside it" {
   set_time_limit(2m)
   tab = open_desk()
