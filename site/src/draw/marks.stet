@@ -7,8 +7,13 @@ import ../survey/layout { Dock, Layout }
 import ../vector { Vector }
 import ./lens { Lens }
 import ./shapes { Pen, block, disc }
+import ./tags { Plate }
 
 const serif = "'Iowan Old Style', 'Palatino Linotype', Palatino, Georgia, serif"
+
+const sea_name = "THE OPEN SEA"
+const sea_name_spot = Vector(F64(sea_edge) / 2.0, F64(chart_height) * 0.8)
+const sea_name_size = 15.0
 
 pub fn draw(pen: Pen, lens: Lens, layout: Layout) {
   draw_open_sea(pen, lens)
@@ -35,14 +40,29 @@ fn draw_open_sea(pen: Pen, lens: Lens) {
   pen.set_line_dash([2, 8])
   shapes.line(pen, [Vector(edge, 0.0), Vector(edge, length)], "rgb(255 255 255 / 0.5)", 1.5)
   pen.set_line_dash(List<F64>())
-  shapes.placed(pen, Vector(edge / 2.0, length * 0.8), -pi / 2.0, () => {
-    pen.font = "italic {15.0 * lens.lettering()}px {serif}"
-    pen.letter_spacing = "6px"
+  shapes.placed(pen, sea_name_spot, -pi / 2.0, () => {
+    use_sea_lettering(pen, lens)
     pen.text_align = :center
     pen.text_baseline = :middle
     pen.fill_style = "rgb(225 240 250 / 0.8)"
-    pen.fill_text("THE OPEN SEA", 0, 0)
+    pen.fill_text(sea_name, 0, 0)
   })
+}
+
+fn use_sea_lettering(pen: Pen, lens: Lens) {
+  pen.font = "italic {sea_name_size * lens.lettering()}px {serif}"
+  pen.letter_spacing = "6px"
+}
+
+// The part of the screen that the sea's name takes up.
+pub fn sea_name_plate(pen: Pen, lens: Lens) -> Plate {
+  pen.save()
+  use_sea_lettering(pen, lens)
+  along = pen.measure_text(sea_name).width * lens.scale()
+  pen.restore()
+  across = sea_name_size * lens.lettering() * lens.scale()
+  (width, height) = if lens.is_turned() { (along, across) } else { (across, along) }
+  Plate { center: lens.to_screen(sea_name_spot), width, height }
 }
 
 // The buoys are strung along the fairway, on one side and then the other.

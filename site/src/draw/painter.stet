@@ -106,7 +106,8 @@ fn Painter.draw_tags(self, scene: Scene) -> List<(Int, Plate)> {
   keep_clear = @poses.map(pose => pose.spot)
     + @layout.docks.map(marks.signboard_of)
     + courses.shoals_on(scene.track)
-  plates = tags.draw(@pen, @lens, names + forecast_tags(scene), keep_clear)
+  sea_name = marks.sea_name_plate(@pen, @lens)
+  plates = tags.draw(@pen, @lens, names + forecast_tags(scene), keep_clear, sea_name)
   List.filled_by(home.size, index => (home[index], plates[index]))
 }
 

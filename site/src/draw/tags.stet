@@ -22,8 +22,14 @@ table colors_of(tone: Tone) -> (Str, Str) {
 }
 
 // Returns where each tag went. Earlier ones get the first choice, and none covers a spot that's in
-// `keep_clear`.
-pub fn draw(pen: Pen, lens: Lens, tags: [Tag], keep_clear: [Vector]) -> List<Plate> {
+// `keep_clear`, or the sea's name.
+pub fn draw(
+  pen: Pen,
+  lens: Lens,
+  tags: [Tag],
+  keep_clear: [Vector],
+  sea_name: Plate,
+) -> List<Plate> {
   sharpness = F64(pen.canvas.width) / lens.width
   font_size = (14.0 * lens.scale()).clamp(10.0, 14.0)
   pen.set_transform(sharpness, 0, 0, sharpness, 0, 0)
@@ -43,6 +49,7 @@ pub fn draw(pen: Pen, lens: Lens, tags: [Tag], keep_clear: [Vector]) -> List<Pla
     plate = find_room(
       Plate { center: lens.to_screen(tag.spot), width, height: font_size + 7.0 },
       taken,
+      sea_name,
       lens,
     )
     taken.push(plate)
@@ -53,17 +60,29 @@ pub fn draw(pen: Pen, lens: Lens, tags: [Tag], keep_clear: [Vector]) -> List<Pla
 }
 
 // Tries above and below the wanted place, a little further each time.
-fn find_room(wanted: Plate, taken: [Plate], lens: Lens) -> Plate {
+fn find_room(wanted: Plate, taken: [Plate], sea_name: Plate, lens: Lens) -> Plate {
   x = max(min(wanted.center.x, lens.width - wanted.width / 2.0 - 3.0), wanted.width / 2.0 + 3.0)
   for distance in 20..200 by 3 {
     for y in [wanted.center.y - F64(distance), wanted.center.y + F64(distance)] {
-      plate = Plate { ..wanted, center: Vector(x, y) }
+      plate = inshore_of(sea_name, Plate { ..wanted, center: Vector(x, y) }, lens)
       is_in_view = wanted.height / 2.0 < y < lens.height - wanted.height / 2.0
       if is_in_view and not taken.any(other => overlap(plate, other)) { return plate }
     }
   }
 
-  wanted
+  inshore_of(sea_name, wanted, lens)
+}
+
+// The name runs along the edge of the chart, so a tag that would cover it moves in from that edge.
+fn inshore_of(sea_name: Plate, plate: Plate, lens: Lens) -> Plate {
+  if not overlap(plate, sea_name) { return plate }
+  center = if lens.is_turned() {
+    Vector(plate.center.x, sea_name.center.y + (sea_name.height + plate.height) / 2.0 + 2.0)
+  } else {
+    Vector(sea_name.center.x + (sea_name.width + plate.width) / 2.0 + 2.0, plate.center.y)
+  }
+
+  Plate { ..plate, center }
 }
 
 fn overlap(a: Plate, b: Plate) -> Bool {
@@ -93,7 +112,20 @@ fn draw_plate(pen: Pen, plate: Plate, tag: Tag) {
 test "tags for one corner of the chart stay in view, and clear of each other" {
   lens = Lens { width: 600.0, height: 400.0 }
   wanted = Plate { center: Vector(0.0, 0.0), width: 100.0, height: 20.0 }
-  first = find_room(wanted, [], lens)
+  sea_name = Plate { center: Vector(11.0, 320.0), width: 11.0, height: 120.0 }
+  first = find_room(wanted, [], sea_name, lens)
   expect first.center == Vector(53.0, 20.0)
-  expect find_room(wanted, [first], lens).center == Vector(53.0, 41.0)
+  expect find_room(wanted, [first], sea_name, lens).center == Vector(53.0, 41.0)
+}
+
+test "no tag covers the sea's name, even when so many want one spot that they run out of room" {
+  (lens, width, height) = each(
+    (Lens { width: 600.0, height: 400.0 }, 11.0, 120.0),
+    (Lens { width: 400.0, height: 600.0 }, 120.0, 11.0),
+  )
+  sea_name = Plate { center: lens.to_screen(Vector(22.0, 640.0)), width, height }
+  wanted = Plate { center: sea_name.center, width: 100.0, height: 20.0 }
+  var taken = List<Plate>()
+  for _ in 0..30 { taken.push(find_room(wanted, taken, sea_name, lens)) }
+  expect not taken.any(plate => overlap(plate, sea_name))
 }

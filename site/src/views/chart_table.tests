@@ -118,6 +118,19 @@ test "a boat can be dragged by the end of her tag, but not by the water beside i
   expect doing(tab, "kittiwake") == "Bound for an anchorage"
 }
 
+test "the tags of boats that lie by the words “The open sea” leave them clear" {
+  set_time_limit(2m)
+  tab = open_desk()
+  while doing(tab, "selkie").starts_with("At sea") { press(tab, "n") }
+  wait(1s)
+
+  // Wren and Selkie are calling, so their tags are yellow. The sea and its lettering are blue.
+  expect doing(tab, "wren").starts_with("Needs") and doing(tab, "selkie").starts_with("Needs")
+  rows = List.filled_by(16, row => 565 + 10 * row)
+  expect rows.all(y => is_water(color_at(tab, 22, y)))
+  expect rows.any(y => not is_water(color_at(tab, 55, y)))
+}
+
 // The colors along 12 m of the chart, which is enough to cross a line of hatching.
 fn colors_near(tab: BrowserTab, x: Int, y: Int) -> List<TestColor> {
   List.filled_by(12, step => color_at(tab, x + step, y))
