@@ -242,14 +242,14 @@ pub proof fn a_clear_passage_costs_no_mud(harbor: Harbor, id: Int, ahead: Int) {
   prove is_free_and_afloat(later(harbor, ahead - 1), id) and is_free_and_afloat(future, id)
 }
 
-// Her minutes aground from now until she reaches the end of her course, or the watch ends.
+// Her minutes aground from now until she's afloat at the end of her course, or the watch ends.
 spec fn mud_ahead(harbor: Harbor, id: Int) -> Int {
   decreases watch_minutes - harbor.minute
 
   boat = harbor.boats.get(id) else return 0
-  if harbor.minute == watch_minutes or boat.orders is none or is_at_course_end(boat) { return 0 }
+  if harbor.minute == watch_minutes or boat.orders is none { return 0 }
   now = if touches_bottom(boat, harbor.chart.value, harbor.minute) { 1 } else { 0 }
-  now + mud_ahead(ticked(harbor), id)
+  if now == 0 and is_at_course_end(boat) { 0 } else { now + mud_ahead(ticked(harbor), id) }
 }
 
 // This plays on past the preview's horizon if it has to.
@@ -259,13 +259,18 @@ fn count_mud_ahead(harbor: Harbor, id: Int) -> Int {
 
   before = harbor.boats[id].mud_minutes
   var future = copy harbor
-  while not future.is_over() and future.boats[id].has_way_to_go() {
+  while not future.is_over() and not is_afloat_at_the_end(future, id) {
     invariant future.boats[id].mud_minutes + mud_ahead(future, id) == before + mud_ahead(harbor, id)
 
     future.tick()
   }
 
   future.boats[id].mud_minutes - before
+}
+
+fn is_afloat_at_the_end(harbor: Harbor, id: Int) -> Bool {
+  boat = harbor.boats[id]
+  boat.orders is none or (not boat.has_way_to_go() and not harbor.is_aground(id))
 }
 
 // What comes of asking her to wait for water.

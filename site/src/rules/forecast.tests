@@ -121,10 +121,12 @@ test "her mud is counted past the preview's twelve hours, to the end of the watc
   expect count_mud_ahead(harbor, 0) == watch_minutes - 100
 }
 
-test "her mud is counted on the way, but not once she's at the end of her course" {
+test "her mud is counted on the way and on her last point, but not once she's afloat there" {
   expect count_mud_ahead(bound_over_the_bar(), 0) == 52
   expect advice_on_waiting(bound_over_the_bar(), 0) == :wait_until(60)
-  expect count_mud_ahead(bound_for_a_full_raft(), 3) == 0
+
+  // She's on the shoal from minute 25 to 115, and dries out there again while she waits for room.
+  expect count_mud_ahead(bound_for_a_full_raft(), 3) == 90
   expect advice_on_waiting(bound_for_a_full_raft(), 3) == :wait_until(110)
 }
 

@@ -169,3 +169,12 @@ test "when no start is clear in a whole twelve hours, the tide is blamed" {
   press(tab, "w")
   expect tab.is_visible("The next tide won’t carry her all that way. Try deeper water.")
 }
+
+test "a grounding on the last point of her course counts against going" {
+  set_time_limit(2m)
+  tab = open_desk(address: "/?chart=15")
+  press(tab, "m n n n n n n n m")
+  expect text_of(tab, "#outlook").contains("Aground for 1 h 25 min")
+  press(tab, "w")
+  expect doing(tab, "kittiwake") == "Waiting for water until 16:20"
+}
