@@ -2,6 +2,7 @@
 import widgets/toasts
 import ./outlook
 import ./rules/chart { Goal }
+import ./rules/fleet { Drums }
 import ./rules/forecast
 import ./rules/harbor { Harbor, crates_per_dump }
 import ./rules/point { Point }
@@ -150,6 +151,10 @@ pub fn go_now() {
 
 pub fn cancel_orders() {
   if @can_cancel { watch.cancel_orders(@chosen) }
+}
+
+pub fn set_load(load: Drums) {
+  if @can_order { watch.set_load(@chosen, load) }
 }
 
 pub fn dump_crates() {

@@ -1,6 +1,5 @@
 // Hints that see a newcomer through the first boat's first visit.
 import ./rules/harbor { Harbor }
-import ./rules/fleet { full_tanks }
 import ./status { outer_neighbors }
 
 // She can't be back from a second trip by then.
@@ -26,7 +25,7 @@ pub fn hint_for(harbor: Harbor, is_paused: Bool) -> Text? {
     return "Drag a course from {name} to Market Quay or Deep Pier."
   }
 
-  if boat.fuel < full_tanks {
+  if boat.needs_fuel() {
     return "{name} rides higher now. Take her to the Fuel Jetty."
   }
 

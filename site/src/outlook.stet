@@ -1,4 +1,5 @@
 // Puts a boat's forecast into words.
+import ./rules/fleet { full_tanks }
 import ./rules/forecast { Fix }
 import ./rules/point { Point }
 import ./rules/tide { Minute }
@@ -56,6 +57,7 @@ pub fn prospects(fixes: [Fix]) -> List<Prospect> {
   var found = spells_aground(fixes).map(spell => grounding(fixes, spell))
   for index in 1..fixes.size {
     if change(fixes[index - 1], fixes[index]) is some(prospect) { found.push(prospect) }
+    if work_done(fixes[index - 1], fixes[index]) is some(prospect) { found.push(prospect) }
   }
 
   found += trappings(fixes)
@@ -82,11 +84,17 @@ fn change(before: Fix, fix: Fix) -> Prospect? {
     (:open_water, :open_water) if before.has_orders and not fix.has_orders => {
       at_fix(fix, :arrival, "Anchors")
     }
-    (_, :moored(berth, _)) if before.is_working and not fix.is_working => {
-      at_fix(fix, :finished, if berth.sells_fuel { "Tanks full" } else { "Hold empty" })
-    }
     else => none
   }
+}
+
+// A load of one drum may come aboard in the minute that she ties up.
+fn work_done(before: Fix, fix: Fix) -> Prospect? {
+  :moored(berth, _) = fix.place else return none
+  if fix.is_working or not (before.is_working or fix.fuel > before.fuel) { return none }
+  if not berth.sells_fuel { return at_fix(fix, :finished, "Hold empty") }
+  if fix.fuel == full_tanks { return at_fix(fix, :finished, "Tanks full") }
+  at_fix(fix, :finished, "Fueled: {fix.fuel.with_noun("drum", "drums")}")
 }
 
 // A boat may bump across a bank many times on the flood, so groundings that come close together are

@@ -85,6 +85,17 @@ test "a visit to the pump is told from casting off to the mud that full tanks pu
   ]
 }
 
+test "a short load is told in drums, even if it comes aboard as she ties up" {
+  (load, told) =
+    each<(Int, List<Text>)>((0, []), (1, ["07:00 Fueled: 1 drum"]), (4, ["07:12 Fueled: 4 drums"]))
+  var harbor = harbor_with(deep_chart(), 1)
+  for _ in 0..8 { harbor.dump_crates(0) }
+  run_until(edit harbor, 3)
+  harbor.set_load(0, load)
+  send(edit harbor, 0, at(900, 134))
+  expect lines(harbor, 0) == ["07:00 Ties up at Fuel Jetty"] + told
+}
+
 test "a grounding that outlasts the preview says so" {
   expect lines(harbor_with(chart_with((_, _) => 400), 1), 0)[0]
     == "06:00 Aground if she stays, for 12 h 00 min or more"

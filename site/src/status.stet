@@ -1,7 +1,6 @@
 // What a boat is doing, in a few words.
 import ./rules/boat { Boat }
 import ./rules/chart { Goal }
-import ./rules/fleet { full_tanks }
 import ./rules/harbor { Harbor, lies_outside }
 import ./rules/rulebook { is_shut_in, touches_bottom, wants_to_go }
 import ./rules/tide { watch_minutes }
@@ -58,7 +57,7 @@ pub fn outer_neighbors(harbor: Harbor, id: Int) -> Text {
 
 fn need(boat: Boat) -> Str {
   if boat.hold.aboard > 0 { return "Needs a berth" }
-  if boat.fuel < full_tanks { "Needs fuel" } else { "Ready for sea" }
+  if boat.needs_fuel() { "Needs fuel" } else { "Ready for sea" }
 }
 
 fn errand(harbor: Harbor, id: Int) -> Text {

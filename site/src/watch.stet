@@ -4,6 +4,7 @@ import ./helm
 import ./logbook
 import ./rules/chart { Goal }
 import ./rules/course { Course }
+import ./rules/fleet { Drums }
 import ./rules/pilot
 import ./rules/tally { Tally }
 import ./rules/tide { Minute }
@@ -52,6 +53,7 @@ pub fn order(id: Int, course: Course) { @harbor.order(id, course) }
 pub fn send_with_pilot(id: Int, goal: Goal) -> Bool { pilot.take_to(edit @harbor, id, goal) }
 pub fn set_start(id: Int, minute: Minute) { @harbor.set_start(id, :from(minute)) }
 pub fn cancel_orders(id: Int) { @harbor.cancel_orders(id) }
+pub fn set_load(id: Int, load: Drums) { @harbor.set_load(id, load) }
 pub fn dump_crates(id: Int) { @harbor.dump_crates(id) }
 
 // Returns true if a skipper has just called for orders.

@@ -33,6 +33,8 @@ pub data Boat {
   place: Place,
   position: Point,
   fuel: Drums,
+  // The pump stops at this many drums.
+  load: Drums = full_tanks,
   hold: Hold = Hold(),
   orders: Orders? = none,
   ice_until: Size = 0,
@@ -75,12 +77,14 @@ pub proof fn a_lighter_boat_rides_higher(light: Boat, heavy: Boat, chart: Chart,
   claim if light.is_aground(chart, minute) { heavy.is_aground(chart, minute) }
 }
 
+pub fn Boat.needs_fuel(self) -> Bool { @fuel < @load }
+
 // Whether the crane or the pump is still at work on her.
 pub fn Boat.is_working(self) -> Bool {
   claim result == has_work_left(self)
 
   :moored(berth, _) = @place else return false
-  if berth.sells_fuel { @fuel < full_tanks } else { @hold.aboard > 0 }
+  if berth.sells_fuel { @needs_fuel() } else { @hold.aboard > 0 }
 }
 
 pub fn Boat.needs_orders(self) -> Bool { @is_home() and @orders is none and not @is_working() }
@@ -135,6 +139,7 @@ pub fn Boat.come_home(edit self, minute: Minute) {
 
   @hold.stow(@vessel.hull.catch_with(@fuel))
   @fuel = 0
+  @load = full_tanks
   @place = :open_water
   @position = @timetable.anchorage
   @ice_until = minute + ice_minutes
@@ -184,8 +189,8 @@ fn Boat.put_to_sea(edit self, minute: Minute) {
 // her.
 fn Boat.work_cargo(edit self, minute: Minute) {
   :moored(berth, slot) = @place else return
-  if minute % berth.minutes_each(slot) != 0 { return }
-  if berth.sells_fuel { @fuel = min(@fuel + 1, full_tanks) } else { @hold.land() }
+  if minute % berth.minutes_each(slot) != 0 or not @is_working() { return }
+  if berth.sells_fuel { @fuel += 1 } else { @hold.land() }
 }
 
 fn Boat.crates_spoiling(self, minute: Minute) -> Crates {

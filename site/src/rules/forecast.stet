@@ -1,6 +1,7 @@
 // The course preview. It has no arithmetic of its own: it plays a copy of the harbor forward.
 import ./boat { Boat, Orders, Place, Room }
 import ./chart { Chart }
+import ./fleet { Drums }
 import ./harbor { Harbor, boats_take_turns, took_turn }
 import ./point { Point }
 import ./rulebook {
@@ -20,6 +21,7 @@ pub data Fix {
   position: Point,
   place: Place,
   draft: Int,
+  fuel: Drums,
   is_aground: Bool,
   is_trapped: Bool,
   is_standing_off: Bool,
@@ -36,6 +38,7 @@ spec fn Fix.describes(self, harbor: Harbor, id: Int) -> Bool {
     and @position == boat.position
     and @place == boat.place
     and @draft == hull_reach(boat)
+    and @fuel == boat.fuel
     and @is_aground == touches_bottom(boat, harbor.chart.value, harbor.minute)
     and @is_trapped == is_shut_in(boat, harbor.boats)
     and @is_standing_off == finds_no_room(boat, harbor.boats)
@@ -54,6 +57,7 @@ pub fn fix_of(harbor: Harbor, id: Int) -> Fix {
     position: boat.position,
     place: boat.place,
     draft: boat.draft(),
+    fuel: boat.fuel,
     is_aground: harbor.is_aground(id),
     is_trapped: harbor.is_trapped(id),
     is_standing_off: harbor.is_standing_off(id),

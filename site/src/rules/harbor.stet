@@ -2,13 +2,13 @@
 import ./boat { Boat, Orders, Room, Start, Timetable }
 import ./chart { Berth, Chart, Slot }
 import ./course { Course }
-import ./fleet { Vessel }
+import ./fleet { Drums, Vessel }
 import ./hold { Crates }
 import ./rulebook {
   accounts_for_her_crates, boats_arrive, comes_home_on_time, free_boats_leave, have_their_own_slots,
   inner_boats_wait, is_shipshape, is_shut_in, is_taken, is_worked_on_time, jumps_no_crest,
-  moves_only_as_ordered, obeys_the_water, rafts_have_no_gaps, room_among, sails_if_afloat, shuts_in,
-  spoils_on_time, starts_afresh, stays_put,
+  keeps_to_her_load, moves_only_as_ordered, obeys_the_water, rafts_have_no_gaps, room_among,
+  sails_if_afloat, shuts_in, spoils_on_time, starts_afresh, stays_put,
 }
 import ./tide { Minute, watch_minutes }
 
@@ -124,6 +124,7 @@ pub fn Harbor.tick(edit self) {
       and comes_home_on_time(before[id], @boats[id], old @minute)
   }
 
+  claim every id in 0..before.size { keeps_to_her_load(before[id], @boats[id]) }
   claim boats_take_turns(before, @boats, @chart.value, old @minute)
   claim boats_arrive(before, @boats, @chart.value, old @minute)
   claim inner_boats_wait(before, @boats)
@@ -230,6 +231,15 @@ pub fn Harbor.cancel_orders(edit self, id: Int) {
   claim identical(@boats[id], Boat { ..old @boats[id], orders: none })
 
   @boats[id].orders = none
+}
+
+// Fuel is never pumped out, so she may have more aboard than this.
+pub fn Harbor.set_load(edit self, id: Int, load: Drums) {
+  require 0 <= id < @boats.size and @boats[id].is_home()
+  claim changes_only(id, old self, self)
+  claim identical(@boats[id], Boat { ..old @boats[id], load })
+
+  @boats[id].load = load
 }
 
 // Lightens her by throwing good fish away, which counts as spoiled.

@@ -94,3 +94,18 @@ test "a boat that's stopped on a crest takes new orders from there" {
   run_until(edit harbor, 58)
   expect harbor.boats[0].position == at(300, 306) and harbor.boats[0].mud_minutes == 56
 }
+
+test "the pump stops at her load, goes on if it's raised, and takes nothing back if it's lowered" {
+  var harbor = harbor_with(deep_chart(), 1)
+  send(edit harbor, 0, at(900, 134))
+  for (load, fuel, until) in [(0, 0, 100), (4, 4, 150), (6, 6, 200), (2, 6, 250)] {
+    harbor.set_load(0, load)
+    run_until(edit harbor, until)
+    expect harbor.boats[0].fuel == fuel and harbor.boats[0].needs_orders()
+  }
+
+  // It's the six drums aboard that buy her next catch.
+  send(edit harbor, 0, sea)
+  run_until(edit harbor, 1000)
+  expect (harbor.boats[0].hold.aboard, harbor.boats[0].load) == (22, 10)
+}

@@ -25,11 +25,11 @@ pub spec fn touches_bottom(boat: Boat, chart: Chart, minute: Minute) -> Bool {
   not is_away(boat) and keel < chart.seabed.height_at(boat.position)
 }
 
-// Whether she's under a crane with crates left, or at the pump with room in her tanks.
+// Whether she's under a crane with crates left, or at the pump with less than her load.
 pub spec fn has_work_left(boat: Boat) -> Bool {
   match boat.place {
     :moored(:market | :pier, _) => boat.hold.aboard > 0
-    :moored(:jetty, _) => boat.fuel < 10
+    :moored(:jetty, _) => boat.fuel < boat.load
     else => false
   }
 }
@@ -153,6 +153,7 @@ pub spec fn starts_afresh(boat: Boat) -> Bool {
   first_catch = boat.vessel.hull.capacity * (10 + 3 * boat.timetable.first_fuel) / 40
   boat.orders is none
     and boat.position == boat.timetable.anchorage
+    and boat.load == 10
     and boat.hold.landed == 0
     and boat.hold.spoiled == 0
     and if due == 0 {
@@ -189,11 +190,19 @@ pub spec fn is_worked_on_time(before: Boat, after: Boat, minute: Minute) -> Bool
   if is_away(before) { return after.hold.landed == before.hold.landed }
   loads = if is_served(after, minute + 1) { 1 } else { 0 }
   if after.place is :moored(:jetty, _) {
-    after.fuel == min(before.fuel + loads, 10) and after.hold.landed == before.hold.landed
+    after.fuel == max(before.fuel, min(before.fuel + loads, before.load))
+      and after.hold.landed == before.hold.landed
   } else {
     after.fuel == before.fuel
       and after.hold.landed == before.hold.landed + min(loads, before.hold.aboard)
   }
+}
+
+// While she's home, time never changes her load, takes her past it, or takes fuel out of her.
+pub spec fn keeps_to_her_load(before: Boat, after: Boat) -> Bool {
+  is_away(before)
+    or (after.load == before.load
+      and (after.fuel == before.fuel or before.fuel < after.fuel <= before.load))
 }
 
 // Once the ice has gone a crate spoils every 6 minutes, and all that's carried to sea spoils.
@@ -215,6 +224,7 @@ pub spec fn comes_home_on_time(before: Boat, after: Boat, minute: Minute) -> Boo
     and after.position == before.timetable.anchorage
     and after.ice_until == minute + 1 + 270
     and after.fuel == 0
+    and after.load == 10
     and after.hold.aboard == before.vessel.hull.capacity * (10 + 3 * before.fuel) / 40
 }
 

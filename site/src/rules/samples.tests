@@ -3,7 +3,7 @@ import ../vector { Vector }
 import ./boat { Timetable }
 import ./chart { Chart, Quay }
 import ./course { Course }
-import ./fleet { Vessel }
+import ./fleet { Drums, Vessel }
 import ./harbor { Harbor }
 import ./point { Point }
 import ./seabed { Seabed }
@@ -58,7 +58,7 @@ pub fn run_until(edit harbor: Harbor, minute: Int) {
 
 // Orders for a fleet of five, for tests to generate.
 pub type Id = Int where 0 <= it < 5
-pub type Move = to_market | to_jetty | to_sea | go_now | cancel | dump
+pub type Move = to_market | to_jetty | to_sea | go_now | cancel | dump | load(Drums)
 
 pub fn make(edit harbor: Harbor, id: Int, move: Move) {
   match move {
@@ -68,5 +68,6 @@ pub fn make(edit harbor: Harbor, id: Int, move: Move) {
     :go_now => harbor.set_start(id, :from(harbor.minute))
     :cancel => harbor.cancel_orders(id)
     :dump => harbor.dump_crates(id)
+    :load(drums) => harbor.set_load(id, drums)
   }
 }

@@ -16,6 +16,11 @@ h3 { margin: 0.2rem 0 0; font: 0.7rem var(--font-sans); letter-spacing: 0.06em; 
 h3, p { color: var(--faint); }
 p { margin: 0; }
 
+.load { display: grid; grid-template-columns: auto minmax(0, 1fr) 9.2rem; align-items: center; gap: 0.5rem; }
+.load label { font-size: 0.72rem; font-weight: 400; color: var(--faint); }
+.load input { width: 100%; margin: 0; }
+.load span { text-align: end; white-space: nowrap; font-variant-numeric: tabular-nums; }
+
 ol { margin: 0; padding: 0; list-style: none; }
 li { display: flex; gap: 0.6rem; margin: 0 0 0.15rem; }
 time { font-weight: 600; font-variant-numeric: tabular-nums; }

@@ -1,5 +1,7 @@
 // The chosen boat: how she sits in the water, and what lies ahead of her.
 import ../helm
+import ../rules/boat { Boat }
+import ../rules/fleet { full_tanks }
 import ../watch
 import ../words
 import ./gauge { Gauge }
@@ -20,6 +22,7 @@ pub view BoatCard() {
         depth={watch.harbor.chart.depth(helm.boat.position, minute)}
         minute={minute}
       />
+      <Load boat={helm.boat}/>
       <h3>"Drag a course, or have the pilot take her"</h3>
       <OrderButtons/>
       if not watch.harbor.is_over() { <Outlook/> }
@@ -27,6 +30,33 @@ pub view BoatCard() {
       <p>"She’s out on the fishing grounds."</p>
     }
   </section>
+}
+
+view Load(boat: Boat) {
+  <div class="load">
+    <label for="load">"Fuel load"</label>
+    <input
+      id="load"
+      type="range"
+      min="0"
+      max={full_tanks}
+      aria-valuetext={purchase(boat)}
+      value={boat.load}
+      disabled={not helm.can_order}
+      on.input={helm.set_load(value)}
+    />
+    <span id="catch">{purchase(boat)}</span>
+  </div>
+  if boat.fuel > boat.load {
+    <p id="surplus">
+      "She keeps the {boat.fuel.with_noun("drum", "drums")} aboard, for "
+      "{boat.vessel.hull.catch_with(boat.fuel)} crates."
+    </p>
+  }
+}
+
+fn purchase(boat: Boat) -> Text {
+  "{boat.load.with_noun("drum buys", "drums buy")} {boat.vessel.hull.catch_with(boat.load)} crates"
 }
 
 view Outlook() {
