@@ -135,7 +135,7 @@ pub fn send_with_pilot(goal: Goal) {
 pub fn wait_for_water() {
   if not @can_wait { return }
   match forecast.advice_on_waiting(watch.harbor, @chosen) {
-    :wait_until(start) => watch.set_start(@chosen, start)
+    :wait_until(start) => watch.set_start(@chosen, :from(start))
     :more_mud(waiting, going) => warn(
       "Waiting would cost her {words.span(waiting)} on the mud, "
         + "against {words.span(going)} as she is."
@@ -146,7 +146,7 @@ pub fn wait_for_water() {
 }
 
 pub fn go_now() {
-  if @can_hurry { watch.set_start(@chosen, watch.harbor.minute) }
+  if @can_hurry { watch.set_start(@chosen, :at_once) }
 }
 
 pub fn cancel_orders() {

@@ -41,7 +41,7 @@ test "an inner boat that's told to go at once is warned that she can't, though s
   for id in 0..2 { send(edit harbor, id, at(300, 134)) }
   run_until(edit harbor, 20)
   for id in 0..2 { send(edit harbor, id, at(0, 300)) }
-  harbor.set_start(0, :from(20))
+  harbor.set_start(0, :at_once)
   expect lines(harbor, 0)[..2]
     == ["06:20 Trapped until the boats outside cast off", "07:14 Casts off"]
 }

@@ -37,6 +37,6 @@ test "an inner boat that's told to go at once says who's in her way, though she'
   run_until(edit harbor, 20)
   send(edit harbor, 0, at(600, 134))
   expect statuses(harbor)[0] == "Unloading at Market Quay"
-  harbor.set_start(0, :from(20))
+  harbor.set_start(0, :at_once)
   expect statuses(harbor)[0] == "Trapped by Puffin"
 }

@@ -2,12 +2,12 @@
 import router
 import ./helm
 import ./logbook
+import ./rules/boat { Start }
 import ./rules/chart { Goal }
 import ./rules/course { Course }
 import ./rules/fleet { Drums }
 import ./rules/pilot
 import ./rules/tally { Tally }
-import ./rules/tide { Minute }
 import ./survey/layout { Layout, Seed, last_seed }
 import ./survey/survey
 
@@ -51,7 +51,7 @@ pub fn set_speed(chosen: Speed) { @speed = chosen }
 
 pub fn order(id: Int, course: Course) { @harbor.order(id, course) }
 pub fn send_with_pilot(id: Int, goal: Goal) -> Bool { pilot.take_to(edit @harbor, id, goal) }
-pub fn set_start(id: Int, minute: Minute) { @harbor.set_start(id, :from(minute)) }
+pub fn set_start(id: Int, start: Start) { @harbor.set_start(id, start) }
 pub fn cancel_orders(id: Int) { @harbor.cancel_orders(id) }
 pub fn set_load(id: Int, load: Drums) { @harbor.set_load(id, load) }
 pub fn dump_crates(id: Int) { @harbor.dump_crates(id) }

@@ -16,8 +16,9 @@ pub const minutes_to_spoil_a_crate = 6
 
 pub type Place = at_sea(due: Int) | open_water | moored(berth: Berth, slot: Slot)
 
-// A boat is ready once the crane or the pump has finished with her.
-pub type Start = when_ready | from(Minute)
+// A boat is ready once the crane or the pump has finished with her. One that's held until a minute
+// waits for that as well.
+pub type Start = when_ready | from(Minute) | at_once
 
 // She has covered `progress` whole steps of the course, and part of the next if a crest stopped
 // her.
@@ -99,7 +100,8 @@ pub fn Boat.is_due_to_move(self, minute: Minute) -> Bool {
   orders = @orders else return false
   match orders.start {
     :when_ready => not @is_working()
-    :from(start) => minute >= start
+    :from(start) => minute >= start and not @is_working()
+    :at_once => true
   }
 }
 

@@ -53,7 +53,7 @@ test "a boat finishes unloading before she sails, unless she's told to go" {
   run_until(edit harbor, 40)
   expect harbor.boats[0].place == :moored(:market, 0)
 
-  harbor.set_start(0, :from(40))
+  harbor.set_start(0, :at_once)
   harbor.tick()
   expect harbor.boats[0].place == :open_water and harbor.boats[0].hold.aboard == 18
 }
@@ -108,4 +108,18 @@ test "the pump stops at her load, goes on if it's raised, and takes nothing back
   send(edit harbor, 0, sea)
   run_until(edit harbor, 1000)
   expect (harbor.boats[0].hold.aboard, harbor.boats[0].load) == (22, 10)
+}
+
+test "a boat that's held for water still takes on a load that was raised meanwhile" {
+  // She ties up at minute 57. Two drums are aboard by minute 64, and ten by minute 96.
+  (load, casts_off) = each((2, 71), (10, 97))
+  var harbor = harbor_with(deep_chart(), 1)
+  harbor.set_load(0, 2)
+  send(edit harbor, 0, at(900, 134))
+  run_until(edit harbor, 65)
+  send(edit harbor, 0, sea)
+  harbor.set_start(0, :from(70))
+  harbor.set_load(0, load)
+  while harbor.boats[0].place != :open_water { harbor.tick() }
+  expect (harbor.boats[0].fuel, harbor.minute) == (load, casts_off)
 }

@@ -34,10 +34,11 @@ pub spec fn has_work_left(boat: Boat) -> Bool {
   }
 }
 
-// A boat with a course finishes at the crane or the pump first, unless she's been given a time.
+// A boat with a course finishes at the crane or the pump first, unless she's told to go at once.
 pub spec fn wants_to_go(boat: Boat, minute: Minute) -> Bool {
   orders = boat.orders else return false
-  if orders.start is :from(start) { start <= minute } else { not has_work_left(boat) }
+  if orders.start is :from(start) and minute < start { return false }
+  orders.start == :at_once or not has_work_left(boat)
 }
 
 // A minute aground is a minute on the mud, in which she goes nowhere. No other minute counts.

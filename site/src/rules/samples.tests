@@ -65,7 +65,7 @@ pub fn make(edit harbor: Harbor, id: Int, move: Move) {
     :to_market => send(edit harbor, id, at(300, 134))
     :to_jetty => send(edit harbor, id, at(900, 134))
     :to_sea => send(edit harbor, id, at(0, 300))
-    :go_now => harbor.set_start(id, :from(harbor.minute))
+    :go_now => harbor.set_start(id, :at_once)
     :cancel => harbor.cancel_orders(id)
     :dump => harbor.dump_crates(id)
     :load(drums) => harbor.set_load(id, drums)
