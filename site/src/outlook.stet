@@ -1,12 +1,21 @@
 // Puts a boat's forecast into words.
-import ./rules/fleet { full_tanks }
-import ./rules/forecast { Fix }
+import ./rules/fleet { Vessel, full_tanks }
+import ./rules/forecast { Fix, Held }
 import ./rules/point { Point }
 import ./rules/tide { Minute }
 import ./words
 
 // `drying` is a grounding that only comes if she's left lying idle.
-pub type Kind = departure | arrival | finished | grounding | drying | no_room | trapped | spoilage
+pub type Kind =
+  | departure
+  | arrival
+  | finished
+  | grounding
+  | drying
+  | no_room
+  | trapped
+  | holding
+  | spoilage
 
 // `brief` is for a tag on the chart, at `position`.
 pub data Prospect { minute: Minute, position: Point, kind: Kind, brief: Text, rest: Text }
@@ -41,6 +50,19 @@ spec fn tells_each_trapping(told: [Prospect], fixes: [Fix]) -> Bool {
   }
 }
 
+// The last fix starts a minute that's beyond the preview.
+spec fn tells_each_holding(told: [Prospect], fixes: [Fix]) -> Bool {
+  every index in 0..fixes.size - 1 {
+    every held in fixes[index].holds_in {
+      if index == 0 or not fixes[index - 1].holds(held.vessel) {
+        any prospect in told {
+          prospect.kind == :holding and prospect.minute == fixes[index].minute
+        }
+      }
+    }
+  }
+}
+
 // What will happen along a track, in order.
 pub fn prospects(fixes: [Fix]) -> List<Prospect> {
   // A grounding never goes untold. The last fix starts a minute that's beyond the preview.
@@ -53,6 +75,7 @@ pub fn prospects(fixes: [Fix]) -> List<Prospect> {
   }
 
   claim tells_each_trapping(result, fixes)
+  claim tells_each_holding(result, fixes)
 
   var found = spells_aground(fixes).map(spell => grounding(fixes, spell))
   for index in 1..fixes.size {
@@ -61,6 +84,7 @@ pub fn prospects(fixes: [Fix]) -> List<Prospect> {
   }
 
   found += trappings(fixes)
+  found += holdings(fixes)
   if spoilage(fixes) is some(prospect) { found.push(prospect) }
   found.sorted_by(prospect => prospect.minute)
 }
@@ -160,6 +184,31 @@ fn trappings(fixes: [Fix]) -> List<Prospect> {
   }
 
   found
+}
+
+fn holdings(fixes: [Fix]) -> List<Prospect> {
+  claim tells_each_holding(result, fixes)
+
+  var found = List<Prospect>()
+  for index in 0..fixes.size - 1 {
+    for held in fixes[index].holds_in {
+      if index == 0 or not fixes[index - 1].holds(held.vessel) {
+        found.push(holding(fixes[index..], held.vessel))
+      }
+    }
+  }
+
+  found
+}
+
+// The stretch that begins at the first of these fixes.
+fn holding(fixes: [Fix], vessel: Vessel) -> Prospect {
+  freed = fixes.find_where(fix => not fix.holds(vessel))
+  minutes = freed else fixes.size - 1
+  span = words.span(minutes) + if freed is none { " or more" } else { "" }
+  mud = fixes[..minutes].count(fix => fix.holds_in.has(Held { vessel, is_aground: true }))
+  rest = if mud > 0 { ", {words.span(mud)} of it on the mud" } else { "" }
+  at_fix(fixes[0], :holding, "Holds {vessel.title} in for {span}", rest: rest)
 }
 
 fn spoilage(fixes: [Fix]) -> Prospect? {

@@ -33,7 +33,11 @@ test "the inner boat is warned that she'll be trapped, and the outer one that sh
   var harbor = harbor_with(deep_chart(), 2)
   for id in 0..2 { send(edit harbor, id, at(300, 134)) }
   expect lines(harbor, 0)[2] == "07:16 Trapped until the boats outside cast off"
-  expect lines(harbor, 1) == ["06:13 Ties up at Market Quay, outside 1 boat", "07:12 Hold empty"]
+  expect lines(harbor, 1) == [
+    "06:13 Ties up at Market Quay, outside 1 boat",
+    "07:12 Hold empty",
+    "07:16 Holds Kittiwake in for 10 h 44 min or more",
+  ]
 }
 
 test "an inner boat that's told to go at once is warned that she can't, though she's unloading" {
@@ -44,6 +48,7 @@ test "an inner boat that's told to go at once is warned that she can't, though s
   harbor.set_start(0, :at_once)
   expect lines(harbor, 0)[..2]
     == ["06:20 Trapped until the boats outside cast off", "07:14 Casts off"]
+  expect lines(harbor, 1)[0] == "06:20 Holds Kittiwake in for 53 min"
 }
 
 test "a boat that's trapped at the quay is warned that she'll be trapped at the pump too" {
@@ -56,6 +61,7 @@ test "a boat that's trapped at the quay is warned that she'll be trapped at the 
   harbor.order(1, course_through(harbor.chart.value, harbor.boats[1].position, way))
   expect prospects(forecast.track(harbor, 0)).map(prospect => prospect.kind)
     == [:trapped, :departure, :arrival, :finished, :trapped]
+  expect lines(harbor, 1).count(line => line.contains("Holds Kittiwake in")) == 2
 }
 
 test "a fourth boat is warned that the raft will be full" {
@@ -113,6 +119,16 @@ test "a boat that's about to float isn't told the next ebb's mud as part of this
   ]
 }
 
+test "a stretch that ends just as the preview does isn't told as any more than that" {
+  (start, span) = each((819, "12 h 00 min"), (820, "12 h 00 min or more"))
+  var harbor = harbor_with(deep_chart(), 2)
+  for id in 0..2 { send(edit harbor, id, at(300, 134)) }
+  run_until(edit harbor, 100)
+  send(edit harbor, 1, at(0, 300))
+  harbor.set_start(1, :from(start))
+  expect lines(harbor, 1)[0] == "07:40 Holds Kittiwake in for {span}"
+}
+
 // Reads "52 min" or "3 h 08 min" out of a line.
 fn minutes_in(line: Str) -> Int {
   parts = line.split(' ').list()
@@ -136,7 +152,9 @@ test "whatever is ordered, the mud that each skipper is told of is the mud that 
   var future = copy harbor
   run_until(edit future, min(harbor.minute + 12 * 60, watch_minutes))
   for id, boat in harbor.boats {
-    expect lines(harbor, id).sum(line => minutes_in(line))
+    expect lines(harbor, id)
+        .filter(line => not line.contains("Holds"))
+        .sum(line => minutes_in(line))
       == future.boats[id].mud_minutes - boat.mud_minutes
   }
 }

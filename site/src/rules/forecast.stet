@@ -1,11 +1,11 @@
 // The course preview. It has no arithmetic of its own: it plays a copy of the harbor forward.
 import ./boat { Boat, Orders, Place, Room }
 import ./chart { Chart }
-import ./fleet { Drums }
-import ./harbor { Harbor, boats_take_turns, took_turn }
+import ./fleet { Drums, Vessel }
+import ./harbor { Harbor, boats_take_turns, lies_outside, took_turn }
 import ./point { Point }
 import ./rulebook {
-  finds_no_room, has_work_left, hull_reach, is_at_course_end, is_shut_in, room_among,
+  finds_no_room, has_work_left, hull_reach, is_at_course_end, is_shut_in, room_among, shuts_in,
   touches_bottom, wants_to_go,
 }
 import ./tide { Minute, watch_minutes }
@@ -14,6 +14,9 @@ part proofs/forecast
 
 // The preview looks about one tide ahead.
 pub const horizon = 12 * 60
+
+// A boat that lies inside her, and is idle or due to go.
+pub data Held { vessel: Vessel, is_aground: Bool }
 
 // How one boat stands at one minute.
 pub data Fix {
@@ -29,7 +32,10 @@ pub data Fix {
   has_orders: Bool,
   is_due_to_move: Bool,
   spoiled: Int,
+  holds_in: List<Held>,
 }
+
+pub fn Fix.holds(self, vessel: Vessel) -> Bool { @holds_in.any(held => held.vessel == vessel) }
 
 // Whether a fix is true of a boat, by the same rules that each minute is proved to keep.
 spec fn Fix.describes(self, harbor: Harbor, id: Int) -> Bool {
@@ -46,6 +52,18 @@ spec fn Fix.describes(self, harbor: Harbor, id: Int) -> Bool {
     and @has_orders == (boat.orders is not none)
     and @is_due_to_move == wants_to_go(boat, harbor.minute)
     and @spoiled == boat.hold.spoiled
+    and lists_whom_she_holds_in(@holds_in, boat, harbor)
+}
+
+spec fn lists_whom_she_holds_in(listed: [Held], boat: Boat, harbor: Harbor) -> Bool {
+  every held: Held {
+    listed.has(held) == any inner in harbor.boats {
+      shuts_in(boat, inner)
+        and (wants_to_go(inner, harbor.minute) or not has_work_left(inner))
+        and held.vessel == inner.vessel
+        and held.is_aground == touches_bottom(inner, harbor.chart.value, harbor.minute)
+    }
+  }
 }
 
 pub fn fix_of(harbor: Harbor, id: Int) -> Fix {
@@ -65,7 +83,21 @@ pub fn fix_of(harbor: Harbor, id: Int) -> Fix {
     has_orders: boat.orders is not none,
     is_due_to_move: boat.is_due_to_move(harbor.minute),
     spoiled: boat.hold.spoiled,
+    holds_in: held_in_by(boat, harbor),
   }
+}
+
+fn held_in_by(boat: Boat, harbor: Harbor) -> List<Held> {
+  claim lists_whom_she_holds_in(result, boat, harbor)
+
+  var found = List<Held>()
+  for id, inner in harbor.boats {
+    if lies_outside(boat, inner) and inner.is_idle_or_due(harbor.minute) {
+      found.push(Held { vessel: inner.vessel, is_aground: harbor.is_aground(id) })
+    }
+  }
+
+  found
 }
 
 // The harbor as it really will be after so many minutes, if nobody gives another order.

@@ -1,4 +1,4 @@
-import test_tabs
+import test_tabs { BrowserTab, css }
 import ../desk { doing, open_desk, press, text_of }
 
 with test_tabs
@@ -25,4 +25,25 @@ test "her card sets her load and shows what it buys, and with that aboard she ne
 
   press(tab, "b")
   expect text_of(tab, "#catch") == "10 drums buy 20 crates" and tab.value("Fuel load") == "10"
+}
+
+test "the preview tells whom she holds in, for how long, and how much of that is on the mud" {
+  set_time_limit(2m)
+  tab = open_desk(address: "/?chart=42")
+  press(tab, "m n b m n b m n n n n")
+  expect text_of(tab, ".boat-card h2") == "North Star"
+  expect holdings(tab) == [
+    "12:06 Holds Kittiwake in for 12 h 00 min or more, 2 h 24 min of it on the mud",
+    "12:06 Holds Puffin in for 12 h 00 min or more, 59 min of it on the mud",
+  ]
+  expect text_of(tab, ".banner")
+    == "Kittiwake is trapped by Puffin and North Star. Move the boats outside her."
+
+  press(tab, "j")
+  expect holdings(tab)
+    == ["12:06 Holds Kittiwake in for 57 min", "12:06 Holds Puffin in for 57 min"]
+}
+
+fn holdings(tab: BrowserTab) -> List<Text> {
+  tab.texts(css("#outlook li.trouble")).filter(line => line.contains("Holds"))
 }
