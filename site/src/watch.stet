@@ -2,11 +2,11 @@
 import router
 import ./helm
 import ./logbook
-import ./rules/boat { Start }
 import ./rules/chart { Goal }
 import ./rules/course { Course }
 import ./rules/fleet { Drums }
 import ./rules/pilot
+import ./rules/plan { Start }
 import ./rules/tally { Tally }
 import ./survey/layout { Layout, Seed, last_seed }
 import ./survey/survey

@@ -1,8 +1,8 @@
 // One boat, and what a minute does to her.
-import ./chart { Berth, Chart, Goal, Slot }
-import ./course { Course }
+import ./chart { Berth, Chart, Slot }
 import ./fleet { Drums, Vessel, full_tanks }
 import ./hold { Crates, Hold }
+import ./plan { Orders }
 import ./point { Point }
 import ./rulebook {
   has_work_left, hull_reach, jumps_no_crest, obeys_the_water, sails_if_afloat, touches_bottom,
@@ -15,14 +15,6 @@ pub const ice_minutes = 270
 pub const minutes_to_spoil_a_crate = 6
 
 pub type Place = at_sea(due: Int) | open_water | moored(berth: Berth, slot: Slot)
-
-// A boat is ready once the crane or the pump has finished with her. One that's held until a minute
-// waits for that as well.
-pub type Start = when_ready | from(Minute) | at_once
-
-// She has covered `progress` whole steps of the course, and part of the next if a crest stopped
-// her.
-pub data Orders { course: Course, goal: Goal, start: Start = :when_ready, progress: Size = 0 }
 
 // When a boat first comes home and with what, how long each later trip takes, and where she
 // anchors.
@@ -89,6 +81,10 @@ pub fn Boat.is_working(self) -> Bool {
 }
 
 pub fn Boat.needs_orders(self) -> Bool { @is_home() and @orders is none and not @is_working() }
+
+pub fn Boat.legs_left(self) -> Int {
+  if @orders is some(orders) { 1 + orders.later.size } else { 0 }
+}
 
 pub fn Boat.has_way_to_go(self) -> Bool {
   @orders is some(orders) and orders.progress < orders.course.minutes()
@@ -167,7 +163,7 @@ fn Boat.follow_orders(edit self, chart: Chart, minute: Minute, free_slot: Slot?)
     }
   } else {
     match orders.goal {
-      :anchor => @orders = none
+      :anchor => @take_next_leg(0, chart)
       :sea => @put_to_sea(minute + 1)
       :berth(berth) => if free_slot is some(slot) { @tie_up(chart, berth, slot) }
     }
@@ -177,8 +173,10 @@ fn Boat.follow_orders(edit self, chart: Chart, minute: Minute, free_slot: Slot?)
 fn Boat.tie_up(edit self, chart: Chart, berth: Berth, slot: Slot) {
   @place = :moored(berth, slot)
   @position = chart.quay(berth).slot_point(slot)
-  @orders = none
+  @take_next_leg(slot, chart)
 }
+
+fn Boat.take_next_leg(edit self, slot: Slot, chart: Chart) { @orders = @orders?.next(slot, chart) }
 
 // Fish that's carried back out to sea doesn't last the trip.
 fn Boat.put_to_sea(edit self, minute: Minute) {

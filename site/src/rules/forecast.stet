@@ -1,8 +1,9 @@
 // The course preview. It has no arithmetic of its own: it plays a copy of the harbor forward.
-import ./boat { Boat, Orders, Place, Room }
+import ./boat { Boat, Place, Room }
 import ./chart { Chart }
 import ./fleet { Drums, Vessel }
 import ./harbor { Harbor, boats_take_turns, lies_outside, took_turn }
+import ./plan { Orders }
 import ./point { Point }
 import ./rulebook {
   finds_no_room, has_work_left, hull_reach, is_at_course_end, is_shut_in, room_among, shuts_in,

@@ -1,14 +1,15 @@
 // The whole harbor: the clock, the boats, and the rafts that they tie up in.
-import ./boat { Boat, Orders, Room, Start, Timetable }
+import ./boat { Boat, Room, Timetable }
 import ./chart { Berth, Chart, Slot }
 import ./course { Course }
 import ./fleet { Drums, Vessel }
 import ./hold { Crates }
+import ./plan { Leg, Orders, Start }
 import ./rulebook {
-  accounts_for_her_crates, boats_arrive, comes_home_on_time, free_boats_leave, have_their_own_slots,
-  inner_boats_wait, is_shipshape, is_shut_in, is_taken, is_worked_on_time, jumps_no_crest,
-  keeps_to_her_load, moves_only_as_ordered, obeys_the_water, rafts_have_no_gaps, room_among,
-  sails_if_afloat, shuts_in, spoils_on_time, starts_afresh, stays_put,
+  accounts_for_her_crates, boats_arrive, comes_home_on_time, free_boats_leave, has_a_sound_plan,
+  have_their_own_slots, inner_boats_wait, is_shipshape, is_shut_in, is_taken, is_worked_on_time,
+  jumps_no_crest, keeps_to_her_load, moves_only_as_ordered, obeys_the_water, rafts_have_no_gaps,
+  room_among, sails_if_afloat, shuts_in, spoils_on_time, starts_afresh, stays_put,
 }
 import ./tide { Minute, watch_minutes }
 
@@ -21,6 +22,7 @@ pub type Harbor {
   pub readonly boats: List<Boat>,
 }
   claim every boat in @boats { is_shipshape(boat) }
+  claim every boat in @boats { has_a_sound_plan(boat, @chart.value) }
   claim every boat in @boats { 0 <= boat.mud_minutes <= @minute }
   // This bound only serves to show that no count of crates can overflow.
   claim every boat in @boats { boat.hold.caught <= 100 * (@minute + 1) }
@@ -204,18 +206,52 @@ pub spec fn changes_only(id: Int, before: Harbor, after: Harbor) -> Bool {
     and every other, boat in before.boats { other == id or identical(after.boats[other], boat) }
 }
 
-// Replaces her orders. A trapped boat takes them too, and follows them once she's free.
+// Replaces her whole plan. A trapped boat takes orders too, and follows them once she's free.
 pub fn Harbor.order(edit self, id: Int, take course: Course) {
   require 0 <= id < @boats.size
   require @boats[id].is_home() and course.start() == @boats[id].position
   spec goal = (old @chart).goal_at((old course).end())
-  spec given = Orders { course: old course, goal, start: :when_ready, progress: 0 }
+  spec given = Orders { course: old course, goal, start: :when_ready, progress: 0, later: [] }
   claim changes_only(id, old self, self)
   claim identical(@boats[id], Boat { ..old @boats[id], orders: given })
 
   @boats[id].orders = Orders { goal: @chart.goal_at(course.end()), course }
 }
 
+// Adds a leg to the end of her plan.
+pub fn Harbor.add_leg(edit self, id: Int, take leg: Leg) {
+  require 0 <= id < @boats.size
+  require @boats[id].orders is some(plan)
+    and plan.refusal(@chart.value) is none
+    and leg.can_follow(plan.last_course(), @chart.value)
+  spec before = old @boats[id]
+  claim changes_only(id, old self, self)
+  claim identical(@boats[id], Boat { ..before, orders: @boats[id].orders })
+  claim before.orders is some(was)
+    and @boats[id].orders is some(now)
+    and identical(now, Orders { ..was, later: now.later })
+    and identical(now.later[..], was.later + [old leg])
+
+  if edit @boats[id].orders is some(orders) { orders.later.push(leg) }
+}
+
+// Cuts her plan down to its first so many legs.
+pub fn Harbor.keep_legs(edit self, id: Int, count: Int) {
+  require 0 <= id < @boats.size and 0 <= count <= @boats[id].legs_left()
+  spec before = old @boats[id]
+  claim changes_only(id, old self, self)
+  claim identical(@boats[id], Boat { ..before, orders: @boats[id].orders })
+  claim @boats[id].legs_left() == count
+  claim if before.orders is some(was) and @boats[id].orders is some(now) {
+    identical(now, Orders { ..was, later: now.later })
+      and identical(now.later[..], was.later[..count - 1])
+  }
+
+  if count == 0 { @boats[id].orders = none }
+  if edit @boats[id].orders is some(orders) { orders.later.truncate(count - 1) }
+}
+
+// This times only her present leg.
 pub fn Harbor.set_start(edit self, id: Int, start: Start) {
   require 0 <= id < @boats.size
   spec retimed = (old @boats[id]).orders.map(orders => Orders { ..orders, start })

@@ -1,9 +1,11 @@
 // The pilot lays off a course for anyone who'd rather not draw one. He keeps to the deepest water
 // whatever the tide is doing, so a short cut drawn by hand will often beat him.
 import ../vector { Vector }
-import ./chart { Chart, Goal }
+import ./boat { Boat }
+import ./chart { Chart, Goal, Slot, raft_size }
 import ./course { Course, step_toward, stride }
-import ./harbor { Harbor }
+import ./harbor { Harbor, changes_only }
+import ./plan { Leg, Orders, place_after }
 import ./point { Point, chart_height, chart_width }
 import ./rulebook { finds_no_room, keeps_off_shore }
 import ./seabed { Seabed }
@@ -21,20 +23,43 @@ const moves = [
 
 const neighbors = [(1, 0), (0, 1), (-1, 0), (0, -1), (1, 1), (-1, 1), (-1, -1), (1, -1)]
 
-// Gives her his course to the goal, unless she's already waiting for room there. Returns false if
-// he can't find one.
+// Replaces her plan with his course to the goal. If she's already waiting for room there, she only
+// loses her later legs. Returns false if he can't find a course.
 pub fn take_to(edit harbor: Harbor, id: Int, goal: Goal) -> Bool {
   require 0 <= id < harbor.boats.size
   spec her = old harbor.boats[id]
   claim if result { harbor.boats[id].orders?.goal == goal } else { identical(harbor, old harbor) }
-  claim if finds_no_room(her, old harbor.boats) and her.orders?.goal == goal {
-    result and identical(harbor, old harbor)
+  claim if result { harbor.boats[id].legs_left() == 1 }
+  claim if finds_no_room(her, old harbor.boats) and her.orders is some(was) and was.goal == goal {
+    result
+      and changes_only(id, old harbor, harbor)
+      and identical(harbor.boats[id], Boat { ..her, orders: Orders { ..was, later: [] } })
   }
 
-  if harbor.is_standing_off(id) and harbor.boats[id].orders?.goal == goal { return true }
+  if harbor.is_standing_off(id) and harbor.boats[id].orders?.goal == goal {
+    harbor.keep_legs(id, 1)
+    return true
+  }
+
   course = course_to(harbor.chart.value, harbor.boats[id].position, goal) else return false
   harbor.order(id, course)
   true
+}
+
+// His course to the goal from each place where another course may leave her.
+pub fn leg_after(before: Course, goal: Goal, chart: Chart) -> Leg? {
+  claim if result is some(leg) {
+    leg.start == :when_ready and every slot: Slot {
+      identical(course_to(chart, place_after(before, slot, chart), goal), some(leg.courses[slot]))
+    }
+  }
+
+  var courses = List<Course>()
+  for slot in 0..raft_size {
+    courses.push(try course_to(chart, place_after(before, slot, chart), goal))
+  }
+
+  Leg { courses }
 }
 
 // For a boat that's at the berth already, the course goes out and back, to let an inner boat go.

@@ -1,7 +1,9 @@
 import ../survey/layout { Layout, Seed }
 import ../survey/survey
 import ./chart { destinations }
-import ./samples { at, chart_with, deep_chart, harbor_with, meters_ashore, run_until, send }
+import ./samples {
+  at, chart_with, deep_chart, harbor_with, meters_ashore, run_until, send, send_on,
+}
 
 test "the pilot goes round a sandbank, and gives up at a shore with no way through" {
   bank = chart_with((x, y) => if 200 <= x <= 400 and 300 <= y <= 400 { 200 } else { -900 })
@@ -50,4 +52,13 @@ test "the pilot doesn't take a boat over a wall, however thin it is" {
   // The soundings of 300 make a ring of shore that's a meter wide.
   pond = chart_with((x, y) => if max((x - 96).abs(), (y - 96).abs()) == 48 { 300 } else { 0 })
   expect course_to(pond, at(96, 96), :sea) is none
+}
+
+test "asked for the berth where she's waiting for room, he leaves her there with no later legs" {
+  var harbor = harbor_with(deep_chart(), 4)
+  for id in 0..4 { send(edit harbor, id, at(300, 134)) }
+  run_until(edit harbor, 20)
+  waiting = copy harbor
+  send_on(edit harbor, 3, :sea)
+  expect take_to(edit harbor, 3, :berth(:market)) and harbor == waiting
 }

@@ -1,7 +1,9 @@
 // The rules in README.md, written out again for the claims to quote. They read a boat's fields, and
 // have their own numbers. If they called the code that they judge, one slip would change both.
-import ./boat { Boat, Orders, Room }
+import ./boat { Boat, Room }
 import ./chart { Berth, Chart, Slot }
+import ./course { Course }
+import ./plan { Leg, Orders }
 import ./point { Point }
 import ./seabed { Seabed }
 import ./step { Meter, Step }
@@ -132,11 +134,55 @@ pub spec fn moves_only_as_ordered(before: Boat, after: Boat, minute: Minute) -> 
       and (identical(after.orders, some(advanced)) or identical(after.orders, before.orders))
   }
 
-  after.orders is none and match orders.goal {
+  has_her_next_leg(orders, after) and match orders.goal {
     :anchor => stays_put(before, after)
     :sea => after.place is :at_sea(due) and due == minute + 1 + before.timetable.trip_minutes
     :berth(berth) => after.place is :moored(hers, _) and hers == berth
   }
+}
+
+// Whether she's done with these orders' present leg. If there's another, it's hers from its first
+// step, by its course for the place where she lies, and the rest follow as they did.
+spec fn has_her_next_leg(ended: Orders, boat: Boat) -> Bool {
+  leg = ended.later.first() else return boat.orders is none
+  orders = boat.orders else return false
+  slot = if boat.place is :moored(_, hers) { hers } else { 0 }
+  identical(orders.course, leg.courses[slot])
+    and orders.course.points[0] == boat.position
+    and orders.progress == 0
+    and orders.start == leg.start
+    and identical(orders.later[..], ended.later[1..])
+}
+
+// A leg sets out from each place where the course before it may leave her. None follows the sea.
+pub spec fn leads_on(course: Course, leg: Leg, chart: Chart) -> Bool {
+  match chart.goal_at(course.end()) {
+    :anchor => every slot: Slot { leg.courses[slot].start() == course.end() }
+    :berth(berth) => every slot: Slot {
+      leg.courses[slot].start() == chart.quay(berth).slot_point(slot)
+    }
+    :sea => false
+  }
+}
+
+// Wherever a leg sets out from, it takes her to the same berth, the same anchorage or the sea.
+pub spec fn ends_at_one_stop(leg: Leg, chart: Chart) -> Bool {
+  end = leg.courses[0].end()
+  every slot: Slot {
+    chart.goal_at(leg.courses[slot].end()) == chart.goal_at(end)
+      and (chart.goal_at(end) != :anchor or leg.courses[slot].end() == end)
+  }
+}
+
+// A plan has six legs at most, and each sets out from the stop before it.
+pub spec fn has_a_sound_plan(boat: Boat, chart: Chart) -> Bool {
+  orders = boat.orders else return true
+  orders.goal == chart.goal_at(orders.course.end())
+    and orders.later.size <= 5
+    and every index, leg in orders.later {
+      before = if index == 0 { orders.course } else { orders.later[index - 1].courses[0] }
+      leads_on(before, leg, chart) and ends_at_one_stop(leg, chart)
+    }
 }
 
 // A boat with orders is on her course, and a boat at sea has neither orders nor fish.
@@ -321,7 +367,9 @@ pub spec fn boats_arrive(before: [Boat], after: [Boat], chart: Chart, minute: Mi
         and is_at_course_end(boat)
         and wants_to_go(boat, minute)
         and not touches_bottom(boat, chart, minute) {
-      after[id].orders is none or finds_no_room(boat, before) or finds_no_room(boat, after)
+      (boat.orders is some(orders) and has_her_next_leg(orders, after[id]))
+        or finds_no_room(boat, before)
+        or finds_no_room(boat, after)
     }
   }
 }

@@ -1,10 +1,11 @@
 // Plain harbors for tests, whose answers can be worked out by hand.
 import ../vector { Vector }
 import ./boat { Timetable }
-import ./chart { Chart, Quay }
+import ./chart { Chart, Goal, Quay }
 import ./course { Course }
 import ./fleet { Drums, Vessel }
 import ./harbor { Harbor }
+import ./pilot
 import ./point { Point }
 import ./seabed { Seabed }
 import ./tide { Height, Tide }
@@ -50,6 +51,13 @@ pub fn harbor_with(chart: Chart, boat_count: Int) -> Harbor {
 
 pub fn send(edit harbor: Harbor, id: Int, target: Point) {
   harbor.order(id, course_through(harbor.chart.value, harbor.boats[id].position, [target]))
+}
+
+// Adds the pilot's leg to her plan.
+pub fn send_on(edit harbor: Harbor, id: Int, goal: Goal) {
+  orders = harbor.boats[id].orders else panic("she has a plan")
+  leg = pilot.leg_after(orders.last_course(), goal, harbor.chart.value)
+  harbor.add_leg(id, leg else panic("the pilot knows a way"))
 }
 
 pub fn run_until(edit harbor: Harbor, minute: Int) {

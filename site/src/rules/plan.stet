@@ -1,0 +1,70 @@
+// A boat's orders: the leg that she's on, and those that come after it.
+import ./chart { Chart, Goal, Slot, raft_size }
+import ./course { Course }
+import ./point { Point }
+import ./rulebook { ends_at_one_stop, leads_on }
+import ./tide { Minute }
+
+pub const most_legs = 6
+
+// A boat is ready once the crane or the pump has finished with her. One that's held until a minute
+// waits for that as well.
+pub type Start = when_ready | from(Minute) | at_once
+
+// Nobody knows yet which slot she'll get at the stop before it, so a later leg has a course from
+// each. From an anchorage they're all the same.
+pub type Courses = List<Course> where it.size == raft_size
+pub data Leg { courses: Courses, start: Start = :when_ready }
+
+// She has covered `progress` whole steps of the course, and part of the next if a crest stopped
+// her.
+pub data Orders {
+  course: Course,
+  goal: Goal,
+  start: Start = :when_ready,
+  progress: Size = 0,
+  later: List<Leg> = [],
+}
+
+// Where she'll lie once she has sailed a course, if this is the slot that she gets.
+pub fn place_after(course: Course, slot: Slot, chart: Chart) -> Point {
+  :berth(berth) = chart.goal_at(course.end()) else return course.end()
+  chart.quay(berth).slot_point(slot)
+}
+
+// Whether it sets out from wherever a course leaves her, and all its own courses end alike.
+pub fn Leg.can_follow(self, course: Course, chart: Chart) -> Bool {
+  claim result == (leads_on(course, self, chart) and ends_at_one_stop(self, chart))
+
+  if chart.goal_at(course.end()) == :sea { return false }
+  goal = chart.goal_at(@courses[0].end())
+  for slot, hers in @courses {
+    if hers.start() != place_after(course, slot, chart) { return false }
+    if chart.goal_at(hers.end()) != goal { return false }
+    if goal == :anchor and hers.end() != @courses[0].end() { return false }
+  }
+
+  true
+}
+
+// A course to her last stop.
+pub fn Orders.last_course(self) -> read Course {
+  if @later.is_empty() { @course } else { @later[@later.size - 1].courses[0] }
+}
+
+pub type Refusal = plan_is_full | at_sea_by_then
+
+// Why no leg can be added, if none can.
+pub fn Orders.refusal(self, chart: Chart) -> Refusal? {
+  claim (result is none) == (@later.size < 5 and chart.goal_at(@last_course().end()) != :sea)
+
+  if 1 + @later.size >= most_legs { return :plan_is_full }
+  if chart.goal_at(@last_course().end()) == :sea { :at_sea_by_then } else { none }
+}
+
+// What she has once this leg has ended in a slot, or in slot 0 if she has anchored.
+pub fn Orders.next(self, slot: Slot, chart: Chart) -> Orders? {
+  leg = try @later.first()
+  course = leg.courses[slot]
+  Orders { course, goal: chart.goal_at(course.end()), start: leg.start, later: @later[1..] }
+}
