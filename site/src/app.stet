@@ -18,7 +18,7 @@ view Page() {
   var listener = shortcuts.Listener()
 
   fn hear_key(event: KeyEvent) {
-    if event.key == "Escape" { helm.drop_gesture() }
+    if event.key == "Escape" { helm.let_go() }
     if @listener.press(event, commands) is some(chosen) { run(chosen) }
   }
 

@@ -50,6 +50,8 @@ pub fn draw(tab: BrowserTab, spots: [(Int, Int)]) {
 pub fn text_of(tab: BrowserTab, selector: Str) -> Text { tab.texts(css(selector)).join(" | ") }
 pub fn doing(tab: BrowserTab, name: Str) -> Text { text_of(tab, "#{name} .doing") }
 
+pub fn outlook(tab: BrowserTab) -> List<Text> { tab.texts(css("#outlook li")) }
+
 // Presses each of the keys, which are separated by spaces.
 pub fn press(tab: BrowserTab, keys: Str) {
   for key in keys.split(' ') { tab.press(key) }

@@ -5,6 +5,8 @@ import ./rules/chart { Goal }
 import ./rules/fleet { Drums }
 import ./rules/forecast
 import ./rules/harbor { Harbor, crates_per_dump }
+import ./rules/pilot
+import ./rules/plan { Leg, Orders }
 import ./rules/point { Point }
 import ./rules/sketch { Sketch, aimed_at, click_wobble }
 import ./rules/tide { watch_minutes }
@@ -18,6 +20,10 @@ type Gesture = drawing(Sketch) | clicking(Point)
 pub var chosen = 0
 var gesture: Gesture? = none
 pub var minutes_ahead = 0
+
+// While Then is on, the next order goes on the end of her plan.
+pub var is_then_on = false
+live plan_to_extend = if @is_then_on { @boat.orders } else { none }
 
 pub live is_drawing = @gesture is some(:drawing(_))
 pub live boat = watch.harbor.boats[@chosen]
@@ -64,6 +70,7 @@ fn trail_if_blocked() -> List<Point> {
 }
 
 pub fn choose(id: Int) {
+  if id != @chosen { @is_then_on = false }
   @chosen = id
   drop_gesture()
 }
@@ -78,7 +85,7 @@ pub fn press(point: Point, grabbed: Int?) {
   drop_gesture()
   if watch.harbor.is_over() { return }
   if grabbed is some(id) {
-    @chosen = id
+    choose(id)
     @gesture = :drawing(Sketch(watch.harbor, id, point))
   } else {
     @gesture = :clicking(point)
@@ -123,12 +130,42 @@ pub fn drop_gesture() {
   @minutes_ahead = 0
 }
 
+pub fn let_go() {
+  drop_gesture()
+  @is_then_on = false
+}
+
+pub fn toggle_then() {
+  if @can_order { @is_then_on = not @is_then_on }
+}
+
+// Then doesn't last until her next visit.
+task end_then {
+  run while not @boat.is_home() or watch.harbor.is_over()
+
+  @is_then_on = false
+}
+
 pub fn look_ahead(minutes: Int) { @minutes_ahead = minutes }
 
 pub fn send_with_pilot(goal: Goal) {
   if not @can_order { return }
-  if not watch.send_with_pilot(@chosen, goal) {
-    warn("The pilot can’t find a way from there. Draw her a course.")
+  no_way = "The pilot can’t find a way from there. Draw her a course."
+  if @plan_to_extend is some(orders) {
+    leg = pilot.leg_after(orders.last_course(), goal, watch.harbor.chart.value)
+    extend_plan(orders, leg, no_way)
+  } else if not watch.send_with_pilot(@chosen, goal) {
+    warn(no_way)
+  }
+
+  @is_then_on = false
+}
+
+fn extend_plan(orders: Orders, leg: Leg?, why_none: Str) {
+  match orders.refusal(watch.harbor.chart.value) {
+    some(:plan_is_full) => warn("Her plan is full.")
+    some(:at_sea_by_then) => warn("She’ll be at sea by then.")
+    none => if leg is some(found) { watch.add_leg(@chosen, found) } else { warn(why_none) }
   }
 }
 
@@ -147,6 +184,10 @@ pub fn wait_for_water() {
 
 pub fn go_now() {
   if @can_hurry { watch.set_start(@chosen, :at_once) }
+}
+
+pub fn drop_last_leg() {
+  if @can_cancel { watch.drop_last_leg(@chosen) }
 }
 
 pub fn cancel_orders() {

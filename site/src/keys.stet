@@ -10,6 +10,8 @@ pub type Action =
   | next_call
   | next_boat
   | send(Goal)
+  | toggle_then
+  | drop_last_leg
   | wait_for_water
   | go_now
   | cancel_course
@@ -23,6 +25,8 @@ pub const commands: List<Command<Action>> = [
   Command { id: :send(:berth(:pier)), label: "To Deep Pier", keys: "d" },
   Command { id: :send(:berth(:jetty)), label: "To the Fuel Jetty", keys: "j" },
   Command { id: :send(:sea), label: "To sea", keys: "s" },
+  Command { id: :toggle_then, label: "Then: add to her plan", keys: "t" },
+  Command { id: :drop_last_leg, label: "Drop her last leg", keys: "u" },
   Command { id: :wait_for_water, label: "Have her wait for water", keys: "w" },
   Command { id: :go_now, label: "Have her go at once", keys: "g" },
   Command { id: :cancel_course, label: "Cancel her course", keys: "c" },
@@ -35,6 +39,8 @@ pub fn run(chosen: Action) {
     :next_call => watch.skip_to_next_call()
     :next_boat => helm.choose_next()
     :send(goal) => helm.send_with_pilot(goal)
+    :toggle_then => helm.toggle_then()
+    :drop_last_leg => helm.drop_last_leg()
     :wait_for_water => helm.wait_for_water()
     :go_now => helm.go_now()
     :cancel_course => helm.cancel_orders()

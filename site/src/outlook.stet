@@ -105,7 +105,7 @@ fn change(before: Fix, fix: Fix) -> Prospect? {
       outside = if slot > 0 { ", outside {slot.with_noun("boat", "boats")}" } else { "" }
       at_fix(fix, :arrival, "Ties up", rest: " at {berth.title}{outside}")
     }
-    (:open_water, :open_water) if before.has_orders and not fix.has_orders => {
+    (:open_water, :open_water) if fix.legs_left < before.legs_left => {
       at_fix(fix, :arrival, "Anchors")
     }
     else => none
@@ -127,8 +127,8 @@ data Spell { first: Int, last: Int, minutes: Int }
 
 const longest_break_in_a_spell = 29
 
-// The berth that she leaves, the passage, and where she ends up each have their own spells.
-fn stage(fix: Fix) -> (Bool, Bool) { (fix.has_orders, fix.place == :open_water) }
+// Each berth, each passage, and where she ends up have their own spells.
+fn stage(fix: Fix) -> (Int, Bool) { (fix.legs_left, fix.place == :open_water) }
 
 fn spells_aground(fixes: [Fix]) -> List<Spell> {
   claim every spell in result { 0 <= spell.first < fixes.size }
@@ -162,7 +162,7 @@ fn grounding(fixes: [Fix], spell: Spell) -> Prospect {
   is_cut_short = spell.last == fixes.size - 2 and fixes[fixes.size - 1].is_aground
   span = words.span(spell.minutes) + if is_cut_short { " or more" } else { "" }
   fix = fixes[spell.first]
-  if fix.has_orders or fix.is_working {
+  if fix.has_orders() or fix.is_working {
     at_fix(fix, :grounding, "Aground for {span}")
   } else {
     at_fix(fix, :drying, "Aground if she stays", rest: ", for {span}")

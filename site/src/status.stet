@@ -2,6 +2,7 @@
 import ./rules/boat { Boat }
 import ./rules/chart { Goal }
 import ./rules/harbor { Harbor, lies_outside }
+import ./rules/plan { Start }
 import ./rules/rulebook { is_shut_in, touches_bottom, wants_to_go }
 import ./rules/tide { watch_minutes }
 import ./words
@@ -68,6 +69,24 @@ fn errand(harbor: Harbor, id: Int) -> Text {
 
   if harbor.is_standing_off(id) { return "Waiting for room at {goal_name(orders.goal)}" }
   "Bound for {goal_name(orders.goal)}"
+}
+
+// Her stops in order, with each wait that's still to come.
+pub fn plan_of(harbor: Harbor, id: Int) -> Text? {
+  orders = try harbor.boats[id].orders
+  later = orders.later.map(leg => {
+    stop_name(harbor.chart.goal_at(leg.courses[0].end()), leg.start, harbor.minute)
+  })
+
+  ([stop_name(orders.goal, orders.start, harbor.minute)] + later).join(", then ")
+}
+
+fn stop_name(goal: Goal, start: Start, now: Int) -> Text {
+  if start is :from(minute) and now < minute {
+    return "{goal_name(goal)} (from {words.clock(minute)})"
+  }
+
+  goal_name(goal)
 }
 
 fn goal_name(goal: Goal) -> Str {

@@ -6,7 +6,7 @@ import ./rules/chart { Goal }
 import ./rules/course { Course }
 import ./rules/fleet { Drums }
 import ./rules/pilot
-import ./rules/plan { Start }
+import ./rules/plan { Leg, Start }
 import ./rules/tally { Tally }
 import ./survey/layout { Layout, Seed, last_seed }
 import ./survey/survey
@@ -44,6 +44,7 @@ pub fn begin(seed: Seed) {
   @spare_minutes = 0.0
   @sheet = none
   helm.choose(0)
+  helm.let_go()
   router.replace("/?chart={seed}")
 }
 
@@ -51,6 +52,8 @@ pub fn set_speed(chosen: Speed) { @speed = chosen }
 
 pub fn order(id: Int, course: Course) { @harbor.order(id, course) }
 pub fn send_with_pilot(id: Int, goal: Goal) -> Bool { pilot.take_to(edit @harbor, id, goal) }
+pub fn add_leg(id: Int, leg: Leg) { @harbor.add_leg(id, leg) }
+pub fn drop_last_leg(id: Int) { @harbor.keep_legs(id, @harbor.boats[id].legs_left() - 1) }
 pub fn set_start(id: Int, start: Start) { @harbor.set_start(id, start) }
 pub fn cancel_orders(id: Int) { @harbor.cancel_orders(id) }
 pub fn set_load(id: Int, load: Drums) { @harbor.set_load(id, load) }

@@ -30,12 +30,13 @@ pub data Fix {
   is_trapped: Bool,
   is_standing_off: Bool,
   is_working: Bool,
-  has_orders: Bool,
+  legs_left: Int,
   is_due_to_move: Bool,
   spoiled: Int,
   holds_in: List<Held>,
 }
 
+pub fn Fix.has_orders(self) -> Bool { @legs_left > 0 }
 pub fn Fix.holds(self, vessel: Vessel) -> Bool { @holds_in.any(held => held.vessel == vessel) }
 
 // Whether a fix is true of a boat, by the same rules that each minute is proved to keep.
@@ -50,7 +51,7 @@ spec fn Fix.describes(self, harbor: Harbor, id: Int) -> Bool {
     and @is_trapped == is_shut_in(boat, harbor.boats)
     and @is_standing_off == finds_no_room(boat, harbor.boats)
     and @is_working == has_work_left(boat)
-    and @has_orders == (boat.orders is not none)
+    and @legs_left == (if boat.orders is some(orders) { orders.later.size + 1 } else { 0 })
     and @is_due_to_move == wants_to_go(boat, harbor.minute)
     and @spoiled == boat.hold.spoiled
     and lists_whom_she_holds_in(@holds_in, boat, harbor)
@@ -81,7 +82,7 @@ pub fn fix_of(harbor: Harbor, id: Int) -> Fix {
     is_trapped: harbor.is_trapped(id),
     is_standing_off: harbor.is_standing_off(id),
     is_working: boat.is_working(),
-    has_orders: boat.orders is not none,
+    legs_left: boat.legs_left(),
     is_due_to_move: boat.is_due_to_move(harbor.minute),
     spoiled: boat.hold.spoiled,
     holds_in: held_in_by(boat, harbor),
@@ -146,7 +147,7 @@ pub fn strandings(fixes: [Fix]) -> List<Fix> {
   claim every fix in result { fix.is_aground and fixes.has(fix) }
   claim every index in 1..fixes.size {
     if fixes[index].is_aground
-        and fixes[index].has_orders
+        and fixes[index].has_orders()
         and fixes[index].place == :open_water
         and fixes[index].position != fixes[index - 1].position {
       result.has(fixes[index])
@@ -157,7 +158,7 @@ pub fn strandings(fixes: [Fix]) -> List<Fix> {
   for index, fix in fixes {
     has_just_moved = index > 0 and fix.position != fixes[index - 1].position
     is_on_passage =
-      fix.has_orders and fix.place == :open_water and (has_just_moved or not fix.is_standing_off)
+      fix.has_orders() and fix.place == :open_water and (has_just_moved or not fix.is_standing_off)
     if fix.is_aground and is_on_passage { found.push(fix) }
   }
 

@@ -21,6 +21,7 @@ p { margin: 0; }
 .load input { width: 100%; margin: 0; }
 .load span { text-align: end; white-space: nowrap; font-variant-numeric: tabular-nums; }
 
+#plan { color: var(--cream); }
 ol { margin: 0; padding: 0; list-style: none; }
 li { display: flex; gap: 0.6rem; margin: 0 0 0.15rem; }
 time { font-weight: 600; font-variant-numeric: tabular-nums; }

@@ -2,6 +2,7 @@
 import ../helm
 import ../rules/boat { Boat }
 import ../rules/fleet { full_tanks }
+import ../status
 import ../watch
 import ../words
 import ./gauge { Gauge }
@@ -60,6 +61,7 @@ fn purchase(boat: Boat) -> Text {
 }
 
 view Outlook() {
+  if status.plan_of(watch.harbor, helm.chosen) is some(plan) { <p id="plan">"To {plan}"</p> }
   <h3>"If you give no more orders"</h3>
   <ol id="outlook">
     for index, prospect in helm.prospects key index {

@@ -1,2 +1,2 @@
-.orders { display: grid; grid-template-columns: repeat(4, minmax(0, 1fr)); gap: 0.3rem; }
-button { height: auto; min-height: 2.6rem; padding: 0.2rem 0.5rem; font-size: 0.8rem; line-height: 1.15; white-space: normal; }
+.orders { display: grid; grid-template-columns: repeat(5, minmax(0, 1fr)); gap: 0.3rem; }
+button { height: auto; min-height: 2.6rem; padding: 0.2rem; font-size: 0.8rem; line-height: 1.15; white-space: normal; }

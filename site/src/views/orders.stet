@@ -5,6 +5,17 @@ import ../rules/fleet { crate_sinkage, drum_sinkage }
 
 pub view OrderButtons() {
   <div class="orders" role="group" aria-label="Send her with the pilot">
+    <button
+      class="small"
+      class.primary={helm.is_then_on}
+      data-tip="Add your next order to the end of her plan."
+      data-tip-keys="T"
+      aria-pressed={helm.is_then_on}
+      disabled={not helm.can_order}
+      on.click={helm.toggle_then()}
+    >
+      "Then"
+    </button>
     for index, goal in destinations key index {
       <button
         class="small"
@@ -34,6 +45,9 @@ pub view OrderButtons() {
     >
       "Go at once"
     </button>
+    <button class="small" disabled={not helm.can_cancel} on.click={helm.drop_last_leg()}>
+      "Drop last leg"
+    </button>
     <button class="small" disabled={not helm.can_cancel} on.click={helm.cancel_orders()}>
       "Cancel course"
     </button>
@@ -54,7 +68,7 @@ pub view OrderButtons() {
 
 fn tip_for(goal: Goal) -> Text {
   :berth(berth) = goal else return "The more fuel she sails with, the more fish she brings back."
-  if helm.boat.place is :moored(hers, _) and hers == berth {
+  if helm.boat.place is :moored(hers, _) and hers == berth and not helm.is_then_on {
     return "Go out and come back, to let an inner boat leave."
   }
 
