@@ -8,14 +8,15 @@ import ./rules/harbor { Harbor, crates_per_dump }
 import ./rules/pilot
 import ./rules/plan { Leg, Orders }
 import ./rules/point { Point }
-import ./rules/sketch { Sketch, aimed_at, click_wobble }
+import ./rules/sketch { Sketch, aimed_at, click_wobble, is_at_last_stop }
 import ./rules/tide { watch_minutes }
 import ./vector { Vector }
 import ./watch
 import ./words
 
 // A press on a boat draws her course. A press anywhere else may turn out to be a click on a berth.
-type Gesture = drawing(Sketch) | clicking(Point)
+// While Then is on, a press at her last stop draws from there if it moves, whichever boat is there.
+type Gesture = drawing(Sketch) | clicking(Point, grabbed: Int?)
 
 pub var chosen = 0
 var gesture: Gesture? = none
@@ -24,6 +25,7 @@ pub var minutes_ahead = 0
 // While Then is on, the next order goes on the end of her plan.
 pub var is_then_on = false
 live plan_to_extend = if @is_then_on { @boat.orders } else { none }
+pub live last_stop = @plan_to_extend?.last_stop(watch.harbor.chart.value)
 
 pub live is_drawing = @gesture is some(:drawing(_))
 pub live boat = watch.harbor.boats[@chosen]
@@ -43,7 +45,7 @@ pub live planned = with_sketch(watch.harbor)
 pub live track = this_visit(forecast.track(@planned, @chosen))
 pub live prospects = outlook.prospects(@track)
 
-// A line that the shore has stopped has no preview, but has to be seen to be drawn on from.
+// A line that would be refused has no preview, but has to be seen to be drawn on from.
 pub live blocked_line = trail_if_blocked()
 
 // What the chart shows, which is the future while the tide strip is held.
@@ -57,7 +59,10 @@ fn this_visit(fixes: [forecast.Fix]) -> List<forecast.Fix> {
 }
 
 fn with_sketch(take harbor: Harbor) -> Harbor {
-  if @gesture is some(:drawing(drawn)) and drawn.course(harbor) is some(course) {
+  some(:drawing(drawn)) = @gesture else return harbor
+  if @plan_to_extend is some(plan) {
+    if drawn.leg(plan, harbor.chart.value) is some(leg) { harbor.add_leg(drawn.id, leg) }
+  } else if drawn.course(harbor) is some(course) {
     harbor.order(drawn.id, course)
   }
 
@@ -66,7 +71,13 @@ fn with_sketch(take harbor: Harbor) -> Harbor {
 
 fn trail_if_blocked() -> List<Point> {
   some(:drawing(drawn)) = @gesture else return []
-  if drawn.is_blocked(watch.harbor.chart.value) { drawn.trail.points } else { [] }
+  if is_refused(drawn) { drawn.trail.points } else { [] }
+}
+
+fn is_refused(drawn: Sketch) -> Bool {
+  chart = watch.harbor.chart.value
+  plan = @plan_to_extend else return drawn.is_blocked(chart)
+  not drawn.goes_nowhere(chart) and drawn.leg(plan, chart) is none
 }
 
 pub fn choose(id: Int) {
@@ -84,15 +95,35 @@ pub fn choose_next() {
 pub fn press(point: Point, grabbed: Int?) {
   drop_gesture()
   if watch.harbor.is_over() { return }
-  if grabbed is some(id) {
+  if grabbed is some(id) and (id == @chosen or not is_drawing_on_from(point)) {
     choose(id)
-    @gesture = :drawing(Sketch(watch.harbor, id, point))
+    put_pen_down(point)
   } else {
-    @gesture = :clicking(point)
+    @gesture = :clicking(point, grabbed)
   }
 }
 
+fn is_drawing_on_from(point: Point) -> Bool {
+  @plan_to_extend is some(plan) and is_at_last_stop(plan, point, watch.harbor.chart.value)
+}
+
+fn put_pen_down(point: Point) {
+  @gesture = :drawing(
+    if @plan_to_extend is some(plan) {
+      Sketch.onward(@chosen, plan, point, watch.harbor.chart.value)
+    } else {
+      Sketch(watch.harbor, @chosen, point)
+    }
+  )
+}
+
 pub fn drag(point: Point) {
+  if @gesture is some(:clicking(pressed_at, _))
+      and not point.is_within(click_wobble, pressed_at)
+      and is_drawing_on_from(pressed_at) {
+    put_pen_down(pressed_at)
+  }
+
   if edit @gesture is some(:drawing(drawn)) { drawn.move_pen(point, watch.harbor.chart.value) }
 }
 
@@ -100,7 +131,8 @@ pub fn release(point: Point) {
   drag(point)
   match @gesture.take() else return {
     :drawing(drawn) => order_sketch(drawn)
-    :clicking(pressed_at) => {
+    :clicking(_, some(id)) => choose(id)
+    :clicking(pressed_at, none) => {
       goal = aimed_at(watch.harbor.chart.value, point)
       if goal != :anchor and point.is_within(click_wobble, pressed_at) { send_with_pilot(goal) }
     }
@@ -109,7 +141,7 @@ pub fn release(point: Point) {
 
 // Draws a step of the chosen boat's course, without a pointer.
 pub fn steer(way: Vector) {
-  if @can_order { press(@boat.position, @chosen) }
+  if @can_order { press(@last_stop else @boat.position, @chosen) }
   if edit @gesture is some(:drawing(drawn)) { drawn.nudge_pen(way, watch.harbor.chart.value) }
 }
 
@@ -118,11 +150,20 @@ pub fn lift_pen() {
 }
 
 fn order_sketch(drawn: Sketch) {
-  if drawn.course(watch.harbor) is some(course) {
+  chart = watch.harbor.chart.value
+  no_way = "The shore is in the way. Draw round it."
+  if @plan_to_extend is some(plan) {
+    if drawn.goes_nowhere(chart) { return }
+    extend_plan(plan, drawn.leg(plan, chart), no_way)
+  } else if drawn.course(watch.harbor) is some(course) {
     watch.order(drawn.id, course)
-  } else if drawn.is_blocked(watch.harbor.chart.value) {
-    warn("The shore is in the way. Draw round it.")
+  } else if drawn.is_blocked(chart) {
+    warn(no_way)
+  } else {
+    return
   }
+
+  @is_then_on = false
 }
 
 pub fn drop_gesture() {
@@ -151,9 +192,9 @@ pub fn look_ahead(minutes: Int) { @minutes_ahead = minutes }
 pub fn send_with_pilot(goal: Goal) {
   if not @can_order { return }
   no_way = "The pilot can’t find a way from there. Draw her a course."
-  if @plan_to_extend is some(orders) {
-    leg = pilot.leg_after(orders.last_course(), goal, watch.harbor.chart.value)
-    extend_plan(orders, leg, no_way)
+  if @plan_to_extend is some(plan) {
+    leg = pilot.leg_after(plan.last_course(), goal, watch.harbor.chart.value)
+    extend_plan(plan, leg, no_way)
   } else if not watch.send_with_pilot(@chosen, goal) {
     warn(no_way)
   }
@@ -161,8 +202,8 @@ pub fn send_with_pilot(goal: Goal) {
   @is_then_on = false
 }
 
-fn extend_plan(orders: Orders, leg: Leg?, why_none: Str) {
-  match orders.refusal(watch.harbor.chart.value) {
+fn extend_plan(plan: Orders, leg: Leg?, why_none: Str) {
+  match plan.refusal(watch.harbor.chart.value) {
     some(:plan_is_full) => warn("Her plan is full.")
     some(:at_sea_by_then) => warn("She’ll be at sea by then.")
     none => if leg is some(found) { watch.add_leg(@chosen, found) } else { warn(why_none) }

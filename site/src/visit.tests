@@ -1,6 +1,8 @@
 // Page tests of planning a boat's whole visit.
 import test_tabs { BrowserTab, becomes_true, css }
-import ./desk { doing, open_desk, outlook, press, text_of }
+import ./desk {
+  anchorage, deep_pier, doing, draw, open_desk, outlook, press, start_drawing, text_of,
+}
 
 with test_tabs
 
@@ -144,4 +146,77 @@ test "two plans show how each boat holds the other in" {
   ] {
     expect outlook(tab).has(line)
   }
+}
+
+test "a leg that's drawn from her last stop is sailed at the times that the preview gave" {
+  set_time_limit(2m)
+  tab = open_desk()
+  press(tab, "d t")
+  start_drawing(tab, [deep_pier, (420, 420)])
+  expect outlook(tab).has("09:57 Anchors")
+  tab.pointer_up()
+  press(tab, "t s")
+  expect outlook(tab) == [
+    "06:54 Ties up at Deep Pier",
+    "09:30 Hold empty",
+    "09:31 Casts off",
+    "09:57 Anchors",
+    "10:37 Puts to sea",
+  ]
+
+  press(tab, "n n")
+  tab.set_frame_rate(7)
+  press(tab, "p")
+  for (status, time) in [
+    ("Bound for an anchorage", "09:30"),
+    ("Bound for the sea", "09:57"),
+    ("At sea", "10:37"),
+  ] {
+    expect becomes_true(20s, () => doing(tab, "kittiwake").starts_with(status))
+    expect text_of(tab, "#clock") == time
+  }
+}
+
+test "keys draw on from her last stop, and with no plan they draw her first leg" {
+  set_time_limit(2m)
+  tab = open_desk()
+  draw(tab, [anchorage])
+  press(tab, "t right right right enter")
+  expect not is_then_lit(tab)
+  press(tab, "t up up enter")
+  expect outlook(tab)[..2] == ["06:05 Anchors", "06:08 Anchors"] and not is_then_lit(tab)
+}
+
+test "at her last stop a drag draws her leg, though a click chooses the boat that lies there" {
+  set_time_limit(2m)
+  tab = open_desk()
+  press(tab, "d n b d t")
+  draw(tab, [deep_pier, (420, 420)])
+  expect text_of(tab, ".boat-card h2, #plan") == "Puffin | To Deep Pier, then an anchorage"
+  press(tab, "u t")
+  draw(tab, [deep_pier])
+  expect text_of(tab, ".boat-card h2") == "Kittiwake" and not is_then_lit(tab)
+}
+
+test "a click on the quay where her plan ends is an order to the pilot" {
+  set_time_limit(2m)
+  tab = open_desk()
+  press(tab, "d t")
+  draw(tab, [deep_pier])
+  expect text_of(tab, "#plan") == "To Deep Pier, then Deep Pier"
+}
+
+test "a drawn leg that's refused says why, leaves her plan alone and turns Then off" {
+  set_time_limit(2m)
+  (keys, spots, warning) = each<(Str, List<(Int, Int)>, Str)>(
+    ("d", [deep_pier, (105, 700)], "The shore is in the way. Draw round it."),
+    ("s", [anchorage, (105, 300)], "She’ll be at sea by then."),
+    ("m t j t m t j t m t d", [deep_pier, (420, 420)], "Her plan is full."),
+  )
+  tab = open_desk()
+  press(tab, keys + " t")
+  before = text_of(tab, "#plan, #outlook li")
+  draw(tab, spots)
+  expect tab.is_visible(warning) and not is_then_lit(tab)
+  expect text_of(tab, "#plan, #outlook li") == before
 }

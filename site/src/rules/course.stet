@@ -52,6 +52,26 @@ pub fn Course.step_to(edit self, next: Point, seabed: Seabed) -> Bool {
   is_fair
 }
 
+// This course from another place in the berth where it starts: straight to where it leaves that
+// berth, and along it from there. There's none if the shore is in the way.
+pub fn Course.joined_from(self, place: Point, chart: Chart) -> Course? {
+  claim if result is some(joined) { joined.start() == place and joined.end() == @end() }
+  claim if result is some(joined) and keeps_off_shore(@points, chart.seabed) {
+    keeps_off_shore(joined.points, chart.seabed)
+  }
+
+  if place == @start() { return self }
+  berth = chart.goal_at(@start())
+  outside = try @points.find_where(point => chart.goal_at(point) != berth)
+  var course = Course(place)
+  course.extend(@points[outside], chart.seabed)
+  for point in @points[outside..] {
+    if point != course.end() and not course.step_to(point, chart.seabed) { return none }
+  }
+
+  course
+}
+
 pub fn step_toward(from: Point, target: Point) -> Point {
   claim from.is_within(longest_stride, result)
 

@@ -52,6 +52,9 @@ pub fn Orders.last_course(self) -> read Course {
   if @later.is_empty() { @course } else { @later[@later.size - 1].courses[0] }
 }
 
+// Where a line that's drawn on from her plan begins: her anchorage, or the middle of the raft.
+pub fn Orders.last_stop(self, chart: Chart) -> Point { place_after(@last_course(), 1, chart) }
+
 pub type Refusal = plan_is_full | at_sea_by_then
 
 // Why no leg can be added, if none can.

@@ -1,8 +1,9 @@
 // A course while it's being drawn, and what a press on the chart is aimed at.
 import ../vector { Vector }
-import ./chart { Berth, Chart, Goal }
+import ./chart { Berth, Chart, Goal, raft_size }
 import ./course { Course, stride }
 import ./harbor { Harbor }
+import ./plan { Leg, Orders, place_after }
 import ./point { Point }
 import ./rulebook { are_within }
 
@@ -15,20 +16,45 @@ const key_step = 15.0
 // The back corners of a quay are within this many meters of the middle of its wall.
 const quay_reach = 87
 
+// A press this near the anchorage where her plan ends is aimed at it, even with a finger.
+const anchorage_reach = 60
+
 // `trail` follows the pen. The course that's ordered is the trail with its end tidied.
-pub type Sketch { pub readonly id: Int, pressed_at: Point, pen: Point, pub readonly trail: Course }
+pub type Sketch {
+  pub readonly id: Int,
+  pressed_at: Point,
+  pen: Point,
+  pub readonly trail: Course,
+  // The berth that a later leg is drawn from.
+  leaves: Berth? = none,
+}
 
 pub fn Sketch.new(harbor: Harbor, id: Int, pressed_at: Point) -> Sketch {
   Sketch { id, pressed_at, pen: pressed_at, trail: Course(harbor.boats[id].position) }
+}
+
+// A line from the last stop of her plan.
+pub fn Sketch.onward(id: Int, plan: Orders, pressed_at: Point, chart: Chart) -> Sketch {
+  stop = plan.last_stop(chart)
+  leaves = if chart.goal_at(stop) is :berth(berth) { some(berth) } else { none }
+  Sketch { id, pressed_at, pen: pressed_at, trail: Course(stop), leaves }
 }
 
 fn Sketch.is_a_click(self) -> Bool { @pen.is_within(click_wobble, @pressed_at) }
 
 pub fn Sketch.move_pen(edit self, pen: Point, chart: Chart) {
   @pen = pen
-  if @trail.minutes() == 0 and @is_a_click() { return }
+  if @trail.minutes() == 0 and (@is_a_click() or @is_behind_the_raft(chart)) { return }
   @trail.retrace(pen)
   @trail.extend(pen, chart.seabed)
+}
+
+// A drag may begin on the quay itself, and mustn't take her in to the shallows by its wall first.
+fn Sketch.is_behind_the_raft(self, chart: Chart) -> Bool {
+  berth = @leaves else return false
+  quay = chart.quay(berth)
+  aimed_at(chart, @pen) == :berth(berth)
+    and (@pen.vector() - quay.slot_point(0).vector()).dot(quay.outward) < 0.0
 }
 
 // Keys move a pen that can't be seen, so it isn't let wander ashore.
@@ -62,6 +88,32 @@ pub fn Sketch.course(self, harbor: Harbor) -> Course? {
 
   course = try @tidied(harbor.chart.value)
   if course.minutes() == 0 and boat.place != :open_water { none } else { course }
+}
+
+// The leg that lifting the pen would add to her plan, if her plan can take one.
+pub fn Sketch.leg(self, plan: Orders, chart: Chart) -> Leg? {
+  // So the harbor will always accept it.
+  claim if result is some(leg) {
+    plan.refusal(chart) is none and leg.can_follow(plan.last_course(), chart)
+  }
+
+  claim if result is some(leg) {
+    every course in leg.courses { @is_honored_by(course, chart) }
+  }
+
+  if plan.refusal(chart) is not none or @goes_nowhere(chart) { return none }
+  line = try @tidied(chart)
+  var courses = List<Course>()
+  for slot in 0..raft_size {
+    courses.push(try line.joined_from(place_after(plan.last_course(), slot, chart), chart))
+  }
+
+  Leg { courses }
+}
+
+// Whether the pen is back where it began, or the line has never left her stop.
+pub fn Sketch.goes_nowhere(self, chart: Chart) -> Bool {
+  @is_a_click() or @tidied(chart)?.minutes() == 0
 }
 
 // Whether the pen is at a quay or on the water, and the shore keeps her course from getting there.
@@ -102,6 +154,16 @@ pub fn aimed_at(chart: Chart, point: Point) -> Goal {
   }
 
   chart.goal_at(point)
+}
+
+pub fn is_at_last_stop(plan: Orders, point: Point, chart: Chart) -> Bool {
+  stop = plan.last_stop(chart)
+  goal = chart.goal_at(stop)
+  if goal is :berth(_) {
+    aimed_at(chart, point) == goal
+  } else {
+    point.is_within(anchorage_reach, stop)
+  }
 }
 
 // The nearest boat that's within so many meters of a press.

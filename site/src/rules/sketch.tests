@@ -2,6 +2,7 @@ import random
 import ../survey/layout { Dock, Layout, Seed, vary }
 import ../survey/survey
 import ../vector { Vector }
+import ./pilot
 import ./samples {
   at, chart_with, deep_chart, harbor_with, home_at, meters_ashore, run_until, send,
 }
@@ -136,4 +137,60 @@ test "in open water, no line is blocked" (strokes: List<Point>) {
   var sketch = Sketch(harbor, 0, at(300, 300))
   for pen in strokes { sketch.move_pen(pen, harbor.chart.value) }
   expect not sketch.is_blocked(harbor.chart.value)
+}
+
+fn drawn_on(harbor: Harbor, id: Int, press: Point, strokes: [Point]) -> Leg? {
+  plan = harbor.boats[id].orders else panic("she has a plan")
+  var sketch = Sketch.onward(id, plan, press, harbor.chart.value)
+  for pen in strokes { sketch.move_pen(pen, harbor.chart.value) }
+  sketch.leg(plan, harbor.chart.value)
+}
+
+test "a drawn leg is sailed from whichever slot she gets, with no jump, to the same anchorage" {
+  var harbor = harbor_with(deep_chart(), 3)
+  for id in 0..3 {
+    send(edit harbor, id, at(300, 134))
+    leg = drawn_on(harbor, id, at(300, 134), [at(405, 134), at(400, 259)])
+    harbor.add_leg(id, leg else panic("it's open water"))
+  }
+
+  run_until(edit harbor, 13)
+  expect harbor.boats.map(boat => boat.position.y) == [113, 134, 155]
+  while harbor.boats.any(boat => boat.orders is not none) {
+    before = copy harbor.boats
+    harbor.tick()
+    for id, boat in harbor.boats { expect boat.position.is_within(11, before[id].position) }
+  }
+
+  expect harbor.boats.all(boat => boat.position == at(400, 254))
+}
+
+test "a drag from anywhere on a quay takes her straight out, from every slot" {
+  seed: Seed = each(0..8) * 1249 + 1
+  layout = Layout(seed)
+  var harbor = survey.open_harbor(layout)
+  chart = copy harbor.chart.value
+  var rng = random.new(seed)
+  for dock in layout.docks {
+    expect pilot.take_to(edit harbor, 0, :berth(dock.berth))
+    for _ in 0..50 {
+      (press, out) = (spot_on_quay(edit rng, dock).vector(), dock.offing(100.0))
+      strokes = List.filled_by(20, index => Point.nearest(press.toward(out, F64(index + 1) / 20.0)))
+      leg = drawn_on(harbor, 0, Point.nearest(press), strokes) else panic("the pen has moved")
+      for course in leg.courses {
+        expect meters_ashore(course, chart) == []
+        for point in course.points {
+          expect (point.vector() - dock.quay.wall).dot(dock.quay.outward) > 11.4
+        }
+      }
+    }
+  }
+}
+
+test "there's no leg if the shore lies between one of the slots and the line" {
+  chart = chart_with((x, y) => if 320 <= x <= 336 and y <= 120 { 700 } else { 0 })
+  var harbor = harbor_with(chart, 1)
+  send(edit harbor, 0, at(300, 134))
+  expect drawn_on(harbor, 0, at(300, 134), [at(400, 134)]) is none
+  expect drawn_on(harbor, 0, at(300, 134), [at(300, 250)]) is not none
 }

@@ -33,7 +33,7 @@ pub view ChartTable() {
 
   fn move(event: PointerEvent) {
     @is_over_a_boat = boat_under(event) is not none
-    if helm.is_drawing and event.id == @pointer { helm.drag(point_of(event)) }
+    if event.id == @pointer { helm.drag(point_of(event)) }
   }
 
   fn steer(event: KeyEvent) {
@@ -76,6 +76,8 @@ view Banner(is_steering: Bool) {
     <p class="banner" role="status">"Enter orders this course, and Escape drops it."</p>
   } else if helm.minutes_ahead > 0 {
     <p class="banner">"Looking ahead to {words.clock(helm.shown.minute)}"</p>
+  } else if helm.last_stop is not none {
+    <p class="banner" role="status">"Then where? Draw from her last stop, or ask the pilot."</p>
   } else if hints.hint_for(watch.harbor, watch.speed == :paused) is some(hint) {
     <p class="banner" role="status">{hint}</p>
   }
