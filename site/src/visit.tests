@@ -1,7 +1,7 @@
 // Page tests of planning a boat's whole visit.
-import test_tabs { BrowserTab, becomes_true, css }
+import test_tabs { BrowserTab, TestColor, becomes_true, css, wait }
 import ./desk {
-  anchorage, deep_pier, doing, draw, open_desk, outlook, press, start_drawing, text_of,
+  anchorage, color_at, deep_pier, doing, draw, open_desk, outlook, press, start_drawing, text_of,
 }
 
 with test_tabs
@@ -219,4 +219,24 @@ test "a drawn leg that's refused says why, leaves her plan alone and turns Then 
   draw(tab, spots)
   expect tab.is_visible(warning) and not is_then_lit(tab)
   expect text_of(tab, "#plan, #outlook li") == before
+}
+
+test "the chart dashes her later legs in gold, and the tide strip follows them too" {
+  set_time_limit(2m)
+  tab = open_desk()
+  draw(tab, [anchorage, (200, 400)])
+  first_leg = tab.attribute(css("#tide-needed"), "points")
+  press(tab, "t")
+  draw(tab, [(195, 400), (640, 400)])
+  wait(500ms)
+  expect tab.attribute(css("#tide-needed"), "points") != first_leg
+  expect text_of(tab, "#outlook").contains("Aground for")
+  expect (tab.attribute(css("#mud-hours"), "d") else "") != ""
+
+  (white, gold) =
+    (TestColor { r: 255, g: 255, b: 255, a: 255 }, TestColor { r: 255, g: 209, b: 102, a: 255 })
+  present = List.filled_by(8, step => color_at(tab, 155 + 3 * step, 400))
+  later = List.filled_by(8, step => color_at(tab, 300 + 3 * step, 400))
+  expect present.all(color => color == white)
+  expect later.has(gold) and not later.all(color => color == gold) and not later.has(white)
 }

@@ -27,6 +27,7 @@ pub data Scene {
   track: [Fix],
   prospects: [Prospect],
   blocked_line: [Point],
+  last_stop: Point?,
 }
 
 pub type Painter {
@@ -65,7 +66,9 @@ pub fn Painter.paint(edit self, scene: Scene, elapsed_seconds: F64) -> List<(Int
   @draw_weather(harbor)
   marks.draw_signboards(@pen, @lens, @layout)
   for boat in harbor.boats { courses.draw_orders(@pen, boat) }
+  courses.draw_legs_beyond(@pen, chosen, scene.track[scene.track.size - 1])
   courses.draw_track(@pen, scene.track)
+  if scene.last_stop is some(stop) { courses.draw_last_stop(@pen, stop) }
   courses.draw_blocked_line(@pen, scene.blocked_line)
   for id in 0..harbor.boats.size { @draw_boat(scene, id) }
   @draw_tags(scene)

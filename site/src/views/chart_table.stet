@@ -126,6 +126,7 @@ fn paint(edit painter: Painter, elapsed_seconds: F64) {
     track: helm.track,
     prospects: helm.prospects,
     blocked_line: helm.blocked_line,
+    last_stop: helm.last_stop,
   }
 
   @name_tags = painter.paint(scene, elapsed_seconds)

@@ -24,6 +24,6 @@ strong { white-space: nowrap; }
 .cargo { display: flex; align-items: center; gap: 0.2rem; font-variant-numeric: tabular-nums; }
 .warm { color: var(--alarm); }
 
-@media (max-height: 46rem) and (min-width: 56rem) {
+@media (max-height: 58rem) and (min-width: 56rem) {
   button { min-height: 1.5rem; }
 }

@@ -5,6 +5,6 @@ dd { margin: 0; font-weight: 600; font-variant-numeric: tabular-nums; }
 .trouble dt, .trouble dd { color: var(--alarm); }
 
 /* In a short window the picture gives up room to the forecast. */
-@media (max-height: 46rem) and (min-width: 56rem) {
+@media (max-height: 58rem) and (min-width: 56rem) {
   svg { width: 62%; margin: 0 auto; }
 }
