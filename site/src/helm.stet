@@ -10,6 +10,7 @@ import ./rules/plan { Leg, Orders }
 import ./rules/point { Point }
 import ./rules/sketch { Sketch, aimed_at, click_wobble, is_at_last_stop }
 import ./rules/tide { watch_minutes }
+import ./rules/waits
 import ./vector { Vector }
 import ./watch
 import ./words
@@ -32,11 +33,7 @@ pub live boat = watch.harbor.boats[@chosen]
 pub live can_order = @boat.is_home() and not watch.harbor.is_over() and not @is_drawing
 pub live can_cancel = @can_order and @boat.orders is not none
 pub live can_hurry = @can_cancel and not @boat.is_due_to_move(watch.harbor.minute)
-
-// Waiting can't help with a grounding on the spot where she'd wait.
-pub live can_wait =
-  @can_order and forecast.strandings(@track).any(fix => fix.position != @boat.position)
-
+pub live can_wait = @can_order and waits.grounds_on_any_leg(watch.harbor, @chosen)
 pub live can_dump = @can_order and @boat.hold.aboard > 0
 pub live crates_to_dump = min(crates_per_dump, @boat.hold.aboard)
 
@@ -212,8 +209,8 @@ fn extend_plan(plan: Orders, leg: Leg?, why_none: Str) {
 
 pub fn wait_for_water() {
   if not @can_wait { return }
-  match forecast.advice_on_waiting(watch.harbor, @chosen) {
-    :wait_until(start) => watch.set_start(@chosen, :from(start))
+  match watch.wait_for_water(@chosen) else return {
+    :wait_until(_) => panic("only a refusal is returned")
     :more_mud(waiting, going) => warn(
       "Waiting would cost her {words.span(waiting)} on the mud, "
         + "against {words.span(going)} as she is."

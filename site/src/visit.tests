@@ -240,3 +240,30 @@ test "the chart dashes her later legs in gold, and the tide strip follows them t
   expect present.all(color => color == white)
   expect later.has(gold) and not later.all(color => color == gold) and not later.has(white)
 }
+
+test "one press of Wait for water times every leg that would ground her" {
+  set_time_limit(2m)
+  tab = open_desk(address: "/?chart=9")
+  press(tab, "n n n n n m t j t s")
+  groundings = outlook(tab).filter(line => line.contains("Aground for"))
+
+  // The third is at the jetty, as the pump sets her down.
+  expect groundings.map(line => line.first_bytes(5)) == ["14:56", "17:07", "17:20"]
+
+  press(tab, "w")
+  expect doing(tab, "kittiwake") == "Waiting for water until 14:40"
+  expect text_of(tab, "#plan")
+    == "To Market Quay (from 14:40), then Fuel Jetty (from 16:40), then the sea"
+  for line in [
+    "16:32 Ties up at Market Quay",
+    "16:41 Casts off",
+    "17:19 Ties up at Fuel Jetty",
+    "19:43 Puts to sea",
+  ] {
+    expect outlook(tab).has(line)
+  }
+
+  expect tab.is_disabled("Wait for water")
+  while not doing(tab, "kittiwake").starts_with("At sea") { press(tab, "n") }
+  expect text_of(tab, "#mud") == "0 min"
+}

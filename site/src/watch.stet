@@ -5,9 +5,11 @@ import ./logbook
 import ./rules/chart { Goal }
 import ./rules/course { Course }
 import ./rules/fleet { Drums }
+import ./rules/forecast { Advice }
 import ./rules/pilot
 import ./rules/plan { Leg, Start }
 import ./rules/tally { Tally }
+import ./rules/waits
 import ./survey/layout { Layout, Seed, last_seed }
 import ./survey/survey
 
@@ -55,6 +57,7 @@ pub fn send_with_pilot(id: Int, goal: Goal) -> Bool { pilot.take_to(edit @harbor
 pub fn add_leg(id: Int, leg: Leg) { @harbor.add_leg(id, leg) }
 pub fn drop_last_leg(id: Int) { @harbor.keep_legs(id, @harbor.boats[id].legs_left() - 1) }
 pub fn set_start(id: Int, start: Start) { @harbor.set_start(id, start) }
+pub fn wait_for_water(id: Int) -> Advice? { waits.wait_for_water(edit @harbor, id) }
 pub fn cancel_orders(id: Int) { @harbor.cancel_orders(id) }
 pub fn set_load(id: Int, load: Drums) { @harbor.set_load(id, load) }
 pub fn dump_crates(id: Int) { @harbor.dump_crates(id) }

@@ -280,18 +280,20 @@ pub proof fn a_clear_passage_costs_no_mud(harbor: Harbor, id: Int, ahead: Int) {
   prove is_free_and_afloat(later(harbor, ahead - 1), id) and is_free_and_afloat(future, id)
 }
 
-// Her minutes aground from now until she's afloat at the end of her course, or the watch ends.
-spec fn mud_ahead(harbor: Harbor, id: Int) -> Int {
+// Her minutes aground from now until she's afloat at the end of her plan, or the watch ends.
+pub spec fn mud_ahead(harbor: Harbor, id: Int) -> Int {
   decreases watch_minutes - harbor.minute
 
   boat = harbor.boats.get(id) else return 0
-  if harbor.minute == watch_minutes or boat.orders is none { return 0 }
+  orders = boat.orders else return 0
+  if harbor.minute == watch_minutes { return 0 }
   now = if touches_bottom(boat, harbor.chart.value, harbor.minute) { 1 } else { 0 }
-  if now == 0 and is_at_course_end(boat) { 0 } else { now + mud_ahead(ticked(harbor), id) }
+  if now == 0 and is_at_course_end(boat) and orders.later.is_empty() { return 0 }
+  now + mud_ahead(ticked(harbor), id)
 }
 
 // This plays on past the preview's horizon if it has to.
-fn count_mud_ahead(harbor: Harbor, id: Int) -> Int {
+pub fn count_mud_ahead(harbor: Harbor, id: Int) -> Int {
   require 0 <= id < harbor.boats.size
   claim result == mud_ahead(harbor, id)
 
@@ -308,10 +310,11 @@ fn count_mud_ahead(harbor: Harbor, id: Int) -> Int {
 
 fn is_afloat_at_the_end(harbor: Harbor, id: Int) -> Bool {
   boat = harbor.boats[id]
-  boat.orders is none or (not boat.has_way_to_go() and not harbor.is_aground(id))
+  boat.orders is none
+    or (boat.legs_left() == 1 and not boat.has_way_to_go() and not harbor.is_aground(id))
 }
 
-// What comes of asking her to wait for water.
+// What comes of asking her to wait for water before her present leg.
 pub type Advice = wait_until(Minute) | more_mud(waiting: Int, going: Int) | no_water | no_time
 
 pub fn advice_on_waiting(harbor: Harbor, id: Int) -> Advice {

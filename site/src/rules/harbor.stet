@@ -6,10 +6,11 @@ import ./fleet { Drums, Vessel }
 import ./hold { Crates }
 import ./plan { Leg, Orders, Start }
 import ./rulebook {
-  accounts_for_her_crates, boats_arrive, comes_home_on_time, free_boats_leave, has_a_sound_plan,
-  have_their_own_slots, inner_boats_wait, is_shipshape, is_shut_in, is_taken, is_worked_on_time,
-  jumps_no_crest, keeps_to_her_load, moves_only_as_ordered, obeys_the_water, rafts_have_no_gaps,
-  room_among, sails_if_afloat, shuts_in, spoils_on_time, starts_afresh, stays_put,
+  accounts_for_her_crates, boats_arrive, comes_home_on_time, differ_only_in_starts,
+  free_boats_leave, has_a_sound_plan, have_their_own_slots, inner_boats_wait, is_shipshape,
+  is_shut_in, is_taken, is_worked_on_time, jumps_no_crest, keeps_to_her_load, moves_only_as_ordered,
+  obeys_the_water, rafts_have_no_gaps, room_among, sails_if_afloat, shuts_in, spoils_on_time,
+  starts_afresh, stays_put,
 }
 import ./tide { Minute, watch_minutes }
 
@@ -259,6 +260,22 @@ pub fn Harbor.set_start(edit self, id: Int, start: Start) {
   claim identical(@boats[id], Boat { ..old @boats[id], orders: retimed })
 
   if edit @boats[id].orders is some(orders) { orders.start = start }
+}
+
+// Her present leg is leg 0.
+pub fn Harbor.set_start_of_leg(edit self, id: Int, leg: Int, start: Start) {
+  require 0 <= id < @boats.size and 0 <= leg < @boats[id].legs_left()
+  claim changes_only(id, old self, self) and differ_only_in_starts(old @boats[id], @boats[id])
+  claim (old @boats[id]).orders is some(was)
+    and @boats[id].orders is some(now)
+    and now.start == (if leg == 0 { start } else { was.start })
+    and every index, later in was.later {
+      now.later[index].start == if index + 1 == leg { start } else { later.start }
+    }
+
+  if edit @boats[id].orders is some(orders) {
+    if leg == 0 { orders.start = start } else { orders.later[leg - 1].start = start }
+  }
 }
 
 pub fn Harbor.cancel_orders(edit self, id: Int) {

@@ -185,6 +185,16 @@ pub spec fn has_a_sound_plan(boat: Boat, chart: Chart) -> Bool {
     }
 }
 
+// Whether two records of a boat are the same, but for when her legs start.
+pub spec fn differ_only_in_starts(one: Boat, other: Boat) -> Bool {
+  plan = one.orders else return identical(one, other)
+  retimed = other.orders else return false
+  identical(other, Boat { ..one, orders: other.orders })
+    and identical(retimed, Orders { ..plan, start: retimed.start, later: retimed.later })
+    and retimed.later.size == plan.later.size
+    and every index, leg in plan.later { identical(retimed.later[index].courses, leg.courses) }
+}
+
 // A boat with orders is on her course, and a boat at sea has neither orders nor fish.
 pub spec fn is_shipshape(boat: Boat) -> Bool {
   if is_away(boat) { return boat.orders is none and boat.hold.aboard == 0 }

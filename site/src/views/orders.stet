@@ -31,7 +31,7 @@ pub view OrderButtons() {
     <button
       class="small"
       class.primary={helm.can_wait}
-      data-tip="Hold her until she can sail this course without touching bottom."
+      data-tip="Hold her until she can sail each leg without touching bottom."
       disabled={not helm.can_wait}
       on.click={helm.wait_for_water()}
     >

@@ -1,0 +1,133 @@
+import ./chart { Berth }
+import ./plan { Leg, Start, place_after }
+import ./point { Point }
+import ./samples { at, chart_with, course_through, home_at, run_until, send }
+import ./tide { Height }
+
+const market = at(300, 134)
+const pier = at(600, 134)
+const jetty = at(900, 134)
+const sea = at(0, 170)
+
+// She goes straight to each stop in turn.
+fn plan_for(edit harbor: Harbor, stops: [Point]) {
+  chart = copy harbor.chart.value
+  send(edit harbor, 0, stops[0])
+  for stop in stops[1..] {
+    before = harbor.boats[0].orders?.last_course() else panic("she has a plan")
+    courses = [0, 1, 2].map(slot => course_through(chart, place_after(before, slot, chart), [stop]))
+    harbor.add_leg(0, Leg { courses })
+  }
+}
+
+fn starts(harbor: Harbor) -> List<Start> {
+  orders = harbor.boats[0].orders else return []
+  [orders.start] + orders.later.map(leg => leg.start)
+}
+
+// North Star comes home behind a bar that she can't cross until minute 116.
+fn beyond_the_bar(height: fn(Int, Int) -> Height) -> Harbor {
+  chart = chart_with((x, y) => if x < 400 and 224 <= y <= 256 { 153 } else { height(x, y) })
+  Harbor(chart, [(:north_star, home_at(at(300, 300)))])
+}
+
+test "a wait that clears one leg is refused if it would leave her on the mud at a later stop" {
+  // Going costs her 111 minutes on the bar, but she's then just in time to get off the jetty.
+  var harbor = beyond_the_bar((x, _) => if x > 840 { 185 } else { -900 })
+  plan_for(edit harbor, [market, jetty, sea])
+  expect starts(with_waits(harbor, 0).0) == [:from(120), :when_ready, :when_ready]
+
+  before = copy harbor
+  expect wait_for_water(edit harbor, 0) == :more_mud(496, 111) and harbor == before
+}
+
+// With full tanks, no tide carries her over both of these banks.
+fn two_banks(x: Int) -> Height {
+  if x < 200 or 440 <= x <= 800 { 279 } else { -900 }
+}
+
+test "a leg that can't be helped is left as it was, and the others still get their waits" {
+  var harbor = beyond_the_bar((x, _) => two_banks(x))
+  plan_for(edit harbor, [market, jetty, sea])
+  expect wait_for_water(edit harbor, 0) == :no_water
+  expect starts(harbor) == [:from(120), :when_ready, :when_ready]
+}
+
+test "of two legs that can't be helped, the reason is given for the first" {
+  // Her anchorage dries sooner than the bar does, so waiting there would cost her more.
+  var harbor = beyond_the_bar((x, y) => if y >= 280 { 160 } else { two_banks(x) })
+  for _ in 0..12 { harbor.dump_crates(0) }
+  run_until(edit harbor, 375)
+  plan_for(edit harbor, [market, jetty, sea])
+  var first_leg = copy harbor
+  first_leg.keep_legs(0, 1)
+  expect grounds_on_any_leg(first_leg, 0) and advice_on_waiting(first_leg, 0) is :more_mud(_, _)
+  expect wait_for_water(edit harbor, 0) == advice_on_waiting(first_leg, 0)
+}
+
+test "a leg that's beyond the preview gets its wait too, which then stays fixed" {
+  var harbor = beyond_the_bar((x, _) => if 440 <= x <= 480 { 150 } else { -900 })
+  plan_for(edit harbor, [market, jetty, market])
+  harbor.set_start(0, :from(1050))
+  expect strandings(track(harbor, 0)).is_empty() and grounds_on_any_leg(harbor, 0)
+  expect wait_for_water(edit harbor, 0) is none and not grounds_on_any_leg(harbor, 0)
+
+  harbor.set_start(0, :at_once)
+  expect starts(harbor) == [:at_once, :when_ready, :from(1500)]
+  run_until(edit harbor, 1500)
+  expect harbor.boats[0].place == :moored(:jetty, 0)
+}
+
+fn run_out_plan(edit harbor: Harbor) {
+  while harbor.boats[0].orders is not none and not harbor.is_over() { harbor.tick() }
+}
+
+test "one press does what a press at each stop would, unless that adds to her mud" (
+  tens_of_minutes: u8,
+  calls: List<Berth>,
+  bank: u8,
+  berths: u8,
+) {
+  set_time_limit(2m)
+  var by_hand =
+    beyond_the_bar((x, y) => if 440 <= x <= 480 { bank } else if y < 190 { berths } else { -900 })
+  run_until(edit by_hand, 10 * Int(tens_of_minutes))
+  var stops: List<Point> = [market]
+  for berth in calls {
+    stop = by_hand.chart.quay(berth).middle()
+    if stops.size < 5 and stop != stops.last() { stops.push(stop) }
+  }
+
+  stops.push(sea)
+  var going = copy by_hand
+  plan_for(edit going, stops)
+  var waiting = copy going
+  refusal = wait_for_water(edit waiting, 0)
+
+  var refusals = List<Advice>()
+  for stop in stops {
+    if by_hand.is_over() { break }
+    send(edit by_hand, 0, stop)
+    if strandings(track(by_hand, 0)).any(fix => fix.position != by_hand.boats[0].position) {
+      advice = advice_on_waiting(by_hand, 0)
+      if advice is :wait_until(start) {
+        by_hand.set_start(0, :from(start))
+      } else {
+        refusals.push(advice)
+      }
+    }
+
+    run_out_plan(edit by_hand)
+  }
+
+  mud_so_far = going.boats[0].mud_minutes
+  run_out_plan(edit going)
+  run_out_plan(edit waiting)
+  (if_held, if_not) = (by_hand.boats[0].mud_minutes, going.boats[0].mud_minutes)
+  if if_held > if_not {
+    expect waiting == going and refusal == :more_mud(if_held - mud_so_far, if_not - mud_so_far)
+  } else {
+    expect (waiting.minute, waiting.boats[0].mud_minutes) == (by_hand.minute, if_held)
+    expect waiting.boats[0].position == by_hand.boats[0].position and refusal == refusals.first()
+  }
+}
