@@ -96,6 +96,17 @@ test "the first screen says what to do, and the help keeps its keys from the boa
   expect doing(tab, "kittiwake") == "Needs a berth"
 }
 
+test "the help covers plans and loads, and lists their keys" {
+  set_time_limit(2m)
+  tab = open_desk()
+  tab.click("How to play")
+  for control in ["Then adds your next order", "Drop last leg takes", "Fuel load, on her card"] {
+    expect text_of(tab, "dialog li").contains(control)
+  }
+
+  expect tab.is_visible("Then: add to her plan") and tab.is_visible("Drop her last leg")
+}
+
 test "the top bar follows the tide over high water, and counts the crates in every hold" {
   set_time_limit(2m)
   tab = open_desk()

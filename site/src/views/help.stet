@@ -4,6 +4,7 @@ import widgets/shortcuts
 import ../keys
 import ../rules/boat { ice_minutes }
 import ../rules/fleet { crate_sinkage, drum_sinkage }
+import ../rules/plan { most_legs }
 import ../rules/tally { mud_minutes_per_point }
 import ../words
 
@@ -15,7 +16,7 @@ pub view Help(on.close) {
       "earns a point, and every {mud_minutes_per_point} minutes on the mud costs one."
     </p>
     <div class="halves">
-      <div><Round/><Warnings/></div>
+      <div><Round/><Planning/><Warnings/></div>
       <shortcuts.Sheet commands={keys.commands}/>
     </div>
     <footer><button class="primary" on.click={on.close()}>"Aye aye"</button></footer>
@@ -37,11 +38,28 @@ view Round() {
   </ol>
 }
 
+view Planning() {
+  <ul>
+    <li>
+      <b>"Then "</b>"adds your next order to the end of her plan, for up to {most_legs} legs. Ask "
+      "the pilot, or draw from her last stop. An order without it replaces her plan."
+    </li>
+    <li>
+      <b>"Drop last leg "</b>"takes one off, and "<b>"Cancel course "</b>"all of them. "
+      <b>"Wait for water "</b>"times every leg that would ground her, but "<b>"Go at once "</b>
+      "hurries only her present one."
+    </li>
+    <li>
+      <b>"Fuel load, "</b>"on her card, stops the pump early. She floats longer, but catches less."
+    </li>
+  </ul>
+}
+
 view Warnings() {
   <ul>
     <li>
       <b>"Red hatching "</b>"is too shallow for her now. "<b>"Red dots "</b>
-      "on her course are where she’ll ground by the time she gets there."
+      "on her course are where she’ll ground by the time she gets there. Later legs are dashed."
     </li>
     <li>
       <b>"Boats raft up to three deep, "</b>
