@@ -6,7 +6,7 @@ import ./plan { Orders }
 import ./point { Point }
 import ./rulebook {
   has_work_left, hull_reach, jumps_no_crest, obeys_the_water, sails_if_afloat, touches_bottom,
-  wants_to_go,
+  wants_to_go, has_a_sound_plan, is_shipshape, moves_only_as_ordered,
 }
 import ./tide { Minute, watch_minutes }
 
@@ -113,9 +113,16 @@ pub data Room { is_trapped: Bool = false, free_slot: Slot? = none }
 pub fn Boat.pass_minute(edit self, chart: Chart, minute: Minute, room: Room) {
   require minute < watch_minutes and @mud_minutes < watch_minutes
   require @is_home() or @hold.aboard == 0
+  require @hold.caught <= 100 * (minute + 1)
+  claim never panics
+  claim terminates
   claim obeys_the_water(old self, self, chart, minute)
   claim room.is_trapped or sails_if_afloat(old self, self, chart, minute)
   claim jumps_no_crest(old self, self, chart, minute + 1)
+  spec was_in_order = is_shipshape(old self) and has_a_sound_plan(old self, chart)
+  claim if was_in_order { is_shipshape(self) }
+  claim if was_in_order { has_a_sound_plan(self, chart) }
+  claim if was_in_order { moves_only_as_ordered(old self, self, minute) }
 
   if @place is :at_sea(due) {
     if minute + 1 >= due { @come_home(minute + 1) }
@@ -176,7 +183,10 @@ fn Boat.tie_up(edit self, chart: Chart, berth: Berth, slot: Slot) {
   @take_next_leg(slot, chart)
 }
 
-fn Boat.take_next_leg(edit self, slot: Slot, chart: Chart) { @orders = @orders?.next(slot, chart) }
+fn Boat.take_next_leg(edit self, slot: Slot, chart: Chart) {
+  edit orders = @orders else return
+  if orders.later.is_empty() { @orders = none } else { orders.begin_next_leg(slot, chart) }
+}
 
 // Fish that's carried back out to sea doesn't last the trip.
 fn Boat.put_to_sea(edit self, minute: Minute) {

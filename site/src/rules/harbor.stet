@@ -154,9 +154,19 @@ pub fn Harbor.tick(edit self) {
       )
     }
 
-    room = @room_for(id)
-    @boats[id].pass_minute(@chart.value, minute, room)
+    @take_turn(id, minute)
   }
+}
+
+// This stands apart so that the proof that a minute returns can take one boat at a time.
+fn Harbor.take_turn(edit self, id: Int, minute: Minute) {
+  require 0 <= id < @boats.size and @minute == minute + 1
+  require @boats[id].mud_minutes <= minute and @boats[id].hold.caught <= 100 * (minute + 1)
+  claim never panics
+  claim terminates
+
+  room = @room_for(id)
+  @boats[id].pass_minute(@chart.value, minute, room)
 }
 
 // Each boat finds those above her in the list as they end the minute, and the rest as they began

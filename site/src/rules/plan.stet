@@ -2,7 +2,7 @@
 import ./chart { Chart, Goal, Slot, raft_size }
 import ./course { Course }
 import ./point { Point }
-import ./rulebook { ends_at_one_stop, leads_on }
+import ./rulebook { ends_at_one_stop, is_sound, leads_on }
 import ./tide { Minute }
 
 pub const most_legs = 6
@@ -65,9 +65,16 @@ pub fn Orders.refusal(self, chart: Chart) -> Refusal? {
   if chart.goal_at(@last_course().end()) == :sea { :at_sea_by_then } else { none }
 }
 
-// What she has once this leg has ended in a slot, or in slot 0 if she has anchored.
-pub fn Orders.next(self, slot: Slot, chart: Chart) -> Orders? {
-  leg = try @later.first()
-  course = leg.courses[slot]
-  Orders { course, goal: chart.goal_at(course.end()), start: leg.start, later: @later[1..] }
+// Goes on to the next leg, now that this one has ended in a slot, or in slot 0 if she has anchored.
+pub fn Orders.begin_next_leg(edit self, slot: Slot, chart: Chart) {
+  require not @later.is_empty()
+  claim if is_sound(old self, chart) {
+    is_sound(self, chart) and @course.start() == place_after(old @course, slot, chart)
+  }
+
+  leg = @later.remove(0)
+  @course = leg.courses[slot]
+  @goal = chart.goal_at(@course.end())
+  @start = leg.start
+  @progress = 0
 }

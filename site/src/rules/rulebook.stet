@@ -143,7 +143,8 @@ pub spec fn moves_only_as_ordered(before: Boat, after: Boat, minute: Minute) -> 
 
 // Whether she's done with these orders' present leg. If there's another, it's hers from its first
 // step, by its course for the place where she lies, and the rest follow as they did.
-spec fn has_her_next_leg(ended: Orders, boat: Boat) -> Bool {
+pub spec fn has_her_next_leg(ended: Orders, boat: Boat) -> Bool {
+  opaque
   leg = ended.later.first() else return boat.orders is none
   orders = boat.orders else return false
   slot = if boat.place is :moored(_, hers) { hers } else { 0 }
@@ -176,7 +177,11 @@ pub spec fn ends_at_one_stop(leg: Leg, chart: Chart) -> Bool {
 
 // A plan has six legs at most, and each sets out from the stop before it.
 pub spec fn has_a_sound_plan(boat: Boat, chart: Chart) -> Bool {
-  orders = boat.orders else return true
+  if boat.orders is some(orders) { is_sound(orders, chart) }
+}
+
+pub spec fn is_sound(orders: Orders, chart: Chart) -> Bool {
+  opaque
   orders.goal == chart.goal_at(orders.course.end())
     and orders.later.size <= 5
     and every index, leg in orders.later {
