@@ -34,6 +34,7 @@ fn beyond_the_bar(height: fn(Int, Int) -> Height) -> Harbor {
 test "a wait that clears one leg is refused if it would leave her on the mud at a later stop" {
   // Going costs her 111 minutes on the bar, but she's then just in time to get off the jetty.
   var harbor = beyond_the_bar((x, _) => if x > 840 { 185 } else { -900 })
+  expect_as_by_hand(harbor, [market, jetty, sea])
   plan_for(edit harbor, [market, jetty, sea])
   expect starts(with_waits(harbor, 0).0) == [:from(120), :when_ready, :when_ready]
 
@@ -89,16 +90,20 @@ test "one press does what a press at each stop would, unless that adds to her mu
   berths: u8,
 ) {
   set_time_limit(2m)
-  var by_hand =
+  var harbor =
     beyond_the_bar((x, y) => if 440 <= x <= 480 { bank } else if y < 190 { berths } else { -900 })
-  run_until(edit by_hand, 10 * Int(tens_of_minutes))
+  run_until(edit harbor, 10 * Int(tens_of_minutes))
   var stops: List<Point> = [market]
   for berth in calls {
-    stop = by_hand.chart.quay(berth).middle()
+    stop = harbor.chart.quay(berth).middle()
     if stops.size < 5 and stop != stops.last() { stops.push(stop) }
   }
 
-  stops.push(sea)
+  expect_as_by_hand(harbor, stops + [sea])
+}
+
+// Gives each order at the stop before it, with a press of its own, and plays the plan out too.
+fn expect_as_by_hand(take by_hand: Harbor, stops: [Point]) {
   var going = copy by_hand
   plan_for(edit going, stops)
   var waiting = copy going
