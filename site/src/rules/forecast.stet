@@ -2,16 +2,18 @@
 import ./boat { Boat, Place, Room }
 import ./chart { Chart }
 import ./fleet { Drums, Vessel }
-import ./harbor { Harbor, boats_take_turns, lies_outside, took_turn }
+import ./harbor { Harbor, boats_take_turns, changes_only, lies_outside, took_turn }
 import ./plan { Orders }
 import ./point { Point }
 import ./rulebook {
-  finds_no_room, has_work_left, hull_reach, is_at_course_end, is_shut_in, room_among, shuts_in,
+  finds_no_room, has_a_sound_plan, has_work_left, is_as_if_by_hand, is_shipshape, has_her_next_leg,
+  moves_only_as_ordered, hull_reach, is_at_course_end, is_shut_in, room_among, shuts_in,
   touches_bottom, wants_to_go,
 }
 import ./tide { Minute, watch_minutes }
 
 part proofs/forecast
+part proofs/plan
 
 // The preview looks about one tide ahead.
 pub const horizon = 12 * 60
@@ -112,6 +114,31 @@ fn ticked(take harbor: Harbor) -> Harbor {
   claim never panics
 
   if not harbor.is_over() { harbor.tick() }
+  harbor
+}
+
+// Her later legs change nothing for her or for any other boat, except that she's given the next in
+// the minute when she'd otherwise be left with no orders.
+pub proof fn a_plan_does_what_its_orders_would_by_hand(harbor: Harbor, id: Int, plan: Orders) {
+  require 0 <= id < harbor.boats.size and not harbor.is_over()
+  require identical(harbor.boats[id].orders, some(plan))
+
+  spec bare = with_one_leg(harbor, id)
+  spec (planned, by_hand) = (ticked(harbor), ticked(bare))
+  claim changes_only(id, by_hand, planned)
+  claim is_as_if_by_hand(plan, planned.boats[id], by_hand.boats[id])
+
+  turns_keep_step(
+    harbor.boats, planned.boats, bare.boats, by_hand.boats, harbor.chart.value, harbor.minute, id,
+    plan, harbor.boats.size,
+  )
+}
+
+// Only claims call this.
+fn with_one_leg(take harbor: Harbor, id: Int) -> Harbor {
+  claim never panics
+
+  if 0 <= id < harbor.boats.size and harbor.boats[id].orders is not none { harbor.keep_legs(id, 1) }
   harbor
 }
 

@@ -155,6 +155,17 @@ pub spec fn has_her_next_leg(ended: Orders, boat: Boat) -> Bool {
     and identical(orders.later[..], ended.later[1..])
 }
 
+// Whether a boat that had this plan a minute ago is just like one that only had its present leg,
+// but for still having the rest. If that leg has ended, she has the next.
+pub spec fn is_as_if_by_hand(plan: Orders, planned: Boat, by_hand: Boat) -> Bool {
+  identical(planned, Boat { ..by_hand, orders: planned.orders })
+    and if by_hand.orders is some(orders) {
+      identical(planned.orders, some(Orders { ..orders, later: plan.later }))
+    } else {
+      has_her_next_leg(plan, planned)
+    }
+}
+
 // A leg sets out from each place where the course before it may leave her. None follows the sea.
 pub spec fn leads_on(course: Course, leg: Leg, chart: Chart) -> Bool {
   match chart.goal_at(course.end()) {
