@@ -24,11 +24,12 @@ test "an outer boat that goes out and back lets the inner one leave, and takes h
   expect harbor.boats.map(boat => boat.place) == [:open_water, :moored(:market, 0)]
 }
 
-test "in a surveyed harbor, channels join every berth to the others and to the sea" {
+test "in a surveyed harbor, channels join every slot of every berth to the other berths and to the sea" {
   seed: Seed = each(0..40) * 251 + 1
   layout = Layout(seed)
   harbor = survey.open_harbor(layout)
-  starts = layout.docks.map(dock => dock.quay.slot_point(0)) + [harbor.boats[6].position]
+  starts = layout.docks.flat_map(dock => [0, 1, 2].map(slot => dock.quay.slot_point(slot)))
+    + [harbor.boats[6].position]
   for start in starts {
     for goal in destinations {
       course = course_to(harbor.chart.value, start, goal) else panic("there's no way through")
