@@ -25,4 +25,5 @@ p { margin: 0; }
 ol { margin: 0; padding: 0; list-style: none; }
 li { display: flex; gap: 0.6rem; margin: 0 0 0.15rem; }
 time { font-weight: 600; font-variant-numeric: tabular-nums; }
+.unbroken { white-space: nowrap; }
 .trouble { color: var(--alarm); }

@@ -66,7 +66,12 @@ view Outlook() {
   <ol id="outlook">
     for index, prospect in helm.prospects key index {
       <li class.trouble={prospect.is_trouble()}>
-        <time>{words.clock(prospect.minute)}</time>" "<span>{prospect.text()}</span>
+        <time>{words.clock(prospect.minute)}</time>
+        <span>
+          for place, piece in words.unbreakable_pieces(prospect.text()) key place {
+            " "<span class="unbroken">{piece}</span>
+          }
+        </span>
       </li>
     }
   </ol>

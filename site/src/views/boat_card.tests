@@ -44,6 +44,20 @@ test "the preview tells whom she holds in, for how long, and how much of that is
     == ["12:06 Holds Kittiwake in for 57 min", "12:06 Holds Puffin in for 57 min"]
 }
 
+test "a line of the preview wraps, but never inside a length of time" {
+  set_time_limit(2m)
+  tab = open_desk(address: "/?chart=42")
+  press(tab, "m n b m n b m n n n n")
+  for (width, height) in [(1280, 800), (844, 390), (360, 740)] {
+    tab.resize(width, height)
+    line_height = tab.bounding_boxes(css("#outlook li")).map(box => box.height).min() else 0.0
+    expect tab.bounding_boxes(css("#outlook li"))[0].height > 1.5 * line_height
+    for span in ["2 h 24 min", "59 min", "3 h 18 min"] {
+      expect tab.bounding_box(css("#outlook span", text: span)).height <= line_height
+    }
+  }
+}
+
 fn holdings(tab: BrowserTab) -> List<Text> {
   tab.texts(css("#outlook li.trouble")).filter(line => line.contains("Holds"))
 }
