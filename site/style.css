@@ -129,3 +129,9 @@ body { background: var(--night); }
   .figures dt { font-size: 0.6rem; letter-spacing: 0; }
   .figures dd { font-size: 0.85rem; }
 }
+
+/* Beside the chart, the controls only fit on one row if they're drawn in. */
+@media (max-height: 30rem) and (min-width: 36rem) {
+  .controls { flex-wrap: nowrap; }
+  .controls > button { gap: 0.25rem; padding-inline: 0.3rem; font-size: 0.8rem; }
+}

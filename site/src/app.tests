@@ -119,6 +119,18 @@ test "the top bar follows the tide over high water, and counts the crates in eve
   expect text_of(tab, "#aboard, #spoiled") == "112 | 1"
 }
 
+test "on a phone held sideways the ? button shares a row with the other controls" {
+  set_time_limit(2m)
+  tab = open_desk(address: "/?chart={each(1, 8888)}")
+  for (width, height) in [(844, 390), (667, 375)] {
+    tab.resize(width, height)
+    (help, chart) = (tab.bounding_box("How to play"), tab.bounding_box(css("#chart")))
+    expect help.y == tab.bounding_box("Next call").y and help.x > chart.x + chart.width
+    expect not tab.overflows_horizontally(css(".controls"))
+    expect not tab.overflows_horizontally(css("html"))
+  }
+}
+
 test "clicking about at random breaks nothing" {
   set_time_limit(3m)
   open_desk().run_random_steps(60)
