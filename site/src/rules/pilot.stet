@@ -7,7 +7,7 @@ import ./course { Course, step_toward, stride }
 import ./harbor { Harbor, changes_only }
 import ./plan { Leg, Orders, place_after }
 import ./point { Point, chart_height, chart_width }
-import ./rulebook { finds_no_room, keeps_off_shore }
+import ./rulebook { finds_no_room, keeps_off_shore, share_a_stop }
 import ./seabed { Seabed }
 
 // The pilot searches a grid of marks that are this many meters apart.
@@ -71,7 +71,7 @@ pub fn course_to(chart: Chart, start: Point, goal: Goal) -> Course? {
   match goal {
     :anchor => return none
     :sea => {
-      for mark in deepest_way(chart, start, goal) { steer_for(edit course, mark, chart.seabed) }
+      steer_by_channel(edit course, chart, mark => chart.goal_at(mark) == goal)
       steer_for(edit course, Point { x: 0, y: course.end().y }, chart.seabed)
     }
     :berth(berth) => {
@@ -79,7 +79,7 @@ pub fn course_to(chart: Chart, start: Point, goal: Goal) -> Course? {
       if chart.goal_at(start) == goal {
         steer_for(edit course, Point.nearest(quay.wall + quay.outward * 105.0), chart.seabed)
       } else {
-        for mark in deepest_way(chart, start, goal) { steer_for(edit course, mark, chart.seabed) }
+        steer_by_channel(edit course, chart, mark => chart.goal_at(mark) == goal)
       }
 
       steer_for(edit course, quay.middle(), chart.seabed)
@@ -88,6 +88,48 @@ pub fn course_to(chart: Chart, start: Point, goal: Goal) -> Course? {
 
   course.stop_on_arrival(chart)
   if chart.goal_at(course.end()) == goal { course } else { none }
+}
+
+// A course to the same stop as one that she left after so many steps. If that was his own, he lays
+// it afresh from where she is. If it was drawn, he takes her back to what's left of the line.
+pub fn course_back(chart: Chart, start: Point, left: Course, progress: Size) -> Course? {
+  require progress <= left.minutes()
+  claim if result is some(laid) { laid.start() == start and share_a_stop(laid, left, chart) }
+  claim if result is some(laid) { keeps_off_shore(laid.points, chart.seabed) }
+
+  // From just off her berth, a fresh course would go out and back.
+  goal = chart.goal_at(left.end())
+  if chart.goal_at(start) != goal
+      and course_to(chart, left.start(), goal) == left
+      and course_to(chart, start, goal) is some(fresh) {
+    return fresh
+  }
+
+  line = left.points[progress..]
+  var course = Course(start)
+  steer_by_channel(
+    edit course,
+    chart,
+    mark => line.any(point => point.is_within(mark_spacing, mark)),
+  )
+  nearest = try line.min_by(point => point.vector().distance(course.end().vector()))
+  steer_for(edit course, nearest, chart.seabed)
+  for point in line[try line.find(nearest)..] {
+    if point != course.end() and not course.step_to(point, chart.seabed) {
+      go_round(edit course, point, chart.seabed)
+    }
+  }
+
+  if course.end() != left.end() { return none }
+  course.stop_on_arrival(chart)
+  course
+}
+
+// Keeps to the deepest water, as far as a mark that will do.
+fn steer_by_channel(edit course: Course, chart: Chart, will_do: fn(Point) -> Bool) {
+  for mark in deepest_way(chart, course.end(), will_do) {
+    steer_for(edit course, mark, chart.seabed)
+  }
 }
 
 // Goes straight on until the mark is within a stride, or a step would end on the shore. If a step
@@ -138,8 +180,8 @@ fn way_by_water(from: Point, to: Point, seabed: Seabed) -> List<Point>? {
   way
 }
 
-// The marks that lead to the goal at the least cost, by Dijkstra's search.
-fn deepest_way(chart: Chart, start: Point, goal: Goal) -> List<Point> {
+// The marks that lead to one that will do at the least cost, by Dijkstra's search.
+fn deepest_way(chart: Chart, start: Point, will_do: fn(Point) -> Bool) -> List<Point> {
   first = start.y / mark_spacing * columns + start.x / mark_spacing
   cautions = List.filled_by(columns * rows, mark => caution(chart, point_of(mark)))
   var costs = List.filled(columns * rows, F64.infinity())
@@ -149,7 +191,7 @@ fn deepest_way(chart: Chart, start: Point, goal: Goal) -> List<Point> {
   costs[first] = 0.0
   while frontier.pop(is_cheaper) is some((cost, mark)) {
     if cost > costs[mark] { continue }
-    if chart.goal_at(point_of(mark)) == goal { return way_back(came_from, first, mark) }
+    if will_do(point_of(mark)) { return way_back(came_from, first, mark) }
     for (east, south) in moves {
       (column, row) = (mark % columns + east, mark / columns + south)
       if not (0 <= column < columns and 0 <= row < rows) { continue }

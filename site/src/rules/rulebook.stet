@@ -186,6 +186,12 @@ pub spec fn ends_at_one_stop(leg: Leg, chart: Chart) -> Bool {
   }
 }
 
+// Whether two courses end at the same berth, the same anchorage or the sea.
+pub spec fn share_a_stop(one: Course, other: Course, chart: Chart) -> Bool {
+  chart.goal_at(one.end()) == chart.goal_at(other.end())
+    and (chart.goal_at(one.end()) != :anchor or one.end() == other.end())
+}
+
 // A plan has six legs at most, and each sets out from the stop before it.
 pub spec fn has_a_sound_plan(boat: Boat, chart: Chart) -> Bool {
   if boat.orders is some(orders) { is_sound(orders, chart) }
