@@ -90,6 +90,17 @@ pub fn Boat.has_way_to_go(self) -> Bool {
   @orders is some(orders) and orders.progress < orders.course.minutes()
 }
 
+// Whether she's just where these orders have got to, or on a crest in their next step.
+pub fn Boat.is_on_course(self, orders: Orders) -> Bool {
+  claim result == is_shipshape(Boat { ..self, orders })
+
+  if not @is_home() { return false }
+  if orders.course.points.get(orders.progress) == @position { return true }
+  @place == :open_water
+    and orders.progress < orders.course.minutes()
+    and orders.course.step(orders.progress).passes(@position)
+}
+
 pub fn Boat.is_due_to_move(self, minute: Minute) -> Bool {
   claim result == wants_to_go(self, minute)
 

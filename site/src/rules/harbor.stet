@@ -296,6 +296,18 @@ pub fn Harbor.cancel_orders(edit self, id: Int) {
   @boats[id].orders = none
 }
 
+// Gives her a whole plan that she had before, or none if she had none.
+pub fn Harbor.restore_orders(edit self, id: Int, take plan: Orders?) {
+  require 0 <= id < @boats.size
+  require if plan is some(orders) {
+    @boats[id].is_on_course(orders) and orders.holds_together(@chart.value)
+  }
+  claim changes_only(id, old self, self)
+  claim identical(@boats[id], Boat { ..old @boats[id], orders: old plan })
+
+  @boats[id].orders = plan
+}
+
 // Fuel is never pumped out, so she may have more aboard than this.
 pub fn Harbor.set_load(edit self, id: Int, load: Drums) {
   require 0 <= id < @boats.size and @boats[id].is_home()

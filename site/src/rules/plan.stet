@@ -47,6 +47,19 @@ pub fn Leg.can_follow(self, course: Course, chart: Chart) -> Bool {
   true
 }
 
+// Whether it's a plan that a boat may have.
+pub fn Orders.holds_together(self, chart: Chart) -> Bool {
+  claim result == is_sound(self, chart)
+
+  if @goal != chart.goal_at(@course.end()) or 1 + @later.size > most_legs { return false }
+  for index, leg in @later {
+    before = if index == 0 { @course } else { @later[index - 1].courses[0] }
+    if not leg.can_follow(before, chart) { return false }
+  }
+
+  true
+}
+
 // A course to her last stop.
 pub fn Orders.last_course(self) -> read Course {
   if @later.is_empty() { @course } else { @later[@later.size - 1].courses[0] }

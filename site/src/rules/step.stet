@@ -21,6 +21,14 @@ pub fn Step.at(self, meter: Meter) -> Point {
   }
 }
 
+pub fn Step.passes(self, point: Point) -> Bool {
+  for meter in 0..=last_meter {
+    if @at(meter) == point { return true }
+  }
+
+  false
+}
+
 // Sounds every meter. Of several that are as high, this is the first.
 fn Step.highest(self, seabed: Seabed) -> Point {
   claim is_highest_meter(result, self, seabed)

@@ -1,0 +1,205 @@
+import ./chart { Goal }
+import ./point { Easting, Southing }
+import ./samples { Id, at, chart_with, deep_chart, harbor_with, send, send_on }
+
+// A harbor and its history, kept in step as the page keeps them.
+data Office { harbor: Harbor, history: History }
+
+fn office_with(chart: Chart, boat_count: Int = 1) -> Office {
+  harbor = harbor_with(chart, boat_count)
+  Office { history: History(harbor), harbor }
+}
+
+// `pilot` and `draw` replace her plan, and `then` adds the pilot's leg to it.
+type Order =
+  | pilot(Goal)
+  | draw(x: Easting, y: Southing)
+  | then(Goal)
+  | drop_leg
+  | cancel
+  | start(Start)
+
+fn Office.give(edit self, order: Order, id: Int = 0) {
+  boat = copy @harbor.boats[id]
+  if not boat.is_home() { return }
+  match order {
+    :pilot(goal) => _ = pilot.take_to(edit @harbor, id, goal)
+    :draw(x, y) => send(edit @harbor, id, at(x, y))
+    :then(:anchor) => {}
+    :then(goal) => if boat.orders is some(plan) and plan.refusal(@harbor.chart.value) is none {
+      send_on(edit @harbor, id, goal)
+    }
+    :drop_leg => @harbor.keep_legs(id, max(boat.legs_left() - 1, 0))
+    :cancel => @harbor.cancel_orders(id)
+    :start(start) => @harbor.set_start(id, start)
+  }
+
+  @history.record(@harbor, id, boat.orders)
+}
+
+fn Office.undo(edit self, id: Int = 0) { expect @history.take_back(edit @harbor, id) }
+
+fn Office.run(edit self, minutes: Int) {
+  for _ in 0..minutes { @history.tick(edit @harbor) }
+}
+
+fn Office.stops(self, id: Int = 0) -> List<Goal> {
+  orders = @harbor.boats[id].orders else return []
+  [orders.goal] + orders.later.map(leg => @harbor.chart.goal_at(leg.courses[0].end()))
+}
+
+const market = Goal.berth(:market)
+const pier = Goal.berth(:pier)
+const jetty = Goal.berth(:jetty)
+
+// She ties up at Market Quay after a quarter of an hour or so, and is there for an hour.
+fn whole_visit() -> Office {
+  var office = office_with(deep_chart())
+  for order in [Order.pilot(market), :then(jetty), :then(:sea)] { office.give(order) }
+  office
+}
+
+test "a leg that's taken back late leaves her as far along as if it had never been added" {
+  // A crest stops her in the middle of a step, until the flood lifts her over it.
+  crested = chart_with((_, y) => if y == 256 { 150 } else { -900 })
+  var plain = office_with(each(deep_chart(), crested))
+  plain.give(:draw(300, 134))
+  var office = copy plain
+  office.give(:then(jetty))
+  minutes = each(1, 5, 10, 20)
+  plain.run(minutes)
+  office.run(minutes)
+  office.undo()
+  expect office == plain
+}
+
+test "a plan comes back from where a slip has taken her, and earlier orders keep that course" {
+  var office = whole_visit()
+  office.give(:start(:from(200)))
+  office.give(:draw(600, 500))
+  office.run(20)
+  strayed = copy office.harbor.boats[0]
+  office.undo()
+  back = copy office.harbor.boats[0]
+  expect back == Boat { ..strayed, orders: back.orders } and back.orders?.start == :from(200)
+  expect office.stops() == [market, jetty, :sea]
+
+  office.undo()
+  office.run(5)
+  office.undo()
+  expect office.stops() == [market, jetty] and office.harbor.boats[0].orders?.progress == 5
+  expect office.harbor.boats[0].orders?.course == back.orders?.course
+}
+
+test "a plan comes back without a stop that she has made since, but only if that was its next" {
+  (slip, stops) = each<(Order, List<Goal>)>(
+    (:pilot(market), [jetty, :sea]),
+    (:draw(310, 134), [jetty, :sea]),
+    (:drop_leg, [jetty, :sea]),
+    (:pilot(pier), [market, jetty, :sea]),
+    (:pilot(jetty), [market, jetty, :sea]),
+    (:draw(400, 400), [market, jetty, :sea]),
+  )
+  var office = whole_visit()
+  office.give(slip)
+  office.run(70)
+  office.undo()
+  expect office.stops() == stops
+}
+
+test "an anchorage that she has made since isn't made again" {
+  var office = office_with(deep_chart())
+  for order in [Order.draw(400, 300), :then(pier), :drop_leg] { office.give(order) }
+  office.run(20)
+  office.undo()
+  expect office.stops() == [pier]
+}
+
+test "an order that she has carried out has nothing left to take back" {
+  var office = whole_visit()
+  office.run(30)
+  office.undo()
+  expect office.stops() == [jetty]
+  office.undo()
+  expect office.stops() == [] and not office.history.can_take_back(0)
+  expect office.harbor.boats[0].place == :moored(:market, 0)
+}
+
+test "going at once is still her last order once she has cast off, so no leg goes in its place" {
+  var office = whole_visit()
+  office.run(30)
+  office.give(:start(:at_once))
+  office.run(3)
+  office.undo()
+  expect office.stops() == [jetty, :sea] and office.harbor.boats[0].orders?.start == :when_ready
+  expect office.harbor.boats[0].place == :open_water
+}
+
+test "an order for just what she's doing already doesn't count" {
+  var office = office_with(deep_chart())
+  office.give(:cancel)
+  expect not office.history.can_take_back(0)
+  office.give(:draw(700, 300))
+  office.give(:start(each(Start.at_once, :from(3))))
+  office.run(10)
+  before = copy office.history
+  office.give(:draw(700, 300))
+  expect office.history == before
+}
+
+test "her orders are forgotten when she sails" {
+  var office = whole_visit()
+  office.give(:pilot(:sea))
+  office.run(700)
+  expect office.harbor.boats[0].is_home() and not office.history.can_take_back(0)
+}
+
+type Move = give(Id, Order) | undo(Id) | run(u8)
+
+test "whatever five boats have been doing, a slip can be taken back at once or late" (
+  moves: List<Move>,
+  id: Id,
+  slip: Order,
+) {
+  set_time_limit(2m)
+
+  // The bottom is all banks and crests, and the boats begin by crowding one raft.
+  var office = office_with(chart_with((x, y) => (x + 2 * y) % 300 - 150), boat_count: 5)
+  for each_id in 0..5 {
+    for order in [Order.draw(300, 134), :then(pier)] { office.give(order, id: each_id) }
+  }
+
+  for move in moves.chunks(20).first() else [] {
+    match move {
+      :give(boat, order) => office.give(order, id: boat)
+      :undo(boat) => if office.history.can_take_back(boat) { office.undo(id: boat) }
+      :run(minutes) => office.run(Int(minutes) % 100)
+    }
+  }
+
+  before = copy office
+  office.give(slip, id: id)
+  if office.history == before.history {
+    expect office.stops(id: id) == before.stops(id: id)
+    return
+  }
+
+  var at_once = copy office
+  at_once.undo(id: id)
+  expect at_once == before
+
+  // Until she makes a stop, the whole of her plan comes back.
+  legs = office.harbor.boats[id].legs_left()
+  office.run(9)
+  if office.harbor.boats[id].legs_left() < legs { return }
+  late = copy office
+  office.undo(id: id)
+  expect office.stops(id: id) == before.stops(id: id)
+  (now, had) = (office.harbor.boats[id].orders, before.harbor.boats[id].orders)
+  expect now?.start == had?.start and now?.later == had?.later
+  for other, boat in late.harbor.boats {
+    expect office.harbor.boats[other]
+      == if other == id { Boat { ..boat, orders: now } } else { boat }
+    expect other == id or office.history.plans[other] == late.history.plans[other]
+  }
+}
