@@ -107,6 +107,14 @@ test "the help covers plans and loads, and lists their keys" {
   expect tab.is_visible("Then: add to her plan") and tab.is_visible("Drop her last leg")
 }
 
+test "the help covers Undo, and lists its key" {
+  set_time_limit(2m)
+  tab = open_desk()
+  tab.click("How to play")
+  expect text_of(tab, "dialog li").contains("Undo takes back your last order")
+  expect tab.is_visible("Undo her last order") and tab.texts(css("dialog kbd")).has("Z")
+}
+
 test "the top bar follows the tide over high water, and counts the crates in every hold" {
   set_time_limit(2m)
   tab = open_desk()

@@ -52,6 +52,8 @@ pub fn doing(tab: BrowserTab, name: Str) -> Text { text_of(tab, "#{name} .doing"
 
 pub fn outlook(tab: BrowserTab) -> List<Text> { tab.texts(css("#outlook li")) }
 
+pub fn is_then_lit(tab: BrowserTab) -> Bool { tab.attribute("Then", "aria-pressed") == "true" }
+
 // Presses each of the keys, which are separated by spaces.
 pub fn press(tab: BrowserTab, keys: Str) {
   for key in keys.split(' ') { tab.press(key) }

@@ -34,6 +34,7 @@ pub live can_order = @boat.is_home() and not watch.harbor.is_over() and not @is_
 pub live can_cancel = @can_order and @boat.orders is not none
 pub live can_hurry = @can_cancel and not @boat.is_due_to_move(watch.harbor.minute)
 pub live can_wait = @can_order and waits.grounds_on_any_leg(watch.harbor, @chosen)
+pub live can_undo = @can_order and watch.history.can_take_back(@chosen)
 pub live can_dump = @can_order and @boat.hold.aboard > 0
 pub live crates_to_dump = min(crates_per_dump, @boat.hold.aboard)
 
@@ -230,6 +231,12 @@ pub fn drop_last_leg() {
 
 pub fn cancel_orders() {
   if @can_cancel { watch.cancel_orders(@chosen) }
+}
+
+pub fn undo() {
+  if not @can_undo { return }
+  if not watch.take_back_order(@chosen) { warn("The pilot can’t find a way back to her course.") }
+  @is_then_on = false
 }
 
 pub fn set_load(load: Drums) {

@@ -15,6 +15,7 @@ pub type Action =
   | wait_for_water
   | go_now
   | cancel_course
+  | undo
 
 pub const commands: List<Command<Action>> = [
   Command { id: :toggle_pause, label: "Play or pause", keys: "p" },
@@ -30,6 +31,7 @@ pub const commands: List<Command<Action>> = [
   Command { id: :wait_for_water, label: "Have her wait for water", keys: "w" },
   Command { id: :go_now, label: "Have her go at once", keys: "g" },
   Command { id: :cancel_course, label: "Cancel her course", keys: "c" },
+  Command { id: :undo, label: "Undo her last order", keys: "z" },
 ]
 
 pub fn run(chosen: Action) {
@@ -44,5 +46,6 @@ pub fn run(chosen: Action) {
     :wait_for_water => helm.wait_for_water()
     :go_now => helm.go_now()
     :cancel_course => helm.cancel_orders()
+    :undo => helm.undo()
   }
 }

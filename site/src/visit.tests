@@ -1,12 +1,11 @@
 // Page tests of planning a boat's whole visit.
 import test_tabs { BrowserTab, TestColor, becomes_true, css, wait }
 import ./desk {
-  anchorage, color_at, deep_pier, doing, draw, open_desk, outlook, press, start_drawing, text_of,
+  anchorage, color_at, deep_pier, doing, draw, is_then_lit, open_desk, outlook, press,
+  start_drawing, text_of,
 }
 
 with test_tabs
-
-fn is_then_lit(tab: BrowserTab) -> Bool { tab.attribute("Then", "aria-pressed") == "true" }
 
 test "a whole visit is previewed, and she makes it without calling" {
   set_time_limit(2m)

@@ -6,6 +6,7 @@ import ./rules/chart { Goal }
 import ./rules/course { Course }
 import ./rules/fleet { Drums }
 import ./rules/forecast { Advice }
+import ./rules/history { History }
 import ./rules/pilot
 import ./rules/plan { Leg, Start }
 import ./rules/tally { Tally }
@@ -27,6 +28,7 @@ pub type Sheet = help | new_watch | report
 
 pub var layout = Layout(seed_in_address() else 1)
 pub var harbor = survey.open_harbor(@layout)
+pub var history = History(@harbor)
 pub var speed = Speed.paused
 pub var sheet: Sheet? = none
 pub live tally = Tally(@harbor.boats)
@@ -42,6 +44,7 @@ pub fn random_seed() -> Seed { 1 + Random.below(last_seed) }
 pub fn begin(seed: Seed) {
   @layout = Layout(seed)
   @harbor = survey.open_harbor(@layout)
+  @history = History(@harbor)
   @speed = :paused
   @spare_minutes = 0.0
   @sheet = none
@@ -52,20 +55,42 @@ pub fn begin(seed: Seed) {
 
 pub fn set_speed(chosen: Speed) { @speed = chosen }
 
-pub fn order(id: Int, course: Course) { @harbor.order(id, course) }
-pub fn send_with_pilot(id: Int, goal: Goal) -> Bool { pilot.take_to(edit @harbor, id, goal) }
-pub fn add_leg(id: Int, leg: Leg) { @harbor.add_leg(id, leg) }
-pub fn drop_last_leg(id: Int) { @harbor.keep_legs(id, @harbor.boats[id].legs_left() - 1) }
-pub fn set_start(id: Int, start: Start) { @harbor.set_start(id, start) }
-pub fn wait_for_water(id: Int) -> Advice? { waits.wait_for_water(edit @harbor, id) }
-pub fn cancel_orders(id: Int) { @harbor.cancel_orders(id) }
+// Whatever changes a boat's plan goes through here, so that it can be taken back.
+fn as_one_order<T>(id: Int, give: fn() -> T) -> T {
+  had = copy @harbor.boats[id].orders
+  outcome = give()
+  @history.record(@harbor, id, had)
+  outcome
+}
+
+pub fn order(id: Int, course: Course) { as_one_order(id, () => @harbor.order(id, course)) }
+
+pub fn send_with_pilot(id: Int, goal: Goal) -> Bool {
+  as_one_order(id, () => pilot.take_to(edit @harbor, id, goal))
+}
+
+pub fn add_leg(id: Int, leg: Leg) { as_one_order(id, () => @harbor.add_leg(id, leg)) }
+
+pub fn drop_last_leg(id: Int) {
+  as_one_order(id, () => @harbor.keep_legs(id, @harbor.boats[id].legs_left() - 1))
+}
+
+pub fn set_start(id: Int, start: Start) { as_one_order(id, () => @harbor.set_start(id, start)) }
+
+pub fn wait_for_water(id: Int) -> Advice? {
+  as_one_order(id, () => waits.wait_for_water(edit @harbor, id))
+}
+
+pub fn cancel_orders(id: Int) { as_one_order(id, () => @harbor.cancel_orders(id)) }
+
+pub fn take_back_order(id: Int) -> Bool { @history.take_back(edit @harbor, id) }
 pub fn set_load(id: Int, load: Drums) { @harbor.set_load(id, load) }
 pub fn dump_crates(id: Int) { @harbor.dump_crates(id) }
 
 // Returns true if a skipper has just called for orders.
 fn pass_minute() -> Bool {
   were_calling = @harbor.boats.map(boat => boat.needs_orders())
-  @harbor.tick()
+  @history.tick(edit @harbor)
   if @harbor.is_over() {
     logbook.enter(@layout.seed, @tally.score())
     @sheet = :report

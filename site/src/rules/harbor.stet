@@ -302,6 +302,7 @@ pub fn Harbor.restore_orders(edit self, id: Int, take plan: Orders?) {
   require if plan is some(orders) {
     @boats[id].is_on_course(orders) and orders.holds_together(@chart.value)
   }
+
   claim changes_only(id, old self, self)
   claim identical(@boats[id], Boat { ..old @boats[id], orders: old plan })
 

@@ -21,6 +21,8 @@ p { margin: 0; }
 .load input { width: 100%; margin: 0; }
 .load span { text-align: end; white-space: nowrap; font-variant-numeric: tabular-nums; }
 
+.heading-row { display: flex; align-items: center; justify-content: space-between; gap: 0.5rem; }
+
 #plan { color: var(--cream); }
 ol { margin: 0; padding: 0; list-style: none; }
 li { display: flex; gap: 0.6rem; margin: 0 0 0.15rem; }

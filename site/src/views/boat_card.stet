@@ -6,7 +6,7 @@ import ../status
 import ../watch
 import ../words
 import ./gauge { Gauge }
-import ./orders { OrderButtons }
+import ./orders { OrderButtons, UndoButton }
 
 pub view BoatCard() {
   live vessel = helm.boat.vessel
@@ -24,7 +24,10 @@ pub view BoatCard() {
         minute={minute}
       />
       <Load boat={helm.boat}/>
-      <h3>"Drag a course, or have the pilot take her"</h3>
+      <div class="heading-row">
+        <h3>"Drag a course, or have the pilot take her"</h3>
+        <UndoButton/>
+      </div>
       <OrderButtons/>
       if not watch.harbor.is_over() { <Outlook/> }
     } else {

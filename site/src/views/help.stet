@@ -50,6 +50,11 @@ view Planning() {
       "hurries only her present one."
     </li>
     <li>
+      <b>"Undo "</b>
+      "takes back your last order to her, even if the clock has run, and then the one "
+      "before. She has her old plan again, from where she is now. Dumped crates stay dumped."
+    </li>
+    <li>
       <b>"Fuel load, "</b>"on her card, stops the pump early. She floats longer, but catches less."
     </li>
   </ul>

@@ -1,4 +1,5 @@
 // The buttons that give the chosen boat her orders.
+import icons { Icon }
 import ../helm
 import ../rules/chart { Goal, destinations }
 import ../rules/fleet { crate_sinkage, drum_sinkage }
@@ -64,6 +65,18 @@ pub view OrderButtons() {
       }
     </button>
   </div>
+}
+
+pub view UndoButton() {
+  <button
+    class="small undo"
+    data-tip="Take back your last order to her."
+    data-tip-keys="Z"
+    disabled={not helm.can_undo}
+    on.click={helm.undo()}
+  >
+    <Icon name={icons.undo_2}/>"Undo"
+  </button>
 }
 
 fn tip_for(goal: Goal) -> Text {
