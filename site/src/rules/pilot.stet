@@ -66,6 +66,7 @@ pub fn leg_after(before: Course, goal: Goal, chart: Chart) -> Leg? {
 pub fn course_to(chart: Chart, start: Point, goal: Goal) -> Course? {
   claim if result is some(laid) { keeps_off_shore(laid.points, chart.seabed) }
   claim if result is some(laid) { chart.goal_at(laid.end()) == goal }
+  claim if result is some(laid) { laid.start() == start }
 
   var course = Course(start)
   match goal {
@@ -127,6 +128,11 @@ pub fn course_back(chart: Chart, start: Point, left: Course, progress: Size) -> 
 
 // Keeps to the deepest water, as far as a mark that will do.
 fn steer_by_channel(edit course: Course, chart: Chart, will_do: fn(Point) -> Bool) {
+  claim course.start() == old course.start()
+  claim if keeps_off_shore(old course.points, chart.seabed) {
+    keeps_off_shore(course.points, chart.seabed)
+  }
+
   for mark in deepest_way(chart, course.end(), will_do) {
     steer_for(edit course, mark, chart.seabed)
   }
@@ -135,6 +141,7 @@ fn steer_by_channel(edit course: Course, chart: Chart, will_do: fn(Point) -> Boo
 // Goes straight on until the mark is within a stride, or a step would end on the shore. If a step
 // would cross it, he goes round.
 fn steer_for(edit course: Course, mark: Point, seabed: Seabed) {
+  claim course.start() == old course.start()
   claim if keeps_off_shore(old course.points, seabed) { keeps_off_shore(course.points, seabed) }
 
   var next = course.end()
@@ -147,6 +154,7 @@ fn steer_for(edit course: Course, mark: Point, seabed: Seabed) {
 
 // Each step goes as far along the way as it can.
 fn go_round(edit course: Course, target: Point, seabed: Seabed) {
+  claim course.start() == old course.start()
   claim if keeps_off_shore(old course.points, seabed) { keeps_off_shore(course.points, seabed) }
 
   way = way_by_water(course.end(), target, seabed) else return

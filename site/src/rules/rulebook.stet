@@ -3,7 +3,7 @@
 import ./boat { Boat, Room }
 import ./chart { Berth, Chart, Slot }
 import ./course { Course }
-import ./plan { Leg, Orders }
+import ./plan { Leg, Orders, Start }
 import ./point { Point }
 import ./seabed { Seabed }
 import ./step { Meter, Step }
@@ -205,6 +205,37 @@ pub spec fn is_sound(orders: Orders, chart: Chart) -> Bool {
       before = if index == 0 { orders.course } else { orders.later[index - 1].courses[0] }
       leads_on(before, leg, chart) and ends_at_one_stop(leg, chart)
     }
+}
+
+// Whether she has the plan that she had, with its stops and its starts. Only her way to the first
+// stop may be new, and only if she's off the old one.
+pub spec fn has_her_plan_back(had: Orders?, boat: Boat, chart: Chart) -> Bool {
+  if is_shipshape(Boat { ..boat, orders: had }) { return identical(boat.orders, had) }
+  was = had else return false
+  now = boat.orders else return false
+  identical(now, Orders { ..was, course: now.course, progress: 0 })
+    and now.course.start() == boat.position
+    and share_a_stop(now.course, was.course, chart)
+    and keeps_off_shore(now.course.points, chart.seabed)
+}
+
+// Whether two plans differ in the way that's left to sail, in a later leg, or in a start that
+// still matters to this boat.
+pub spec fn are_different_plans(one: Orders?, other: Orders?, boat: Boat, now: Minute) -> Bool {
+  first = one else return other is not none
+  second = other else return true
+  first.course.points[first.progress..] != second.course.points[second.progress..]
+    or first.later != second.later
+    or (first.start != second.start
+      and (still_matters(first.start, boat, now) or still_matters(second.start, boat, now)))
+}
+
+spec fn still_matters(start: Start, boat: Boat, now: Minute) -> Bool {
+  if start is :from(minute) {
+    now < minute
+  } else {
+    start == :at_once and boat.place != :open_water
+  }
 }
 
 // Whether two records of a boat are the same, but for when her legs start.
