@@ -1,5 +1,7 @@
 // Helpers for the page tests, which work in the chart's meters.
-import test_tabs { BrowserTab, TestColor, css, open_tab, wait }
+import test_tabs { BrowserTab, TestColor, css, open_blank_tab, open_tab, wait }
+import ./draw/lens { Lens }
+import ./vector { Vector }
 
 pub fn open_desk(address: Str = "/") -> BrowserTab {
   tab = open_tab(address)
@@ -9,9 +11,20 @@ pub fn open_desk(address: Str = "/") -> BrowserTab {
   tab
 }
 
+pub fn open_touch_screen(address: Str = "/", width: Int = 390, height: Int = 844) -> BrowserTab {
+  tab = open_blank_tab()
+  tab.add_touch_screen()
+  tab.resize(width, height)
+  tab.visit(address)
+  tab.set_frame_rate(4)
+  wait(500ms)
+  tab
+}
+
 pub fn pixel_of(tab: BrowserTab, x: Int, y: Int) -> (F64, F64) {
-  scale = tab.bounding_box(css("#chart")).width / 1200.0
-  (F64(x) * scale, F64(y) * scale)
+  box = tab.bounding_box(css("#chart"))
+  pixel = Lens { width: box.width, height: box.height }.to_screen(Vector(F64(x), F64(y)))
+  (pixel.x, pixel.y)
 }
 
 pub fn color_at(tab: BrowserTab, x: Int, y: Int) -> TestColor {
@@ -45,6 +58,14 @@ pub fn start_drawing(tab: BrowserTab, spots: [(Int, Int)]) {
 pub fn draw(tab: BrowserTab, spots: [(Int, Int)]) {
   start_drawing(tab, spots)
   tab.pointer_up()
+}
+
+// Puts a finger on a spot, slides it to each of these offsets in pixels, and lifts it.
+pub fn touch(tab: BrowserTab, spot: (Int, Int), slips: [Vector]) {
+  (left, top) = pixel_of(tab, spot.0, spot.1)
+  tab.finger_down(css("#chart"), left, top)
+  for slip in slips { tab.finger_move(css("#chart"), left + slip.x, top + slip.y) }
+  tab.finger_up()
 }
 
 pub fn text_of(tab: BrowserTab, selector: Str) -> Text { tab.texts(css(selector)).join(" | ") }

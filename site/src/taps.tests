@@ -1,0 +1,47 @@
+// Page tests of telling a finger's tap from its drag.
+import test_tabs { css, wait }
+import ./desk { anchorage, open_touch_screen, outlook, press, text_of, touch }
+import ./vector { Vector }
+
+with test_tabs
+
+const whole_visit = "To Market Quay, then Fuel Jetty, then the sea"
+
+// Where Kittiwake's tag is on a phone, while she's at her anchorage.
+const her_tag = (62, 450)
+
+fn slip(pixels: F64, degrees: Int) -> Vector { Vector.at_angle(F64(degrees).to_radians()) * pixels }
+
+test "a tap on her tag that slips toward the sea chooses her, and she keeps her plan" {
+  set_time_limit(2m)
+  tab = open_touch_screen()
+  press(tab, "m t j t s")
+  tab.click(css("#wren"))
+  wait(1s)
+  touch(tab, her_tag, [Vector(0.0, -10.0)])
+  expect text_of(tab, ".boat-card h2, #plan") == "Kittiwake | {whole_visit}"
+}
+
+test "taps that slip 14 pixels leave nothing to take back, and a drag of 40 is an order" {
+  set_time_limit(2m)
+  tab = open_touch_screen()
+  press(tab, "m t j t s")
+  wait(1s)
+  for degrees in 0..360 by 45 {
+    for spot in [her_tag, anchorage] { touch(tab, spot, [slip(14.0, degrees)]) }
+  }
+
+  expect text_of(tab, "#plan") == whole_visit
+  press(tab, "z")
+  expect text_of(tab, "#plan") == "To Market Quay, then Fuel Jetty"
+  touch(tab, anchorage, [Vector(0.0, 40.0)])
+  expect text_of(tab, "#plan") == "To an anchorage"
+}
+
+test "a tap on a quay that slips 10 pixels calls the pilot" {
+  set_time_limit(2m)
+  tab = open_touch_screen()
+  touch(tab, (1110, 445), [slip(10.0, 270)])
+  expect text_of(tab, "#plan") == "To Market Quay"
+  expect outlook(tab)[0] == "08:03 Ties up at Market Quay"
+}
