@@ -1,6 +1,9 @@
 // Page tests of telling a finger's tap from its drag.
-import test_tabs { css, wait }
-import ./desk { anchorage, open_touch_screen, outlook, press, text_of, touch }
+import random
+import test_tabs { BrowserTab, css, wait }
+import ./desk {
+  anchorage, deep_pier, is_then_lit, market_quay, open_touch_screen, outlook, press, text_of, touch,
+}
 import ./vector { Vector }
 
 with test_tabs
@@ -44,4 +47,30 @@ test "a tap on a quay that slips 10 pixels calls the pilot" {
   touch(tab, (1110, 445), [slip(10.0, 270)])
   expect text_of(tab, "#plan") == "To Market Quay"
   expect outlook(tab)[0] == "08:03 Ties up at Market Quay"
+}
+
+// Gives Kittiwake a plan that ends at Deep Pier, and tells what comes of a touch after that.
+fn after_touch(tab: BrowserTab, keys: Str, spot: (Int, Int), slips: [Vector]) -> (Text, Bool) {
+  tab.click(css("#kittiwake"))
+  press(tab, "escape d" + keys)
+  wait(250ms)
+  touch(tab, spot, slips)
+  (text_of(tab, ".boat-card h2, #plan, #outlook li"), is_then_lit(tab))
+}
+
+test "on any screen, a finger that strays up to 15 pixels does just what a still one does" {
+  set_time_limit(3m)
+  (width, height) = each((320, 568), (844, 390), (1280, 800))
+  tab = open_touch_screen(width: width, height: height)
+  var rng = random.new(width)
+
+  // Puffin is home too, and lies at (105, 300).
+  press(tab, "n")
+  wait(1s)
+  for keys in ["", " t"] {
+    for spot in [anchorage, (105, 300), deep_pier, market_quay] {
+      slips = [slip(15.0 * rng.float(), rng.below(360)), slip(15.0, rng.below(360))]
+      expect after_touch(tab, keys, spot, slips) == after_touch(tab, keys, spot, [])
+    }
+  }
 }
