@@ -14,6 +14,13 @@ import ../vector { Vector }
 import ../watch
 import ../words
 
+// A finger that never strays more than 15 pixels from where it pressed has tapped. The hundredth is
+// for the browser's rounding.
+const tap_pixels = 15.01
+
+// Where a finger pressed, in the window and on the chart.
+data Tap { pixel: Vector, point: Point }
+
 var name_tags: List<(Int, Plate)> = []
 live next_harbor = forecast.harbor_at(helm.shown, min(helm.shown.minute + 1, watch_minutes))
 
@@ -21,6 +28,7 @@ pub view ChartTable() {
   // Only the pointer that pressed first is followed, so a second finger can't wrench the line.
   // It's none while the keys have the pen.
   var pointer: Int? = none
+  var tap: Tap? = none
   var is_over_a_boat = false
   live is_steering = helm.is_drawing and @pointer is none
 
@@ -28,12 +36,20 @@ pub view ChartTable() {
     is_second_finger = helm.is_drawing and @pointer is some(first) and first != event.id
     if event.button != 0 or is_second_finger { return }
     @pointer = event.id
+    @tap = if event.touch { Tap { pixel: pixel_of(event), point: point_of(event) } } else { none }
     helm.press(point_of(event), boat_under(event))
+  }
+
+  // Until a finger has strayed too far for a tap, it counts as being just where it pressed.
+  fn follow(event: PointerEvent) -> Point {
+    if @tap is some(tap) and tap.pixel.distance(pixel_of(event)) <= tap_pixels { return tap.point }
+    @tap = none
+    point_of(event)
   }
 
   fn move(event: PointerEvent) {
     @is_over_a_boat = boat_under(event) is not none
-    if event.id == @pointer { helm.drag(point_of(event)) }
+    if event.id == @pointer { helm.drag(follow(event)) }
   }
 
   fn steer(event: KeyEvent) {
@@ -54,7 +70,7 @@ pub view ChartTable() {
     class.drawing={helm.is_drawing}
     on.pointerdown={press(event)}
     on.pointermove={move(event)}
-    on.pointerup={if event.id == @pointer { helm.release(point_of(event)) }}
+    on.pointerup={if event.id == @pointer { helm.release(follow(event)) }}
     on.pointercancel={if event.id == @pointer { helm.drop_gesture() }}
     on.keydown={if event.key == "Enter" { helm.lift_pen() } else { steer(event) }}
     on.blur={if @is_steering { helm.drop_gesture() }}
@@ -82,6 +98,8 @@ view Banner(is_steering: Bool) {
     <p class="banner" role="status">{hint}</p>
   }
 }
+
+fn pixel_of(event: PointerEvent) -> Vector { Vector(event.client_x, event.client_y) }
 
 fn point_of(event: PointerEvent) -> Point {
   Point.nearest(Lens { width: event.width, height: event.height }.to_chart(event.x, event.y))
