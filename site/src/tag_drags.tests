@@ -1,0 +1,27 @@
+// Page tests of dragging a boat by her tag.
+import test_tabs { wait }
+import ./desk { draw, open_desk, open_touch_screen, outlook, pixel_of, press, touch }
+import ./vector { Vector }
+
+with test_tabs
+
+test "a slow drag from the part of her tag that's over the quay takes her straight out" {
+  set_time_limit(2m)
+  tab = open_desk()
+  press(tab, "m n n n n n")
+  wait(2s)
+  draw(tab, List.filled_by(32, index => (1140 - 5 * index, 404 + 21 * index / 31)))
+  expect outlook(tab)[..2] == ["12:22 Casts off", "12:32 Anchors"]
+}
+
+test "so does a finger's, from the Fuel Jetty" {
+  set_time_limit(2m)
+  tab = open_touch_screen(address: "/?chart=3")
+  press(tab, "d t j n n n n")
+  wait(2s)
+
+  // Each slide is made in eight moves, so the finger goes about 10 m at a time.
+  slips = [163, 233].map(y => Vector(pixel_of(tab, 594, y).0 - pixel_of(tab, 594, 83).0, 0.0))
+  touch(tab, (594, 83), slips)
+  expect outlook(tab)[..2] == ["11:09 Casts off", "11:20 Anchors"]
+}
