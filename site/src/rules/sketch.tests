@@ -194,3 +194,55 @@ test "there's no leg if the shore lies between one of the slots and the line" {
   expect drawn_on(harbor, 0, at(300, 134), [at(400, 134)]) is none
   expect drawn_on(harbor, 0, at(300, 134), [at(300, 250)]) is not none
 }
+
+// Where a pen is seen on its way from one spot to another, if it moves so many meters at a time.
+fn glide(from: Point, to: Point, meters: Int) -> List<Point> {
+  count = (from.vector().distance(to.vector()) / F64(meters)).ceil().to_int_clamped(1, 2000)
+  List.filled_by(count, index => {
+    Point.nearest(from.vector().toward(to.vector(), F64(index + 1) / F64(count)))
+  })
+}
+
+// On a phone, the end of her tag can be 300 m from her.
+fn spot_near(edit rng: random.Rng, spot: Vector, meters: F64 = 300.0) -> Point {
+  Point.nearest(spot + Vector.at_angle(vary(edit rng, 3.15)) * vary(edit rng, meters))
+}
+
+test "a straight drag by her tag gives the course that her hull would, from any slot at any speed" {
+  seed: Seed = each(0..8) * 1249 + 1
+  layout = Layout(seed)
+  chart = survey.open_harbor(layout).chart.value
+  var rng = random.new(seed)
+  for dock in layout.docks {
+    for slot in 0..raft_size {
+      hull = dock.quay.slot_point(slot)
+      harbor = Harbor(copy chart, [(:kittiwake, home_at(hull))])
+      for _ in 0..30 {
+        tag = spot_near(edit rng, hull.vector())
+        end = spot_near(edit rng, dock.offing(180.0), meters: 80.0)
+        if end.is_within(click_wobble, tag) { continue }
+        expect drawn(harbor, tag, glide(tag, end, 1 + rng.below(40))) == drawn(harbor, hull, [end])
+      }
+    }
+  }
+}
+
+test "a drag that picks her up from the quay beside her never takes her in toward the wall" {
+  seed: Seed = each(0..8) * 1249 + 1
+  layout = Layout(seed)
+  chart = survey.open_harbor(layout).chart.value
+  var rng = random.new(seed)
+  for dock in layout.docks {
+    hull = dock.quay.slot_point(0)
+    harbor = Harbor(copy chart, [(:kittiwake, home_at(hull))])
+    for _ in 0..100 {
+      // A finger picks her up from as far off as this.
+      press = spot_near(edit rng, hull.vector(), meters: 60.0)
+      strokes = glide(press, Point.nearest(dock.offing(120.0)), 1 + rng.below(40))
+      course = drawn(harbor, press, strokes) else panic("the pen has moved")
+      for point in course.points {
+        expect (point.vector() - dock.quay.wall).dot(dock.quay.outward) > 11.4
+      }
+    }
+  }
+}
