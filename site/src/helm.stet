@@ -90,12 +90,12 @@ pub fn choose_next() {
   choose(home.first_where(id => id > @chosen) else home.first() else return)
 }
 
-pub fn press(point: Point, grabbed: Int?) {
+pub fn press(point: Point, grabbed: Int?, by_tag: Bool = false) {
   drop_gesture()
   if watch.harbor.is_over() { return }
   if grabbed is some(id) and (id == @chosen or not is_drawing_on_from(point)) {
     choose(id)
-    put_pen_down(point)
+    put_pen_down(point, by_tag: by_tag)
   } else {
     @gesture = :clicking(point, grabbed)
   }
@@ -105,12 +105,12 @@ fn is_drawing_on_from(point: Point) -> Bool {
   @plan_to_extend is some(plan) and is_at_last_stop(plan, point, watch.harbor.chart.value)
 }
 
-fn put_pen_down(point: Point) {
+fn put_pen_down(point: Point, by_tag: Bool = false) {
   @gesture = :drawing(
     if @plan_to_extend is some(plan) {
-      Sketch.onward(@chosen, plan, point, watch.harbor.chart.value)
+      Sketch.onward(@chosen, plan, point, watch.harbor.chart.value, by_tag: by_tag)
     } else {
-      Sketch(watch.harbor, @chosen, point)
+      Sketch(watch.harbor, @chosen, point, by_tag: by_tag)
     }
   )
 }

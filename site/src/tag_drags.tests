@@ -25,3 +25,16 @@ test "so does a finger's, from the Fuel Jetty" {
   touch(tab, (594, 83), slips)
   expect outlook(tab)[..2] == ["11:09 Casts off", "11:20 Anchors"]
 }
+
+test "with Then on, a drag by her tag from the quay where her plan ends is as good as by her hull" {
+  set_time_limit(2m)
+  tab = open_desk()
+  press(tab, "m n n n n n m t")
+  draw(tab, [(1083, 443), (985, 425)])
+  by_hull = outlook(tab)
+  expect by_hull.any(line => line.ends_with("Anchors"))
+  press(tab, "z t")
+  wait(2s)
+  draw(tab, List.filled_by(32, index => (1109 - 4 * index, 404 + 21 * index / 31)))
+  expect outlook(tab) == by_hull
+}

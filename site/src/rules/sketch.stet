@@ -1,4 +1,5 @@
 // A course while it's being drawn, and what a press on the chart is aimed at.
+import math { pi }
 import ../vector { Vector }
 import ./chart { Berth, Chart, Goal, raft_size }
 import ./course { Course, stride }
@@ -19,30 +20,77 @@ const quay_reach = 87
 // A press this near the anchorage where her plan ends is aimed at it, even with a finger.
 const anchorage_reach = 60
 
+// A stroke is straight until it bends by more than this many meters, which allows for a finger.
+const stroke_wobble = 25.0
+
 // `trail` follows the pen. The course that's ordered is the trail with its end tidied.
 pub type Sketch {
   pub readonly id: Int,
   pressed_at: Point,
   pen: Point,
   pub readonly trail: Course,
-  // The berth that a later leg is drawn from.
-  leaves: Berth? = none,
+  // The berth that the line is drawn from.
+  leaves: Berth?,
+  // Where the pen has been, if it took her by her tag and has yet to turn.
+  first_stroke: List<Point>?,
 }
 
-pub fn Sketch.new(harbor: Harbor, id: Int, pressed_at: Point) -> Sketch {
-  Sketch { id, pressed_at, pen: pressed_at, trail: Course(harbor.boats[id].position) }
+pub fn Sketch.new(harbor: Harbor, id: Int, pressed_at: Point, by_tag: Bool = false) -> Sketch {
+  line_from(harbor.boats[id].position, id, pressed_at, harbor.chart.value, by_tag)
 }
 
 // A line from the last stop of her plan.
-pub fn Sketch.onward(id: Int, plan: Orders, pressed_at: Point, chart: Chart) -> Sketch {
-  stop = plan.last_stop(chart)
-  leaves = if chart.goal_at(stop) is :berth(berth) { some(berth) } else { none }
-  Sketch { id, pressed_at, pen: pressed_at, trail: Course(stop), leaves }
+pub fn Sketch.onward(
+  id: Int,
+  plan: Orders,
+  pressed_at: Point,
+  chart: Chart,
+  by_tag: Bool = false,
+) -> Sketch {
+  line_from(plan.last_stop(chart), id, pressed_at, chart, by_tag)
+}
+
+fn line_from(start: Point, id: Int, pressed_at: Point, chart: Chart, by_tag: Bool) -> Sketch {
+  Sketch {
+    id,
+    pressed_at,
+    pen: pressed_at,
+    trail: Course(start),
+    leaves: if chart.goal_at(start) is :berth(berth) { some(berth) } else { none },
+    first_stroke: if by_tag { some([pressed_at]) } else { none },
+  }
 }
 
 fn Sketch.is_a_click(self) -> Bool { @pen.is_within(click_wobble, @pressed_at) }
 
+// Her tag may lie anywhere, even ashore, so only the far end of a stroke from it says where she's
+// to go. The line runs straight to the pen until that turns on the water, and follows it from
+// there.
 pub fn Sketch.move_pen(edit self, pen: Point, chart: Chart) {
+  var stroke = @first_stroke.take() else return @draw_to(pen, chart)
+  stroke.push(pen)
+  @trail = Course(@trail.start())
+  if corner_of(stroke) is some(corner) {
+    for point in stroke[corner..] { @draw_to(point, chart) }
+    return
+  }
+
+  @draw_to(pen, chart)
+  is_on_the_water = not chart.seabed.is_shore(pen) and not @is_behind_the_raft(chart)
+  @first_stroke = if is_on_the_water { stroke } else { [pen] }
+}
+
+// The index of the point where a stroke turned, if it has. Going back along it isn't a turn.
+fn corner_of(stroke: [Point]) -> Int? {
+  offsets = stroke.map(point => point.vector() - stroke[0].vector())
+  tip = try offsets.max_by(offset => offset.length())
+  across = Vector.at_angle(tip.angle() + pi / 2.0)
+  bend = try offsets.max_by(offset => offset.dot(across).abs())
+  if bend.dot(across).abs() <= stroke_wobble { return none }
+  offsets.find_where(offset => offset == bend or offset == tip)
+}
+
+fn Sketch.draw_to(edit self, pen: Point, chart: Chart) {
   @pen = pen
   if @trail.minutes() == 0 and (@is_a_click() or @is_behind_the_raft(chart)) { return }
   @trail.retrace(pen)

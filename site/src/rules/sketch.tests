@@ -7,8 +7,8 @@ import ./samples {
   at, chart_with, deep_chart, harbor_with, home_at, meters_ashore, run_until, send,
 }
 
-fn drawn(harbor: Harbor, press: Point, strokes: [Point]) -> Course? {
-  var sketch = Sketch(harbor, 0, press)
+fn drawn(harbor: Harbor, press: Point, strokes: [Point], by_tag: Bool = false) -> Course? {
+  var sketch = Sketch(harbor, 0, press, by_tag: by_tag)
   for pen in strokes { sketch.move_pen(pen, harbor.chart.value) }
   sketch.course(harbor)
 }
@@ -221,7 +221,8 @@ test "a straight drag by her tag gives the course that her hull would, from any 
         tag = spot_near(edit rng, hull.vector())
         end = spot_near(edit rng, dock.offing(180.0), meters: 80.0)
         if end.is_within(click_wobble, tag) { continue }
-        expect drawn(harbor, tag, glide(tag, end, 1 + rng.below(40))) == drawn(harbor, hull, [end])
+        strokes = glide(tag, end, 1 + rng.below(40))
+        expect drawn(harbor, tag, strokes, by_tag: true) == drawn(harbor, hull, [end])
       }
     }
   }
@@ -245,4 +246,27 @@ test "a drag that picks her up from the quay beside her never takes her in towar
       }
     }
   }
+}
+
+test "a drag by her tag follows the pen from its first turn, and can be drawn back before that" {
+  harbor = harbor_with(deep_chart(), 1)
+  (hull, tag, corner) = (at(300, 300), at(200, 360), at(600, 360))
+  meters = each(3, 20, 400)
+  out = glide(tag, corner, meters)
+  for end in [at(600, 600), at(800, 250), at(400, 500)] {
+    onward = glide(corner, end, meters)
+    expect drawn(harbor, tag, out + onward, by_tag: true) == drawn(harbor, hull, [corner] + onward)
+  }
+
+  back = glide(corner, at(400, 368), meters)
+  expect drawn(harbor, tag, out + back, by_tag: true) == drawn(harbor, hull, [at(400, 368)])
+}
+
+test "a drag by her tag doesn't take her to a turn that it made ashore or behind the raft" {
+  chart = chart_with((_, y) => if y <= 96 { 700 } else { -900 })
+  (hull, tag, end) = (at(300, 113), at(450, 40), at(300, 300))
+  harbor = Harbor(chart, [(:kittiwake, home_at(hull))])
+  corner = each(at(150, 60), at(240, 108))
+  strokes = glide(tag, corner, 5) + glide(corner, end, 5)
+  expect drawn(harbor, tag, strokes, by_tag: true) == drawn(harbor, hull, [end])
 }

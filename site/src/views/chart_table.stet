@@ -37,7 +37,7 @@ pub view ChartTable() {
     if event.button != 0 or is_second_finger { return }
     @pointer = event.id
     @tap = if event.touch { Tap { pixel: pixel_of(event), point: point_of(event) } } else { none }
-    helm.press(point_of(event), boat_under(event))
+    helm.press(point_of(event), boat_under(event), by_tag: tag_under(event) is not none)
   }
 
   // Until a finger has strayed too far for a tap, it counts as being just where it pressed.
@@ -107,12 +107,18 @@ fn point_of(event: PointerEvent) -> Point {
 
 // A boat can be picked up by her tag too, which is the easier target in a raft.
 fn boat_under(event: PointerEvent) -> Int? {
+  if tag_under(event) is some(id) { return id }
+
+  // A finger is less exact than a mouse.
+  boat_near(watch.harbor, point_of(event), if event.touch { 60 } else { 42 })
+}
+
+fn tag_under(event: PointerEvent) -> Int? {
   for (id, plate) in @name_tags {
     if plate.covers(Vector(event.x, event.y)) and watch.harbor.boats[id].is_home() { return id }
   }
 
-  // A finger is less exact than a mouse.
-  boat_near(watch.harbor, point_of(event), if event.touch { 60 } else { 42 })
+  none
 }
 
 fn animate(canvas: HTMLCanvasElement) {
