@@ -167,3 +167,29 @@ test "Undo waits for the pen, and has nothing from her last visit or the last wa
   tab.click("Start")
   expect text_of(tab, "#clock") == "06:00" and tab.is_disabled("Undo")
 }
+
+test "three minutes late, Undo takes her straight back to her short cut" {
+  set_time_limit(2m)
+  tab = open_desk(address: "/?chart=34")
+  press(tab, "n")
+  play_until(tab, "08:10")
+  draw(tab, [anchorage, (1096, 442)])
+  play_until(tab, "08:47")
+  press(tab, "d")
+  play_until(tab, "08:50")
+  press(tab, "z")
+  expect outlook(tab)[0] == "09:48 Ties up at Market Quay"
+}
+
+test "one minute late, Undo costs her no more than two" {
+  set_time_limit(2m)
+  tab = open_desk(address: "/?chart=142")
+  play_until(tab, "07:40")
+  draw(tab, [anchorage, (300, 400), (382, 329), (1096, 357)])
+  expect outlook(tab)[0] == "09:14 Ties up at Market Quay"
+  play_until(tab, "08:49")
+  press(tab, "j")
+  play_until(tab, "08:50")
+  press(tab, "z")
+  expect outlook(tab)[0] == "09:16 Ties up at Market Quay"
+}
