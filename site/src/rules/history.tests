@@ -1,5 +1,9 @@
+import random
+import ../survey/layout { Layout, Seed }
+import ../survey/survey
 import ./chart { Goal }
-import ./point { Easting, Southing }
+import ./forecast { track }
+import ./point { Easting, Point, Southing }
 import ./samples { Id, at, chart_with, deep_chart, harbor_with, send, send_on }
 
 // A harbor and its history, kept in step as the page keeps them.
@@ -202,4 +206,51 @@ test "whatever five boats have been doing, a slip can be taken back at once or l
       == if other == id { Boat { ..boat, orders: now } } else { boat }
     expect other == id or office.history.plans[other] == late.history.plans[other]
   }
+}
+
+// Whether she'd get to a point with no mud on the way, if she were sent straight there by hand.
+fn has_a_straight_way(take harbor: Harbor, to: Point) -> Bool {
+  from = harbor.boats[0].position
+  var way = Course(from)
+  way.extend(to, harbor.chart.seabed)
+  if not way.step_to(to, harbor.chart.seabed) { return false }
+  harbor.order(0, way)
+  fixes = track(harbor, 0)
+  there = fixes.find_where(fix => fix.position == to) else return false
+  fixes[..there].all(fix => not fix.is_aground or fix.position == from)
+}
+
+test "after any slip from a drawn line, she makes straight for what's left of it if she can" {
+  set_time_limit(2m)
+  seed: Seed = each(0..6) * 1249 + 34
+  harbor = survey.open_harbor(Layout(seed))
+  var rng = random.new(seed), straight_ways = 0
+  for _ in 0..40 {
+    var office = Office { history: History(harbor), harbor }
+    office.run(rng.below(300))
+    office.give(:draw(700 + rng.below(250), 300 + rng.below(200)))
+    office.run(rng.below(60))
+    had = copy office.harbor.boats[0].orders else continue
+    office.give(:pilot([pier, jetty][rng.below(2)]))
+    office.run(1 + rng.below(12))
+    strayed = copy office.harbor
+    here = strayed.boats[0].position
+    if strayed.boats[0].place != :open_water or strayed.boats[0].is_on_course(had) { continue }
+
+    line = had.course.points[had.progress..]
+    nearest =
+      line.min_by(point => point.vector().distance(here.vector())) else panic("it has an end")
+    office.undo()
+    back = office.harbor.boats[0].orders else panic("she has her plan back")
+    if not has_a_straight_way(strayed, nearest) { continue }
+    straight_ways += 1
+    rest = line[(line.find(nearest) else panic("it's on the line"))..]
+    expect back.course.points.ends_with(rest)
+
+    // A stride is 10 m, give or take the rounding.
+    strides = back.course.points.size - back.progress - rest.size
+    expect F64(strides) <= here.vector().distance(nearest.vector()) / 9.3 + 1.0
+  }
+
+  expect straight_ways >= 10
 }
