@@ -88,6 +88,7 @@ pub fn History.take_back(edit self, edit harbor: Harbor, id: Int) -> Bool {
       harbor.boats[id].position,
       left.course,
       left.progress,
+      way => would_ground(harbor, id, way, left.start),
     ) else return false
 
     replace_course(edit plans, left, course)
@@ -96,6 +97,20 @@ pub fn History.take_back(edit self, edit harbor: Harbor, id: Int) -> Bool {
   // allow(slow-guard): it looks over six legs at most, once for each press.
   harbor.restore_orders(id, plans.remove(plans.size - 1))
   true
+}
+
+// Whether she'd ground between the two ends of a way. No other way would spare her the mud at
+// those.
+fn would_ground(harbor: Harbor, id: Int, way: Course, start: Start) -> Bool {
+  var future = copy harbor
+  future.order(id, way)
+  future.set_start(id, start)
+  while not future.is_over() and future.boats[id].position != way.end() {
+    if future.is_aground(id) and future.boats[id].position != way.start() { return true }
+    future.tick()
+  }
+
+  false
 }
 
 // Every plan that had her at this point of this course gets the new one, so that taking back a

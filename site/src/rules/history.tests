@@ -4,7 +4,7 @@ import ../survey/survey
 import ./chart { Goal }
 import ./forecast { track }
 import ./point { Easting, Point, Southing }
-import ./samples { Id, at, chart_with, deep_chart, harbor_with, send, send_on }
+import ./samples { Id, at, chart_with, course_through, deep_chart, harbor_with, send, send_on }
 
 // A harbor and its history, kept in step as the page keeps them.
 data Office { harbor: Harbor, history: History }
@@ -253,4 +253,31 @@ test "after any slip from a drawn line, she makes straight for what's left of it
   }
 
   expect straight_ways >= 10
+}
+
+test "she only goes round a bank to her line if she'd ground on it, with her load and at her start" {
+  // Loaded, she needs a tide of 331 for the bank. That's from minute 57 to minute 343.
+  (minute, start, dumps, goes_round) = each<(Int, Start, Int, Bool)>(
+    (40, :when_ready, 0, true),
+    (40, :when_ready, 8, false),
+    (40, :from(100), 0, false),
+    (100, :when_ready, 0, false),
+    (100, :from(400), 0, true),
+  )
+  var office =
+    office_with(chart_with((x, y) => if 200 <= x <= 400 and 360 <= y <= 400 { 150 } else { -900 }))
+  for order in [Order.draw(300, 250), :start(start)] { office.give(order) }
+  round_the_bank = course_through(office.harbor.chart.value, at(300, 300), [
+    at(430, 300), at(430, 430), at(300, 430),
+  ])
+  had = copy office.harbor.boats[0].orders
+  office.harbor.order(0, round_the_bank)
+  office.history.record(office.harbor, 0, had)
+  office.run(minute)
+  for _ in 0..dumps { office.harbor.dump_crates(0) }
+  office.undo()
+  back = office.harbor.boats[0].orders else panic("she has her plan back")
+  expect back.course.points.any(point => (point.x - 300).abs() > 100) == goes_round
+  office.run(400)
+  expect office.harbor.boats[0].position == at(300, 260) and office.harbor.boats[0].mud_minutes == 0
 }

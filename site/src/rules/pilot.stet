@@ -92,8 +92,15 @@ pub fn course_to(chart: Chart, start: Point, goal: Goal) -> Course? {
 }
 
 // A course to the same stop as one that she left after so many steps. If that was his own, he lays
-// it afresh from where she is. If it was drawn, he takes her back to what's left of the line.
-pub fn course_back(chart: Chart, start: Point, left: Course, progress: Size) -> Course? {
+// it afresh from where she is. If it was drawn, she makes straight for the nearest point of what's
+// left of the line, and he only takes her round if the shore or the mud bars that way.
+pub fn course_back(
+  chart: Chart,
+  start: Point,
+  left: Course,
+  progress: Size,
+  is_muddy: fn(Course) -> Bool,
+) -> Course? {
   require progress <= left.minutes()
   claim if result is some(laid) { laid.start() == start and share_a_stop(laid, left, chart) }
   claim if result is some(laid) { keeps_off_shore(laid.points, chart.seabed) }
@@ -108,12 +115,18 @@ pub fn course_back(chart: Chart, start: Point, left: Course, progress: Size) -> 
 
   line = left.points[progress..]
   var course = Course(start)
-  steer_by_channel(
-    edit course,
-    chart,
-    mark => line.any(point => point.is_within(mark_spacing, mark)),
-  )
-  nearest = try line.min_by(point => point.vector().distance(course.end().vector()))
+  if straight_to(start, try nearest_of(line, start), chart.seabed) is some(way)
+      and not is_muddy(way) {
+    course = way
+  } else {
+    steer_by_channel(
+      edit course,
+      chart,
+      mark => line.any(point => point.is_within(mark_spacing, mark)),
+    )
+  }
+
+  nearest = try nearest_of(line, course.end())
   steer_for(edit course, nearest, chart.seabed)
   for point in line[try line.find(nearest)..] {
     if point != course.end() and not course.step_to(point, chart.seabed) {
@@ -124,6 +137,17 @@ pub fn course_back(chart: Chart, start: Point, left: Course, progress: Size) -> 
   if course.end() != left.end() { return none }
   course.stop_on_arrival(chart)
   course
+}
+
+fn nearest_of(line: [Point], place: Point) -> Point? {
+  line.min_by(point => point.vector().distance(place.vector()))
+}
+
+// There's none if the shore is in the way.
+fn straight_to(start: Point, end: Point, seabed: Seabed) -> Course? {
+  var way = Course(start)
+  way.extend(end, seabed)
+  if way.end() == end or way.step_to(end, seabed) { way } else { none }
 }
 
 // Keeps to the deepest water, as far as a mark that will do.
