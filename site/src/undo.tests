@@ -193,3 +193,15 @@ test "one minute late, Undo costs her no more than two" {
   press(tab, "z")
   expect outlook(tab)[0] == "09:16 Ties up at Market Quay"
 }
+
+test "a crest that would have stopped her still does, when Undo puts her partway along its step" {
+  set_time_limit(2m)
+  tab = open_desk(address: "/?chart=120")
+  draw(tab, [anchorage, (950, 300)])
+  play_until(tab, "07:42")
+  expect outlook(tab)[..2] == ["07:43 Aground for 8 min", "07:55 Anchors"]
+  press(tab, "m")
+  play_until(tab, "07:43")
+  press(tab, "z")
+  expect outlook(tab)[1] == "07:55 Anchors"
+}

@@ -101,3 +101,11 @@ test "a crest is judged by the tide and her draft as the minute ends" {
   run(edit boat, chart, minute, minute + 1)
   expect boat.position == at(x, 400) and boat.is_aground(chart, minute + 1) == (x == 104)
 }
+
+test "partway along a step, she's stopped by a crest that's ahead of her, but not by one astern" {
+  (x, then_x) = each((101, 104), (108, 110))
+  var (boat, chart) = bound_over_a_ridge(150)
+  boat.position = at(x, 400)
+  run(edit boat, chart, 0, 1)
+  expect boat.position == at(then_x, 400)
+}
