@@ -98,12 +98,26 @@ spec fn has_crest_in_the_way(step: Step, boat: Boat, chart: Chart, minute: Minut
   any meter: Meter { chart.seabed.height_at(step.at(meter)) > max(ends, keel) }
 }
 
-// She never makes a whole step over a crest that's too shallow for her when that minute has ended.
+// Whether a meter of a step is still to be sailed by a boat that has got to this point of it.
+pub spec fn lies_ahead(meter: Meter, step: Step, point: Point) -> Bool {
+  any hers: Meter { hers <= meter and step.at(hers) == point }
+}
+
+// From wherever in a step she moves, no meter of the rest is too shallow for her when that minute
+// has ended, unless she was afloat over ground as high, or is now aground on it.
 pub spec fn jumps_no_crest(before: Boat, after: Boat, chart: Chart, ended: Minute) -> Bool {
-  step = step_ahead(before) else return true
-  is_away(before)
-    or after.position != step.to
-    or not has_crest_in_the_way(step, after, chart, ended)
+  orders = before.orders else return true
+  to = orders.course.points.get(orders.progress + 1) else return true
+  if is_away(before) or after.position == before.position { return true }
+
+  step = Step { from: orders.course.points[orders.progress], to }
+  keel = chart.tide.level(ended) - hull_reach(after)
+  ends = max(chart.seabed.height_at(before.position), chart.seabed.height_at(after.position))
+  every meter: Meter {
+    if lies_ahead(meter, step, before.position) {
+      chart.seabed.height_at(step.at(meter)) <= max(ends, keel)
+    }
+  }
 }
 
 pub spec fn touches_shore(step: Step, seabed: Seabed) -> Bool {
