@@ -145,6 +145,8 @@ fn nearest_of(line: [Point], place: Point) -> Point? {
 
 // There's none if the shore is in the way.
 fn straight_to(start: Point, end: Point, seabed: Seabed) -> Course? {
+  claim if result is some(way) { way.start() == start and keeps_off_shore(way.points, seabed) }
+
   var way = Course(start)
   way.extend(end, seabed)
   if way.end() == end or way.step_to(end, seabed) { way } else { none }
