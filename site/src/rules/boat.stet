@@ -90,7 +90,7 @@ pub fn Boat.has_way_to_go(self) -> Bool {
   @orders is some(orders) and orders.progress < orders.course.minutes()
 }
 
-// Whether she's just where these orders have got to, or on a crest in their next step.
+// Whether she's just where these orders have got to, or partway along their next step.
 pub fn Boat.is_on_course(self, orders: Orders) -> Bool {
   claim result == is_shipshape(Boat { ..self, orders })
 
@@ -98,7 +98,7 @@ pub fn Boat.is_on_course(self, orders: Orders) -> Bool {
   if orders.course.points.get(orders.progress) == @position { return true }
   @place == :open_water
     and orders.progress < orders.course.minutes()
-    and orders.course.step(orders.progress).passes(@position)
+    and orders.course.step(orders.progress).meter_at(@position) is not none
 }
 
 pub fn Boat.is_due_to_move(self, minute: Minute) -> Bool {
@@ -171,8 +171,7 @@ fn Boat.follow_orders(edit self, chart: Chart, minute: Minute, free_slot: Slot?)
     @place = :open_water
   } else if orders.progress < orders.course.minutes() {
     step = orders.course.step(orders.progress)
-    if @position == step.from
-        and step.crest(chart.seabed) is some(crest)
+    if step.crest_after(@position, chart.seabed) is some(crest)
         and chart.depth(crest, minute + 1) < draft_at_end {
       @position = crest
     } else {

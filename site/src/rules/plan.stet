@@ -16,8 +16,7 @@ pub type Start = when_ready | from(Minute) | at_once
 pub type Courses = List<Course> where it.size == raft_size
 pub data Leg { courses: Courses, start: Start = :when_ready }
 
-// She has covered `progress` whole steps of the course, and part of the next if a crest stopped
-// her.
+// She has covered `progress` whole steps of the course, and perhaps part of the next.
 pub data Orders {
   course: Course,
   goal: Goal,

@@ -65,8 +65,9 @@ pub spec fn sails_if_afloat(before: Boat, after: Boat, chart: Chart, minute: Min
   if not is_under_way or touches_bottom(before, chart, minute) { return true }
 
   ended = Minute.of(minute + 1) else return false
-  if step_ahead(before) is some(step) and has_crest_in_the_way(step, after, chart, ended) {
-    is_highest_meter(after.position, step, chart.seabed)
+  step = Step { from: orders.course.points[orders.progress], to: next }
+  if has_crest_in_the_way(step, before.position, after, chart, ended) {
+    is_highest_ahead(after.position, step, before.position, chart.seabed)
       and touches_bottom(after, chart, ended)
       and after.orders?.progress == orders.progress
   } else {
@@ -78,29 +79,34 @@ spec fn is_on_step(point: Point, step: Step) -> Bool {
   any meter: Meter { step.at(meter) == point }
 }
 
-pub spec fn is_highest_meter(point: Point, step: Step, seabed: Seabed) -> Bool {
-  is_on_step(point, step)
-    and every meter: Meter { seabed.height_at(step.at(meter)) <= seabed.height_at(point) }
-}
-
-// The step of her course that she's about to begin.
-spec fn step_ahead(boat: Boat) -> Step? {
-  orders = try boat.orders
-  to = try orders.course.points.get(orders.progress + 1)
-  if orders.course.points[orders.progress] != boat.position { return none }
-  Step { from: boat.position, to }
-}
-
-// Whether a meter of the step is above both of its ends, and above this boat's keel.
-spec fn has_crest_in_the_way(step: Step, boat: Boat, chart: Chart, minute: Minute) -> Bool {
-  keel = chart.tide.level(minute) - hull_reach(boat)
-  ends = max(chart.seabed.height_at(step.from), chart.seabed.height_at(step.to))
-  any meter: Meter { chart.seabed.height_at(step.at(meter)) > max(ends, keel) }
-}
-
 // Whether a meter of a step is still to be sailed by a boat that has got to this point of it.
 pub spec fn lies_ahead(meter: Meter, step: Step, point: Point) -> Bool {
+  opaque
   any hers: Meter { hers <= meter and step.at(hers) == point }
+}
+
+pub spec fn is_highest_ahead(top: Point, step: Step, point: Point, seabed: Seabed) -> Bool {
+  (any meter: Meter { lies_ahead(meter, step, point) and step.at(meter) == top })
+    and every meter: Meter {
+      if lies_ahead(meter, step, point) {
+        seabed.height_at(step.at(meter)) <= seabed.height_at(top)
+      }
+    }
+}
+
+// Whether a meter of the rest of a step is above both ends of that, and above this boat's keel.
+spec fn has_crest_in_the_way(
+  step: Step,
+  point: Point,
+  boat: Boat,
+  chart: Chart,
+  minute: Minute,
+) -> Bool {
+  keel = chart.tide.level(minute) - hull_reach(boat)
+  ends = max(chart.seabed.height_at(point), chart.seabed.height_at(step.to))
+  any meter: Meter {
+    lies_ahead(meter, step, point) and chart.seabed.height_at(step.at(meter)) > max(ends, keel)
+  }
 }
 
 // From wherever in a step she moves, no meter of the rest is too shallow for her when that minute

@@ -1,6 +1,6 @@
 // One minute's step of a course, a meter at a time.
 import ./point { Point }
-import ./rulebook { is_highest_meter, touches_shore }
+import ./rulebook { is_highest_ahead, lies_ahead, touches_shore }
 import ./seabed { Seabed }
 
 // No step is longer than this, so as many equal parts are each a meter at most.
@@ -21,22 +21,26 @@ pub fn Step.at(self, meter: Meter) -> Point {
   }
 }
 
-pub fn Step.passes(self, point: Point) -> Bool {
+// The first meter that's at a point, if the step passes it.
+pub fn Step.meter_at(self, point: Point) -> Meter? {
   for meter in 0..=last_meter {
-    if @at(meter) == point { return true }
+    if @at(meter) == point { return meter }
   }
 
-  false
+  none
 }
 
-// Sounds every meter. Of several that are as high, this is the first.
-fn Step.highest(self, seabed: Seabed) -> Point {
-  claim is_highest_meter(result, self, seabed)
+// Sounds every meter from this one on. Of several that are as high, this is the first.
+fn Step.highest(self, first: Meter, seabed: Seabed) -> Point {
+  claim any meter in first..=last_meter { @at(meter) == result }
+  claim every meter in first..=last_meter {
+    seabed.height_at(@at(meter)) <= seabed.height_at(result)
+  }
 
-  var top = @at(0), top_height = seabed.height_at(top)
-  for meter in 1..=last_meter {
+  var top = @at(first), top_height = seabed.height_at(top)
+  for meter in first + 1..=last_meter {
     invariant top_height == seabed.height_at(top)
-    invariant every done in 0..meter { seabed.height_at(@at(done)) <= top_height }
+    invariant every done in first..meter { seabed.height_at(@at(done)) <= top_height }
 
     height = seabed.height_at(@at(meter))
     if height > top_height { (top, top_height) = (@at(meter), height) }
@@ -45,15 +49,24 @@ fn Step.highest(self, seabed: Seabed) -> Point {
   top
 }
 
-// The highest meter, if it's above both ends.
-pub fn Step.crest(self, seabed: Seabed) -> Point? {
-  top = @highest(seabed)
-  ends = max(seabed.height_at(@from), seabed.height_at(@to))
+// The highest meter from a point of the step on, if it's above both that point and the step's end.
+pub fn Step.crest_after(self, point: Point, seabed: Seabed) -> Point? {
+  spec higher_end = max(seabed.height_at(point), seabed.height_at(@to))
+  claim if result is some(crest) {
+    is_highest_ahead(crest, self, point, seabed) and seabed.height_at(crest) > higher_end
+  } else {
+    every meter: Meter {
+      if lies_ahead(meter, self, point) { seabed.height_at(@at(meter)) <= higher_end }
+    }
+  }
+
+  top = @highest(try @meter_at(point), seabed)
+  ends = max(seabed.height_at(point), seabed.height_at(@to))
   if seabed.height_at(top) > ends { top } else { none }
 }
 
 pub fn Step.is_off_shore(self, seabed: Seabed) -> Bool {
   claim result == not touches_shore(self, seabed)
 
-  not seabed.is_shore(@highest(seabed))
+  not seabed.is_shore(@highest(0, seabed))
 }
