@@ -1,5 +1,5 @@
 // Helpers for the page tests, which work in the chart's meters.
-import test_tabs { BrowserTab, TestColor, css, open_blank_tab, open_tab, wait }
+import test_tabs { BrowserTab, TestColor, becomes_true, css, open_blank_tab, open_tab, wait }
 import ./draw/lens { Lens }
 import ./vector { Vector }
 
@@ -78,4 +78,11 @@ pub fn is_then_lit(tab: BrowserTab) -> Bool { tab.attribute("Then", "aria-presse
 // Presses each of the keys, which are separated by spaces.
 pub fn press(tab: BrowserTab, keys: Str) {
   for key in keys.split(' ') { tab.press(key) }
+}
+
+pub fn play_until(tab: BrowserTab, time: Str) {
+  tab.set_frame_rate(7)
+  press(tab, "p")
+  expect becomes_true(30s, () => text_of(tab, "#clock") == time)
+  press(tab, "p")
 }

@@ -1,20 +1,13 @@
 // Page tests of taking back orders.
-import test_tabs { BrowserTab, becomes_true, css }
+import test_tabs { css }
 import ./desk {
-  anchorage, deep_pier, doing, draw, is_then_lit, market_quay, open_desk, outlook, press,
+  anchorage, deep_pier, doing, draw, is_then_lit, market_quay, open_desk, outlook, play_until, press,
   start_drawing, text_of, the_bar,
 }
 
 with test_tabs
 
 const whole_visit = "To Market Quay, then Fuel Jetty, then the sea"
-
-fn play_until(tab: BrowserTab, time: Str) {
-  tab.set_frame_rate(7)
-  press(tab, "p")
-  expect becomes_true(30s, () => text_of(tab, "#clock") == time)
-  press(tab, "p")
-}
 
 test "Undo gives back a plan that one key wiped out, and then takes back each order before it" {
   set_time_limit(2m)

@@ -1,5 +1,7 @@
 import test_tabs { css, wait }
-import ../desk { anchorage, doing, draw, market_quay, open_desk, press, text_of }
+import ../desk {
+  anchorage, doing, draw, market_quay, open_desk, outlook, play_until, press, text_of,
+}
 import ../rules/pilot
 import ../rules/samples { run_until }
 import ../survey/layout { Layout }
@@ -177,4 +179,20 @@ test "a grounding on the last point of her course counts against going" {
   expect text_of(tab, "#outlook").contains("Aground for 1 h 25 min")
   press(tab, "w")
   expect doing(tab, "kittiwake") == "Waiting for water until 16:20"
+}
+
+test "the pilot ties up a boat that's already in a berth's reach" {
+  set_time_limit(2m)
+  tab = open_desk()
+  press(tab, "d")
+  play_until(tab, "06:53")
+  press(tab, "c d")
+  expect outlook(tab)[0] == "06:54 Ties up at Deep Pier"
+}
+
+test "he still takes a boat that's tied up there out and back" {
+  set_time_limit(2m)
+  tab = open_desk()
+  press(tab, "m t j t s n n m")
+  expect outlook(tab)[1..3] == ["09:07 Casts off", "09:20 Ties up at Market Quay"]
 }
