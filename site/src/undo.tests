@@ -1,8 +1,8 @@
 // Page tests of taking back orders.
 import test_tabs { css }
 import ./desk {
-  anchorage, deep_pier, doing, draw, is_then_lit, market_quay, open_desk, outlook, play_until, press,
-  start_drawing, text_of, the_bar,
+  anchorage, deep_pier, doing, draw, is_then_lit, market_quay, open_desk, outlook, play_until,
+  press, start_drawing, text_of, the_bar,
 }
 
 with test_tabs

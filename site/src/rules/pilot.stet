@@ -7,7 +7,7 @@ import ./course { Course, step_toward, stride }
 import ./harbor { Harbor, changes_only }
 import ./plan { Leg, Orders, place_after }
 import ./point { Point, chart_height, chart_width }
-import ./rulebook { finds_no_room, keeps_off_shore, share_a_stop }
+import ./rulebook { finds_no_room, is_at_course_end, keeps_off_shore, share_a_stop }
 import ./seabed { Seabed }
 
 // The pilot searches a grid of marks that are this many meters apart.
@@ -30,6 +30,14 @@ pub fn take_to(edit harbor: Harbor, id: Int, goal: Goal) -> Bool {
   spec her = old harbor.boats[id]
   claim if result { harbor.boats[id].orders?.goal == goal } else { identical(harbor, old harbor) }
   claim if result { harbor.boats[id].legs_left() == 1 }
+
+  // A boat that could get her lines ashore already is never taken anywhere first.
+  claim if her.place == :open_water
+      and goal is :berth(_)
+      and harbor.chart.goal_at(her.position) == goal {
+    result and is_at_course_end(harbor.boats[id])
+  }
+
   claim if finds_no_room(her, old harbor.boats) and her.orders is some(was) and was.goal == goal {
     result
       and changes_only(id, old harbor, harbor)
