@@ -49,7 +49,10 @@ pub fn take_to(edit harbor: Harbor, id: Int, goal: Goal) -> Bool {
     return true
   }
 
-  course = course_to(harbor.chart.value, harbor.boats[id].position, goal) else return false
+  boat = harbor.boats[id]
+  is_tied_up = boat.place is :moored(_, _)
+  course =
+    course_to(harbor.chart.value, boat.position, goal, is_tied_up: is_tied_up) else return false
   harbor.order(id, course)
   true
 }
@@ -58,20 +61,24 @@ pub fn take_to(edit harbor: Harbor, id: Int, goal: Goal) -> Bool {
 pub fn leg_after(before: Course, goal: Goal, chart: Chart) -> Leg? {
   claim if result is some(leg) {
     leg.start == :when_ready and every slot: Slot {
-      identical(course_to(chart, place_after(before, slot, chart), goal), some(leg.courses[slot]))
+      identical(
+        course_to(chart, place_after(before, slot, chart), goal, is_tied_up: true),
+        some(leg.courses[slot]),
+      )
     }
   }
 
   var courses = List<Course>()
   for slot in 0..raft_size {
-    courses.push(try course_to(chart, place_after(before, slot, chart), goal))
+    courses.push(try course_to(chart, place_after(before, slot, chart), goal, is_tied_up: true))
   }
 
   Leg { courses }
 }
 
-// For a boat that's at the berth already, the course goes out and back, to let an inner boat go.
-pub fn course_to(chart: Chart, start: Point, goal: Goal) -> Course? {
+// A boat that's in the berth's reach already has no way to go, unless she's tied up there. Then she
+// goes out and back, to let an inner boat go.
+pub fn course_to(chart: Chart, start: Point, goal: Goal, is_tied_up: Bool = false) -> Course? {
   claim if result is some(laid) { keeps_off_shore(laid.points, chart.seabed) }
   claim if result is some(laid) { chart.goal_at(laid.end()) == goal }
   claim if result is some(laid) { laid.start() == start }
@@ -86,6 +93,7 @@ pub fn course_to(chart: Chart, start: Point, goal: Goal) -> Course? {
     :berth(berth) => {
       quay = chart.quay(berth)
       if chart.goal_at(start) == goal {
+        if not is_tied_up { return course }
         steer_for(edit course, Point.nearest(quay.wall + quay.outward * 105.0), chart.seabed)
       } else {
         steer_by_channel(edit course, chart, mark => chart.goal_at(mark) == goal)
@@ -113,11 +121,7 @@ pub fn course_back(
   claim if result is some(laid) { laid.start() == start and share_a_stop(laid, left, chart) }
   claim if result is some(laid) { keeps_off_shore(laid.points, chart.seabed) }
 
-  // From just off her berth, a fresh course would go out and back.
-  goal = chart.goal_at(left.end())
-  if chart.goal_at(start) != goal
-      and course_to(chart, left.start(), goal) == left
-      and course_to(chart, start, goal) is some(fresh) {
+  if is_his_own(left, chart) and course_to(chart, start, chart.goal_at(left.end())) is some(fresh) {
     return fresh
   }
 
@@ -145,6 +149,12 @@ pub fn course_back(
   if course.end() != left.end() { return none }
   course.stop_on_arrival(chart)
   course
+}
+
+// One with no steps counts as his, since there's no line in it to go back to.
+fn is_his_own(course: Course, chart: Chart) -> Bool {
+  course.minutes() == 0
+    or course_to(chart, course.start(), chart.goal_at(course.end()), is_tied_up: true) == course
 }
 
 fn nearest_of(line: [Point], place: Point) -> Point? {

@@ -32,7 +32,8 @@ test "in a surveyed harbor, channels join every slot of every berth to the other
     + [harbor.boats[6].position]
   for start in starts {
     for goal in destinations {
-      course = course_to(harbor.chart.value, start, goal) else panic("there's no way through")
+      course = course_to(harbor.chart.value, start, goal, is_tied_up: true)
+        else panic("there's no way through")
       expect course.points.all(point => harbor.chart.seabed.height_at(point) <= 100)
     }
   }
@@ -64,7 +65,7 @@ test "asked for the berth where she's waiting for room, he leaves her there with
   expect take_to(edit harbor, 3, :berth(:market)) and harbor == waiting
 }
 
-test "a boat that has left his own course gets a fresh one, unless she's still just off her berth" {
+test "a boat that has left his own course gets a fresh one, with no steps if she's at her berth" {
   chart = deep_chart()
   left = course_to(chart, at(300, 500), :berth(:market)) else panic("it's all water")
   expect course_back(chart, at(500, 300), left, 3, _ => false)
@@ -107,4 +108,10 @@ test "he finds a way back from wherever a line can be drawn to, even up against 
     else panic("she sailed here")
   expect back.start() == strayed.end() and meters_ashore(back, chart) == []
   expect chart.goal_at(back.end()) == chart.goal_at(left.end())
+}
+
+test "he lays his course afresh even if it had no steps, and doesn't make straight for its one point" {
+  chart = chart_with((x, y) => if 200 <= x <= 400 and 300 <= y <= 400 { 200 } else { -900 })
+  expect course_back(chart, at(300, 500), Course(at(300, 170)), 0, _ => false)
+    == course_to(chart, at(300, 500), :berth(:market))
 }
