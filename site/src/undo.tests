@@ -198,3 +198,29 @@ test "a crest that would have stopped her still does, when Undo puts her partway
   press(tab, "z")
   expect outlook(tab)[1] == "07:55 Anchors"
 }
+
+test "once Go at once has cast her off, taking it back returns her to the crane" {
+  set_time_limit(2m)
+  (time, lines) = each<(Str, List<Text>)>(
+    ("08:53", ["08:54 Ties up at Market Quay", "09:08 Hold empty"]),
+    ("09:10", ["09:24 Ties up at Market Quay", "13:24 Puts to sea"]),
+  )
+  tab = open_desk()
+  press(tab, "m t j t s n n g")
+  play_until(tab, time)
+  press(tab, "z")
+  expect text_of(tab, "#clock, #plan") == "{time} | {whole_visit}"
+  for line in lines { expect outlook(tab).has(line) }
+  expect not text_of(tab, "#outlook").contains("spoils")
+}
+
+test "if going back to the crane would make seven legs, her plan stays" {
+  set_time_limit(2m)
+  tab = open_desk()
+  press(tab, "m t j t d t j t d t j n n t s g")
+  play_until(tab, "08:53")
+  before = text_of(tab, "#plan, #outlook li")
+  press(tab, "z")
+  expect tab.is_visible("Her plan is full.") and text_of(tab, "#plan, #outlook li") == before
+  expect outlook(tab)[0] == "09:50 Ties up at Fuel Jetty"
+}
