@@ -1,7 +1,7 @@
 import random
 import ../survey/layout { Layout, Seed }
 import ../survey/survey
-import ./chart { Goal }
+import ./chart { Berth, Goal }
 import ./forecast { track }
 import ./point { Easting, Point, Southing }
 import ./samples { Id, at, chart_with, course_through, deep_chart, harbor_with, send, send_on }
@@ -280,4 +280,45 @@ test "she only goes round a bank to her line if she'd ground on it, with her loa
   expect back.course.points.any(point => (point.x - 300).abs() > 100) == goes_round
   office.run(400)
   expect office.harbor.boats[0].position == at(300, 260) and office.harbor.boats[0].mud_minutes == 0
+}
+
+test "until her next stop, taking back Go at once and any orders round it costs her no work" (
+  berth: Berth,
+  before: List<Order>,
+  after: List<Order>,
+  minutes: u8,
+) {
+  set_time_limit(2m)
+  var office = office_with(deep_chart())
+  office.give(:pilot(:berth(berth)))
+  while not office.harbor.boats[0].is_working() { office.run(1) }
+
+  // Each of these is how things would stand with one more of her orders at the quay taken back.
+  var earlier = List<Office>()
+  for order in [Order.draw(700, 700)]
+      + (before.chunks(3).first() else [])
+      + [Order.start(:at_once)] {
+    was = copy office
+    office.give(order)
+    if office.history != was.history { earlier.push(was) }
+  }
+
+  if office.harbor.boats[0].orders is none { return }
+  office.run(1)
+  kept = office.history.plans[0].size
+  for order in after.chunks(3).first() else [] { office.give(order) }
+  legs = office.harbor.boats[0].legs_left()
+  office.run(Int(minutes) % 25)
+  if office.harbor.boats[0].legs_left() < legs { return }
+  while office.history.plans[0].size > kept { office.undo() }
+
+  for was in reverse earlier {
+    office.undo()
+    if was.harbor.boats[0].orders?.start == :at_once { continue }
+    expect office.stops() == [Goal.berth(berth)] + was.stops()
+    var back = copy office
+    while back.harbor.boats[0].place == :open_water { back.run(1) }
+    expect back.harbor.boats[0].is_working() and back.harbor.boats[0].place == :moored(berth, 0)
+    expect back.harbor.boats[0].orders == was.harbor.boats[0].orders
+  }
 }
