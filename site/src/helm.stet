@@ -19,6 +19,8 @@ import ./words
 // While Then is on, a press at her last stop draws from there if it moves, whichever boat is there.
 type Gesture = drawing(Sketch) | clicking(Point, grabbed: Int?)
 
+const plan_is_full = "Her plan is full."
+
 pub var chosen = 0
 var gesture: Gesture? = none
 pub var minutes_ahead = 0
@@ -202,7 +204,7 @@ pub fn send_with_pilot(goal: Goal) {
 
 fn extend_plan(plan: Orders, leg: Leg?, why_none: Str) {
   match plan.refusal(watch.harbor.chart.value) {
-    some(:plan_is_full) => warn("Her plan is full.")
+    some(:plan_is_full) => warn(plan_is_full)
     some(:at_sea_by_then) => warn("She’ll be at sea by then.")
     none => if leg is some(found) { watch.add_leg(@chosen, found) } else { warn(why_none) }
   }
@@ -235,7 +237,12 @@ pub fn cancel_orders() {
 
 pub fn undo() {
   if not @can_undo { return }
-  if not watch.take_back_order(@chosen) { warn("The pilot can’t find a way back to her course.") }
+  match watch.take_back_order(@chosen) {
+    some(:no_way_back) => warn("The pilot can’t find a way back to her course.")
+    some(:plan_is_full) => warn(plan_is_full)
+    none => {}
+  }
+
   @is_then_on = false
 }
 

@@ -1,22 +1,32 @@
 // The plans that each boat had before her orders of this visit, so that they can be taken back.
 // They're kept apart from the harbor, which the forecast copies over and over.
 import ./boat { Boat }
-import ./chart { Chart }
+import ./chart { Berth, Chart }
 import ./course { Course }
 import ./forecast { harbor_at }
 import ./harbor { Harbor, changes_only }
 import ./pilot
-import ./plan { Orders, Start }
-import ./rulebook { are_different_plans, has_her_plan_back, is_away, is_shipshape }
+import ./plan { Orders, Start, most_legs }
+import ./rulebook { are_different_plans, goes_back_first, has_her_plan_back, is_away, is_shipshape }
 import ./tide { Minute }
 
 // For each boat, the plan that she had before each of her orders, with the latest last.
-pub type History { plans: List<List<Orders?>> }
+pub type History { plans: List<List<Kept>> }
+
+// `plan` loses the steps and the stops that she makes.
+data Kept { plan: Orders?, cut_short: CutShort? = none }
+
+// Go at once has cast her off from a berth, where this plan would have had her finish her work, and
+// she has made no stop since. The plan is as it stood there.
+data CutShort { berth: Berth, plan: Orders? }
+
+// Why an order can't be taken back.
+pub type Snag = no_way_back | plan_is_full
 
 pub fn History.new(harbor: Harbor) -> History {
   claim result.plans.size == harbor.boats.size and every plans in result.plans { plans.is_empty() }
 
-  History { plans: List.filled(harbor.boats.size, List<Orders?>()) }
+  History { plans: List.filled(harbor.boats.size, List<Kept>()) }
 }
 
 pub fn History.can_take_back(self, id: Int) -> Bool { not @plans[id].is_empty() }
@@ -32,13 +42,15 @@ pub fn History.record(edit self, harbor: Harbor, id: Int, take had: Orders?) {
   spec her = harbor.boats[id]
   claim keeps_the_others(id, old self, self)
   claim if are_different_plans(old had, her.orders, her, harbor.minute) {
-    identical(@plans[id][..], old @plans[id] + [old had])
+    identical(@plans[id][..], old @plans[id] + [Kept { plan: old had }])
   } else {
     identical(self, old self)
   }
 
   boat = harbor.boats[id]
-  if not come_to_the_same(had, boat.orders, boat, harbor.minute) { @plans[id].push(had) }
+  if not come_to_the_same(had, boat.orders, boat, harbor.minute) {
+    @plans[id].push(Kept { plan: had })
+  }
 }
 
 // Whether two plans would have her do just the same from now on.
@@ -57,9 +69,9 @@ fn start_in_force(start: Start, boat: Boat, now: Minute) -> Start {
   }
 }
 
-// Gives her back the plan that she had before her last order. Returns false, and changes nothing,
-// if she has left its course and the pilot can't find a way back.
-pub fn History.take_back(edit self, edit harbor: Harbor, id: Int) -> Bool {
+// Gives her back the plan that she had before her last order, behind a return to the berth where it
+// was cut short. If there's a snag, it changes nothing.
+pub fn History.take_back(edit self, edit harbor: Harbor, id: Int) -> Snag? {
   require 0 <= id < harbor.boats.size and id < @plans.size and @can_take_back(id)
   spec her = old harbor.boats[id]
   spec earlier = old @plans[id]
@@ -69,34 +81,49 @@ pub fn History.take_back(edit self, edit harbor: Harbor, id: Int) -> Bool {
   claim changes_only(id, old harbor, harbor) and keeps_the_others(id, old self, self)
   claim identical(harbor.boats[id], Boat { ..her, orders: harbor.boats[id].orders })
 
-  claim if is_shipshape(Boat { ..her, orders: last }) {
-    result and identical(@plans[id][..], earlier[..earlier.size - 1])
+  claim if last.cut_short is none and is_shipshape(Boat { ..her, orders: last.plan }) {
+    result is none and identical(@plans[id][..], earlier[..earlier.size - 1])
   }
 
-  claim if result {
-    has_her_plan_back(last, harbor.boats[id], harbor.chart.value)
-      and @plans[id].size == earlier.size - 1
+  claim if result is none {
+    @plans[id].size == earlier.size - 1
+      and if last.cut_short is some(visit) {
+        harbor.boats[id].orders is some(plan)
+          and goes_back_first(plan, her.position, visit.berth, visit.plan, harbor.chart.value)
+      } else {
+        has_her_plan_back(last.plan, harbor.boats[id], harbor.chart.value)
+      }
   } else {
     identical(harbor, old harbor) and identical(self, old self)
   }
 
+  claim (result == :plan_is_full)
+    == (last.cut_short is some(visit) and visit.plan is some(plan) and plan.later.size >= 5)
+
   edit plans = @plans[id]
-  if plans[plans.size - 1] is some(had) and not harbor.boats[id].is_on_course(had) {
+  edit kept = plans[plans.size - 1]
+  position = harbor.boats[id].position
+  if kept.cut_short is some(visit) {
+    if visit.plan is some(had) and 1 + had.later.size >= most_legs { return :plan_is_full }
+    plan = pilot.plan_back(harbor.chart.value, position, visit.berth, visit.plan)
+      else return :no_way_back
+    kept.plan = plan
+  } else if kept.plan is some(had) and not harbor.boats[id].is_on_course(had) {
     left = copy had
     course = pilot.course_back(
       harbor.chart.value,
-      harbor.boats[id].position,
+      position,
       left.course,
       left.progress,
       way => would_ground(harbor, id, way, left.start),
-    ) else return false
+    ) else return :no_way_back
 
     replace_course(edit plans, left, course)
   }
 
   // allow(slow-guard): it looks over six legs at most, once for each press.
-  harbor.restore_orders(id, plans.remove(plans.size - 1))
-  true
+  harbor.restore_orders(id, plans.remove(plans.size - 1).plan)
+  none
 }
 
 // Whether she'd ground between the two ends of a way. No other way would spare her the mud at
@@ -115,16 +142,16 @@ fn would_ground(harbor: Harbor, id: Int, way: Course, start: Start) -> Bool {
 
 // Every plan that had her at this point of this course gets the new one, so that taking back a
 // later leg or a wait doesn't change her course again.
-fn replace_course(edit plans: List<Orders?>, left: Orders, course: Course) {
+fn replace_course(edit plans: List<Kept>, left: Orders, course: Course) {
   claim plans.size == old plans.size
-  claim every index, plan in old plans {
-    if identical(plan, some(left)) {
-      identical(plans[index], some(Orders { ..left, course, progress: 0 }))
+  claim every index, kept in old plans {
+    if identical(kept.plan, some(left)) {
+      identical(plans[index].plan, some(Orders { ..left, course, progress: 0 }))
     }
   }
 
-  for edit plan in plans {
-    if edit plan is some(orders)
+  for edit kept in plans {
+    if edit kept.plan is some(orders)
         and orders.progress == left.progress
         and orders.course == left.course {
       (orders.course, orders.progress) = (course, 0)
@@ -161,7 +188,7 @@ fn recorded_and_taken_back(
   had: Orders?,
 ) -> (History, Harbor)? {
   history.record(harbor, id, had)
-  if history.take_back(edit harbor, id) { (history, harbor) } else { none }
+  if history.take_back(edit harbor, id) is none { (history, harbor) } else { none }
 }
 
 // Lets a minute pass in the harbor, and takes what each boat sails in it off her earlier plans.
@@ -176,17 +203,47 @@ pub fn History.tick(edit self, edit harbor: Harbor) {
   }
 
   legs_before = harbor.boats.map(boat => boat.legs_left())
+  worked_at = harbor.boats.map(berth_of_her_work)
   harbor.tick()
   for id, edit plans in @plans {
     boat = harbor.boats[id]
     if not boat.is_home() {
       plans.clear()
     } else if boat.legs_left() < legs_before[id] {
-      for edit plan in plans { count_her_stop(edit plan, boat, harbor.chart.value) }
+      for edit kept in plans {
+        // Back at that berth, she has the whole of the plan ahead of her again.
+        if kept.cut_short.take() is some(visit)
+            and boat.place is :moored(berth, _)
+            and berth == visit.berth {
+          kept.plan = visit.plan
+        }
+
+        count_her_stop(edit kept.plan, boat, harbor.chart.value)
+      }
+
       plans = without_spent_orders(plans, boat, harbor.minute)
+    } else if worked_at[id] is some(berth) and boat.place == :open_water {
+      cut_short(edit plans, berth, harbor.chart.value)
     } else {
-      for edit plan in plans { count_her_step(edit plan, boat) }
+      for edit kept in plans { count_her_step(edit kept.plan, boat) }
     }
+  }
+}
+
+fn berth_of_her_work(boat: Boat) -> Berth? {
+  if boat.place is :moored(berth, _) and boat.is_working() { berth } else { none }
+}
+
+// She has just cast off with work left. That cuts short each plan that would have kept her at it,
+// back to the order that brought her to this berth.
+fn cut_short(edit plans: List<Kept>, berth: Berth, chart: Chart) {
+  for edit kept in reverse plans {
+    if kept.plan is some(orders) {
+      if chart.goal_at(orders.course.points[orders.progress]) != :berth(berth) { return }
+      if orders.start == :at_once { continue }
+    }
+
+    kept.cut_short = CutShort { berth, plan: kept.plan }
   }
 }
 
@@ -208,11 +265,11 @@ fn count_her_stop(edit plan: Orders?, boat: Boat, chart: Chart) {
 }
 
 // An order is spent once the plans from before and after it have come to the same.
-fn without_spent_orders(plans: [Orders?], boat: Boat, minute: Minute) -> List<Orders?> {
-  var kept = List<Orders?>()
+fn without_spent_orders(plans: [Kept], boat: Boat, minute: Minute) -> List<Kept> {
+  var kept = List<Kept>()
   for index, before in plans {
-    after = if index + 1 < plans.size { plans[index + 1] } else { boat.orders }
-    if not come_to_the_same(before, after, boat, minute) { kept.push(before) }
+    after = if index + 1 < plans.size { plans[index + 1].plan } else { boat.orders }
+    if not come_to_the_same(before.plan, after, boat, minute) { kept.push(before) }
   }
 
   kept

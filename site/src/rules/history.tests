@@ -41,7 +41,7 @@ fn Office.give(edit self, order: Order, id: Int = 0) {
   @history.record(@harbor, id, boat.orders)
 }
 
-fn Office.undo(edit self, id: Int = 0) { expect @history.take_back(edit @harbor, id) }
+fn Office.undo(edit self, id: Int = 0) { expect @history.take_back(edit @harbor, id) is none }
 
 fn Office.run(edit self, minutes: Int) {
   for _ in 0..minutes { @history.tick(edit @harbor) }
@@ -50,6 +50,11 @@ fn Office.run(edit self, minutes: Int) {
 fn Office.stops(self, id: Int = 0) -> List<Goal> {
   orders = @harbor.boats[id].orders else return []
   [orders.goal] + orders.later.map(leg => @harbor.chart.goal_at(leg.courses[0].end()))
+}
+
+fn Office.starts(self, id: Int) -> List<Start> {
+  orders = @harbor.boats[id].orders else return []
+  [orders.start] + orders.later.map(leg => leg.start)
 }
 
 const market = Goal.berth(:market)
@@ -135,7 +140,8 @@ test "going at once is still her last order once she has cast off, so no leg goe
   office.give(:start(:at_once))
   office.run(3)
   office.undo()
-  expect office.stops() == [jetty, :sea] and office.harbor.boats[0].orders?.start == :when_ready
+  expect office.stops() == [market, jetty, :sea]
+  expect office.harbor.boats[0].orders?.start == :when_ready
   expect office.harbor.boats[0].place == :open_water
 }
 
@@ -176,7 +182,9 @@ test "whatever five boats have been doing, a slip can be taken back at once or l
   for move in moves.chunks(20).first() else [] {
     match move {
       :give(boat, order) => office.give(order, id: boat)
-      :undo(boat) => if office.history.can_take_back(boat) { office.undo(id: boat) }
+      :undo(boat) => if office.history.can_take_back(boat) {
+        expect office.history.take_back(edit office.harbor, boat) != :no_way_back
+      }
       :run(minutes) => office.run(Int(minutes) % 100)
     }
   }
@@ -192,15 +200,30 @@ test "whatever five boats have been doing, a slip can be taken back at once or l
   at_once.undo(id: id)
   expect at_once == before
 
-  // Until she makes a stop, the whole of her plan comes back.
+  // Until she makes a stop, the whole of her plan comes back, after any work that the slip cut
+  // short.
   legs = office.harbor.boats[id].legs_left()
-  office.run(9)
+  var returns = List<Goal>()
+  for _ in 0..9 {
+    was = copy office.harbor.boats[id]
+    office.run(1)
+    if was.place is :moored(berth, _)
+        and was.is_working()
+        and office.harbor.boats[id].place == :open_water
+        and slip == :start(:at_once) {
+      returns.push(:berth(berth))
+    }
+  }
+
   if office.harbor.boats[id].legs_left() < legs { return }
   late = copy office
+  stops = returns + before.stops(id: id)
+  if stops.size > most_legs { return }
   office.undo(id: id)
-  expect office.stops(id: id) == before.stops(id: id)
+  expect office.stops(id: id) == stops
+  expect office.starts(id) == returns.map(_ => Start.when_ready) + before.starts(id)
   (now, had) = (office.harbor.boats[id].orders, before.harbor.boats[id].orders)
-  expect now?.start == had?.start and now?.later == had?.later
+  expect now?.later[returns.size..] == had?.later[..]
   for other, boat in late.harbor.boats {
     expect office.harbor.boats[other]
       == if other == id { Boat { ..boat, orders: now } } else { boat }
@@ -301,6 +324,9 @@ test "until her next stop, taking back Go at once and any orders round it costs 
     was = copy office
     office.give(order)
     if office.history != was.history { earlier.push(was) }
+
+    // The page never gives a boat that's tied up a course with no steps.
+    if office.harbor.boats[0].orders?.course.minutes() == 0 { return }
   }
 
   if office.harbor.boats[0].orders is none { return }
@@ -320,5 +346,61 @@ test "until her next stop, taking back Go at once and any orders round it costs 
     while back.harbor.boats[0].place == :open_water { back.run(1) }
     expect back.harbor.boats[0].is_working() and back.harbor.boats[0].place == :moored(berth, 0)
     expect back.harbor.boats[0].orders == was.harbor.boats[0].orders
+  }
+}
+
+// She has been at Market Quay for a quarter of an hour, and is told to go at once by a drawn line.
+fn hurried_from_market(line: [Point]) -> Office {
+  var office = office_with(deep_chart(), boat_count: 2)
+  office.give(:pilot(market))
+  office.run(30)
+  office.harbor.order(0, course_through(office.harbor.chart.value, at(300, 113), line))
+  office.history.record(office.harbor, 0, none)
+  for order in [Order.then(:sea), :start(:at_once)] { office.give(order) }
+  office
+}
+
+test "she gets whichever slot is next, and then sails the whole of her line from there" {
+  var office = hurried_from_market([at(300, 250), at(450, 250), at(450, 500)])
+  line = copy office.harbor.boats[0].orders?.course else panic("she has a plan")
+  office.give(:pilot(market), id: 1)
+  office.run(35)
+  office.undo()
+  while office.harbor.boats[0].place == :open_water { office.run(1) }
+  expect office.harbor.boats[0].place == :moored(:market, 1)
+
+  // Taking back her leg to sea as well doesn't cost her the part that she had sailed.
+  for stops in [[Goal.anchor, :sea][..], [Goal.anchor][..]] {
+    orders = office.harbor.boats[0].orders else panic("she has a plan")
+    expect office.stops() == stops and orders.course.points.ends_with(line.points[2..])
+    office.undo()
+  }
+}
+
+test "she isn't taken back to a quay once she has made another stop, or if her work there was done" {
+  var stopped = hurried_from_market([at(300, 250)])
+  stopped.run(20)
+  stopped.undo()
+  expect stopped.stops() == []
+
+  var waiting = office_with(deep_chart())
+  waiting.give(:pilot(market))
+  waiting.run(100)
+  for order in [Order.pilot(pier), :start(:from(300)), :start(:at_once)] { waiting.give(order) }
+  waiting.run(3)
+  waiting.undo()
+  expect waiting.stops() == [pier] and waiting.harbor.boats[0].orders?.start == :from(300)
+}
+
+test "taking back the order that brought her to that quay doesn't return her to it" {
+  var office = office_with(deep_chart())
+  for order in [Order.pilot(pier), :pilot(market)] { office.give(order) }
+  office.run(30)
+  for order in [Order.pilot(jetty), :start(:at_once)] { office.give(order) }
+  office.run(10)
+  expected: List<List<Goal>> = [[market, jetty], [market], [pier], []]
+  for stops in expected {
+    office.undo()
+    expect office.stops() == stops
   }
 }

@@ -2,12 +2,12 @@
 // whatever the tide is doing, so a short cut drawn by hand will often beat him.
 import ../vector { Vector }
 import ./boat { Boat }
-import ./chart { Chart, Goal, Slot, raft_size }
+import ./chart { Berth, Chart, Goal, Slot, raft_size }
 import ./course { Course, step_toward, stride }
 import ./harbor { Harbor, changes_only }
 import ./plan { Leg, Orders, place_after }
 import ./point { Point, chart_height, chart_width }
-import ./rulebook { finds_no_room, is_at_course_end, keeps_off_shore, share_a_stop }
+import ./rulebook { finds_no_room, goes_back_first, is_at_course_end, keeps_off_shore, share_a_stop }
 import ./seabed { Seabed }
 
 // The pilot searches a grid of marks that are this many meters apart.
@@ -116,12 +116,14 @@ pub fn course_back(
   left: Course,
   progress: Size,
   is_muddy: fn(Course) -> Bool,
+  is_tied_up: Bool = false,
 ) -> Course? {
   require progress <= left.minutes()
   claim if result is some(laid) { laid.start() == start and share_a_stop(laid, left, chart) }
   claim if result is some(laid) { keeps_off_shore(laid.points, chart.seabed) }
 
-  if is_his_own(left, chart) and course_to(chart, start, chart.goal_at(left.end())) is some(fresh) {
+  if is_his_own(left, chart)
+      and course_to(chart, start, chart.goal_at(left.end()), is_tied_up: is_tied_up) is some(fresh) {
     return fresh
   }
 
@@ -149,6 +151,23 @@ pub fn course_back(
   if course.end() != left.end() { return none }
   course.stop_on_arrival(chart)
   course
+}
+
+// A plan that returns her to a berth, and goes on with the one that she had there, if any.
+pub fn plan_back(chart: Chart, start: Point, berth: Berth, had: Orders?) -> Orders? {
+  claim if result is some(plan) { goes_back_first(plan, start, berth, had, chart) }
+
+  course = try course_to(chart, start, :berth(berth))
+  onward = had else return Orders { course, goal: :berth(berth) }
+
+  // That plan sets out from this berth, so there's only its level water between her slot and it.
+  var courses = List<Course>()
+  for slot in 0..raft_size {
+    place = chart.quay(berth).slot_point(slot)
+    courses.push(try course_back(chart, place, onward.course, onward.progress, _ => false, is_tied_up: true))
+  }
+
+  Orders { course, goal: :berth(berth), later: [Leg { courses, start: onward.start }] + onward.later }
 }
 
 // One with no steps counts as his, since there's no line in it to go back to.

@@ -239,6 +239,24 @@ pub spec fn has_her_plan_back(had: Orders?, boat: Boat, chart: Chart) -> Bool {
     and keeps_off_shore(now.course.points, chart.seabed)
 }
 
+// Whether a plan takes her from where she is to a berth, and then makes the stops of the plan that
+// she had, with its starts. Only her ways to the berth and to the first of those may be new.
+pub spec fn goes_back_first(plan: Orders, place: Point, berth: Berth, had: Orders?, chart: Chart) -> Bool {
+  (plan.goal, plan.start, plan.progress) == (:berth(berth), :when_ready, 0)
+    and plan.course.start() == place
+    and keeps_off_shore(plan.course.points, chart.seabed)
+    and if had is some(was) {
+      plan.later.first() is some(leg)
+        and leg.start == was.start
+        and identical(plan.later[1..], was.later[..])
+        and every course in leg.courses {
+          share_a_stop(course, was.course, chart) and keeps_off_shore(course.points, chart.seabed)
+        }
+    } else {
+      plan.later.is_empty()
+    }
+}
+
 // Whether two plans differ in the way that's left to sail, in a later leg, or in a start that
 // still matters to this boat.
 pub spec fn are_different_plans(one: Orders?, other: Orders?, boat: Boat, now: Minute) -> Bool {

@@ -52,7 +52,8 @@ view Planning() {
     <li>
       <b>"Undo "</b>
       "takes back your last order to her, even if the clock has run, and then the one "
-      "before. She has her old plan again, from where she is now. Dumped crates stay dumped."
+      "before. She has her old plan again, from where she is now. Dumped crates stay dumped. "
+      "If Go at once cut her work short, she goes back to finish it."
     </li>
     <li>
       <b>"Fuel load, "</b>"on her card, stops the pump early. She floats longer, but catches less."
