@@ -1,5 +1,7 @@
 # Reviews
 
+Bugs 1 to 4 have since been fixed, and so has the slip of `g`. README.md gives the owner's other cases as limits.
+
 ## 2027-01-08, at 2145f89
 
 Two bugs, both in *Undo* once the clock has run. Each case below was seen on the page in Chromium, at 1280 by 800,
