@@ -7,7 +7,9 @@ import ./course { Course, step_toward, stride }
 import ./harbor { Harbor, changes_only }
 import ./plan { Leg, Orders, place_after }
 import ./point { Point, chart_height, chart_width }
-import ./rulebook { finds_no_room, goes_back_first, is_at_course_end, keeps_off_shore, share_a_stop }
+import ./rulebook {
+  finds_no_room, goes_back_first, is_at_course_end, keeps_off_shore, share_a_stop,
+}
 import ./seabed { Seabed }
 
 // The pilot searches a grid of marks that are this many meters apart.
@@ -123,7 +125,8 @@ pub fn course_back(
   claim if result is some(laid) { keeps_off_shore(laid.points, chart.seabed) }
 
   if is_his_own(left, chart)
-      and course_to(chart, start, chart.goal_at(left.end()), is_tied_up: is_tied_up) is some(fresh) {
+      and course_to(chart, start, chart.goal_at(left.end()), is_tied_up: is_tied_up)
+        is some(fresh) {
     return fresh
   }
 
@@ -164,10 +167,16 @@ pub fn plan_back(chart: Chart, start: Point, berth: Berth, had: Orders?) -> Orde
   var courses = List<Course>()
   for slot in 0..raft_size {
     place = chart.quay(berth).slot_point(slot)
-    courses.push(try course_back(chart, place, onward.course, onward.progress, _ => false, is_tied_up: true))
+    courses.push(
+      try course_back(chart, place, onward.course, onward.progress, _ => false, is_tied_up: true)
+    )
   }
 
-  Orders { course, goal: :berth(berth), later: [Leg { courses, start: onward.start }] + onward.later }
+  Orders {
+    course,
+    goal: :berth(berth),
+    later: [Leg { courses, start: onward.start }] + onward.later,
+  }
 }
 
 // One with no steps counts as his, since there's no line in it to go back to.

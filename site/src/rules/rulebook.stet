@@ -241,7 +241,13 @@ pub spec fn has_her_plan_back(had: Orders?, boat: Boat, chart: Chart) -> Bool {
 
 // Whether a plan takes her from where she is to a berth, and then makes the stops of the plan that
 // she had, with its starts. Only her ways to the berth and to the first of those may be new.
-pub spec fn goes_back_first(plan: Orders, place: Point, berth: Berth, had: Orders?, chart: Chart) -> Bool {
+pub spec fn goes_back_first(
+  plan: Orders,
+  place: Point,
+  berth: Berth,
+  had: Orders?,
+  chart: Chart,
+) -> Bool {
   (plan.goal, plan.start, plan.progress) == (:berth(berth), :when_ready, 0)
     and plan.course.start() == place
     and keeps_off_shore(plan.course.points, chart.seabed)
