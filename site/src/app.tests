@@ -19,6 +19,24 @@ test "the clock waits to be started, runs at the chosen speed, and can be paused
   expect tab.texts(css("#clock")) == ["06:12"]
 }
 
+test "the keys for Fast and Pause each light their button, and Fast again is Play" {
+  set_time_limit(2m)
+  tab = open_desk()
+  for (key, speed) in [("f", "Fast"), ("f", "Play"), ("p", "Pause")] {
+    press(tab, key)
+    expect tab.attribute(css(".segmented [aria-pressed=true]"), "aria-label") == speed
+  }
+}
+
+test "a skip stops at the next call, or after two hours" {
+  set_time_limit(2m)
+  tab = open_desk()
+  for time in ["07:25", "08:50", "10:38", "12:21", "14:21", "16:21", "16:32", "18:32", "18:38"] {
+    press(tab, "n")
+    expect text_of(tab, "#clock") == time
+  }
+}
+
 test "the fleet is listed with who's home, and when the rest are due" {
   set_time_limit(2m)
   tab = open_tab("/")

@@ -1,8 +1,9 @@
-// Page tests of telling a finger's tap from its drag.
+// Page tests of what a press on the chart picks up, and of telling a finger's tap from its drag.
 import random
 import test_tabs { BrowserTab, css, wait }
 import ./desk {
-  anchorage, deep_pier, is_then_lit, market_quay, open_touch_screen, outlook, press, text_of, touch,
+  anchorage, deep_pier, doing, draw, is_then_lit, market_quay, open_desk, open_touch_screen,
+  outlook, pixel_of, press, text_of, the_bar, touch,
 }
 import ./vector { Vector }
 
@@ -14,6 +15,38 @@ const whole_visit = "To Market Quay, then Fuel Jetty, then the sea"
 const her_tag = (62, 450)
 
 fn slip(pixels: F64, degrees: Int) -> Vector { Vector.at_angle(F64(degrees).to_radians()) * pixels }
+
+test "a mouse picks her up from 35 m away, but not from 50" {
+  set_time_limit(2m)
+  tab = open_desk()
+  draw(tab, [(105, 450), the_bar])
+  expect doing(tab, "kittiwake") == "Needs a berth"
+  draw(tab, [(105, 435), the_bar])
+  expect doing(tab, "kittiwake") == "Bound for an anchorage"
+}
+
+test "a finger picks her up from 50 m away, but not from 70" {
+  set_time_limit(2m)
+  tab = open_touch_screen(width: 1280, height: 800)
+  for (y, status) in [(470, "Needs a berth"), (450, "Bound for an anchorage")] {
+    (from, to) = (pixel_of(tab, 105, y), pixel_of(tab, the_bar.0, the_bar.1))
+    touch(tab, (105, y), [Vector(to.0 - from.0, to.1 - from.1)])
+    expect doing(tab, "kittiwake") == status
+  }
+}
+
+test "a forecast label isn't her tag, so a click on one that's over a quay calls the pilot" {
+  set_time_limit(2m)
+  tab = open_desk()
+  press(tab, "m t j t s")
+  wait(1s)
+
+  // This is on the words "08:03 Ties up".
+  draw(tab, [(1110, 410)])
+  expect text_of(tab, "#plan") == "To Market Quay"
+  press(tab, "z")
+  expect text_of(tab, "#plan") == whole_visit
+}
 
 test "a tap on her tag that slips toward the sea chooses her, and she keeps her plan" {
   set_time_limit(2m)

@@ -214,6 +214,30 @@ test "once Go at once has cast her off, taking it back returns her to the crane"
   expect not text_of(tab, "#outlook").contains("spoils")
 }
 
+test "taking back Go at once returns her to the pump too" {
+  set_time_limit(2m)
+  tab = open_desk()
+  press(tab, "m t j t s n n n g")
+  play_until(tab, "10:42")
+  press(tab, "z")
+  expect text_of(tab, "#plan") == "To Fuel Jetty, then the sea"
+  expect outlook(tab)[..2] == ["10:43 Ties up at Fuel Jetty", "10:48 Tanks full"]
+  expect outlook(tab).last() == "12:56 Puts to sea"
+}
+
+test "taking back her earlier orders too keeps her return to the crane" {
+  set_time_limit(2m)
+  tab = open_desk()
+  press(tab, "m t j t s n n g")
+  play_until(tab, "08:53")
+  for plan in [whole_visit, "To Market Quay, then Fuel Jetty", "To Market Quay"] {
+    press(tab, "z")
+    expect text_of(tab, "#plan") == plan
+  }
+
+  expect tab.is_disabled("Undo") and outlook(tab)[0] == "08:54 Ties up at Market Quay"
+}
+
 test "if going back to the crane would make seven legs, her plan stays" {
   set_time_limit(2m)
   tab = open_desk()

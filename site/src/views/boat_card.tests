@@ -27,6 +27,16 @@ test "her card sets her load and shows what it buys, and with that aboard she ne
   expect text_of(tab, "#catch") == "10 drums buy 20 crates" and tab.value("Fuel load") == "10"
 }
 
+test "her card says so if nothing lies ahead of her, or if she's at sea" {
+  set_time_limit(2m)
+  tab = open_desk()
+  expect not tab.is_visible("She lies safely afloat.")
+  for _ in 0..8 { tab.click("Dump 4 crates") }
+  expect tab.is_visible("She lies safely afloat.")
+  tab.click(css("#wren"))
+  expect tab.is_visible("She’s out on the fishing grounds.")
+}
+
 test "the preview tells whom she holds in, for how long, and how much of that is on the mud" {
   set_time_limit(2m)
   tab = open_desk(address: "/?chart=42")

@@ -196,3 +196,14 @@ test "he still takes a boat that's tied up there out and back" {
   press(tab, "m t j t s n n m")
   expect outlook(tab)[1..3] == ["09:07 Casts off", "09:20 Ties up at Market Quay"]
 }
+
+test "the tip for the quay where she lies is to go out and back, unless Then is on" {
+  set_time_limit(2m)
+  tab = open_desk()
+  press(tab, "m n n")
+  expect tab.attribute("Market Quay", "data-tip")
+    == "Go out and come back, to let an inner boat leave."
+  press(tab, "t")
+  expect tab.attribute("Market Quay", "data-tip")
+    == "A crate every 2 minutes, but it’s far, and it drains."
+}
