@@ -377,6 +377,34 @@ test "she gets whichever slot is next, and then sails the whole of her line from
   }
 }
 
+// She has sailed the first stretch of her line, strayed from it, and been put back on course.
+fn hurried_and_strayed() -> Office {
+  var office = hurried_from_market([at(300, 250), at(450, 250), at(450, 500)])
+  office.run(20)
+  office.give(:draw(300, 500))
+  office.run(5)
+  office.undo()
+  office
+}
+
+test "a new course that Undo has given her since doesn't replace her line from the quay" {
+  var office = hurried_and_strayed()
+  office.undo()
+  while office.harbor.boats[0].place == :open_water { office.run(1) }
+  expect office.harbor.boats[0].orders?.course
+    == course_through(deep_chart(), at(300, 113), [at(300, 250), at(450, 250), at(450, 500)])
+}
+
+test "after a stop elsewhere, a plan that was cut short keeps up with the course that she's given" {
+  var office = hurried_and_strayed()
+  office.give(:pilot(pier))
+  office.run(60)
+  office.undo()
+  back = copy office.harbor.boats[0].orders?.course
+  office.undo()
+  expect office.stops() == [Goal.anchor, :sea] and office.harbor.boats[0].orders?.course == back
+}
+
 test "she isn't taken back to a quay once she has made another stop, or if her work there was done" {
   var stopped = hurried_from_market([at(300, 250)])
   stopped.run(20)
