@@ -6,7 +6,7 @@ import ./rules/fleet { Drums }
 import ./rules/forecast
 import ./rules/harbor { Harbor, crates_per_dump }
 import ./rules/pilot
-import ./rules/plan { Leg, Orders }
+import ./rules/plan { Leg, Orders, Refusal }
 import ./rules/point { Point }
 import ./rules/sketch { Sketch, aimed_at, click_wobble, is_at_last_stop }
 import ./rules/tide { watch_minutes }
@@ -18,8 +18,6 @@ import ./words
 // A press on a boat draws her course. A press anywhere else may turn out to be a click on a berth.
 // While Then is on, a press at her last stop draws from there if it moves, whichever boat is there.
 type Gesture = drawing(Sketch) | clicking(Point, grabbed: Int?)
-
-const plan_is_full = "Her plan is full."
 
 pub var chosen = 0
 var gesture: Gesture? = none
@@ -203,11 +201,8 @@ pub fn send_with_pilot(goal: Goal) {
 }
 
 fn extend_plan(plan: Orders, leg: Leg?, why_none: Str) {
-  match plan.refusal(watch.harbor.chart.value) {
-    some(:plan_is_full) => warn(plan_is_full)
-    some(:at_sea_by_then) => warn("She’ll be at sea by then.")
-    none => if leg is some(found) { watch.add_leg(@chosen, found) } else { warn(why_none) }
-  }
+  if plan.refusal(watch.harbor.chart.value) is some(refusal) { return warn(words_for(refusal)) }
+  if leg is some(found) { watch.add_leg(@chosen, found) } else { warn(why_none) }
 }
 
 pub fn wait_for_water() {
@@ -237,12 +232,7 @@ pub fn cancel_orders() {
 
 pub fn undo() {
   if not @can_undo { return }
-  match watch.take_back_order(@chosen) {
-    some(:no_way_back) => warn("The pilot can’t find a way back to her course.")
-    some(:plan_is_full) => warn(plan_is_full)
-    none => {}
-  }
-
+  if watch.take_back_order(@chosen) is some(refusal) { warn(words_for(refusal)) }
   @is_then_on = false
 }
 
@@ -252,6 +242,12 @@ pub fn set_load(load: Drums) {
 
 pub fn dump_crates() {
   if @can_dump { watch.dump_crates(@chosen) }
+}
+
+table words_for(refusal: Refusal) -> Str {
+  :plan_is_full   => "Her plan is full."
+  :at_sea_by_then => "She’ll be at sea by then."
+  :no_way_back    => "The pilot can’t find a way back to her course."
 }
 
 fn warn(text: Str) { toasts.show(text, kind: :warning) }

@@ -6,9 +6,9 @@ import ./rules/chart { Goal }
 import ./rules/course { Course }
 import ./rules/fleet { Drums }
 import ./rules/forecast { Advice }
-import ./rules/history { History, Snag }
+import ./rules/history { History }
 import ./rules/pilot
-import ./rules/plan { Leg, Start }
+import ./rules/plan { Leg, Refusal, Start }
 import ./rules/tally { Tally }
 import ./rules/waits
 import ./survey/layout { Layout, Seed, last_seed }
@@ -83,7 +83,7 @@ pub fn wait_for_water(id: Int) -> Advice? {
 
 pub fn cancel_orders(id: Int) { as_one_order(id, () => @harbor.cancel_orders(id)) }
 
-pub fn take_back_order(id: Int) -> Snag? { @history.take_back(edit @harbor, id) }
+pub fn take_back_order(id: Int) -> Refusal? { @history.take_back(edit @harbor, id) }
 pub fn set_load(id: Int, load: Drums) { @harbor.set_load(id, load) }
 pub fn dump_crates(id: Int) { @harbor.dump_crates(id) }
 

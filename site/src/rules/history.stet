@@ -6,7 +6,7 @@ import ./course { Course }
 import ./forecast { harbor_at }
 import ./harbor { Harbor, changes_only }
 import ./pilot
-import ./plan { Orders, Start, most_legs }
+import ./plan { Orders, Refusal, Start }
 import ./rulebook { are_different_plans, goes_back_first, has_her_plan_back, is_away, is_shipshape }
 import ./tide { Minute }
 
@@ -19,9 +19,6 @@ data Kept { plan: Orders?, cut_short: CutShort? = none }
 // Go at once has cast her off from a berth, where this plan would have had her finish her work, and
 // she has made no stop since. The plan is as it stood there.
 data CutShort { berth: Berth, plan: Orders? }
-
-// Why an order can't be taken back.
-pub type Snag = no_way_back | plan_is_full
 
 pub fn History.new(harbor: Harbor) -> History {
   claim result.plans.size == harbor.boats.size and every plans in result.plans { plans.is_empty() }
@@ -70,8 +67,8 @@ fn start_in_force(start: Start, boat: Boat, now: Minute) -> Start {
 }
 
 // Gives her back the plan that she had before her last order, behind a return to the berth where it
-// was cut short. If there's a snag, it changes nothing.
-pub fn History.take_back(edit self, edit harbor: Harbor, id: Int) -> Snag? {
+// was cut short. If it's refused, it changes nothing.
+pub fn History.take_back(edit self, edit harbor: Harbor, id: Int) -> Refusal? {
   require 0 <= id < harbor.boats.size and id < @plans.size and @can_take_back(id)
   spec her = old harbor.boats[id]
   spec earlier = old @plans[id]
@@ -97,6 +94,7 @@ pub fn History.take_back(edit self, edit harbor: Harbor, id: Int) -> Snag? {
     identical(harbor, old harbor) and identical(self, old self)
   }
 
+  claim result is none | some(:plan_is_full | :no_way_back)
   claim (result == :plan_is_full)
     == (last.cut_short is some(visit) and visit.plan is some(plan) and plan.later.size >= 5)
 
@@ -104,7 +102,7 @@ pub fn History.take_back(edit self, edit harbor: Harbor, id: Int) -> Snag? {
   edit kept = plans[plans.size - 1]
   position = harbor.boats[id].position
   if kept.cut_short is some(visit) {
-    if visit.plan is some(had) and 1 + had.later.size >= most_legs { return :plan_is_full }
+    if visit.plan is some(had) and had.is_full() { return :plan_is_full }
     plan = pilot.plan_back(harbor.chart.value, position, visit.berth, visit.plan)
       else return :no_way_back
     kept.plan = plan

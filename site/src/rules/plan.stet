@@ -67,13 +67,17 @@ pub fn Orders.last_course(self) -> read Course {
 // Where a line that's drawn on from her plan begins: her anchorage, or the middle of the raft.
 pub fn Orders.last_stop(self, chart: Chart) -> Point { place_after(@last_course(), 1, chart) }
 
-pub type Refusal = plan_is_full | at_sea_by_then
+pub fn Orders.is_full(self) -> Bool { 1 + @later.size >= most_legs }
+
+// Why an order can't be given, or can't be taken back.
+pub type Refusal = plan_is_full | at_sea_by_then | no_way_back
 
 // Why no leg can be added, if none can.
 pub fn Orders.refusal(self, chart: Chart) -> Refusal? {
   claim (result is none) == (@later.size < 5 and chart.goal_at(@last_course().end()) != :sea)
+  claim result is none | some(:plan_is_full | :at_sea_by_then)
 
-  if 1 + @later.size >= most_legs { return :plan_is_full }
+  if @is_full() { return :plan_is_full }
   if chart.goal_at(@last_course().end()) == :sea { :at_sea_by_then } else { none }
 }
 
