@@ -13,12 +13,30 @@ import ./tide { Minute }
 // For each boat, the plan that she had before each of her orders, with the latest last.
 pub type History { plans: List<List<Kept>> }
 
-// `plan` loses the steps and the stops that she makes.
+// A plan that she had, less the steps and the stops that she has made since.
 data Kept { plan: Orders?, cut_short: CutShort? = none }
 
-// Go at once has cast her off from a berth, where this plan would have had her finish her work, and
-// she has made no stop since. The plan is as it stood there.
-data CutShort { berth: Berth, plan: Orders? }
+// Go at once has cast her off from a berth, where the plan would have had her finish her work, and
+// she has made no stop since. If she goes back, she'll sail the plan again from its bookmark.
+data CutShort { berth: Berth, bookmark: Bookmark? }
+
+// How far along which course a plan was. Between two stops, nothing else in a kept plan changes.
+data Bookmark { course: Course, progress: Size }
+
+// The plan as it stood at the berth where it was cut short.
+fn CutShort.rewind(self, take plan: Orders?) -> Orders? {
+  claim if old plan is some(had) and @bookmark is some(mark) {
+    identical(result, some(Orders { ..had, course: mark.course, progress: mark.progress }))
+  } else {
+    identical(result, old plan)
+  }
+
+  if edit plan is some(orders) and @bookmark is some(mark) {
+    (orders.course, orders.progress) = (mark.course, mark.progress)
+  }
+
+  plan
+}
 
 pub fn History.new(harbor: Harbor) -> History {
   claim result.plans.size == harbor.boats.size and every plans in result.plans { plans.is_empty() }
@@ -86,7 +104,13 @@ pub fn History.take_back(edit self, edit harbor: Harbor, id: Int) -> Refusal? {
     @plans[id].size == earlier.size - 1
       and if last.cut_short is some(visit) {
         harbor.boats[id].orders is some(plan)
-          and goes_back_first(plan, her.position, visit.berth, visit.plan, harbor.chart.value)
+          and goes_back_first(
+            plan,
+            her.position,
+            visit.berth,
+            visit.rewind(last.plan),
+            harbor.chart.value,
+          )
       } else {
         has_her_plan_back(last.plan, harbor.boats[id], harbor.chart.value)
       }
@@ -96,32 +120,38 @@ pub fn History.take_back(edit self, edit harbor: Harbor, id: Int) -> Refusal? {
 
   claim result is none | some(:plan_is_full | :no_way_back)
   claim (result == :plan_is_full)
-    == (last.cut_short is some(visit) and visit.plan is some(plan) and plan.later.size >= 5)
+    == (last.cut_short is not none and last.plan is some(plan) and plan.later.size >= 5)
 
   edit plans = @plans[id]
-  edit kept = plans[plans.size - 1]
-  position = harbor.boats[id].position
-  if kept.cut_short is some(visit) {
-    if visit.plan is some(had) and had.is_full() { return :plan_is_full }
-    plan = pilot.plan_back(harbor.chart.value, position, visit.berth, visit.plan)
-      else return :no_way_back
-    kept.plan = plan
-  } else if kept.plan is some(had) and not harbor.boats[id].is_on_course(had) {
-    left = copy had
-    course = pilot.course_back(
-      harbor.chart.value,
-      position,
-      left.course,
-      left.progress,
-      way => would_ground(harbor, id, way, left.start),
-    ) else return :no_way_back
-
-    replace_course(edit plans, left, course)
-  }
+  plan = plan_from_here(plans[plans.size - 1], harbor, id) catch refusal { return refusal }
+  taken_back = plans.remove(plans.size - 1)
+  if taken_back.cut_short is none { pass_on_new_course(edit plans, taken_back.plan, plan) }
 
   // allow(slow-guard): it looks over six legs at most, once for each press.
-  harbor.restore_orders(id, plans.remove(plans.size - 1).plan)
+  harbor.restore_orders(id, plan)
   none
+}
+
+// A kept plan, made to set out from where she is now.
+fn plan_from_here(kept: Kept, harbor: Harbor, id: Int) -> Orders? fails Refusal {
+  (boat, chart) = (harbor.boats[id], harbor.chart.value)
+  if kept.cut_short is some(visit) {
+    if kept.plan is some(had) and had.is_full() { fail Refusal.plan_is_full }
+    return pilot.plan_back(chart, boat.position, visit.berth, visit.rewind(kept.plan))
+      else fail Refusal.no_way_back
+  }
+
+  had = try kept.plan
+  if boat.is_on_course(had) { return had }
+  course = pilot.course_back(
+    chart,
+    boat.position,
+    had.course,
+    had.progress,
+    way => would_ground(harbor, id, way, had.start),
+  ) else fail Refusal.no_way_back
+
+  Orders { ..had, course, progress: 0 }
 }
 
 // Whether she'd ground between the two ends of a way. No other way would spare her the mud at
@@ -138,23 +168,31 @@ fn would_ground(harbor: Harbor, id: Int, way: Course, start: Start) -> Bool {
   false
 }
 
-// Every plan that had her at this point of this course gets the new one, so that taking back a
-// later leg or a wait doesn't change her course again.
-fn replace_course(edit plans: List<Kept>, left: Orders, course: Course) {
+// If she was given a new course, every plan that had her at the same point of the old one gets it
+// too, so that taking back a later leg or a wait doesn't change her course again.
+fn pass_on_new_course(edit plans: List<Kept>, had: Orders?, given: Orders?) {
   claim plans.size == old plans.size
-  claim every index, kept in old plans {
-    if identical(kept.plan, some(left)) {
-      identical(plans[index].plan, some(Orders { ..left, course, progress: 0 }))
+  claim if identical(given, had) { identical(plans, old plans) }
+  claim if had is some(left) and given is some(new) {
+    every index, kept in old plans {
+      if identical(kept.plan, had) and not share_a_course(left, new) {
+        identical(plans[index].plan, some(Orders { ..left, course: new.course, progress: 0 }))
+      }
     }
   }
 
+  (some(left), some(new)) = (had, given) else return
+  if share_a_course(left, new) { return }
   for edit kept in plans {
-    if edit kept.plan is some(orders)
-        and orders.progress == left.progress
-        and orders.course == left.course {
-      (orders.course, orders.progress) = (course, 0)
+    if edit kept.plan is some(orders) and share_a_course(orders, left) {
+      (orders.course, orders.progress) = (new.course, 0)
     }
   }
+}
+
+// Whether two plans have got to the same point of the same course.
+fn share_a_course(one: Orders, other: Orders) -> Bool {
+  one.progress == other.progress and one.course == other.course
 }
 
 // `ordered` is the harbor after any order to her, whatever it did to her plan.
@@ -213,7 +251,7 @@ pub fn History.tick(edit self, edit harbor: Harbor) {
         if kept.cut_short.take() is some(visit)
             and boat.place is :moored(berth, _)
             and berth == visit.berth {
-          kept.plan = visit.plan
+          kept.plan = visit.rewind(kept.plan)
         }
 
         count_her_stop(edit kept.plan, boat, harbor.chart.value)
@@ -241,7 +279,8 @@ fn cut_short(edit plans: List<Kept>, berth: Berth, chart: Chart) {
       if orders.start == :at_once { continue }
     }
 
-    kept.cut_short = CutShort { berth, plan: kept.plan }
+    bookmark = kept.plan.map(plan => Bookmark { course: plan.course, progress: plan.progress })
+    kept.cut_short = CutShort { berth, bookmark }
   }
 }
 
