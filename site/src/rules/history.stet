@@ -238,49 +238,81 @@ pub fn History.tick(edit self, edit harbor: Harbor) {
     if is_away(boat) { @plans[id].is_empty() }
   }
 
-  legs_before = harbor.boats.map(boat => boat.legs_left())
-  worked_at = harbor.boats.map(berth_of_her_work)
+  before = harbor.boats.map(standing_of)
   harbor.tick()
   for id, edit plans in @plans {
     boat = harbor.boats[id]
-    if not boat.is_home() {
-      plans.clear()
-    } else if boat.legs_left() < legs_before[id] {
-      for edit kept in plans {
-        // Back at that berth, she has the whole of the plan ahead of her again.
-        if kept.cut_short.take() is some(visit)
-            and boat.place is :moored(berth, _)
-            and berth == visit.berth {
-          kept.plan = visit.rewind(kept.plan)
+    match what_she_did(before[id], boat) {
+      :is_at_sea => plans.clear()
+      :made_a_stop => {
+        for edit kept in plans {
+          settle_cut_short(edit kept, boat)
+          count_her_stop(edit kept.plan, boat, harbor.chart.value)
         }
 
-        count_her_stop(edit kept.plan, boat, harbor.chart.value)
+        plans = without_spent_orders(plans, boat, harbor.minute)
       }
-
-      plans = without_spent_orders(plans, boat, harbor.minute)
-    } else if worked_at[id] is some(berth) and boat.place == :open_water {
-      cut_short(edit plans, berth, harbor.chart.value)
-    } else {
-      for edit kept in plans { count_her_step(edit kept.plan, boat) }
+      :left_her_work(berth) => mark_as_cut_short(edit plans, berth, harbor.chart.value)
+      :carried_on => for edit kept in plans { count_her_step(edit kept.plan, boat) }
     }
   }
 }
 
-fn berth_of_her_work(boat: Boat) -> Berth? {
-  if boat.place is :moored(berth, _) and boat.is_working() { berth } else { none }
+// As much of a boat as it takes to tell what she does in the next minute. A copy of the whole boat
+// would have all her courses in it.
+data Standing { legs_left: Int, working_at: Berth? }
+
+fn standing_of(boat: Boat) -> Standing {
+  working_at = if boat.place is :moored(berth, _) and boat.is_working() {
+    some(berth)
+  } else {
+    none
+  }
+
+  Standing { legs_left: boat.legs_left(), working_at }
 }
 
-// She has just cast off with work left. That cuts short each plan that would have kept her at it,
-// back to the order that brought her to this berth.
-fn cut_short(edit plans: List<Kept>, berth: Berth, chart: Chart) {
-  for edit kept in reverse plans {
-    if kept.plan is some(orders) {
-      if chart.goal_at(orders.course.points[orders.progress]) != :berth(berth) { return }
-      if orders.start == :at_once { continue }
-    }
+// What a boat did in a minute. She carried on if she took a step, or stayed where she was.
+type Deed = is_at_sea | made_a_stop | left_her_work(Berth) | carried_on
 
-    bookmark = kept.plan.map(plan => Bookmark { course: plan.course, progress: plan.progress })
-    kept.cut_short = CutShort { berth, bookmark }
+fn what_she_did(before: Standing, boat: Boat) -> Deed {
+  if not boat.is_home() { return :is_at_sea }
+  has_ended_a_leg = boat.legs_left() < before.legs_left
+  if has_ended_a_leg { return :made_a_stop }
+  has_cast_off = boat.place == :open_water
+  if before.working_at is some(berth) and has_cast_off {
+    :left_her_work(berth)
+  } else {
+    :carried_on
+  }
+}
+
+// She has just cast off with work left. That cuts short each plan that she has had at this berth,
+// unless it would have had her go at once too.
+fn mark_as_cut_short(edit plans: List<Kept>, berth: Berth, chart: Chart) {
+  // The order that brought her here replaced a plan that lies elsewhere. Taking that order back
+  // means that she shouldn't have come, so that plan and those before it get no return.
+  last_elsewhere = plans.find_last_where(kept => lies_elsewhere(kept.plan, berth, chart))
+  first_here = if last_elsewhere is some(index) { index + 1 } else { 0 }
+  for edit kept in plans[first_here..] {
+    if kept.plan?.start != :at_once {
+      bookmark = kept.plan.map(plan => Bookmark { course: plan.course, progress: plan.progress })
+      kept.cut_short = CutShort { berth, bookmark }
+    }
+  }
+}
+
+// Whether a plan would go on from somewhere other than this berth.
+fn lies_elsewhere(plan: Orders?, berth: Berth, chart: Chart) -> Bool {
+  plan is some(orders) and chart.goal_at(orders.course.points[orders.progress]) != :berth(berth)
+}
+
+// Once she has made a stop, she's owed no return. If it's at the berth that she left, she has the
+// whole of the plan ahead of her again.
+fn settle_cut_short(edit kept: Kept, boat: Boat) {
+  visit = kept.cut_short.take() else return
+  if boat.place is :moored(berth, _) and berth == visit.berth {
+    kept.plan = visit.rewind(kept.plan)
   }
 }
 
