@@ -2,7 +2,7 @@
 // whatever the tide is doing, so a short cut drawn by hand will often beat him.
 import ../vector { Vector }
 import ./boat { Boat }
-import ./chart { Berth, Chart, Goal, Slot, raft_size }
+import ./chart { Berth, Chart, Goal, Slot }
 import ./course { Course, step_toward, stride }
 import ./harbor { Harbor, changes_only }
 import ./plan { Leg, Orders, place_after }
@@ -70,12 +70,7 @@ pub fn leg_after(before: Course, goal: Goal, chart: Chart) -> Leg? {
     }
   }
 
-  var courses = List<Course>()
-  for slot in 0..raft_size {
-    courses.push(try course_to(chart, place_after(before, slot, chart), goal, is_tied_up: true))
-  }
-
-  Leg { courses }
+  Leg.after(before, chart, place => course_to(chart, place, goal, is_tied_up: true))
 }
 
 // A boat that's in the berth's reach already has no way to go, unless she's tied up there. Then she
@@ -164,19 +159,19 @@ pub fn plan_back(chart: Chart, start: Point, berth: Berth, had: Orders?) -> Orde
   onward = had else return Orders { course, goal: :berth(berth) }
 
   // That plan sets out from this berth, so there's only its level water between her slot and it.
-  var courses = List<Course>()
-  for slot in 0..raft_size {
-    place = chart.quay(berth).slot_point(slot)
-    courses.push(
-      try course_back(chart, place, onward.course, onward.progress, _ => false, is_tied_up: true)
-    )
-  }
-
-  Orders {
+  leg = try Leg.after(
     course,
-    goal: :berth(berth),
-    later: [Leg { courses, start: onward.start }] + onward.later,
-  }
+    chart,
+    place => course_back(
+      chart,
+      place,
+      onward.course,
+      onward.progress,
+      _ => false,
+      is_tied_up: true,
+    ),
+  )
+  Orders { course, goal: :berth(berth), later: [Leg { ..leg, start: onward.start }] + onward.later }
 }
 
 // One with no steps counts as his, since there's no line in it to go back to.

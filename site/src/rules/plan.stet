@@ -31,6 +31,14 @@ pub fn place_after(course: Course, slot: Slot, chart: Chart) -> Point {
   chart.quay(berth).slot_point(slot)
 }
 
+// A leg with a course from each place where the one before it may leave her. There's none if any of
+// them can't be laid.
+pub fn Leg.after(before: Course, chart: Chart, lay_from: fn(Point) -> Course?) -> Leg? {
+  var courses = List<Course>()
+  for slot in 0..raft_size { courses.push(try lay_from(place_after(before, slot, chart))) }
+  Leg { courses }
+}
+
 // Whether it sets out from wherever a course leaves her, and all its own courses end alike.
 pub fn Leg.can_follow(self, course: Course, chart: Chart) -> Bool {
   claim result == (leads_on(course, self, chart) and ends_at_one_stop(self, chart))

@@ -1,10 +1,10 @@
 // A course while it's being drawn, and what a press on the chart is aimed at.
 import math { pi }
 import ../vector { Vector }
-import ./chart { Berth, Chart, Goal, raft_size }
+import ./chart { Berth, Chart, Goal }
 import ./course { Course, stride }
 import ./harbor { Harbor }
-import ./plan { Leg, Orders, place_after }
+import ./plan { Leg, Orders }
 import ./point { Point }
 import ./rulebook { are_within }
 
@@ -151,12 +151,7 @@ pub fn Sketch.leg(self, plan: Orders, chart: Chart) -> Leg? {
 
   if plan.refusal(chart) is not none or @goes_nowhere(chart) { return none }
   line = try @tidied(chart)
-  var courses = List<Course>()
-  for slot in 0..raft_size {
-    courses.push(try line.joined_from(place_after(plan.last_course(), slot, chart), chart))
-  }
-
-  Leg { courses }
+  Leg.after(plan.last_course(), chart, place => line.joined_from(place, chart))
 }
 
 // Whether the pen is back where it began, or the line has never left her stop.

@@ -2,6 +2,7 @@ import random
 import ../survey/layout { Dock, Layout, Seed, vary }
 import ../survey/survey
 import ../vector { Vector }
+import ./chart { raft_size }
 import ./pilot
 import ./samples {
   at, chart_with, deep_chart, harbor_with, home_at, meters_ashore, run_until, send,

@@ -1,5 +1,5 @@
 import ./chart { Berth }
-import ./plan { Leg, Start, place_after }
+import ./plan { Leg, Start }
 import ./point { Point }
 import ./samples { at, chart_with, course_through, home_at, run_until, send }
 import ./tide { Height }
@@ -15,8 +15,8 @@ fn plan_for(edit harbor: Harbor, stops: [Point]) {
   send(edit harbor, 0, stops[0])
   for stop in stops[1..] {
     before = harbor.boats[0].orders?.last_course() else panic("she has a plan")
-    courses = [0, 1, 2].map(slot => course_through(chart, place_after(before, slot, chart), [stop]))
-    harbor.add_leg(0, Leg { courses })
+    leg = Leg.after(before, chart, place => course_through(chart, place, [stop]))
+    harbor.add_leg(0, leg else panic("each slot has a course"))
   }
 }
 
