@@ -5,10 +5,10 @@ import ./chart { Berth, Chart }
 import ./course { Course }
 import ./forecast { harbor_at }
 import ./harbor { Harbor, changes_only }
-import ./pilot
 import ./plan { Orders, Refusal, Start }
 import ./rulebook { are_different_plans, goes_back_first, has_her_plan_back, is_away, is_shipshape }
 import ./tide { Minute }
+import ./ways_back { course_back, plan_back }
 
 // For each boat, the plan that she had before each of her orders, with the latest last.
 pub type History { plans: List<List<Kept>> }
@@ -137,13 +137,13 @@ fn plan_from_here(kept: Kept, harbor: Harbor, id: Int) -> Orders? fails Refusal 
   (boat, chart) = (harbor.boats[id], harbor.chart.value)
   if kept.cut_short is some(visit) {
     if kept.plan is some(had) and had.is_full() { fail Refusal.plan_is_full }
-    return pilot.plan_back(chart, boat.position, visit.berth, visit.rewind(kept.plan))
+    return plan_back(chart, boat.position, visit.berth, visit.rewind(kept.plan))
       else fail Refusal.no_way_back
   }
 
   had = try kept.plan
   if boat.is_on_course(had) { return had }
-  course = pilot.course_back(
+  course = course_back(
     chart,
     boat.position,
     had.course,

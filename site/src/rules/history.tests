@@ -3,6 +3,7 @@ import ../survey/layout { Layout, Seed }
 import ../survey/survey
 import ./chart { Berth, Goal }
 import ./forecast { track }
+import ./pilot
 import ./plan { most_legs }
 import ./point { Easting, Point, Southing }
 import ./samples { Id, at, chart_with, course_through, deep_chart, harbor_with, send, send_on }
