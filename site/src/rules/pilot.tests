@@ -32,8 +32,8 @@ test "in a surveyed harbor, channels join every slot of every berth to the other
     + [harbor.boats[6].position]
   for start in starts {
     for goal in destinations {
-      course = course_to(harbor.chart.value, start, goal, is_tied_up: true)
-        else panic("there's no way through")
+      course =
+        course_from_stop(harbor.chart.value, start, goal) else panic("there's no way through")
       expect course.points.all(point => harbor.chart.seabed.height_at(point) <= 100)
     }
   }
