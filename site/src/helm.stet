@@ -6,9 +6,9 @@ import ./rules/fleet { Drums }
 import ./rules/forecast
 import ./rules/harbor { Harbor, crates_per_dump }
 import ./rules/pilot
-import ./rules/plan { Leg, Orders, Refusal }
+import ./rules/plan { Orders, Refusal }
 import ./rules/point { Point }
-import ./rules/sketch { Sketch, aimed_at, click_wobble, is_at_last_stop }
+import ./rules/sketch { Outcome, Sketch, aimed_at, click_wobble, is_at_last_stop }
 import ./rules/tide { watch_minutes }
 import ./rules/waits
 import ./vector { Vector }
@@ -27,6 +27,7 @@ pub var minutes_ahead = 0
 pub var is_then_on = false
 live plan_to_extend = if @is_then_on { @boat.orders } else { none }
 pub live last_stop = @plan_to_extend?.last_stop(watch.harbor.chart.value)
+live line_start = @last_stop else @boat.position
 
 pub live is_drawing = @gesture is some(:drawing(_))
 pub live boat = watch.harbor.boats[@chosen]
@@ -38,13 +39,14 @@ pub live can_undo = @can_order and watch.history.can_take_back(@chosen)
 pub live can_dump = @can_order and @boat.hold.aboard > 0
 pub live crates_to_dump = min(crates_per_dump, @boat.hold.aboard)
 
-// The harbor as it would be if the pen were lifted now.
+// What would come of lifting the pen now, and the harbor as it would then be.
+live outcome = outcome_of_sketch()
 pub live planned = with_sketch(watch.harbor)
 pub live track = this_visit(forecast.track(@planned, @chosen))
 pub live prospects = outlook.prospects(@track)
 
 // A line that would be refused has no preview, but has to be seen to be drawn on from.
-pub live blocked_line = trail_if_blocked()
+pub live blocked_line = trail_if_refused()
 
 // What the chart shows, which is the future while the tide strip is held.
 pub live shown = forecast.harbor_at(@planned, min(@planned.minute + @minutes_ahead, watch_minutes))
@@ -56,26 +58,27 @@ fn this_visit(fixes: [forecast.Fix]) -> List<forecast.Fix> {
   fixes[..sailing + 1]
 }
 
+fn outcome_of_sketch() -> Outcome {
+  some(:drawing(drawn)) = @gesture else return :nothing
+  drawn.outcome(watch.harbor, @plan_to_extend)
+}
+
 fn with_sketch(take harbor: Harbor) -> Harbor {
-  some(:drawing(drawn)) = @gesture else return harbor
-  if @plan_to_extend is some(plan) {
-    if drawn.leg(plan, harbor.chart.value) is some(leg) { harbor.add_leg(drawn.id, leg) }
-  } else if drawn.course(harbor) is some(course) {
-    harbor.order(drawn.id, course)
+  match @outcome {
+    :course(course) => harbor.order(@chosen, course)
+    :leg(leg) => harbor.add_leg(@chosen, leg)
+    :nothing | :refused(_) => {}
   }
 
   harbor
 }
 
-fn trail_if_blocked() -> List<Point> {
-  some(:drawing(drawn)) = @gesture else return []
-  if is_refused(drawn) { drawn.trail.points } else { [] }
-}
-
-fn is_refused(drawn: Sketch) -> Bool {
-  chart = watch.harbor.chart.value
-  plan = @plan_to_extend else return drawn.is_blocked(chart)
-  not drawn.goes_nowhere(chart) and drawn.leg(plan, chart) is none
+fn trail_if_refused() -> List<Point> {
+  if @outcome is :refused(_) and @gesture is some(:drawing(drawn)) {
+    drawn.trail.points
+  } else {
+    []
+  }
 }
 
 pub fn choose(id: Int) {
@@ -106,13 +109,7 @@ fn is_drawing_on_from(point: Point) -> Bool {
 }
 
 fn put_pen_down(point: Point, by_tag: Bool = false) {
-  @gesture = :drawing(
-    if @plan_to_extend is some(plan) {
-      Sketch.onward(@chosen, plan, point, watch.harbor.chart.value, by_tag: by_tag)
-    } else {
-      Sketch(watch.harbor, @chosen, point, by_tag: by_tag)
-    }
-  )
+  @gesture = :drawing(Sketch(@chosen, @line_start, point, watch.harbor.chart.value, by_tag: by_tag))
 }
 
 pub fn drag(point: Point) {
@@ -127,8 +124,9 @@ pub fn drag(point: Point) {
 
 pub fn release(point: Point) {
   drag(point)
+  if @is_drawing { return lift_pen() }
   match @gesture.take() else return {
-    :drawing(drawn) => order_sketch(drawn)
+    :drawing(_) => {}
     :clicking(_, some(id)) => choose(id)
     :clicking(pressed_at, none) => {
       goal = aimed_at(watch.harbor.chart.value, point)
@@ -139,26 +137,18 @@ pub fn release(point: Point) {
 
 // Draws a step of the chosen boat's course, without a pointer.
 pub fn steer(way: Vector) {
-  if @can_order { press(@last_stop else @boat.position, @chosen) }
+  if @can_order { press(@line_start, @chosen) }
   if edit @gesture is some(:drawing(drawn)) { drawn.nudge_pen(way, watch.harbor.chart.value) }
 }
 
 pub fn lift_pen() {
-  if @gesture.take() is some(:drawing(drawn)) { order_sketch(drawn) }
-}
-
-fn order_sketch(drawn: Sketch) {
-  chart = watch.harbor.chart.value
-  no_way = "The shore is in the way. Draw round it."
-  if @plan_to_extend is some(plan) {
-    if drawn.goes_nowhere(chart) { return }
-    extend_plan(plan, drawn.leg(plan, chart), no_way)
-  } else if drawn.course(watch.harbor) is some(course) {
-    watch.order(drawn.id, course)
-  } else if drawn.is_blocked(chart) {
-    warn(no_way)
-  } else {
-    return
+  lifted = copy @outcome
+  @gesture = none
+  match lifted {
+    :nothing => return
+    :course(course) => watch.order(@chosen, course)
+    :leg(leg) => watch.add_leg(@chosen, leg)
+    :refused(refusal) => refuse(refusal)
   }
 
   @is_then_on = false
@@ -189,20 +179,20 @@ pub fn look_ahead(minutes: Int) { @minutes_ahead = minutes }
 
 pub fn send_with_pilot(goal: Goal) {
   if not @can_order { return }
-  no_way = "The pilot can’t find a way from there. Draw her a course."
   if @plan_to_extend is some(plan) {
-    leg = pilot.leg_after(plan.last_course(), goal, watch.harbor.chart.value)
-    extend_plan(plan, leg, no_way)
+    add_pilots_leg(plan, goal)
   } else if not watch.send_with_pilot(@chosen, goal) {
-    warn(no_way)
+    refuse(:no_way_there)
   }
 
   @is_then_on = false
 }
 
-fn extend_plan(plan: Orders, leg: Leg?, why_none: Str) {
-  if plan.refusal(watch.harbor.chart.value) is some(refusal) { return warn(words_for(refusal)) }
-  if leg is some(found) { watch.add_leg(@chosen, found) } else { warn(why_none) }
+fn add_pilots_leg(plan: Orders, goal: Goal) {
+  chart = watch.harbor.chart.value
+  if plan.refusal(chart) is some(refusal) { return refuse(refusal) }
+  leg = pilot.leg_after(plan.last_course(), goal, chart) else return refuse(:no_way_there)
+  watch.add_leg(@chosen, leg)
 }
 
 pub fn wait_for_water() {
@@ -232,7 +222,7 @@ pub fn cancel_orders() {
 
 pub fn undo() {
   if not @can_undo { return }
-  if watch.take_back_order(@chosen) is some(refusal) { warn(words_for(refusal)) }
+  if watch.take_back_order(@chosen) is some(refusal) { refuse(refusal) }
   @is_then_on = false
 }
 
@@ -245,9 +235,12 @@ pub fn dump_crates() {
 }
 
 table words_for(refusal: Refusal) -> Str {
-  :plan_is_full   => "Her plan is full."
-  :at_sea_by_then => "She’ll be at sea by then."
-  :no_way_back    => "The pilot can’t find a way back to her course."
+  :plan_is_full     => "Her plan is full."
+  :at_sea_by_then   => "She’ll be at sea by then."
+  :shore_in_the_way => "The shore is in the way. Draw round it."
+  :no_way_there     => "The pilot can’t find a way from there. Draw her a course."
+  :no_way_back      => "The pilot can’t find a way back to her course."
 }
 
+fn refuse(refusal: Refusal) { warn(words_for(refusal)) }
 fn warn(text: Str) { toasts.show(text, kind: :warning) }

@@ -78,7 +78,7 @@ pub fn Orders.last_stop(self, chart: Chart) -> Point { place_after(@last_course(
 pub fn Orders.is_full(self) -> Bool { 1 + @later.size >= most_legs }
 
 // Why an order can't be given, or can't be taken back.
-pub type Refusal = plan_is_full | at_sea_by_then | no_way_back
+pub type Refusal = plan_is_full | at_sea_by_then | shore_in_the_way | no_way_there | no_way_back
 
 // Why no leg can be added, if none can.
 pub fn Orders.refusal(self, chart: Chart) -> Refusal? {

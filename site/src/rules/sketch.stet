@@ -4,7 +4,7 @@ import ../vector { Vector }
 import ./chart { Berth, Chart, Goal }
 import ./course { Course, stride }
 import ./harbor { Harbor }
-import ./plan { Leg, Orders }
+import ./plan { Leg, Orders, Refusal }
 import ./point { Point }
 import ./rulebook { are_within }
 
@@ -25,7 +25,7 @@ const stroke_wobble = 25.0
 
 // `trail` follows the pen. The course that's ordered is the trail with its end tidied.
 pub type Sketch {
-  pub readonly id: Int,
+  id: Int,
   pressed_at: Point,
   pen: Point,
   pub readonly trail: Course,
@@ -35,22 +35,14 @@ pub type Sketch {
   first_stroke: List<Point>?,
 }
 
-pub fn Sketch.new(harbor: Harbor, id: Int, pressed_at: Point, by_tag: Bool = false) -> Sketch {
-  line_from(harbor.boats[id].position, id, pressed_at, harbor.chart.value, by_tag)
-}
-
-// A line from the last stop of her plan.
-pub fn Sketch.onward(
+// `start` is where she lies, or the last stop of a plan that the line is to extend.
+pub fn Sketch.new(
   id: Int,
-  plan: Orders,
+  start: Point,
   pressed_at: Point,
   chart: Chart,
   by_tag: Bool = false,
 ) -> Sketch {
-  line_from(plan.last_stop(chart), id, pressed_at, chart, by_tag)
-}
-
-fn line_from(start: Point, id: Int, pressed_at: Point, chart: Chart, by_tag: Bool) -> Sketch {
   Sketch {
     id,
     pressed_at,
@@ -120,9 +112,25 @@ spec fn Sketch.is_honored_by(self, course: Course, chart: Chart) -> Bool {
   chart.seabed.is_shore(@pen) or are_within(10, end, @pen)
 }
 
+// What comes of lifting the pen. A course replaces her plan, and a leg goes on the end of it.
+pub type Outcome = nothing | course(Course) | leg(Leg) | refused(Refusal)
+
+// The preview and the order both go by this, so they can't disagree.
+pub fn Sketch.outcome(self, harbor: Harbor, plan_to_extend: Orders?) -> Outcome {
+  chart = harbor.chart.value
+  if plan_to_extend is some(plan) {
+    if @leg(plan, chart) is some(leg) { return :leg(leg) }
+    if @goes_nowhere(chart) { return :nothing }
+    return :refused(plan.refusal(chart) else :shore_in_the_way)
+  }
+
+  if @course(harbor) is some(course) { return :course(course) }
+  if @is_blocked(chart) { :refused(:shore_in_the_way) } else { :nothing }
+}
+
 // The course that lifting the pen would order. There's none if the pen is back where it began, or
 // the shore is in the way.
-pub fn Sketch.course(self, harbor: Harbor) -> Course? {
+fn Sketch.course(self, harbor: Harbor) -> Course? {
   // So the harbor will always accept it.
   claim if result is some(drawn) {
     harbor.boats[@id].is_home() and drawn.start() == harbor.boats[@id].position
@@ -139,7 +147,7 @@ pub fn Sketch.course(self, harbor: Harbor) -> Course? {
 }
 
 // The leg that lifting the pen would add to her plan, if her plan can take one.
-pub fn Sketch.leg(self, plan: Orders, chart: Chart) -> Leg? {
+fn Sketch.leg(self, plan: Orders, chart: Chart) -> Leg? {
   // So the harbor will always accept it.
   claim if result is some(leg) {
     plan.refusal(chart) is none and leg.can_follow(plan.last_course(), chart)
@@ -155,14 +163,12 @@ pub fn Sketch.leg(self, plan: Orders, chart: Chart) -> Leg? {
 }
 
 // Whether the pen is back where it began, or the line has never left her stop.
-pub fn Sketch.goes_nowhere(self, chart: Chart) -> Bool {
+fn Sketch.goes_nowhere(self, chart: Chart) -> Bool {
   @is_a_click() or @tidied(chart)?.minutes() == 0
 }
 
 // Whether the pen is at a quay or on the water, and the shore keeps her course from getting there.
-pub fn Sketch.is_blocked(self, chart: Chart) -> Bool {
-  not @is_a_click() and @tidied(chart) is none
-}
+fn Sketch.is_blocked(self, chart: Chart) -> Bool { not @is_a_click() and @tidied(chart) is none }
 
 fn Sketch.tidied(self, chart: Chart) -> Course? {
   claim if result is some(drawn) {

@@ -8,8 +8,13 @@ import ./samples {
   at, chart_with, deep_chart, harbor_with, home_at, meters_ashore, run_until, send,
 }
 
+fn pen_on_her(harbor: Harbor) -> Sketch {
+  hull = harbor.boats[0].position
+  Sketch(0, hull, hull, harbor.chart.value)
+}
+
 fn drawn(harbor: Harbor, press: Point, strokes: [Point], by_tag: Bool = false) -> Course? {
-  var sketch = Sketch(harbor, 0, press, by_tag: by_tag)
+  var sketch = Sketch(0, harbor.boats[0].position, press, harbor.chart.value, by_tag: by_tag)
   for pen in strokes { sketch.move_pen(pen, harbor.chart.value) }
   sketch.course(harbor)
 }
@@ -31,7 +36,7 @@ test "a line that ends on the quay, or just over the sea's edge, gets there" {
 
 test "a sketch is void once its boat has moved" {
   var harbor = harbor_with(deep_chart(), 1)
-  var sketch = Sketch(harbor, 0, at(300, 300))
+  var sketch = pen_on_her(harbor)
   sketch.move_pen(at(500, 500), harbor.chart.value)
   send(edit harbor, 0, at(0, 300))
   expect sketch.course(harbor) is not none
@@ -90,7 +95,7 @@ test "a line from her berth, out past the quay's reach and back, still casts her
 
 test "keys that push the pen against the shore don't lose it there" {
   harbor = harbor_with(chart_with((x, _) => if x >= 360 { 700 } else { 0 }), 1)
-  var sketch = Sketch(harbor, 0, at(300, 300))
+  var sketch = pen_on_her(harbor)
   for _ in 0..20 { sketch.nudge_pen(Vector(1.0, 0.0), harbor.chart.value) }
   sketch.nudge_pen(Vector(-1.0, 0.0), harbor.chart.value)
   expect sketch.course(harbor)?.end() == at(330, 300)
@@ -121,7 +126,7 @@ test "the shore blocks a line to a quay, the sea or the water, but not one to ot
     (at(365, 300), some(at(340, 300))),
     (at(345, 300), some(at(340, 300))),
   )
-  var sketch = Sketch(harbor, 0, at(300, 300))
+  var sketch = pen_on_her(harbor)
   sketch.move_pen(pen, chart)
   expect sketch.course(harbor)?.end() == end and sketch.is_blocked(chart) == (end is none)
 }
@@ -135,14 +140,14 @@ test "a line that the shore has stopped can still be drawn round it" {
 
 test "in open water, no line is blocked" (strokes: List<Point>) {
   harbor = harbor_with(deep_chart(), 1)
-  var sketch = Sketch(harbor, 0, at(300, 300))
+  var sketch = pen_on_her(harbor)
   for pen in strokes { sketch.move_pen(pen, harbor.chart.value) }
   expect not sketch.is_blocked(harbor.chart.value)
 }
 
 fn drawn_on(harbor: Harbor, id: Int, press: Point, strokes: [Point]) -> Leg? {
   plan = harbor.boats[id].orders else panic("she has a plan")
-  var sketch = Sketch.onward(id, plan, press, harbor.chart.value)
+  var sketch = Sketch(id, plan.last_stop(harbor.chart.value), press, harbor.chart.value)
   for pen in strokes { sketch.move_pen(pen, harbor.chart.value) }
   sketch.leg(plan, harbor.chart.value)
 }
