@@ -8,7 +8,8 @@ import ./rules/harbor { Harbor, crates_per_dump }
 import ./rules/pilot
 import ./rules/plan { Orders, Refusal }
 import ./rules/point { Point }
-import ./rules/sketch { Outcome, Sketch, aimed_at, click_wobble, is_at_last_stop }
+import ./rules/press { Pointer, Press, Target }
+import ./rules/sketch { Outcome, Sketch }
 import ./rules/tide { watch_minutes }
 import ./rules/waits
 import ./vector { Vector }
@@ -17,7 +18,7 @@ import ./words
 
 // A press on a boat draws her course. A press anywhere else may turn out to be a click on a berth.
 // While Then is on, a press at her last stop draws from there if it moves, whichever boat is there.
-type Gesture = drawing(Sketch) | clicking(Point, grabbed: Int?)
+type Gesture = drawing(Sketch) | clicking(Press)
 
 pub var chosen = 0
 var gesture: Gesture? = none
@@ -93,51 +94,51 @@ pub fn choose_next() {
   choose(home.first_where(id => id > @chosen) else home.first() else return)
 }
 
-pub fn press(point: Point, grabbed: Int?, by_tag: Bool = false) {
+pub fn begin_press(pointer: Pointer, target: Target) {
   drop_gesture()
   if watch.harbor.is_over() { return }
-  if grabbed is some(id) and (id == @chosen or not is_drawing_on_from(point)) {
+  pressed = Press(pointer, target)
+  if pressed.boat() is some(id) and (id == @chosen or not is_drawing_on_from(pressed)) {
     choose(id)
-    put_pen_down(point, by_tag: by_tag)
+    put_pen_down(pressed)
   } else {
-    @gesture = :clicking(point, grabbed)
+    @gesture = :clicking(pressed)
   }
 }
 
-fn is_drawing_on_from(point: Point) -> Bool {
-  @plan_to_extend is some(plan) and is_at_last_stop(plan, point, watch.harbor.chart.value)
+fn is_drawing_on_from(pressed: Press) -> Bool {
+  @plan_to_extend is some(plan) and pressed.is_at_last_stop(plan, watch.harbor.chart.value)
 }
 
-fn put_pen_down(point: Point, by_tag: Bool = false) {
-  @gesture = :drawing(Sketch(@chosen, @line_start, point, watch.harbor.chart.value, by_tag: by_tag))
+fn put_pen_down(pressed: Press) {
+  @gesture = :drawing(Sketch(@chosen, @line_start, pressed, watch.harbor.chart.value))
 }
 
-pub fn drag(point: Point) {
-  if @gesture is some(:clicking(pressed_at, _))
-      and not point.is_within(click_wobble, pressed_at)
-      and is_drawing_on_from(pressed_at) {
-    put_pen_down(pressed_at)
+pub fn drag(pointer: Pointer) {
+  if edit @gesture is some(:clicking(pressed)) { pressed.follow(pointer) }
+  if @gesture is some(:clicking(pressed))
+      and not pressed.is_a_click()
+      and is_drawing_on_from(pressed) {
+    put_pen_down(pressed)
   }
 
-  if edit @gesture is some(:drawing(drawn)) { drawn.move_pen(point, watch.harbor.chart.value) }
+  if edit @gesture is some(:drawing(drawn)) { drawn.follow(pointer, watch.harbor.chart.value) }
 }
 
-pub fn release(point: Point) {
-  drag(point)
-  if @is_drawing { return lift_pen() }
-  match @gesture.take() else return {
-    :drawing(_) => {}
-    :clicking(_, some(id)) => choose(id)
-    :clicking(pressed_at, none) => {
-      goal = aimed_at(watch.harbor.chart.value, point)
-      if goal != :anchor and point.is_within(click_wobble, pressed_at) { send_with_pilot(goal) }
-    }
+pub fn release(pointer: Pointer) {
+  drag(pointer)
+  some(:clicking(pressed)) = copy @gesture else return lift_pen()
+  @gesture = none
+  if pressed.boat() is some(id) {
+    choose(id)
+  } else if pressed.goal_clicked(watch.harbor.chart.value) is some(goal) {
+    send_with_pilot(goal)
   }
 }
 
 // Draws a step of the chosen boat's course, without a pointer.
 pub fn steer(way: Vector) {
-  if @can_order { press(@line_start, @chosen) }
+  if @can_order { begin_press(Pointer { point: @line_start }, :hull(@chosen)) }
   if edit @gesture is some(:drawing(drawn)) { drawn.nudge_pen(way, watch.harbor.chart.value) }
 }
 

@@ -1,24 +1,16 @@
-// A course while it's being drawn, and what a press on the chart is aimed at.
+// A course while it's being drawn, and what it would order.
 import math { pi }
 import ../vector { Vector }
-import ./chart { Berth, Chart, Goal }
+import ./chart { Berth, Chart }
 import ./course { Course, stride }
 import ./harbor { Harbor }
 import ./plan { Leg, Orders, Refusal }
 import ./point { Point }
+import ./press { Pointer, Press, aimed_at }
 import ./rulebook { are_within }
-
-// A press that wanders less than this many meters is only a click.
-pub const click_wobble = 14
 
 // An arrow key moves the pen this many meters, which is more than a click's wobble.
 const key_step = 15.0
-
-// The back corners of a quay are within this many meters of the middle of its wall.
-const quay_reach = 87
-
-// A press this near the anchorage where her plan ends is aimed at it, even with a finger.
-const anchorage_reach = 60
 
 // A stroke is straight until it bends by more than this many meters, which allows for a finger.
 const stroke_wobble = 25.0
@@ -26,7 +18,7 @@ const stroke_wobble = 25.0
 // `trail` follows the pen. The course that's ordered is the trail with its end tidied.
 pub type Sketch {
   id: Int,
-  pressed_at: Point,
+  press: Press,
   pen: Point,
   pub readonly trail: Course,
   // The berth that the line is drawn from.
@@ -36,29 +28,26 @@ pub type Sketch {
 }
 
 // `start` is where she lies, or the last stop of a plan that the line is to extend.
-pub fn Sketch.new(
-  id: Int,
-  start: Point,
-  pressed_at: Point,
-  chart: Chart,
-  by_tag: Bool = false,
-) -> Sketch {
+pub fn Sketch.new(id: Int, start: Point, press: Press, chart: Chart) -> Sketch {
   Sketch {
     id,
-    pressed_at,
-    pen: pressed_at,
+    press,
+    pen: press.start,
     trail: Course(start),
     leaves: if chart.goal_at(start) is :berth(berth) { some(berth) } else { none },
-    first_stroke: if by_tag { some([pressed_at]) } else { none },
+    first_stroke: if press.target == :tag(id) { some([press.start]) } else { none },
   }
 }
 
-fn Sketch.is_a_click(self) -> Bool { @pen.is_within(click_wobble, @pressed_at) }
+pub fn Sketch.follow(edit self, pointer: Pointer, chart: Chart) {
+  @press.follow(pointer)
+  @move_pen(@press.end, chart)
+}
 
 // Her tag may lie anywhere, even ashore, so only the far end of a stroke from it says where she's
 // to go. The line runs straight to the pen until that turns on the water, and follows it from
 // there.
-pub fn Sketch.move_pen(edit self, pen: Point, chart: Chart) {
+fn Sketch.move_pen(edit self, pen: Point, chart: Chart) {
   var stroke = @first_stroke.take() else return @draw_to(pen, chart)
   stroke.push(pen)
   @trail = Course(@trail.start())
@@ -84,7 +73,7 @@ fn corner_of(stroke: [Point]) -> Int? {
 
 fn Sketch.draw_to(edit self, pen: Point, chart: Chart) {
   @pen = pen
-  if @trail.minutes() == 0 and (@is_a_click() or @is_behind_the_raft(chart)) { return }
+  if @trail.minutes() == 0 and (@press.is_a_click_at(@pen) or @is_behind_the_raft(chart)) { return }
   @trail.retrace(pen)
   @trail.extend(pen, chart.seabed)
 }
@@ -139,7 +128,7 @@ fn Sketch.course(self, harbor: Harbor) -> Course? {
   claim if result is some(drawn) { @is_honored_by(drawn, harbor.chart.value) }
 
   boat = harbor.boats[@id]
-  if @is_a_click() { return none }
+  if @press.is_a_click_at(@pen) { return none }
   if not boat.is_home() or boat.position != @trail.start() { return none }
 
   course = try @tidied(harbor.chart.value)
@@ -164,11 +153,13 @@ fn Sketch.leg(self, plan: Orders, chart: Chart) -> Leg? {
 
 // Whether the pen is back where it began, or the line has never left her stop.
 fn Sketch.goes_nowhere(self, chart: Chart) -> Bool {
-  @is_a_click() or @tidied(chart)?.minutes() == 0
+  @press.is_a_click_at(@pen) or @tidied(chart)?.minutes() == 0
 }
 
 // Whether the pen is at a quay or on the water, and the shore keeps her course from getting there.
-fn Sketch.is_blocked(self, chart: Chart) -> Bool { not @is_a_click() and @tidied(chart) is none }
+fn Sketch.is_blocked(self, chart: Chart) -> Bool {
+  not @press.is_a_click_at(@pen) and @tidied(chart) is none
+}
 
 fn Sketch.tidied(self, chart: Chart) -> Course? {
   claim if result is some(drawn) {
@@ -194,29 +185,4 @@ fn Sketch.tidied(self, chart: Chart) -> Course? {
 
   course.stop_on_arrival(chart)
   if aim == :anchor or chart.goal_at(course.end()) == aim { course } else { none }
-}
-
-// The quay and its signboard count as part of a berth, so that nobody has to aim finely.
-pub fn aimed_at(chart: Chart, point: Point) -> Goal {
-  for berth in Berth.all {
-    if point.is_within(quay_reach, Point.nearest(chart.quay(berth).wall)) { return :berth(berth) }
-  }
-
-  chart.goal_at(point)
-}
-
-pub fn is_at_last_stop(plan: Orders, point: Point, chart: Chart) -> Bool {
-  stop = plan.last_stop(chart)
-  goal = chart.goal_at(stop)
-  if goal is :berth(_) {
-    aimed_at(chart, point) == goal
-  } else {
-    point.is_within(anchorage_reach, stop)
-  }
-}
-
-// The nearest boat that's within so many meters of a press.
-pub fn boat_near(harbor: Harbor, point: Point, meters: u16) -> Int? {
-  near = harbor.ids_at_home().filter(id => harbor.boats[id].position.is_within(meters, point))
-  near.min_by(id => harbor.boats[id].position.vector().distance(point.vector()))
 }

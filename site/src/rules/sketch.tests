@@ -4,17 +4,20 @@ import ../survey/survey
 import ../vector { Vector }
 import ./chart { raft_size }
 import ./pilot
+import ./press { Target, click_wobble }
 import ./samples {
   at, chart_with, deep_chart, harbor_with, home_at, meters_ashore, run_until, send,
 }
 
+fn mouse_down(point: Point, target: Target = :hull(0)) -> Press { Press(Pointer { point }, target) }
+
 fn pen_on_her(harbor: Harbor) -> Sketch {
   hull = harbor.boats[0].position
-  Sketch(0, hull, hull, harbor.chart.value)
+  Sketch(0, hull, mouse_down(hull), harbor.chart.value)
 }
 
-fn drawn(harbor: Harbor, press: Point, strokes: [Point], by_tag: Bool = false) -> Course? {
-  var sketch = Sketch(0, harbor.boats[0].position, press, harbor.chart.value, by_tag: by_tag)
+fn drawn(harbor: Harbor, from: Point, strokes: [Point], on: Target = :hull(0)) -> Course? {
+  var sketch = Sketch(0, harbor.boats[0].position, mouse_down(from, target: on), harbor.chart.value)
   for pen in strokes { sketch.move_pen(pen, harbor.chart.value) }
   sketch.course(harbor)
 }
@@ -44,11 +47,10 @@ test "a sketch is void once its boat has moved" {
   expect sketch.course(harbor) is none
 }
 
-test "a press on a raft picks the nearest boat, and a scribble inside the berth orders nothing" {
+test "a scribble inside the berth orders nothing" {
   var harbor = harbor_with(deep_chart(), 3)
   for id in 0..3 { send(edit harbor, id, at(300, 134)) }
   run_until(edit harbor, 20)
-  expect [115, 130, 160, 200].map(y => boat_near(harbor, at(300, y), 30)) == [0, 1, 2, none]
   expect drawn(harbor, at(300, 115), [at(310, 160)]) is none
 }
 
@@ -145,9 +147,14 @@ test "in open water, no line is blocked" (strokes: List<Point>) {
   expect not sketch.is_blocked(harbor.chart.value)
 }
 
-fn drawn_on(harbor: Harbor, id: Int, press: Point, strokes: [Point]) -> Leg? {
+fn drawn_on(harbor: Harbor, id: Int, from: Point, strokes: [Point]) -> Leg? {
   plan = harbor.boats[id].orders else panic("she has a plan")
-  var sketch = Sketch(id, plan.last_stop(harbor.chart.value), press, harbor.chart.value)
+  var sketch = Sketch(
+    id,
+    plan.last_stop(harbor.chart.value),
+    mouse_down(from, target: :no_boat),
+    harbor.chart.value,
+  )
   for pen in strokes { sketch.move_pen(pen, harbor.chart.value) }
   sketch.leg(plan, harbor.chart.value)
 }
@@ -228,7 +235,7 @@ test "a straight drag by her tag gives the course that her hull would, from any 
         end = spot_near(edit rng, dock.offing(180.0), meters: 80.0)
         if end.is_within(click_wobble, tag) { continue }
         strokes = glide(tag, end, 1 + rng.below(40))
-        expect drawn(harbor, tag, strokes, by_tag: true) == drawn(harbor, hull, [end])
+        expect drawn(harbor, tag, strokes, on: :tag(0)) == drawn(harbor, hull, [end])
       }
     }
   }
@@ -261,11 +268,11 @@ test "a drag by her tag follows the pen from its first turn, and can be drawn ba
   out = glide(tag, corner, meters)
   for end in [at(600, 600), at(800, 250), at(400, 500)] {
     onward = glide(corner, end, meters)
-    expect drawn(harbor, tag, out + onward, by_tag: true) == drawn(harbor, hull, [corner] + onward)
+    expect drawn(harbor, tag, out + onward, on: :tag(0)) == drawn(harbor, hull, [corner] + onward)
   }
 
   back = glide(corner, at(400, 368), meters)
-  expect drawn(harbor, tag, out + back, by_tag: true) == drawn(harbor, hull, [at(400, 368)])
+  expect drawn(harbor, tag, out + back, on: :tag(0)) == drawn(harbor, hull, [at(400, 368)])
 }
 
 test "a drag by her tag doesn't take her to a turn that it made ashore or behind the raft" {
@@ -274,5 +281,5 @@ test "a drag by her tag doesn't take her to a turn that it made ashore or behind
   harbor = Harbor(chart, [(:kittiwake, home_at(hull))])
   corner = each(at(150, 60), at(240, 108))
   strokes = glide(tag, corner, 5) + glide(corner, end, 5)
-  expect drawn(harbor, tag, strokes, by_tag: true) == drawn(harbor, hull, [end])
+  expect drawn(harbor, tag, strokes, on: :tag(0)) == drawn(harbor, hull, [end])
 }

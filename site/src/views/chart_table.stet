@@ -8,18 +8,11 @@ import ../helm
 import ../hints
 import ../rules/forecast
 import ../rules/point { Point }
-import ../rules/sketch { boat_near }
+import ../rules/press { Pointer, Target, target_of }
 import ../rules/tide { watch_minutes }
 import ../vector { Vector }
 import ../watch
 import ../words
-
-// A finger that never strays more than 15 pixels from where it pressed has tapped. The hundredth is
-// for the browser's rounding.
-const tap_pixels = 15.01
-
-// Where a finger pressed, in the window and on the chart.
-data Tap { pixel: Vector, point: Point }
 
 var name_tags: List<(Int, Plate)> = []
 live next_harbor = forecast.harbor_at(helm.shown, min(helm.shown.minute + 1, watch_minutes))
@@ -27,29 +20,20 @@ live next_harbor = forecast.harbor_at(helm.shown, min(helm.shown.minute + 1, wat
 pub view ChartTable() {
   // Only the pointer that pressed first is followed, so a second finger can't wrench the line.
   // It's none while the keys have the pen.
-  var pointer: Int? = none
-  var tap: Tap? = none
+  var pointer_id: Int? = none
   var is_over_a_boat = false
-  live is_steering = helm.is_drawing and @pointer is none
+  live is_steering = helm.is_drawing and @pointer_id is none
 
-  fn press(event: PointerEvent) {
-    is_second_finger = helm.is_drawing and @pointer is some(first) and first != event.id
+  fn begin_press(event: PointerEvent) {
+    is_second_finger = helm.is_drawing and @pointer_id is some(first) and first != event.id
     if event.button != 0 or is_second_finger { return }
-    @pointer = event.id
-    @tap = if event.touch { Tap { pixel: pixel_of(event), point: point_of(event) } } else { none }
-    helm.press(point_of(event), boat_under(event), by_tag: tag_under(event) is not none)
-  }
-
-  // Until a finger has strayed too far for a tap, it counts as being just where it pressed.
-  fn follow(event: PointerEvent) -> Point {
-    if @tap is some(tap) and tap.pixel.distance(pixel_of(event)) <= tap_pixels { return tap.point }
-    @tap = none
-    point_of(event)
+    @pointer_id = event.id
+    helm.begin_press(pointer_of(event), target_under(event))
   }
 
   fn move(event: PointerEvent) {
-    @is_over_a_boat = boat_under(event) is not none
-    if event.id == @pointer { helm.drag(follow(event)) }
+    @is_over_a_boat = target_under(event) != :no_boat
+    if event.id == @pointer_id { helm.drag(pointer_of(event)) }
   }
 
   fn steer(event: KeyEvent) {
@@ -57,7 +41,7 @@ pub view ChartTable() {
     way = way_of(event.key) else return
     box = page.rect("#chart") else panic("the chart has just heard a key")
     event.prevent_default()
-    @pointer = none
+    @pointer_id = none
     helm.steer(Lens { width: box.width, height: box.height }.way_on_chart(way))
   }
 
@@ -68,10 +52,10 @@ pub view ChartTable() {
     tabindex="0"
     class.can-grab={@is_over_a_boat}
     class.drawing={helm.is_drawing}
-    on.pointerdown={press(event)}
+    on.pointerdown={begin_press(event)}
     on.pointermove={move(event)}
-    on.pointerup={if event.id == @pointer { helm.release(follow(event)) }}
-    on.pointercancel={if event.id == @pointer { helm.drop_gesture() }}
+    on.pointerup={if event.id == @pointer_id { helm.release(pointer_of(event)) }}
+    on.pointercancel={if event.id == @pointer_id { helm.drop_gesture() }}
     on.keydown={if event.key == "Enter" { helm.lift_pen() } else { steer(event) }}
     on.blur={if @is_steering { helm.drop_gesture() }}
     on.mount={await animate(element)}
@@ -99,18 +83,16 @@ view Banner(is_steering: Bool) {
   }
 }
 
-fn pixel_of(event: PointerEvent) -> Vector { Vector(event.client_x, event.client_y) }
-
-fn point_of(event: PointerEvent) -> Point {
-  Point.nearest(Lens { width: event.width, height: event.height }.to_chart(event.x, event.y))
+fn pointer_of(event: PointerEvent) -> Pointer {
+  lens = Lens { width: event.width, height: event.height }
+  Pointer {
+    point: Point.nearest(lens.to_chart(event.x, event.y)),
+    finger: if event.touch { some(Vector(event.client_x, event.client_y)) } else { none },
+  }
 }
 
-// A boat can be picked up by her tag too, which is the easier target in a raft.
-fn boat_under(event: PointerEvent) -> Int? {
-  if tag_under(event) is some(id) { return id }
-
-  // A finger is less exact than a mouse.
-  boat_near(watch.harbor, point_of(event), if event.touch { 60 } else { 42 })
+fn target_under(event: PointerEvent) -> Target {
+  target_of(pointer_of(event), tag_under(event), watch.harbor)
 }
 
 fn tag_under(event: PointerEvent) -> Int? {
