@@ -5,12 +5,11 @@ import ./logbook
 import ./rules/chart { Goal }
 import ./rules/course { Course }
 import ./rules/fleet { Drums }
-import ./rules/forecast { Advice }
 import ./rules/history { History }
 import ./rules/pilot
 import ./rules/plan { Leg, Refusal, Start }
 import ./rules/tally { Tally }
-import ./rules/waits
+import ./rules/waits { Advice }
 import ./survey/layout { Layout, Seed, last_seed }
 import ./survey/survey
 

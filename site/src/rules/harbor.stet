@@ -6,13 +6,15 @@ import ./fleet { Drums, Vessel }
 import ./hold { Crates }
 import ./plan { Leg, Orders, Start }
 import ./rulebook {
-  accounts_for_her_crates, boats_arrive, comes_home_on_time, differ_only_in_starts,
-  free_boats_leave, has_a_sound_plan, have_their_own_slots, inner_boats_wait, is_shipshape,
-  is_shut_in, is_taken, is_worked_on_time, jumps_no_crest, keeps_to_her_load, moves_only_as_ordered,
-  obeys_the_water, rafts_have_no_gaps, room_among, sails_if_afloat, shuts_in, spoils_on_time,
-  starts_afresh, stays_put,
+  has_her_next_leg, is_as_if_by_hand, accounts_for_her_crates, boats_arrive, comes_home_on_time,
+  differ_only_in_starts, free_boats_leave, has_a_sound_plan, have_their_own_slots, inner_boats_wait,
+  is_shipshape, is_shut_in, is_taken, is_worked_on_time, jumps_no_crest, keeps_to_her_load,
+  moves_only_as_ordered, obeys_the_water, rafts_have_no_gaps, room_among, sails_if_afloat, shuts_in,
+  spoils_on_time, starts_afresh, stays_put,
 }
 import ./tide { Minute, watch_minutes }
+
+part proofs/plan
 
 pub const crates_per_dump: Crates = 4
 
@@ -207,6 +209,27 @@ fn Harbor.room_for(self, id: Int) -> Room {
 
   free_slot = if @boats[id].orders?.goal is some(:berth(berth)) { @free_slot(berth) } else { none }
   Room { is_trapped: @is_trapped(id), free_slot }
+}
+
+// Her room depends only on where the boats lie and where she's bound.
+pub proof fn only_places_make_room(boats: [Boat], others: [Boat], boat: Boat, twin: Boat) {
+  require boats.size == others.size
+    and every id in 0..boats.size { boats[id].place == others[id].place }
+  require boat.place == twin.place and boat.orders?.goal == twin.orders?.goal
+  claim room_among(boats, boat) == room_among(others, twin)
+}
+
+// The harbor as it really will be after so many minutes, if nobody gives another order.
+pub spec fn later(harbor: Harbor, minutes: Int) -> Harbor {
+  if minutes <= 0 { harbor } else { ticked(later(harbor, minutes - 1)) }
+}
+
+// Only claims call this. If the forecast did too, a slip here would change both.
+pub fn ticked(take harbor: Harbor) -> Harbor {
+  claim never panics
+
+  if not harbor.is_over() { harbor.tick() }
+  harbor
 }
 
 // A command is about one boat, and leaves the chart, the clock and every other boat alone.

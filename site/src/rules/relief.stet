@@ -5,6 +5,7 @@ import ./chart { Berth, Goal }
 import ./forecast
 import ./harbor { Harbor }
 import ./pilot
+import ./waits
 
 // He looks out of the window this often.
 const minutes_between_rounds = 20
@@ -27,7 +28,7 @@ fn give_orders(edit harbor: Harbor, id: Int) {
   goal = next_goal(harbor, harbor.boats[id])
   if not pilot.take_to(edit harbor, id, goal) { return }
   if forecast.strandings(forecast.track(harbor, id)).is_empty() { return }
-  if forecast.first_clear_start(harbor, id) is some(start) { harbor.set_start(id, :from(start)) }
+  if waits.first_clear_start(harbor, id) is some(start) { harbor.set_start(id, :from(start)) }
 }
 
 fn next_goal(harbor: Harbor, boat: Boat) -> Goal {

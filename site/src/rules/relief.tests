@@ -20,5 +20,5 @@ test "he waits for water even where going would cost less mud" {
   give_orders(edit harbor, 0)
   expect harbor.boats[0].orders?.start is some(:from(_))
   harbor.set_start(0, :when_ready)
-  expect forecast.advice_on_waiting(harbor, 0) == :more_mud(299, 173)
+  expect waits.advice_on_waiting(harbor, 0) == :more_mud(299, 173)
 }

@@ -64,6 +64,27 @@ pub fn run_until(edit harbor: Harbor, minute: Int) {
   while harbor.minute < minute { harbor.tick() }
 }
 
+// A loaded Kittiwake is bound for Market Quay, over a bar that needs 331 cm of tide. The flood
+// brings that at minute 57.
+pub fn bound_over_the_bar() -> Harbor {
+  var harbor = harbor_with(chart_with((_, y) => if 224 <= y <= 256 { 150 } else { -900 }), 1)
+  send(edit harbor, 0, at(300, 134))
+  harbor
+}
+
+// Three boats fill the raft. The last of Marigold's five strides toward it is onto a shoal that
+// needs 411 cm of tide.
+pub fn bound_for_a_full_raft() -> Harbor {
+  chart = chart_with((x, y) => if 336 <= x <= 352 and y <= 144 { 230 } else { -900 })
+  var fleet = Vessel.all[..3].map(vessel => (vessel, home_at(at(300, 300))))
+  fleet.push((:marigold, home_at(at(400, 134))))
+  var harbor = Harbor(chart, fleet)
+  for id in 0..3 { send(edit harbor, id, at(300, 134)) }
+  run_until(edit harbor, 20)
+  send(edit harbor, 3, at(300, 134))
+  harbor
+}
+
 // Orders for a fleet of five, for tests to generate.
 pub type Id = Int where 0 <= it < 5
 pub type Move = to_market | to_jetty | to_sea | go_now | cancel | dump | load(Drums)

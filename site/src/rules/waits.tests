@@ -1,13 +1,84 @@
 import ./chart { Berth }
 import ./plan { Leg, Start }
 import ./point { Point }
-import ./samples { at, chart_with, course_through, home_at, run_until, send }
+import ./samples {
+  at, bound_for_a_full_raft, bound_over_the_bar, chart_with, course_through, deep_chart,
+  harbor_with, home_at, run_until, send,
+}
 import ./tide { Height }
 
 const market = at(300, 134)
 const pier = at(600, 134)
 const jetty = at(900, 134)
 const sea = at(0, 170)
+
+test "waiting for the first clear start keeps her off the bar" {
+  var harbor = bound_over_the_bar()
+  expect first_clear_start(harbor, 0) == 60
+  harbor.set_start(0, :from(60))
+  run_until(edit harbor, 200)
+  expect harbor.boats[0].mud_minutes == 0 and harbor.boats[0].hold.landed == 32
+}
+
+test "there's no clear start if the tide never stands high enough for long enough" {
+  var harbor = harbor_with(chart_with((_, y) => if 224 <= y <= 256 { 270 } else { -900 }), 3)
+  send(edit harbor, 2, at(300, 134))
+  expect first_clear_start(harbor, 2) is none
+}
+
+test "a clear start comes after her turn at the crane or the pump" {
+  // Her last crate is landed at minute 76. At the jetty, her last drum comes aboard at minute 96.
+  (quay, start) = each((at(300, 134), 80), (at(900, 134), 100))
+  var harbor = harbor_with(deep_chart(), 1)
+  send(edit harbor, 0, quay)
+  run_until(edit harbor, 62)
+  send(edit harbor, 0, at(0, 300))
+  expect first_clear_start(harbor, 0) == start
+}
+
+test "a clear start comes after the boat outside her has cast off, and not in the same minute" {
+  var harbor = harbor_with(deep_chart(), 2)
+  for id in 0..2 { send(edit harbor, id, at(300, 134)) }
+  run_until(edit harbor, 100)
+  send(edit harbor, 0, at(0, 300))
+  expect first_clear_start(harbor, 0) is none
+
+  send(edit harbor, 1, at(0, 300))
+  harbor.set_start(1, :from(150))
+  expect first_clear_start(harbor, 0) == 160
+}
+
+test "a start isn't clear if her last stride grounds her off a full raft" {
+  harbor = bound_for_a_full_raft()
+  expect harbor.chart.tide.level(114) == 410 and harbor.chart.tide.level(115) == 411
+  expect first_clear_start(harbor, 3) == 110
+}
+
+test "her mud is counted past the preview's twelve hours, to the end of the watch" {
+  // Even when all her fish has spoiled, no tide floats her here.
+  var harbor = harbor_with(chart_with((_, _) => 400), 1)
+  harbor.order(0, course_through(deep_chart(), at(300, 300), [at(300, 134)]))
+  run_until(edit harbor, 100)
+  expect count_mud_ahead(harbor, 0) == watch_minutes - 100
+}
+
+test "her mud is counted on the way and on her last point, but not once she's afloat there" {
+  expect count_mud_ahead(bound_over_the_bar(), 0) == 52
+  expect advice_on_waiting(bound_over_the_bar(), 0) == :wait_until(60)
+
+  // She's on the shoal from minute 25 to 115, and dries out there again while she waits for room.
+  expect count_mud_ahead(bound_for_a_full_raft(), 3) == 90
+  expect advice_on_waiting(bound_for_a_full_raft(), 3) == :wait_until(110)
+}
+
+test "the tide is blamed with twelve hours left, and the watch with a minute less" {
+  var harbor = harbor_with(chart_with((_, _) => 400), 1)
+  harbor.order(0, course_through(deep_chart(), at(300, 300), [at(300, 134)]))
+  run_until(edit harbor, watch_minutes - 720)
+  expect advice_on_waiting(harbor, 0) == :no_water
+  harbor.tick()
+  expect advice_on_waiting(harbor, 0) == :no_time
+}
 
 // She goes straight to each stop in turn.
 fn plan_for(edit harbor: Harbor, stops: [Point]) {

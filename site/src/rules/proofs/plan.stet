@@ -1,6 +1,31 @@
 // A minute with a plan is the same as a minute with only its present leg. The lemmas follow the
 // boats' turns in order, since each finds the others as the earlier turns left them.
-part of forecast
+part of harbor
+
+// Her later legs change nothing for her or for any other boat, except that she's given the next in
+// the minute when she'd otherwise be left with no orders.
+pub proof fn a_plan_does_what_its_orders_would_by_hand(harbor: Harbor, id: Int, plan: Orders) {
+  require 0 <= id < harbor.boats.size and not harbor.is_over()
+  require identical(harbor.boats[id].orders, some(plan))
+
+  spec bare = with_one_leg(harbor, id)
+  spec (planned, by_hand) = (ticked(harbor), ticked(bare))
+  claim changes_only(id, by_hand, planned)
+  claim is_as_if_by_hand(plan, planned.boats[id], by_hand.boats[id])
+
+  turns_keep_step(
+    harbor.boats, planned.boats, bare.boats, by_hand.boats, harbor.chart.value, harbor.minute, id,
+    plan, harbor.boats.size,
+  )
+}
+
+// Only claims call this.
+fn with_one_leg(take harbor: Harbor, id: Int) -> Harbor {
+  claim never panics
+
+  if 0 <= id < harbor.boats.size and harbor.boats[id].orders is not none { harbor.keep_legs(id, 1) }
+  harbor
+}
 
 spec fn without_later_legs(boat: Boat) -> Boat {
   Boat { ..boat, orders: boat.orders.map(orders => Orders { ..orders, later: [] }) }

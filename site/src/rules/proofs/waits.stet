@@ -1,6 +1,6 @@
 // The search for a clear start holds a boat back for the whole watch, and tries releasing her along
 // the way. These lemmas show that this is the same as giving her that start in the first place.
-part of forecast
+part of waits
 
 proof fn a_start_can_be_given_late(harbor: Harbor, id: Int, start: Minute, minutes: Int) {
   require 0 <= id < harbor.boats.size and 0 <= minutes <= start - harbor.minute
@@ -81,13 +81,6 @@ proof fn turns_agree(
   if last == id {
     her_turn_agrees(before[id], after[id], held_after[id], chart, minute, room, start)
   }
-}
-
-proof fn only_places_make_room(boats: [Boat], others: [Boat], boat: Boat, twin: Boat) {
-  require boats.size == others.size
-    and every id in 0..boats.size { boats[id].place == others[id].place }
-  require boat.place == twin.place and boat.orders?.goal == twin.orders?.goal
-  claim room_among(boats, boat) == room_among(others, twin)
 }
 
 proof fn her_turn_agrees(
