@@ -1,6 +1,6 @@
 // Puts a boat's forecast into words.
 import ./rules/fleet { Vessel, full_tanks }
-import ./rules/forecast { Fix, Held }
+import ./rules/forecast { Fix, HeldIn }
 import ./rules/point { Point }
 import ./rules/tide { Minute }
 import ./words
@@ -53,8 +53,8 @@ spec fn tells_each_trapping(told: [Prospect], fixes: [Fix]) -> Bool {
 // The last fix starts a minute that's beyond the preview.
 spec fn tells_each_holding(told: [Prospect], fixes: [Fix]) -> Bool {
   every index in 0..fixes.size - 1 {
-    every held in fixes[index].holds_in {
-      if index == 0 or not fixes[index - 1].holds(held.vessel) {
+    every neighbor in fixes[index].holds_in {
+      if index == 0 or not fixes[index - 1].is_holding_in(neighbor.vessel) {
         any prospect in told {
           prospect.kind == :holding and prospect.minute == fixes[index].minute
         }
@@ -173,14 +173,14 @@ fn grounding(fixes: [Fix], spell: Spell) -> Prospect {
 fn trappings(fixes: [Fix]) -> List<Prospect> {
   claim tells_each_trapping(result, fixes)
 
-  var found = List<Prospect>(), was_held = false
+  var found = List<Prospect>(), was_kept_waiting = false
   for fix in fixes {
-    is_held = fix.is_trapped and (fix.is_due_to_move or not fix.is_working)
-    if is_held and not was_held {
+    is_kept_waiting = fix.is_trapped and (fix.is_due_to_move or not fix.is_working)
+    if is_kept_waiting and not was_kept_waiting {
       found.push(at_fix(fix, :trapped, "Trapped", rest: " until the boats outside cast off"))
     }
 
-    was_held = is_held
+    was_kept_waiting = is_kept_waiting
   }
 
   found
@@ -191,9 +191,9 @@ fn holdings(fixes: [Fix]) -> List<Prospect> {
 
   var found = List<Prospect>()
   for index in 0..fixes.size - 1 {
-    for held in fixes[index].holds_in {
-      if index == 0 or not fixes[index - 1].holds(held.vessel) {
-        found.push(holding(fixes[index..], held.vessel))
+    for neighbor in fixes[index].holds_in {
+      if index == 0 or not fixes[index - 1].is_holding_in(neighbor.vessel) {
+        found.push(holding(fixes[index..], neighbor.vessel))
       }
     }
   }
@@ -203,10 +203,10 @@ fn holdings(fixes: [Fix]) -> List<Prospect> {
 
 // The stretch that begins at the first of these fixes.
 fn holding(fixes: [Fix], vessel: Vessel) -> Prospect {
-  freed = fixes.find_where(fix => not fix.holds(vessel))
+  freed = fixes.find_where(fix => not fix.is_holding_in(vessel))
   minutes = freed else fixes.size - 1
   span = words.span(minutes) + if freed is none { " or more" } else { "" }
-  mud = fixes[..minutes].count(fix => fix.holds_in.has(Held { vessel, is_aground: true }))
+  mud = fixes[..minutes].count(fix => fix.holds_in.has(HeldIn { vessel, is_aground: true }))
   rest = if mud > 0 { ", {words.span(mud)} of it on the mud" } else { "" }
   at_fix(fixes[0], :holding, "Holds {vessel.title} in for {span}", rest: rest)
 }

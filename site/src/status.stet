@@ -16,7 +16,7 @@ pub data Status { tone: Tone, brief: Text, rest: Text = "" }
 pub fn Status.text(self) -> Text { @brief + @rest }
 
 pub fn status_of(harbor: Harbor, id: Int) -> Status {
-  // A boat that the mud or the raft is holding never looks as if all were well.
+  // A boat that the mud or the raft has stopped never looks as if all were well.
   spec her = harbor.boats[id]
   claim if touches_bottom(her, harbor.chart.value, harbor.minute) { result.tone == :trouble }
   claim if is_shut_in(her, harbor.boats) and wants_to_go(her, harbor.minute) {
@@ -34,8 +34,8 @@ pub fn status_of(harbor: Harbor, id: Int) -> Status {
     return Status { tone: :trouble, brief: "Aground", rest: at_berth }
   }
 
-  is_held = harbor.is_trapped(id) and boat.is_due_to_move(harbor.minute)
-  if boat.place is :moored(berth, _) and boat.is_working() and not is_held {
+  is_due_but_trapped = harbor.is_trapped(id) and boat.is_due_to_move(harbor.minute)
+  if boat.place is :moored(berth, _) and boat.is_working() and not is_due_but_trapped {
     return Status {
       tone: :busy,
       brief: if berth.sells_fuel { "Refueling" } else { "Unloading" },

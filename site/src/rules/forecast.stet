@@ -11,8 +11,8 @@ import ./tide { Minute, watch_minutes }
 // The preview looks about one tide ahead.
 pub const horizon = 12 * 60
 
-// A boat that lies inside her, and is idle or due to go.
-pub data Held { vessel: Vessel, is_aground: Bool }
+// A boat that she holds in: one that lies inside her, and is idle or due to go.
+pub data HeldIn { vessel: Vessel, is_aground: Bool }
 
 // How one boat stands at one minute.
 pub data Fix {
@@ -28,11 +28,14 @@ pub data Fix {
   legs_left: Int,
   is_due_to_move: Bool,
   spoiled: Int,
-  holds_in: List<Held>,
+  holds_in: List<HeldIn>,
 }
 
 pub fn Fix.has_orders(self) -> Bool { @legs_left > 0 }
-pub fn Fix.holds(self, vessel: Vessel) -> Bool { @holds_in.any(held => held.vessel == vessel) }
+
+pub fn Fix.is_holding_in(self, vessel: Vessel) -> Bool {
+  @holds_in.any(neighbor => neighbor.vessel == vessel)
+}
 
 // Whether a fix is true of a boat, by the same rules that each minute is proved to keep.
 spec fn Fix.describes(self, harbor: Harbor, id: Int) -> Bool {
@@ -52,13 +55,13 @@ spec fn Fix.describes(self, harbor: Harbor, id: Int) -> Bool {
     and lists_whom_she_holds_in(@holds_in, boat, harbor)
 }
 
-spec fn lists_whom_she_holds_in(listed: [Held], boat: Boat, harbor: Harbor) -> Bool {
-  every held: Held {
-    listed.has(held) == any inner in harbor.boats {
+spec fn lists_whom_she_holds_in(listed: [HeldIn], boat: Boat, harbor: Harbor) -> Bool {
+  every neighbor: HeldIn {
+    listed.has(neighbor) == any inner in harbor.boats {
       shuts_in(boat, inner)
         and (wants_to_go(inner, harbor.minute) or not has_work_left(inner))
-        and held.vessel == inner.vessel
-        and held.is_aground == touches_bottom(inner, harbor.chart.value, harbor.minute)
+        and neighbor.vessel == inner.vessel
+        and neighbor.is_aground == touches_bottom(inner, harbor.chart.value, harbor.minute)
     }
   }
 }
@@ -84,13 +87,13 @@ pub fn fix_of(harbor: Harbor, id: Int) -> Fix {
   }
 }
 
-fn held_in_by(boat: Boat, harbor: Harbor) -> List<Held> {
+fn held_in_by(boat: Boat, harbor: Harbor) -> List<HeldIn> {
   claim lists_whom_she_holds_in(result, boat, harbor)
 
-  var found = List<Held>()
+  var found = List<HeldIn>()
   for id, inner in harbor.boats {
     if lies_outside(boat, inner) and inner.is_idle_or_due(harbor.minute) {
-      found.push(Held { vessel: inner.vessel, is_aground: harbor.is_aground(id) })
+      found.push(HeldIn { vessel: inner.vessel, is_aground: harbor.is_aground(id) })
     }
   }
 

@@ -7,7 +7,7 @@ import ./tide { Minute }
 
 pub const most_legs = 6
 
-// A boat is ready once the crane or the pump has finished with her. One that's held until a minute
+// A boat is ready once the crane or the pump has finished with her. One that starts from a minute
 // waits for that as well.
 pub type Start = when_ready | from(Minute) | at_once
 

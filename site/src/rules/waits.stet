@@ -26,10 +26,10 @@ pub fn wait_for_water(edit harbor: Harbor, id: Int) -> Advice? {
   claim changes_only(id, old harbor, harbor)
   claim differ_only_in_starts(old harbor.boats[id], harbor.boats[id])
 
-  claim if with_waits(old harbor, id) returns (if_held, why) {
-    (waiting, going) = (mud_ahead(if_held, id), mud_ahead(old harbor, id))
+  claim if with_waits(old harbor, id) returns (if_waiting, why) {
+    (waiting, going) = (mud_ahead(if_waiting, id), mud_ahead(old harbor, id))
     if waiting <= going {
-      identical(harbor, if_held) and result == why
+      identical(harbor, if_waiting) and result == why
     } else {
       identical(harbor, old harbor)
         and result is some(:more_mud(one, other))
@@ -38,10 +38,10 @@ pub fn wait_for_water(edit harbor: Harbor, id: Int) -> Advice? {
     }
   }
 
-  (held, first_refusal) = with_waits(harbor, id)
-  (waiting, going) = (count_mud_ahead(held, id), count_mud_ahead(harbor, id))
+  (timed, first_refusal) = with_waits(harbor, id)
+  (waiting, going) = (count_mud_ahead(timed, id), count_mud_ahead(harbor, id))
   if waiting > going { return :more_mud(waiting, going) }
-  harbor = held
+  harbor = timed
   first_refusal
 }
 
@@ -52,7 +52,7 @@ fn with_waits(harbor: Harbor, id: Int) -> (Harbor, Advice?) {
   claim changes_only(id, harbor, result.0)
   claim differ_only_in_starts(harbor.boats[id], result.0.boats[id])
 
-  var held = copy harbor, future = copy harbor
+  var timed = copy harbor, future = copy harbor
   var first_refusal: Advice? = none
   for leg in 0..harbor.boats[id].legs_left() {
     if grounds_on_present_leg(future, id) {
@@ -61,7 +61,7 @@ fn with_waits(harbor: Harbor, id: Int) -> (Harbor, Advice?) {
       advice = advice_on_waiting(alone, id)
       if advice is :wait_until(start) {
         future.set_start(id, :from(start))
-        held.set_start_of_leg(id, leg, :from(start))
+        timed.set_start_of_leg(id, leg, :from(start))
       } else if first_refusal is none {
         first_refusal = advice
       }
@@ -70,7 +70,7 @@ fn with_waits(harbor: Harbor, id: Int) -> (Harbor, Advice?) {
     if not play_to_next_leg(edit future, id) { break }
   }
 
-  (held, first_refusal)
+  (timed, first_refusal)
 }
 
 // Whether there's anything to wait for, even on a leg that's beyond the preview.
@@ -107,18 +107,18 @@ pub fn advice_on_waiting(harbor: Harbor, id: Int) -> Advice {
 
   // Waiting never adds to her mud.
   claim if result is :wait_until(start) {
-    mud_ahead(held_until(harbor, id, start), id) <= mud_ahead(harbor, id)
+    mud_ahead(with_start(harbor, id, start), id) <= mud_ahead(harbor, id)
   }
 
   // The tide is only blamed once twelve hours of it have been tried.
   claim if result == :no_water { harbor.minute + 12 * 60 <= watch_minutes }
 
   claim if first_clear_start(harbor, id) is some(start) {
-    (if_held, if_not) = (mud_ahead(held_until(harbor, id, start), id), mud_ahead(harbor, id))
-    if if_held <= if_not {
+    (if_waiting, if_going) = (mud_ahead(with_start(harbor, id, start), id), mud_ahead(harbor, id))
+    if if_waiting <= if_going {
       result == :wait_until(start)
     } else {
-      result is :more_mud(one, other) and one == if_held and other == if_not
+      result is :more_mud(one, other) and one == if_waiting and other == if_going
     }
   } else {
     result == if harbor.minute + 12 * 60 <= watch_minutes { :no_water } else { :no_time }
@@ -128,9 +128,9 @@ pub fn advice_on_waiting(harbor: Harbor, id: Int) -> Advice {
     return if watch_minutes - harbor.minute < horizon { :no_time } else { :no_water }
   }
 
-  var held = copy harbor
-  held.set_start(id, :from(start))
-  (waiting, going) = (count_mud_ahead(held, id), count_mud_ahead(harbor, id))
+  var timed = copy harbor
+  timed.set_start(id, :from(start))
+  (waiting, going) = (count_mud_ahead(timed, id), count_mud_ahead(harbor, id))
   if waiting > going { :more_mud(waiting, going) } else { :wait_until(start) }
 }
 
@@ -189,8 +189,8 @@ spec fn is_free_and_afloat(harbor: Harbor, id: Int) -> Bool {
   not touches_bottom(boat, harbor.chart.value, harbor.minute) and not is_shut_in(boat, harbor.boats)
 }
 
-// Only claims call this.
-fn held_until(take harbor: Harbor, id: Int, start: Minute) -> Harbor {
+// The harbor once she has been given a start. Only claims call this.
+fn with_start(take harbor: Harbor, id: Int, start: Minute) -> Harbor {
   claim never panics
 
   if 0 <= id < harbor.boats.size { harbor.set_start(id, :from(start)) }
@@ -199,7 +199,7 @@ fn held_until(take harbor: Harbor, id: Int, start: Minute) -> Harbor {
 
 // Whether she really will have a clear passage, if she's given this start now.
 spec fn is_clear_start(harbor: Harbor, id: Int, start: Minute) -> Bool {
-  has_clear_passage(later(held_until(harbor, id, start), start - harbor.minute), id)
+  has_clear_passage(later(with_start(harbor, id, start), start - harbor.minute), id)
 }
 
 // The first time, on a ten-minute mark, at which she could start and sail her course without
@@ -220,7 +220,7 @@ pub fn first_clear_start(harbor: Harbor, id: Int) -> Minute? {
   var waiting = copy harbor
   waiting.set_start(id, :from(watch_minutes))
   for done in 0..min(horizon, watch_minutes - harbor.minute) {
-    invariant identical(waiting, later(held_until(harbor, id, watch_minutes), done))
+    invariant identical(waiting, later(with_start(harbor, id, watch_minutes), done))
     invariant waiting.minute == harbor.minute + done
     invariant every mark in harbor.minute + 1..=waiting.minute {
       mark % 10 != 0 or not is_clear_start(harbor, id, mark)
@@ -235,14 +235,14 @@ pub fn first_clear_start(harbor: Harbor, id: Int) -> Minute? {
 }
 
 fn is_clear_from_now(harbor: Harbor, id: Int) -> Bool {
-  claim result == has_clear_passage(held_until(harbor, id, harbor.minute), id)
+  claim result == has_clear_passage(with_start(harbor, id, harbor.minute), id)
 
-  spec released = held_until(harbor, id, harbor.minute)
+  spec released = with_start(harbor, id, harbor.minute)
   prove identical(later(released, 0), released)
 
   boat = harbor.boats[id]
   orders = boat.orders else return false
-  if boat.is_working() or is_held_fast(harbor, id) { return false }
+  if boat.is_working() or is_aground_or_trapped(harbor, id) { return false }
   var trial = copy harbor
   trial.set_start(id, :from(trial.minute))
 
@@ -255,13 +255,13 @@ fn is_clear_from_now(harbor: Harbor, id: Int) -> Bool {
     if trial.is_over() { return false }
     trial.tick()
     prove identical(trial, later(released, done + 1))
-    if is_held_fast(trial, id) { return false }
+    if is_aground_or_trapped(trial, id) { return false }
   }
 
   true
 }
 
-fn is_held_fast(harbor: Harbor, id: Int) -> Bool {
+fn is_aground_or_trapped(harbor: Harbor, id: Int) -> Bool {
   claim result == not is_free_and_afloat(harbor, id)
 
   harbor.is_aground(id) or harbor.is_trapped(id)

@@ -199,11 +199,11 @@ fn expect_as_by_hand(take by_hand: Harbor, stops: [Point]) {
   mud_so_far = going.boats[0].mud_minutes
   run_out_plan(edit going)
   run_out_plan(edit waiting)
-  (if_held, if_not) = (by_hand.boats[0].mud_minutes, going.boats[0].mud_minutes)
-  if if_held > if_not {
-    expect waiting == going and refusal == :more_mud(if_held - mud_so_far, if_not - mud_so_far)
+  (if_waiting, if_going) = (by_hand.boats[0].mud_minutes, going.boats[0].mud_minutes)
+  if if_waiting > if_going {
+    expect waiting == going and refusal == :more_mud(if_waiting - mud_so_far, if_going - mud_so_far)
   } else {
-    expect (waiting.minute, waiting.boats[0].mud_minutes) == (by_hand.minute, if_held)
+    expect (waiting.minute, waiting.boats[0].mud_minutes) == (by_hand.minute, if_waiting)
     expect waiting.boats[0].position == by_hand.boats[0].position and refusal == refusals.first()
   }
 }
