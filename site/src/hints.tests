@@ -1,9 +1,9 @@
-import ./rules/samples { at, deep_chart, harbor_with, run_until, send }
+import ./rules/samples { deep_chart, harbor_with, jetty, market, run_until, sea, send }
 
 test "the hints follow the first boat round, and then stop" {
   var harbor = harbor_with(deep_chart(), 1)
   var hints = List<Text?>()
-  for (target, until) in [(at(300, 134), 100), (at(900, 134), 250), (at(0, 300), 1000)] {
+  for (target, until) in [(market, 100), (jetty, 250), (sea, 1000)] {
     hints.push(hint_for(harbor, true))
     send(edit harbor, 0, target)
     hints.push(hint_for(harbor, true))
@@ -23,7 +23,7 @@ test "the hints follow the first boat round, and then stop" {
 
 test "while the first boat is trapped, the hint is to move the boats outside her" {
   var harbor = harbor_with(deep_chart(), 3)
-  for id in 0..3 { send(edit harbor, id, at(300, 134)) }
+  for id in 0..3 { send(edit harbor, id, market) }
   run_until(edit harbor, 20)
   expect harbor.boats[0].is_working() and hint_for(harbor, true) is none
 
@@ -31,7 +31,7 @@ test "while the first boat is trapped, the hint is to move the boats outside her
   expect hint_for(harbor, true)
     == "Kittiwake is trapped by Puffin and North Star. Move the boats outside her."
 
-  for id in 1..3 { send(edit harbor, id, at(0, 300)) }
+  for id in 1..3 { send(edit harbor, id, sea) }
   run_until(edit harbor, 252)
   expect hint_for(harbor, true) == "Kittiwake rides higher now. Take her to the Fuel Jetty."
 }

@@ -1,6 +1,6 @@
 import ./samples {
-  at, bound_for_a_full_raft, bound_over_the_bar, chart_with, deep_chart, harbor_with, run_until,
-  send,
+  at, bound_for_a_full_raft, bound_over_the_bar, chart_with, deep_chart, harbor_with, jetty, market,
+  run_until, sea, send,
 }
 
 test "the preview says where she'll ground and when she'll float, and so she does" {
@@ -18,7 +18,7 @@ test "the preview warns that the pump will set her down, and so it does" {
   for _ in 0..8 { harbor.dump_crates(0) }
   expect not track(harbor, 0).any(fix => fix.is_aground)
 
-  send(edit harbor, 0, at(900, 134))
+  send(edit harbor, 0, jetty)
   aground = track(harbor, 0).filter(fix => fix.is_aground)
   expect aground.map(fix => Int(fix.minute)) == List.filled_by(188, index => 479 + index)
   expect aground.all(fix => fix.draft == 145)
@@ -36,11 +36,11 @@ test "a last stride that grounds her off a full raft is marked, but drying out t
 
 test "the preview knows that a boat on her way in will trap this one" {
   var harbor = harbor_with(deep_chart(), 2)
-  send(edit harbor, 0, at(300, 134))
+  send(edit harbor, 0, market)
   run_until(edit harbor, 20)
-  send(edit harbor, 0, at(0, 300))
+  send(edit harbor, 0, sea)
   expect track(harbor, 0).any(fix => fix.place is :at_sea(_))
-  send(edit harbor, 1, at(300, 134))
+  send(edit harbor, 1, market)
   expect track(harbor, 0).all(fix => fix.place == :moored(:market, 0))
 }
 

@@ -1,7 +1,7 @@
-import ./samples { Id, Move, at, chart_with, deep_chart, harbor_with, make, run_until, send }
-
-const market = at(300, 134)
-const sea = at(0, 300)
+import ./samples {
+  Id, Move, at, banks_and_crests, chart_with, deep_chart, harbor_with, jetty, make, market,
+  market_slots, pier, run_until, sea, send,
+}
 
 // Sends the boats to Market Quay five minutes apart, so that they tie up in this order.
 fn raft_up(ids: [Int]) -> Harbor {
@@ -40,7 +40,7 @@ test "an inner boat holds her orders until both outer boats have cast off" {
 
 test "a boat at another berth traps nobody" {
   var harbor = raft_up([0, 1])
-  send(edit harbor, 2, at(600, 134))
+  send(edit harbor, 2, pier)
   run_until(edit harbor, 400)
   expect harbor.boats[2].place == :moored(:pier, 0) and not harbor.is_trapped(2)
 }
@@ -59,7 +59,7 @@ test "a boat finishes unloading before she sails, unless she's told to go" {
 }
 
 test "whatever is ordered, rafts have no gaps and no boat jumps" (moves: List<(Id, Move, u8)>) {
-  var harbor = harbor_with(chart_with((x, y) => (x + 2 * y) % 300 - 150), 5)
+  var harbor = harbor_with(banks_and_crests(), 5)
   for (id, move, minutes) in moves {
     if harbor.boats[id].is_home() { make(edit harbor, id, move) }
     for _ in 0..min(Int(minutes), watch_minutes - harbor.minute) {
@@ -80,8 +80,7 @@ test "whatever is ordered, rafts have no gaps and no boat jumps" (moves: List<(I
 
 test "the boats that trap her are those that lie further from her wall" {
   harbor = raft_up([2, 0, 3])
-  expect [2, 0, 3].map(id => harbor.boats[id].position)
-    == [at(300, 113), at(300, 134), at(300, 155)]
+  expect [2, 0, 3].map(id => harbor.boats[id].position) == market_slots
   expect [2, 0, 3].map(id => lies_outside(harbor.boats[id], harbor.boats[0]))
     == [false, false, true]
 }
@@ -97,7 +96,7 @@ test "a boat that's stopped on a crest takes new orders from there" {
 
 test "the pump stops at her load, goes on if it's raised, and takes nothing back if it's lowered" {
   var harbor = harbor_with(deep_chart(), 1)
-  send(edit harbor, 0, at(900, 134))
+  send(edit harbor, 0, jetty)
   for (load, fuel, until) in [(0, 0, 100), (4, 4, 150), (6, 6, 200), (2, 6, 250)] {
     harbor.set_load(0, load)
     run_until(edit harbor, until)
@@ -115,7 +114,7 @@ test "a boat that's held for water still takes on a load that was raised meanwhi
   (load, casts_off) = each((2, 71), (10, 97))
   var harbor = harbor_with(deep_chart(), 1)
   harbor.set_load(0, 2)
-  send(edit harbor, 0, at(900, 134))
+  send(edit harbor, 0, jetty)
   run_until(edit harbor, 65)
   send(edit harbor, 0, sea)
   harbor.set_start(0, :from(70))

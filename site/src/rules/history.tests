@@ -5,8 +5,11 @@ import ./chart { Berth, Goal }
 import ./forecast { track }
 import ./pilot
 import ./plan { most_legs }
-import ./point { Easting, Point, Southing }
-import ./samples { Id, at, chart_with, course_through, deep_chart, harbor_with, send, send_on }
+import ./point { Point }
+import ./samples {
+  Id, at, banks_and_crests, chart_with, course_through, deep_chart, harbor_with, market, send,
+  send_on, starts,
+}
 
 // A harbor and its history, kept in step as the page keeps them.
 data Office { harbor: Harbor, history: History }
@@ -17,20 +20,14 @@ fn office_with(chart: Chart, boat_count: Int = 1) -> Office {
 }
 
 // `pilot` and `draw` replace her plan, and `then` adds the pilot's leg to it.
-type Order =
-  | pilot(Goal)
-  | draw(x: Easting, y: Southing)
-  | then(Goal)
-  | drop_leg
-  | cancel
-  | start(Start)
+type Order = pilot(Goal) | draw(Point) | then(Goal) | drop_leg | cancel | start(Start)
 
 fn Office.give(edit self, order: Order, id: Int = 0) {
   boat = copy @harbor.boats[id]
   if not boat.is_home() { return }
   match order {
     :pilot(goal) => _ = pilot.take_to(edit @harbor, id, goal)
-    :draw(x, y) => send(edit @harbor, id, at(x, y))
+    :draw(point) => send(edit @harbor, id, point)
     :then(:anchor) => {}
     :then(goal) => if boat.orders is some(plan) and plan.refusal(@harbor.chart.value) is none {
       send_on(edit @harbor, id, goal)
@@ -54,19 +51,14 @@ fn Office.stops(self, id: Int = 0) -> List<Goal> {
   [orders.goal] + orders.later.map(leg => @harbor.chart.goal_at(leg.courses[0].end()))
 }
 
-fn Office.starts(self, id: Int) -> List<Start> {
-  orders = @harbor.boats[id].orders else return []
-  [orders.start] + orders.later.map(leg => leg.start)
-}
-
-const market = Goal.berth(:market)
-const pier = Goal.berth(:pier)
-const jetty = Goal.berth(:jetty)
+const to_market = Goal.berth(:market)
+const to_pier = Goal.berth(:pier)
+const to_jetty = Goal.berth(:jetty)
 
 // She ties up at Market Quay after a quarter of an hour or so, and is there for an hour.
 fn whole_visit() -> Office {
   var office = office_with(deep_chart())
-  for order in [Order.pilot(market), :then(jetty), :then(:sea)] { office.give(order) }
+  for order in [Order.pilot(to_market), :then(to_jetty), :then(:sea)] { office.give(order) }
   office
 }
 
@@ -74,9 +66,9 @@ test "a leg that's taken back late leaves her as far along as if it had never be
   // A crest stops her in the middle of a step, until the flood lifts her over it.
   crested = chart_with((_, y) => if y == 256 { 150 } else { -900 })
   var plain = office_with(each(deep_chart(), crested))
-  plain.give(:draw(300, 134))
+  plain.give(:draw(market))
   var office = copy plain
-  office.give(:then(jetty))
+  office.give(:then(to_jetty))
   minutes = each(1, 5, 10, 20)
   plain.run(minutes)
   office.run(minutes)
@@ -87,29 +79,29 @@ test "a leg that's taken back late leaves her as far along as if it had never be
 test "a plan comes back from where a slip has taken her, and earlier orders keep that course" {
   var office = whole_visit()
   office.give(:start(:from(200)))
-  office.give(:draw(600, 500))
+  office.give(:draw(at(600, 500)))
   office.run(20)
   strayed = copy office.harbor.boats[0]
   office.undo()
   back = copy office.harbor.boats[0]
   expect back == Boat { ..strayed, orders: back.orders } and back.orders?.start == :from(200)
-  expect office.stops() == [market, jetty, :sea]
+  expect office.stops() == [to_market, to_jetty, :sea]
 
   office.undo()
   office.run(5)
   office.undo()
-  expect office.stops() == [market, jetty] and office.harbor.boats[0].orders?.progress == 5
+  expect office.stops() == [to_market, to_jetty] and office.harbor.boats[0].orders?.progress == 5
   expect office.harbor.boats[0].orders?.course == back.orders?.course
 }
 
 test "a plan comes back without a stop that she has made since, but only if that was its next" {
   (slip, stops) = each<(Order, List<Goal>)>(
-    (:pilot(market), [jetty, :sea]),
-    (:draw(310, 134), [jetty, :sea]),
-    (:drop_leg, [jetty, :sea]),
-    (:pilot(pier), [market, jetty, :sea]),
-    (:pilot(jetty), [market, jetty, :sea]),
-    (:draw(400, 400), [market, jetty, :sea]),
+    (:pilot(to_market), [to_jetty, :sea]),
+    (:draw(at(310, 134)), [to_jetty, :sea]),
+    (:drop_leg, [to_jetty, :sea]),
+    (:pilot(to_pier), [to_market, to_jetty, :sea]),
+    (:pilot(to_jetty), [to_market, to_jetty, :sea]),
+    (:draw(at(400, 400)), [to_market, to_jetty, :sea]),
   )
   var office = whole_visit()
   office.give(slip)
@@ -120,17 +112,17 @@ test "a plan comes back without a stop that she has made since, but only if that
 
 test "an anchorage that she has made since isn't made again" {
   var office = office_with(deep_chart())
-  for order in [Order.draw(400, 300), :then(pier), :drop_leg] { office.give(order) }
+  for order in [Order.draw(at(400, 300)), :then(to_pier), :drop_leg] { office.give(order) }
   office.run(20)
   office.undo()
-  expect office.stops() == [pier]
+  expect office.stops() == [to_pier]
 }
 
 test "an order that she has carried out has nothing left to take back" {
   var office = whole_visit()
   office.run(30)
   office.undo()
-  expect office.stops() == [jetty]
+  expect office.stops() == [to_jetty]
   office.undo()
   expect office.stops() == [] and not office.history.can_take_back(0)
   expect office.harbor.boats[0].place == :moored(:market, 0)
@@ -142,7 +134,7 @@ test "going at once is still her last order once she has cast off, so no leg goe
   office.give(:start(:at_once))
   office.run(3)
   office.undo()
-  expect office.stops() == [market, jetty, :sea]
+  expect office.stops() == [to_market, to_jetty, :sea]
   expect office.harbor.boats[0].orders?.start == :when_ready
   expect office.harbor.boats[0].place == :open_water
 }
@@ -151,11 +143,11 @@ test "an order for just what she's doing already doesn't count" {
   var office = office_with(deep_chart())
   office.give(:cancel)
   expect not office.history.can_take_back(0)
-  office.give(:draw(700, 300))
+  office.give(:draw(at(700, 300)))
   office.give(:start(each(Start.at_once, :from(3))))
   office.run(10)
   before = copy office.history
-  office.give(:draw(700, 300))
+  office.give(:draw(at(700, 300)))
   expect office.history == before
 }
 
@@ -175,10 +167,10 @@ test "whatever five boats have been doing, a slip can be taken back at once or l
 ) {
   set_time_limit(2m)
 
-  // The bottom is all banks and crests, and the boats begin by crowding one raft.
-  var office = office_with(chart_with((x, y) => (x + 2 * y) % 300 - 150), boat_count: 5)
+  // The boats begin by crowding one raft.
+  var office = office_with(banks_and_crests(), boat_count: 5)
   for each_id in 0..5 {
-    for order in [Order.draw(300, 134), :then(pier)] { office.give(order, id: each_id) }
+    for order in [Order.draw(market), :then(to_pier)] { office.give(order, id: each_id) }
   }
 
   for move in moves.chunks(20).first() else [] {
@@ -223,7 +215,7 @@ test "whatever five boats have been doing, a slip can be taken back at once or l
   if stops.size > most_legs { return }
   office.undo(id: id)
   expect office.stops(id: id) == stops
-  expect office.starts(id) == returns.map(_ => Start.when_ready) + before.starts(id)
+  expect starts(office.harbor, id) == returns.map(_ => Start.when_ready) + starts(before.harbor, id)
   (now, had) = (office.harbor.boats[id].orders, before.harbor.boats[id].orders)
   expect now?.later[returns.size..] == had?.later[..]
   for other, boat in late.harbor.boats {
@@ -253,10 +245,10 @@ test "after any slip from a drawn line, she makes straight for what's left of it
   for _ in 0..40 {
     var office = Office { history: History(harbor), harbor }
     office.run(rng.below(300))
-    office.give(:draw(700 + rng.below(250), 300 + rng.below(200)))
+    office.give(:draw(at(700 + rng.below(250), 300 + rng.below(200))))
     office.run(rng.below(60))
     had = copy office.harbor.boats[0].orders else continue
-    office.give(:pilot([pier, jetty][rng.below(2)]))
+    office.give(:pilot([to_pier, to_jetty][rng.below(2)]))
     office.run(1 + rng.below(12))
     strayed = copy office.harbor
     here = strayed.boats[0].position
@@ -291,7 +283,7 @@ test "she only goes round a bank to her line if she'd ground on it, with her loa
   )
   var office =
     office_with(chart_with((x, y) => if 200 <= x <= 400 and 360 <= y <= 400 { 150 } else { -900 }))
-  for order in [Order.draw(300, 250), :start(start)] { office.give(order) }
+  for order in [Order.draw(at(300, 250)), :start(start)] { office.give(order) }
   round_the_bank = course_through(office.harbor.chart.value, at(300, 300), [
     at(430, 300), at(430, 430), at(300, 430),
   ])
@@ -320,7 +312,7 @@ test "until her next stop, taking back Go at once and any orders round it costs 
 
   // Each of these is how things would stand with one more of her orders at the quay taken back.
   var earlier = List<Office>()
-  for order in [Order.draw(700, 700)]
+  for order in [Order.draw(at(700, 700))]
       + (before.chunks(3).first() else [])
       + [Order.start(:at_once)] {
     was = copy office
@@ -354,7 +346,7 @@ test "until her next stop, taking back Go at once and any orders round it costs 
 // She has been at Market Quay for a quarter of an hour, and is told to go at once by a drawn line.
 fn hurried_from_market(line: [Point]) -> Office {
   var office = office_with(deep_chart(), boat_count: 2)
-  office.give(:pilot(market))
+  office.give(:pilot(to_market))
   office.run(30)
   office.harbor.order(0, course_through(office.harbor.chart.value, at(300, 113), line))
   office.history.record(office.harbor, 0, none)
@@ -365,7 +357,7 @@ fn hurried_from_market(line: [Point]) -> Office {
 test "she gets whichever slot is next, and then sails the whole of her line from there" {
   var office = hurried_from_market([at(300, 250), at(450, 250), at(450, 500)])
   line = copy office.harbor.boats[0].orders?.course else panic("she has a plan")
-  office.give(:pilot(market), id: 1)
+  office.give(:pilot(to_market), id: 1)
   office.run(35)
   office.undo()
   while office.harbor.boats[0].place == :open_water { office.run(1) }
@@ -383,7 +375,7 @@ test "she gets whichever slot is next, and then sails the whole of her line from
 fn hurried_and_strayed() -> Office {
   var office = hurried_from_market([at(300, 250), at(450, 250), at(450, 500)])
   office.run(20)
-  office.give(:draw(300, 500))
+  office.give(:draw(at(300, 500)))
   office.run(5)
   office.undo()
   office
@@ -399,7 +391,7 @@ test "a new course that Undo has given her since doesn't replace her line from t
 
 test "after a stop elsewhere, a plan that was cut short keeps up with the course that she's given" {
   var office = hurried_and_strayed()
-  office.give(:pilot(pier))
+  office.give(:pilot(to_pier))
   office.run(60)
   office.undo()
   back = copy office.harbor.boats[0].orders?.course
@@ -414,21 +406,21 @@ test "she isn't taken back to a quay once she has made another stop, or if her w
   expect stopped.stops() == []
 
   var waiting = office_with(deep_chart())
-  waiting.give(:pilot(market))
+  waiting.give(:pilot(to_market))
   waiting.run(100)
-  for order in [Order.pilot(pier), :start(:from(300)), :start(:at_once)] { waiting.give(order) }
+  for order in [Order.pilot(to_pier), :start(:from(300)), :start(:at_once)] { waiting.give(order) }
   waiting.run(3)
   waiting.undo()
-  expect waiting.stops() == [pier] and waiting.harbor.boats[0].orders?.start == :from(300)
+  expect waiting.stops() == [to_pier] and waiting.harbor.boats[0].orders?.start == :from(300)
 }
 
 test "taking back the order that brought her to that quay doesn't return her to it" {
   var office = office_with(deep_chart())
-  for order in [Order.pilot(pier), :pilot(market)] { office.give(order) }
+  for order in [Order.pilot(to_pier), :pilot(to_market)] { office.give(order) }
   office.run(30)
-  for order in [Order.pilot(jetty), :start(:at_once)] { office.give(order) }
+  for order in [Order.pilot(to_jetty), :start(:at_once)] { office.give(order) }
   office.run(10)
-  expected: List<List<Goal>> = [[market, jetty], [market], [pier], []]
+  expected: List<List<Goal>> = [[to_market, to_jetty], [to_market], [to_pier], []]
   for stops in expected {
     office.undo()
     expect office.stops() == stops

@@ -2,11 +2,12 @@ import ../survey/layout { Layout, Seed }
 import ../survey/survey
 import ./chart { destinations }
 import ./samples {
-  at, chart_with, deep_chart, harbor_with, meters_ashore, run_until, send, send_on,
+  at, chart_with, deep_chart, harbor_with, market, meters_ashore, run_until, sandbank_chart, sea,
+  send, send_on,
 }
 
 test "the pilot goes round a sandbank, and gives up at a shore with no way through" {
-  bank = chart_with((x, y) => if 200 <= x <= 400 and 300 <= y <= 400 { 200 } else { -900 })
+  bank = sandbank_chart()
   course = course_to(bank, at(300, 500), :berth(:market)) else panic("there's a way round")
   expect course.points.all(point => bank.seabed.height_at(point) < 0)
 
@@ -16,9 +17,9 @@ test "the pilot goes round a sandbank, and gives up at a shore with no way throu
 
 test "an outer boat that goes out and back lets the inner one leave, and takes her place" {
   var harbor = harbor_with(deep_chart(), 2)
-  for id in 0..2 { send(edit harbor, id, at(300, 134)) }
+  for id in 0..2 { send(edit harbor, id, market) }
   run_until(edit harbor, 90)
-  send(edit harbor, 0, at(0, 300))
+  send(edit harbor, 0, sea)
   expect take_to(edit harbor, 1, :berth(:market))
   run_until(edit harbor, 110)
   expect harbor.boats.map(boat => boat.place) == [:open_water, :moored(:market, 0)]
@@ -58,7 +59,7 @@ test "the pilot doesn't take a boat over a wall, however thin it is" {
 
 test "asked for the berth where she's waiting for room, he leaves her there with no later legs" {
   var harbor = harbor_with(deep_chart(), 4)
-  for id in 0..4 { send(edit harbor, id, at(300, 134)) }
+  for id in 0..4 { send(edit harbor, id, market) }
   run_until(edit harbor, 20)
   waiting = copy harbor
   send_on(edit harbor, 3, :sea)

@@ -1,12 +1,15 @@
 import ./chart { Berth }
 import ./harbor { Harbor }
 import ./pilot
-import ./samples { Id, at, chart_with, deep_chart, harbor_with, run_until, send, send_on }
+import ./samples {
+  Id, at, banks_and_crests, deep_chart, harbor_with, market, market_slots, run_until, sea, send,
+  send_on,
+}
 
 test "her next leg is hers in the minute that she ties up, from the slot that she gets" {
   var harbor = harbor_with(deep_chart(), 3)
   for id in 0..3 {
-    send(edit harbor, id, at(300, 134))
+    send(edit harbor, id, market)
     send_on(edit harbor, id, :sea)
   }
 
@@ -14,13 +17,12 @@ test "her next leg is hers in the minute that she ties up, from the slot that sh
   expect harbor.boats.all(boat => boat.place == :open_water and boat.legs_left() == 2)
   harbor.tick()
   expect harbor.boats.all(boat => boat.orders?.goal == :sea and boat.legs_left() == 1)
-  expect harbor.boats.map(boat => boat.orders?.course.start())
-    == [at(300, 113), at(300, 134), at(300, 155)]
+  expect harbor.boats.filter_map(boat => boat.orders?.course.start()) == market_slots
 }
 
 test "a plan has six legs at most, and none follows the sea" {
   var harbor = harbor_with(deep_chart(), 1)
-  send(edit harbor, 0, at(300, 134))
+  send(edit harbor, 0, market)
   for _ in 0..5 {
     expect refusal_in(harbor) is none
     send_on(edit harbor, 0, :berth(:pier))
@@ -30,7 +32,7 @@ test "a plan has six legs at most, and none follows the sea" {
   harbor.keep_legs(0, 2)
   send_on(edit harbor, 0, :sea)
   expect refusal_in(harbor) == :at_sea_by_then
-  send(edit harbor, 0, at(0, 300))
+  send(edit harbor, 0, sea)
   expect refusal_in(harbor) == :at_sea_by_then and harbor.boats[0].legs_left() == 1
 }
 
@@ -41,8 +43,8 @@ test "a plan does just what its orders do if each is given by hand at the stop b
 ) {
   set_time_limit(2m)
 
-  // Each boat anchors first, and ends her visit at sea. The bottom is all banks and crests.
-  var by_hand = harbor_with(chart_with((x, y) => (x + 2 * y) % 300 - 150), 5)
+  // Each boat anchors first, and ends her visit at sea.
+  var by_hand = harbor_with(banks_and_crests(), 5)
   for id in 0..5 { send(edit by_hand, id, at(400 + 50 * id, 250)) }
   var to_give = List.filled(5, List<Goal>())
   for (id, berth) in calls {

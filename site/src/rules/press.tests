@@ -1,8 +1,8 @@
-import ./samples { at, deep_chart, harbor_with, run_until, send }
+import ./samples { at, deep_chart, harbor_with, market, run_until, send }
 
 test "a press on a raft picks the nearest boat, unless it's on a tag" {
   var harbor = harbor_with(deep_chart(), 3)
-  for id in 0..3 { send(edit harbor, id, at(300, 134)) }
+  for id in 0..3 { send(edit harbor, id, market) }
   run_until(edit harbor, 20)
   expect [115, 130, 160, 200].map(y => target_of(Pointer { point: at(300, y) }, none, harbor))
     == [:hull(0), :hull(1), :hull(2), :no_boat]

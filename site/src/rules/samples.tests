@@ -6,11 +6,21 @@ import ./course { Course }
 import ./fleet { Drums, Vessel }
 import ./harbor { Harbor }
 import ./pilot
+import ./plan { Start }
 import ./point { Point }
 import ./seabed { Seabed }
 import ./tide { Height, Tide }
 
 pub fn at(x: Int, y: Int) -> Point { Point { x, y } }
+
+// The middle of each berth on a sample chart, and the sea due west of where the boats anchor.
+pub const market = at(300, 134)
+pub const pier = at(600, 134)
+pub const jetty = at(900, 134)
+pub const sea = at(0, 300)
+
+// From the wall outward.
+pub const market_slots: List<Point> = [at(300, 113), market, at(300, 155)]
 
 // The three quays are in a row, facing south, and the tide runs from 60 to 460.
 pub fn chart_with(height: fn(Int, Int) -> Height) -> Chart {
@@ -25,6 +35,14 @@ pub fn chart_with(height: fn(Int, Int) -> Height) -> Chart {
 }
 
 pub fn deep_chart() -> Chart { chart_with((_, _) => -900) }
+
+// The bottom rises and drops all over, so boats ground both on slopes and between two steps.
+pub fn banks_and_crests() -> Chart { chart_with((x, y) => (x + 2 * y) % 300 - 150) }
+
+// Deep water, but for one bank to the south of Market Quay.
+pub fn sandbank_chart() -> Chart {
+  chart_with((x, y) => if 200 <= x <= 400 and 300 <= y <= 400 { 200 } else { -900 })
+}
 
 pub fn course_through(chart: Chart, start: Point, marks: [Point]) -> Course {
   var course = Course(start)
@@ -64,11 +82,17 @@ pub fn run_until(edit harbor: Harbor, minute: Int) {
   while harbor.minute < minute { harbor.tick() }
 }
 
+// When each of her legs starts.
+pub fn starts(harbor: Harbor, id: Int) -> List<Start> {
+  orders = harbor.boats[id].orders else return []
+  [orders.start] + orders.later.map(leg => leg.start)
+}
+
 // A loaded Kittiwake is bound for Market Quay, over a bar that needs 331 cm of tide. The flood
 // brings that at minute 57.
 pub fn bound_over_the_bar() -> Harbor {
   var harbor = harbor_with(chart_with((_, y) => if 224 <= y <= 256 { 150 } else { -900 }), 1)
-  send(edit harbor, 0, at(300, 134))
+  send(edit harbor, 0, market)
   harbor
 }
 
@@ -79,9 +103,9 @@ pub fn bound_for_a_full_raft() -> Harbor {
   var fleet = Vessel.all[..3].map(vessel => (vessel, home_at(at(300, 300))))
   fleet.push((:marigold, home_at(at(400, 134))))
   var harbor = Harbor(chart, fleet)
-  for id in 0..3 { send(edit harbor, id, at(300, 134)) }
+  for id in 0..3 { send(edit harbor, id, market) }
   run_until(edit harbor, 20)
-  send(edit harbor, 3, at(300, 134))
+  send(edit harbor, 3, market)
   harbor
 }
 
@@ -91,9 +115,9 @@ pub type Move = to_market | to_jetty | to_sea | go_now | cancel | dump | load(Dr
 
 pub fn make(edit harbor: Harbor, id: Int, move: Move) {
   match move {
-    :to_market => send(edit harbor, id, at(300, 134))
-    :to_jetty => send(edit harbor, id, at(900, 134))
-    :to_sea => send(edit harbor, id, at(0, 300))
+    :to_market => send(edit harbor, id, market)
+    :to_jetty => send(edit harbor, id, jetty)
+    :to_sea => send(edit harbor, id, sea)
     :go_now => harbor.set_start(id, :at_once)
     :cancel => harbor.cancel_orders(id)
     :dump => harbor.dump_crates(id)

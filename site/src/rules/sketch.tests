@@ -6,7 +6,7 @@ import ./chart { raft_size }
 import ./pilot
 import ./press { Target, click_wobble }
 import ./samples {
-  at, chart_with, deep_chart, harbor_with, home_at, meters_ashore, run_until, send,
+  at, chart_with, deep_chart, harbor_with, home_at, market, meters_ashore, run_until, sea, send,
 }
 
 fn mouse_down(point: Point, target: Target = :hull(0)) -> Press { Press(Pointer { point }, target) }
@@ -41,7 +41,7 @@ test "a sketch is void once its boat has moved" {
   var harbor = harbor_with(deep_chart(), 1)
   var sketch = pen_on_her(harbor)
   sketch.move_pen(at(500, 500), harbor.chart.value)
-  send(edit harbor, 0, at(0, 300))
+  send(edit harbor, 0, sea)
   expect sketch.course(harbor) is not none
   harbor.tick()
   expect sketch.course(harbor) is none
@@ -49,7 +49,7 @@ test "a sketch is void once its boat has moved" {
 
 test "a scribble inside the berth orders nothing" {
   var harbor = harbor_with(deep_chart(), 3)
-  for id in 0..3 { send(edit harbor, id, at(300, 134)) }
+  for id in 0..3 { send(edit harbor, id, market) }
   run_until(edit harbor, 20)
   expect drawn(harbor, at(300, 115), [at(310, 160)]) is none
 }
@@ -89,7 +89,7 @@ test "wherever the pen wanders on a quay, she's berthed without leaving the dred
 
 test "a line from her berth, out past the quay's reach and back, still casts her off" {
   var harbor = harbor_with(deep_chart(), 1)
-  send(edit harbor, 0, at(300, 134))
+  send(edit harbor, 0, market)
   run_until(edit harbor, 20)
   course = drawn(harbor, at(300, 113), [at(300, 205), at(340, 100)]) else panic("it's a round trip")
   expect course.points.has(at(300, 203)) and harbor.chart.goal_at(course.end()) == :berth(:market)
@@ -162,8 +162,8 @@ fn drawn_on(harbor: Harbor, id: Int, from: Point, strokes: [Point]) -> Leg? {
 test "a drawn leg is sailed from whichever slot she gets, with no jump, to the same anchorage" {
   var harbor = harbor_with(deep_chart(), 3)
   for id in 0..3 {
-    send(edit harbor, id, at(300, 134))
-    leg = drawn_on(harbor, id, at(300, 134), [at(405, 134), at(400, 259)])
+    send(edit harbor, id, market)
+    leg = drawn_on(harbor, id, market, [at(405, 134), at(400, 259)])
     harbor.add_leg(id, leg else panic("it's open water"))
   }
 
@@ -203,9 +203,9 @@ test "a drag from anywhere on a quay takes her straight out, from every slot" {
 test "there's no leg if the shore lies between one of the slots and the line" {
   chart = chart_with((x, y) => if 320 <= x <= 336 and y <= 120 { 700 } else { 0 })
   var harbor = harbor_with(chart, 1)
-  send(edit harbor, 0, at(300, 134))
-  expect drawn_on(harbor, 0, at(300, 134), [at(400, 134)]) is none
-  expect drawn_on(harbor, 0, at(300, 134), [at(300, 250)]) is not none
+  send(edit harbor, 0, market)
+  expect drawn_on(harbor, 0, market, [at(400, 134)]) is none
+  expect drawn_on(harbor, 0, market, [at(300, 250)]) is not none
 }
 
 // Where a pen is seen on its way from one spot to another, if it moves so many meters at a time.

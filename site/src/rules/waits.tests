@@ -1,16 +1,14 @@
 import ./chart { Berth }
-import ./plan { Leg, Start }
+import ./plan { Leg }
 import ./point { Point }
 import ./samples {
   at, bound_for_a_full_raft, bound_over_the_bar, chart_with, course_through, deep_chart,
-  harbor_with, home_at, run_until, send,
+  harbor_with, home_at, jetty, market, run_until, sea, send, starts,
 }
 import ./tide { Height }
 
-const market = at(300, 134)
-const pier = at(600, 134)
-const jetty = at(900, 134)
-const sea = at(0, 170)
+// A line to here from any berth passes north of the bar.
+const sea_by_the_quays = at(0, 170)
 
 test "waiting for the first clear start keeps her off the bar" {
   var harbor = bound_over_the_bar()
@@ -22,28 +20,28 @@ test "waiting for the first clear start keeps her off the bar" {
 
 test "there's no clear start if the tide never stands high enough for long enough" {
   var harbor = harbor_with(chart_with((_, y) => if 224 <= y <= 256 { 270 } else { -900 }), 3)
-  send(edit harbor, 2, at(300, 134))
+  send(edit harbor, 2, market)
   expect first_clear_start(harbor, 2) is none
 }
 
 test "a clear start comes after her turn at the crane or the pump" {
   // Her last crate is landed at minute 76. At the jetty, her last drum comes aboard at minute 96.
-  (quay, start) = each((at(300, 134), 80), (at(900, 134), 100))
+  (quay, start) = each((market, 80), (jetty, 100))
   var harbor = harbor_with(deep_chart(), 1)
   send(edit harbor, 0, quay)
   run_until(edit harbor, 62)
-  send(edit harbor, 0, at(0, 300))
+  send(edit harbor, 0, sea)
   expect first_clear_start(harbor, 0) == start
 }
 
 test "a clear start comes after the boat outside her has cast off, and not in the same minute" {
   var harbor = harbor_with(deep_chart(), 2)
-  for id in 0..2 { send(edit harbor, id, at(300, 134)) }
+  for id in 0..2 { send(edit harbor, id, market) }
   run_until(edit harbor, 100)
-  send(edit harbor, 0, at(0, 300))
+  send(edit harbor, 0, sea)
   expect first_clear_start(harbor, 0) is none
 
-  send(edit harbor, 1, at(0, 300))
+  send(edit harbor, 1, sea)
   harbor.set_start(1, :from(150))
   expect first_clear_start(harbor, 0) == 160
 }
@@ -57,7 +55,7 @@ test "a start isn't clear if her last stride grounds her off a full raft" {
 test "her mud is counted past the preview's twelve hours, to the end of the watch" {
   // Even when all her fish has spoiled, no tide floats her here.
   var harbor = harbor_with(chart_with((_, _) => 400), 1)
-  harbor.order(0, course_through(deep_chart(), at(300, 300), [at(300, 134)]))
+  harbor.order(0, course_through(deep_chart(), at(300, 300), [market]))
   run_until(edit harbor, 100)
   expect count_mud_ahead(harbor, 0) == watch_minutes - 100
 }
@@ -73,7 +71,7 @@ test "her mud is counted on the way and on her last point, but not once she's af
 
 test "the tide is blamed with twelve hours left, and the watch with a minute less" {
   var harbor = harbor_with(chart_with((_, _) => 400), 1)
-  harbor.order(0, course_through(deep_chart(), at(300, 300), [at(300, 134)]))
+  harbor.order(0, course_through(deep_chart(), at(300, 300), [market]))
   run_until(edit harbor, watch_minutes - 720)
   expect advice_on_waiting(harbor, 0) == :no_water
   harbor.tick()
@@ -91,11 +89,6 @@ fn plan_for(edit harbor: Harbor, stops: [Point]) {
   }
 }
 
-fn starts(harbor: Harbor) -> List<Start> {
-  orders = harbor.boats[0].orders else return []
-  [orders.start] + orders.later.map(leg => leg.start)
-}
-
 // North Star comes home behind a bar that she can't cross until minute 116.
 fn beyond_the_bar(height: fn(Int, Int) -> Height) -> Harbor {
   chart = chart_with((x, y) => if x < 400 and 224 <= y <= 256 { 153 } else { height(x, y) })
@@ -105,9 +98,9 @@ fn beyond_the_bar(height: fn(Int, Int) -> Height) -> Harbor {
 test "a wait that clears one leg is refused if it would leave her on the mud at a later stop" {
   // Going costs her 111 minutes on the bar, but she's then just in time to get off the jetty.
   var harbor = beyond_the_bar((x, _) => if x > 840 { 185 } else { -900 })
-  expect_as_by_hand(harbor, [market, jetty, sea])
-  plan_for(edit harbor, [market, jetty, sea])
-  expect starts(with_waits(harbor, 0).0) == [:from(120), :when_ready, :when_ready]
+  expect_as_by_hand(harbor, [market, jetty, sea_by_the_quays])
+  plan_for(edit harbor, [market, jetty, sea_by_the_quays])
+  expect starts(with_waits(harbor, 0).0, 0) == [:from(120), :when_ready, :when_ready]
 
   before = copy harbor
   expect wait_for_water(edit harbor, 0) == :more_mud(496, 111) and harbor == before
@@ -120,9 +113,9 @@ fn two_banks(x: Int) -> Height {
 
 test "a leg that can't be helped is left as it was, and the others still get their waits" {
   var harbor = beyond_the_bar((x, _) => two_banks(x))
-  plan_for(edit harbor, [market, jetty, sea])
+  plan_for(edit harbor, [market, jetty, sea_by_the_quays])
   expect wait_for_water(edit harbor, 0) == :no_water
-  expect starts(harbor) == [:from(120), :when_ready, :when_ready]
+  expect starts(harbor, 0) == [:from(120), :when_ready, :when_ready]
 }
 
 test "of two legs that can't be helped, the reason is given for the first" {
@@ -130,7 +123,7 @@ test "of two legs that can't be helped, the reason is given for the first" {
   var harbor = beyond_the_bar((x, y) => if y >= 280 { 160 } else { two_banks(x) })
   for _ in 0..12 { harbor.dump_crates(0) }
   run_until(edit harbor, 375)
-  plan_for(edit harbor, [market, jetty, sea])
+  plan_for(edit harbor, [market, jetty, sea_by_the_quays])
   var first_leg = copy harbor
   first_leg.keep_legs(0, 1)
   expect grounds_on_any_leg(first_leg, 0) and advice_on_waiting(first_leg, 0) is :more_mud(_, _)
@@ -145,7 +138,7 @@ test "a leg that's beyond the preview gets its wait too, which then stays fixed"
   expect wait_for_water(edit harbor, 0) is none and not grounds_on_any_leg(harbor, 0)
 
   harbor.set_start(0, :at_once)
-  expect starts(harbor) == [:at_once, :when_ready, :from(1500)]
+  expect starts(harbor, 0) == [:at_once, :when_ready, :from(1500)]
   run_until(edit harbor, 1500)
   expect harbor.boats[0].place == :moored(:jetty, 0)
 }
@@ -170,7 +163,7 @@ test "one press does what a press at each stop would, unless that adds to her mu
     if stops.size < 5 and stop != stops.last() { stops.push(stop) }
   }
 
-  expect_as_by_hand(harbor, stops + [sea])
+  expect_as_by_hand(harbor, stops + [sea_by_the_quays])
 }
 
 // Gives each order at the stop before it, with a press of its own, and plays the plan out too.

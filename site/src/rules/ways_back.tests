@@ -1,6 +1,6 @@
 import ../survey/layout { Layout, Seed }
 import ../survey/survey
-import ./samples { at, chart_with, course_through, deep_chart, meters_ashore }
+import ./samples { at, chart_with, course_through, deep_chart, meters_ashore, sandbank_chart }
 
 // These stand in for the forecast, which says whether she'd ground on the straight way to her line.
 fn never_muddy(_way: Course) -> Bool { false }
@@ -27,7 +27,7 @@ test "a boat that has left a drawn line rejoins it abreast of her, but never whe
 }
 
 test "the way back to a drawn line goes round a bank that's muddy, and there's none through the shore" {
-  bank = chart_with((x, y) => if 200 <= x <= 400 and 300 <= y <= 400 { 200 } else { -900 })
+  bank = sandbank_chart()
   left = course_through(bank, at(280, 250), [at(320, 250)])
   back = course_back(bank, at(300, 500), left, 0, always_muddy) else panic("there's a way round")
   expect back.end() == left.end() and back.points.all(point => bank.seabed.height_at(point) < 0)
@@ -53,7 +53,7 @@ test "he finds a way back from wherever a line can be drawn to, even up against 
 }
 
 test "he lays his course afresh even if it had no steps, and doesn't make straight for its one point" {
-  chart = chart_with((x, y) => if 200 <= x <= 400 and 300 <= y <= 400 { 200 } else { -900 })
+  chart = sandbank_chart()
   expect course_back(chart, at(300, 500), Course(at(300, 170)), 0, never_muddy)
     == course_to(chart, at(300, 500), :berth(:market))
 }
