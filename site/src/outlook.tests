@@ -145,7 +145,7 @@ test "whatever is ordered, the mud that each skipper is told of is the mud that 
   var harbor = harbor_with(banks_and_crests(), 5)
   for (id, move, minutes) in moves {
     run_until(edit harbor, min(harbor.minute + minutes, watch_minutes))
-    if harbor.boats[id].is_home() { make(edit harbor, id, move) }
+    make(edit harbor, id, move)
   }
 
   var future = copy harbor

@@ -61,7 +61,7 @@ test "a boat finishes unloading before she sails, unless she's told to go" {
 test "whatever is ordered, rafts have no gaps and no boat jumps" (moves: List<(Id, Move, u8)>) {
   var harbor = harbor_with(banks_and_crests(), 5)
   for (id, move, minutes) in moves {
-    if harbor.boats[id].is_home() { make(edit harbor, id, move) }
+    make(edit harbor, id, move)
     for _ in 0..min(Int(minutes), watch_minutes - harbor.minute) {
       before = copy harbor.boats
       harbor.tick()

@@ -3,12 +3,11 @@ import ../survey/layout { Layout, Seed }
 import ../survey/survey
 import ./chart { Berth, Goal }
 import ./forecast { track }
-import ./pilot
 import ./plan { most_legs }
 import ./point { Point }
 import ./samples {
-  Id, at, banks_and_crests, chart_with, course_through, deep_chart, harbor_with, market, send,
-  send_on, starts,
+  Id, Order, at, banks_and_crests, chart_with, course_through, deep_chart, give_order, harbor_with,
+  market, starts,
 }
 
 // A harbor and its history, kept in step as the page keeps them.
@@ -19,25 +18,10 @@ fn office_with(chart: Chart, boat_count: Int = 1) -> Office {
   Office { history: History(harbor), harbor }
 }
 
-// `pilot` and `draw` replace her plan, and `then` adds the pilot's leg to it.
-type Order = pilot(Goal) | draw(Point) | then(Goal) | drop_leg | cancel | start(Start)
-
 fn Office.give(edit self, order: Order, id: Int = 0) {
-  boat = copy @harbor.boats[id]
-  if not boat.is_home() { return }
-  match order {
-    :pilot(goal) => _ = pilot.take_to(edit @harbor, id, goal)
-    :draw(point) => send(edit @harbor, id, point)
-    :then(:anchor) => {}
-    :then(goal) => if boat.orders is some(plan) and plan.refusal(@harbor.chart.value) is none {
-      send_on(edit @harbor, id, goal)
-    }
-    :drop_leg => @harbor.keep_legs(id, max(boat.legs_left() - 1, 0))
-    :cancel => @harbor.cancel_orders(id)
-    :start(start) => @harbor.set_start(id, start)
-  }
-
-  @history.record(@harbor, id, boat.orders)
+  had = copy @harbor.boats[id].orders
+  give_order(edit @harbor, id, order)
+  @history.record(@harbor, id, had)
 }
 
 fn Office.undo(edit self, id: Int = 0) { expect @history.take_back(edit @harbor, id) is none }
@@ -158,10 +142,11 @@ test "her orders are forgotten when she sails" {
   expect office.harbor.boats[0].is_home() and not office.history.can_take_back(0)
 }
 
-type Move = give(Id, Order) | undo(Id) | run(u8)
+// What happens next in the office.
+type Turn = give(Id, Order) | undo(Id) | run(u8)
 
 test "whatever five boats have been doing, a slip can be taken back at once or late" (
-  moves: List<Move>,
+  turns: List<Turn>,
   id: Id,
   slip: Order,
 ) {
@@ -173,8 +158,8 @@ test "whatever five boats have been doing, a slip can be taken back at once or l
     for order in [Order.draw(market), :then(to_pier)] { office.give(order, id: each_id) }
   }
 
-  for move in moves.chunks(20).first() else [] {
-    match move {
+  for turn in turns.chunks(20).first() else [] {
+    match turn {
       :give(boat, order) => office.give(order, id: boat)
       :undo(boat) => if office.history.can_take_back(boat) {
         expect office.history.take_back(edit office.harbor, boat) != :no_way_back

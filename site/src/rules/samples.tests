@@ -109,17 +109,48 @@ pub fn bound_for_a_full_raft() -> Harbor {
   harbor
 }
 
-// Orders for a fleet of five, for tests to generate.
+// One of a fleet of five, for tests to generate.
 pub type Id = Int where 0 <= it < 5
-pub type Move = to_market | to_jetty | to_sea | go_now | cancel | dump | load(Drums)
+
+// Whatever changes a plan. `pilot` and `draw` replace it, and `then` adds the pilot's leg to it.
+pub type Order = pilot(Goal) | draw(Point) | then(Goal) | drop_leg | cancel | start(Start)
+
+// As on the page, an order that she can't take does nothing.
+pub fn give_order(edit harbor: Harbor, id: Int, order: Order) {
+  if not harbor.boats[id].is_home() { return }
+  match order {
+    :pilot(goal) => _ = pilot.take_to(edit harbor, id, goal)
+    :draw(point) => send(edit harbor, id, point)
+    :then(:anchor) => {}
+    :then(goal) => if harbor.boats[id].orders is some(plan)
+        and plan.refusal(harbor.chart.value) is none {
+      send_on(edit harbor, id, goal)
+    }
+    :drop_leg => harbor.keep_legs(id, max(harbor.boats[id].legs_left() - 1, 0))
+    :cancel => harbor.cancel_orders(id)
+    :start(start) => harbor.set_start(id, start)
+  }
+}
+
+// Any order, or a change to her cargo. The orders that crowd a raft and break it up also have cases
+// of their own, since they'd seldom be generated otherwise.
+pub type Move =
+  | order(Order)
+  | draw_to_market
+  | draw_to_jetty
+  | draw_to_sea
+  | go_now
+  | dump
+  | load(Drums)
 
 pub fn make(edit harbor: Harbor, id: Int, move: Move) {
+  if not harbor.boats[id].is_home() { return }
   match move {
-    :to_market => send(edit harbor, id, market)
-    :to_jetty => send(edit harbor, id, jetty)
-    :to_sea => send(edit harbor, id, sea)
+    :order(order) => give_order(edit harbor, id, order)
+    :draw_to_market => send(edit harbor, id, market)
+    :draw_to_jetty => send(edit harbor, id, jetty)
+    :draw_to_sea => send(edit harbor, id, sea)
     :go_now => harbor.set_start(id, :at_once)
-    :cancel => harbor.cancel_orders(id)
     :dump => harbor.dump_crates(id)
     :load(drums) => harbor.set_load(id, drums)
   }
