@@ -145,67 +145,125 @@ test "her orders are forgotten when she sails" {
 // What happens next in the office.
 type Turn = give(Id, Order) | undo(Id) | run(u8)
 
-test "whatever five boats have been doing, a slip can be taken back at once or late" (
-  turns: List<Turn>,
-  id: Id,
-  slip: Order,
-) {
-  set_time_limit(2m)
-
-  // The boats begin by crowding one raft.
+// The boats begin by crowding one raft.
+fn five_boats_after(turns: [Turn]) -> Office {
   var office = office_with(banks_and_crests(), boat_count: 5)
-  for each_id in 0..5 {
-    for order in [Order.draw(market), :then(to_pier)] { office.give(order, id: each_id) }
+  for id in 0..5 {
+    for order in [Order.draw(market), :then(to_pier)] { office.give(order, id: id) }
   }
 
   for turn in turns.chunks(20).first() else [] {
     match turn {
-      :give(boat, order) => office.give(order, id: boat)
-      :undo(boat) => if office.history.can_take_back(boat) {
-        expect office.history.take_back(edit office.harbor, boat) != :no_way_back
+      :give(id, order) => office.give(order, id: id)
+      :undo(id) => if office.history.can_take_back(id) {
+        expect office.history.take_back(edit office.harbor, id) != :no_way_back
       }
       :run(minutes) => office.run(Int(minutes) % 100)
     }
   }
 
-  before = copy office
+  office
+}
+
+test "whatever five boats have been doing, a slip that's taken back at once leaves no trace" (
+  turns: List<Turn>,
+  id: Id,
+  slip: Order,
+) {
+  set_time_limit(2m)
+  before = five_boats_after(turns)
+  var office = copy before
   office.give(slip, id: id)
   if office.history == before.history {
     expect office.stops(id: id) == before.stops(id: id)
-    return
+  } else {
+    office.undo(id: id)
+    expect office == before
+  }
+}
+
+// How things stood before a slip and a little after it, and the berth where it cut her work short.
+data LateSlip { before: Office, late: Office, cut_short_at: Berth? }
+
+// She sails on for nine minutes, or until just before her next stop. If she's at sea the slip waits
+// for her, and if it wouldn't count as an order, another is made in its place.
+fn slip_late(take before: Office, id: Int, slip: Order) -> LateSlip {
+  while not before.harbor.boats[id].is_home() { before.run(1) }
+  var late = copy before, cut_short_at: Berth? = none
+  late.give(slip, id: id)
+  if late.history == before.history {
+    late = copy before
+    late.give(if before.stops(id: id).is_empty() { :pilot(to_pier) } else { :cancel }, id: id)
   }
 
-  var at_once = copy office
-  at_once.undo(id: id)
-  expect at_once == before
-
-  // Until she makes a stop, the whole of her plan comes back, after any work that the slip cut
-  // short.
-  legs = office.harbor.boats[id].legs_left()
-  var returns = List<Goal>()
   for _ in 0..9 {
-    was = copy office.harbor.boats[id]
-    office.run(1)
+    var next = copy late
+    next.run(1)
+    (was, now) = (late.harbor.boats[id], next.harbor.boats[id])
+    if now.legs_left() < was.legs_left() { break }
     if was.place is :moored(berth, _)
         and was.is_working()
-        and office.harbor.boats[id].place == :open_water
+        and now.place == :open_water
         and slip == :start(:at_once) {
-      returns.push(:berth(berth))
+      cut_short_at = berth
     }
+
+    late = next
   }
 
-  if office.harbor.boats[id].legs_left() < legs { return }
-  late = copy office
+  LateSlip { before, late, cut_short_at }
+}
+
+test "whatever five boats have been doing, her whole plan comes back late, after any work cut short" (
+  turns: List<Turn>,
+  id: Id,
+  slip: Order,
+) {
+  set_time_limit(2m)
+  expect_her_plan_back(slip_late(five_boats_after(turns), id, slip), id)
+}
+
+test "a return to her quay fits ahead of five legs, but not of six" {
+  var office = office_with(deep_chart())
+  office.give(:pilot(to_market))
+  office.run(30)
+  office.give(:pilot(to_pier))
+  legs = each(5, 6)
+  for _ in 1..legs { office.give(:then(to_jetty)) }
+  slipped = slip_late(office, 0, :start(:at_once))
+  expect slipped.cut_short_at == :market
+  expect_her_plan_back(slipped, 0)
+}
+
+fn expect_her_plan_back(slipped: LateSlip, id: Int) {
+  LateSlip { before, late, cut_short_at } = slipped
+  returns: List<Goal> = if cut_short_at is some(berth) { [:berth(berth)] } else { [] }
   stops = returns + before.stops(id: id)
-  if stops.size > most_legs { return }
-  office.undo(id: id)
-  expect office.stops(id: id) == stops
-  expect starts(office.harbor, id) == returns.map(_ => Start.when_ready) + starts(before.harbor, id)
-  (now, had) = (office.harbor.boats[id].orders, before.harbor.boats[id].orders)
-  expect now?.later[returns.size..] == had?.later[..]
+  var office = copy late
+  refusal = office.history.take_back(edit office.harbor, id)
+  if stops.size > most_legs {
+    expect refusal == :plan_is_full and office == late
+  } else {
+    expect refusal is none and office.stops(id: id) == stops
+    expect starts(office.harbor, id)
+      == returns.map(_ => Start.when_ready) + starts(before.harbor, id)
+    expect office.harbor.boats[id].orders?.later[returns.size..]
+      == before.harbor.boats[id].orders?.later[..]
+  }
+}
+
+test "whatever five boats have been doing, a late Undo changes only her plan and her history" (
+  turns: List<Turn>,
+  id: Id,
+  slip: Order,
+) {
+  set_time_limit(2m)
+  late = slip_late(five_boats_after(turns), id, slip).late
+  var office = copy late
+  expect office.history.take_back(edit office.harbor, id) != :no_way_back
+  orders = office.harbor.boats[id].orders
   for other, boat in late.harbor.boats {
-    expect office.harbor.boats[other]
-      == if other == id { Boat { ..boat, orders: now } } else { boat }
+    expect office.harbor.boats[other] == if other == id { Boat { ..boat, orders } } else { boat }
     expect other == id or office.history.plans[other] == late.history.plans[other]
   }
 }
