@@ -43,6 +43,9 @@ pub const the_bar = (300, 360)
 pub const deep_pier = (535, 625)
 pub const market_quay = (1062, 440)
 
+// Her plan after the keys `m t j t s`.
+pub const whole_visit = "To Market Quay, then Fuel Jetty, then the sea"
+
 pub fn point_at(tab: BrowserTab, spot: (Int, Int)) {
   (left, top) = pixel_of(tab, spot.0, spot.1)
   tab.point_at(css("#chart"), left, top)

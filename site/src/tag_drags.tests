@@ -1,9 +1,20 @@
 // Page tests of dragging a boat by her tag.
 import test_tabs { wait }
-import ./desk { draw, open_desk, open_touch_screen, outlook, pixel_of, press, touch }
+import ./desk {
+  doing, draw, open_desk, open_touch_screen, outlook, pixel_of, press, the_bar, touch,
+}
 import ./vector { Vector }
 
 with test_tabs
+
+test "a boat can be dragged by the end of her tag, but not by the water beside it" {
+  set_time_limit(2m)
+  tab = open_desk()
+  draw(tab, [(190, 430), the_bar])
+  expect doing(tab, "kittiwake") == "Needs a berth"
+  draw(tab, [(190, 362), the_bar])
+  expect doing(tab, "kittiwake") == "Bound for an anchorage"
+}
 
 test "a slow drag from the part of her tag that's over the quay takes her straight out" {
   set_time_limit(2m)

@@ -3,13 +3,11 @@ import random
 import test_tabs { BrowserTab, css, wait }
 import ./desk {
   anchorage, deep_pier, doing, draw, is_then_lit, market_quay, open_desk, open_touch_screen,
-  outlook, pixel_of, press, text_of, the_bar, touch,
+  outlook, pixel_of, press, text_of, the_bar, touch, whole_visit,
 }
 import ./vector { Vector }
 
 with test_tabs
-
-const whole_visit = "To Market Quay, then Fuel Jetty, then the sea"
 
 // Where Kittiwake's tag is on a phone, while she's at her anchorage.
 const her_tag = (62, 450)

@@ -2,12 +2,10 @@
 import test_tabs { css }
 import ./desk {
   anchorage, deep_pier, doing, draw, is_then_lit, market_quay, open_desk, outlook, play_until,
-  press, start_drawing, text_of, the_bar,
+  press, start_drawing, text_of, the_bar, whole_visit,
 }
 
 with test_tabs
-
-const whole_visit = "To Market Quay, then Fuel Jetty, then the sea"
 
 test "Undo gives back a plan that one key wiped out, and then takes back each order before it" {
   set_time_limit(2m)

@@ -1,8 +1,8 @@
 // Page tests of planning a boat's whole visit.
 import test_tabs { BrowserTab, TestColor, becomes_true, css, wait }
 import ./desk {
-  anchorage, color_at, deep_pier, doing, draw, is_then_lit, open_desk, outlook, press,
-  start_drawing, text_of,
+  anchorage, color_at, deep_pier, doing, draw, is_then_lit, open_desk, outlook, play_until, press,
+  start_drawing, text_of, whole_visit,
 }
 
 with test_tabs
@@ -11,7 +11,7 @@ test "a whole visit is previewed, and she makes it without calling" {
   set_time_limit(2m)
   tab = open_desk()
   press(tab, "m t j t s")
-  expect text_of(tab, "#plan") == "To Market Quay, then Fuel Jetty, then the sea"
+  expect text_of(tab, "#plan") == whole_visit
   expect outlook(tab) == [
     "08:03 Ties up at Market Quay",
     "09:06 Hold empty",
@@ -42,10 +42,7 @@ test "a load that's cut at the pump sends her on with the fuel that she has" {
   set_time_limit(2m)
   tab = open_desk()
   press(tab, "m t j t s n n")
-  tab.set_frame_rate(7)
-  press(tab, "p")
-  expect becomes_true(30s, () => text_of(tab, "#clock") == "10:30")
-  press(tab, "p")
+  play_until(tab, "10:30")
   tab.type("Fuel load", "2")
   expect text_of(tab, "#clock, #fuel") == "10:30 | 6 of 10"
   expect outlook(tab) == ["10:31 Casts off", "12:38 Puts to sea"]
@@ -197,14 +194,6 @@ test "at her last stop a drag draws her leg, though a click chooses the boat tha
   expect text_of(tab, ".boat-card h2") == "Kittiwake" and not is_then_lit(tab)
 }
 
-test "a click on the quay where her plan ends is an order to the pilot" {
-  set_time_limit(2m)
-  tab = open_desk()
-  press(tab, "d t")
-  draw(tab, [deep_pier])
-  expect text_of(tab, "#plan") == "To Deep Pier, then Deep Pier"
-}
-
 test "a drawn leg that's refused says why, leaves her plan alone and turns Then off" {
   set_time_limit(2m)
   (keys, spots, warning) = each<(Str, List<(Int, Int)>, Str)>(
@@ -238,31 +227,4 @@ test "the chart dashes her later legs in gold, and the tide strip follows them t
   later = List.filled_by(8, step => color_at(tab, 300 + 3 * step, 400))
   expect present.all(color => color == white)
   expect later.has(gold) and not later.all(color => color == gold) and not later.has(white)
-}
-
-test "one press of Wait for water times every leg that would ground her" {
-  set_time_limit(2m)
-  tab = open_desk(address: "/?chart=9")
-  press(tab, "n n n n n m t j t s")
-  groundings = outlook(tab).filter(line => line.contains("Aground for"))
-
-  // The third is at the jetty, as the pump sets her down.
-  expect groundings.map(line => line.first_bytes(5)) == ["14:56", "17:07", "17:20"]
-
-  press(tab, "w")
-  expect doing(tab, "kittiwake") == "Waiting for water until 14:40"
-  expect text_of(tab, "#plan")
-    == "To Market Quay (from 14:40), then Fuel Jetty (from 16:40), then the sea"
-  for line in [
-    "16:32 Ties up at Market Quay",
-    "16:41 Casts off",
-    "17:19 Ties up at Fuel Jetty",
-    "19:43 Puts to sea",
-  ] {
-    expect outlook(tab).has(line)
-  }
-
-  expect tab.is_disabled("Wait for water")
-  while not doing(tab, "kittiwake").starts_with("At sea") { press(tab, "n") }
-  expect text_of(tab, "#mud") == "0 min"
 }

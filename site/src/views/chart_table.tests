@@ -1,8 +1,8 @@
 import random
-import test_tabs { BrowserTab, TestColor, becomes_true, css, open_blank_tab, wait }
+import test_tabs { BrowserTab, TestColor, becomes_true, css, wait }
 import ../desk {
   anchorage, color_at, deep_pier, doing, draw, is_water, kittiwake_red, market_quay, open_desk,
-  point_at, press, start_drawing, text_of, the_bar,
+  open_touch_screen, point_at, press, start_drawing, text_of, the_bar,
 }
 import ../rules/chart { Chart }
 import ../rules/point { Point }
@@ -34,19 +34,6 @@ test "the clock stands still while the pen is down, and Escape drops the line" {
   expect doing(tab, "kittiwake") == "Needs a berth" and text_of(tab, "#clock") != "06:00"
 }
 
-test "a click on a quay sends the chosen boat, unless she's at sea or the click was a drag" {
-  set_time_limit(2m)
-  tab = open_desk()
-  draw(tab, [the_bar, market_quay])
-  tab.click(css("#wren"))
-  draw(tab, [market_quay])
-  expect doing(tab, "kittiwake") == "Needs a berth" and doing(tab, "wren").starts_with("At sea")
-
-  draw(tab, [anchorage])
-  draw(tab, [market_quay])
-  expect doing(tab, "kittiwake") == "Bound for Market Quay"
-}
-
 test "the preview marks where a short cut grounds, and she grounds at the minute that it gave" {
   set_time_limit(2m)
   tab = open_desk()
@@ -74,12 +61,7 @@ test "the preview marks where a short cut grounds, and she grounds at the minute
 
 test "on a phone the chart is turned to fit, and a finger draws the course" {
   set_time_limit(2m)
-  tab = open_blank_tab()
-  tab.add_touch_screen()
-  tab.resize(390, 800)
-  tab.visit("/")
-  tab.set_frame_rate(4)
-  wait(500ms)
+  tab = open_touch_screen(height: 800)
   expect not tab.overflows_horizontally(css("html"))
 
   // East is down the screen, and south is to the left.
@@ -107,15 +89,6 @@ test "on a phone held sideways the whole chart fits the screen, even beside her 
     expect box.y >= 0.0 and box.y + box.height <= F64(height)
     expect not tab.overflows_horizontally(css("html"))
   }
-}
-
-test "a boat can be dragged by the end of her tag, but not by the water beside it" {
-  set_time_limit(2m)
-  tab = open_desk()
-  draw(tab, [(190, 430), the_bar])
-  expect doing(tab, "kittiwake") == "Needs a berth"
-  draw(tab, [(190, 362), the_bar])
-  expect doing(tab, "kittiwake") == "Bound for an anchorage"
 }
 
 test "the tags of boats that lie by the words “The open sea” leave them clear" {

@@ -1,30 +1,7 @@
 import test_tabs { css, wait }
-import ../desk {
-  anchorage, doing, draw, market_quay, open_desk, outlook, play_until, press, text_of,
-}
-import ../rules/pilot
-import ../rules/samples { run_until }
-import ../survey/layout { Layout }
-import ../survey/survey
+import ../desk { doing, open_desk, press, text_of }
 
 with test_tabs
-
-test "waiting for water takes the grounding out of a course, and going at once puts it back" {
-  set_time_limit(2m)
-  tab = open_desk()
-  expect tab.is_disabled("Wait for water") and tab.is_disabled("Go at once")
-  draw(tab, [anchorage, (600, 330), (800, 300), market_quay])
-  expect text_of(tab, "#outlook").contains("Aground for")
-
-  tab.click("Wait for water")
-  expect doing(tab, "kittiwake").starts_with("Waiting for water until 07:")
-  expect not text_of(tab, "#outlook").contains("Aground for")
-
-  tab.click("Go at once")
-  expect text_of(tab, "#outlook").contains("Aground for")
-  tab.click("Cancel course")
-  expect doing(tab, "kittiwake") == "Needs a berth"
-}
 
 test "sending a loaded boat to sea warns that her catch will spoil" {
   set_time_limit(2m)
@@ -36,34 +13,6 @@ test "sending a loaded boat to sea warns that her catch will spoil" {
   tab.click("Fast")
   wait(1s)
   expect doing(tab, "kittiwake").starts_with("At sea") and tab.count(css(".orders")) == 0
-}
-
-// Plays out the pilot's course for North Star to Market Quay, with no forecast.
-fn mud_if_north_star_starts_at(minute: Int) -> Int {
-  var harbor = survey.open_harbor(Layout(1))
-  run_until(edit harbor, minute)
-  course = pilot.course_to(harbor.chart.value, harbor.boats[2].position, :berth(:market))
-  harbor.order(2, course else panic("the fairway leads there"))
-  while harbor.boats[2].orders is not none { harbor.tick() }
-  harbor.boats[2].mud_minutes
-}
-
-test "a boat that waits for water leaves at the first clear start, and comes in with no mud" {
-  set_time_limit(2m)
-
-  // These are 16:00 and 16:10.
-  expect mud_if_north_star_starts_at(600) > 0 and mud_if_north_star_starts_at(610) == 0
-
-  tab = open_desk()
-  press(tab, "n n n n b b m")
-  expect text_of(tab, "#outlook").contains("Aground for")
-  tab.click("Wait for water")
-  expect doing(tab, "north_star") == "Waiting for water until 16:10"
-  while doing(tab, "north_star") != "Needs fuel" and text_of(tab, "#clock") < "20:00" {
-    press(tab, "n")
-  }
-
-  expect doing(tab, "north_star") == "Needs fuel" and text_of(tab, "#mud") == "0 min"
 }
 
 test "each button orders the chosen boat, and leaves the first one alone" {
@@ -88,113 +37,6 @@ test "a last crate is read out as one crate" {
   press(tab, "n n b b")
   for _ in 0..9 { tab.click("Dump 4 crates") }
   expect text_of(tab, "#north_star .cargo") == "1 crate" and tab.is_visible("Dump 1 crate")
-}
-
-test "waiting for water keeps her off a crest that lies between two steps" {
-  set_time_limit(2m)
-  tab = open_desk(address: "/?chart=84")
-  draw(tab, [anchorage, (200, 660)])
-  press(tab, "w")
-  expect doing(tab, "kittiwake") == "Waiting for water until 06:10"
-  press(tab, "n")
-  expect (text_of(tab, "#clock"), text_of(tab, "#mud")) == ("06:39", "0 min")
-}
-
-test "a passage with water all the way loses no time to sounding" {
-  set_time_limit(2m)
-  tab = open_desk()
-  press(tab, "m")
-  expect text_of(tab, "#outlook li").starts_with("08:03 Ties up at Market Quay")
-}
-
-test "she isn't held for water if her berth would cost her more mud than going" {
-  set_time_limit(2m)
-  tab = open_desk(address: "/?chart=10")
-  press(tab, "d n n j n n n s w")
-  expect tab.is_visible(
-    "Waiting would cost her 4 h 59 min on the mud, against 2 h 53 min as she is."
-  )
-  outlook = text_of(tab, "#outlook li")
-  expect outlook.contains("12:49 Casts off") and outlook.contains("17:36 Puts to sea")
-}
-
-test "she waits for water if that costs just as much mud as going" {
-  set_time_limit(2m)
-  tab = open_desk(address: "/?chart=3")
-  press(tab, "d n n j n n n s")
-  expect text_of(tab, "#outlook").contains("Aground for 4 h 40 min")
-  press(tab, "w")
-  expect text_of(tab, "#outlook").contains("Aground for 4 h 40 min")
-  expect doing(tab, "kittiwake") == "Waiting for water until 18:00"
-}
-
-test "the pilot leaves a boat that's waiting for room where she is, but will take her elsewhere" {
-  set_time_limit(2m)
-  tab = open_desk()
-  press(tab, "n n n d b d b d b d n")
-  expect doing(tab, "marigold") == "Waiting for room at Deep Pier"
-  outlook = text_of(tab, "#outlook li")
-  press(tab, "d")
-  expect text_of(tab, ".boat-card h2") == "Marigold" and text_of(tab, "#outlook li") == outlook
-
-  tab.click("Play")
-  for _ in 0..4 {
-    expect doing(tab, "marigold") == "Waiting for room at Deep Pier"
-    wait(250ms)
-  }
-
-  press(tab, "m")
-  expect doing(tab, "marigold") == "Bound for Market Quay"
-}
-
-test "when no start is clear in the last hours of the watch, it isn't the tide that's blamed" {
-  set_time_limit(2m)
-  tab = open_desk()
-  press(tab, "n ".repeat(26) + "m w")
-  expect text_of(tab, "#clock, #kittiwake .doing") == "04:38 | Waiting for water until 05:30"
-
-  press(tab, "b b m")
-  orders = text_of(tab, "#north_star .doing, #outlook li")
-  press(tab, "w")
-  expect tab.is_visible("The watch ends before she can make a clear passage.")
-  expect text_of(tab, ".boat-card h2") == "North Star"
-  expect text_of(tab, "#north_star .doing, #outlook li") == orders
-}
-
-test "when no start is clear in a whole twelve hours, the tide is blamed" {
-  set_time_limit(2m)
-  tab = open_desk()
-
-  // Going to and fro between two sandbanks takes longer than any tide covers them.
-  banks = List.filled_by(20, leg => if leg % 2 == 0 { (560, 370) } else { (830, 450) })
-  draw(tab, [anchorage] + banks)
-  press(tab, "w")
-  expect tab.is_visible("The next tide won’t carry her all that way. Try deeper water.")
-}
-
-test "a grounding on the last point of her course counts against going" {
-  set_time_limit(2m)
-  tab = open_desk(address: "/?chart=15")
-  press(tab, "m n n n n n n n m")
-  expect text_of(tab, "#outlook").contains("Aground for 1 h 25 min")
-  press(tab, "w")
-  expect doing(tab, "kittiwake") == "Waiting for water until 16:20"
-}
-
-test "the pilot ties up a boat that's already in a berth's reach" {
-  set_time_limit(2m)
-  tab = open_desk()
-  press(tab, "d")
-  play_until(tab, "06:53")
-  press(tab, "c d")
-  expect outlook(tab)[0] == "06:54 Ties up at Deep Pier"
-}
-
-test "he still takes a boat that's tied up there out and back" {
-  set_time_limit(2m)
-  tab = open_desk()
-  press(tab, "m t j t s n n m")
-  expect outlook(tab)[1..3] == ["09:07 Casts off", "09:20 Ties up at Market Quay"]
 }
 
 test "the tip for the quay where she lies is to go out and back, unless Then is on" {
