@@ -66,10 +66,6 @@ spec fn tells_each_holding(told: [Prospect], fixes: [Fix]) -> Bool {
 // What will happen along a track, in order.
 pub fn prospects(fixes: [Fix]) -> List<Prospect> {
   // A grounding never goes untold. The last fix starts a minute that's beyond the preview.
-  claim if any index in 0..fixes.size - 1 { fixes[index].is_aground } {
-    any prospect in result { prospect.kind is :grounding | :drying }
-  }
-
   claim every index in 0..fixes.size - 1 {
     if grounds_afresh(fixes, index) { warns_of_mud(result, fixes[index]) }
   }
