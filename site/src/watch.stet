@@ -80,7 +80,7 @@ pub fn wait_for_water(id: Int) -> Advice? {
   as_one_order(id, () => waits.wait_for_water(edit @harbor, id))
 }
 
-pub fn cancel_orders(id: Int) { as_one_order(id, () => @harbor.cancel_orders(id)) }
+pub fn cancel_orders(id: Int) { as_one_order(id, () => @harbor.keep_legs(id, 0)) }
 
 pub fn take_back_order(id: Int) -> Refusal? { @history.take_back(edit @harbor, id) }
 pub fn set_load(id: Int, load: Drums) { @harbor.set_load(id, load) }

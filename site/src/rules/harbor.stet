@@ -269,7 +269,7 @@ pub fn Harbor.add_leg(edit self, id: Int, take leg: Leg) {
   if edit @boats[id].orders is some(orders) { orders.later.push(leg) }
 }
 
-// Cuts her plan down to its first so many legs.
+// Cuts her plan down to its first so many legs. Keeping none cancels her orders.
 pub fn Harbor.keep_legs(edit self, id: Int, count: Int) {
   require 0 <= id < @boats.size and 0 <= count <= @boats[id].legs_left()
   spec before = old @boats[id]
@@ -285,38 +285,24 @@ pub fn Harbor.keep_legs(edit self, id: Int, count: Int) {
   if edit @boats[id].orders is some(orders) { orders.later.truncate(count - 1) }
 }
 
-// This times only her present leg.
-pub fn Harbor.set_start(edit self, id: Int, start: Start) {
-  require 0 <= id < @boats.size
-  spec retimed = (old @boats[id]).orders.map(orders => Orders { ..orders, start })
-  claim changes_only(id, old self, self)
-  claim identical(@boats[id], Boat { ..old @boats[id], orders: retimed })
-
-  if edit @boats[id].orders is some(orders) { orders.start = start }
-}
-
-// Her present leg is leg 0.
-pub fn Harbor.set_start_of_leg(edit self, id: Int, leg: Int, start: Start) {
-  require 0 <= id < @boats.size and 0 <= leg < @boats[id].legs_left()
-  claim changes_only(id, old self, self) and differ_only_in_starts(old @boats[id], @boats[id])
-  claim (old @boats[id]).orders is some(was)
-    and @boats[id].orders is some(now)
-    and now.start == (if leg == 0 { start } else { was.start })
-    and every index, later in was.later {
-      now.later[index].start == if index + 1 == leg { start } else { later.start }
-    }
+// Times one leg. Her present leg is leg 0, and timing that does nothing if she has no orders.
+pub fn Harbor.set_start(edit self, id: Int, start: Start, leg: Int = 0) {
+  require 0 <= id < @boats.size and (leg == 0 or 0 < leg < @boats[id].legs_left())
+  spec before = old @boats[id]
+  spec retimed = before.orders.map(orders => Orders { ..orders, start })
+  claim changes_only(id, old self, self) and differ_only_in_starts(before, @boats[id])
+  claim if leg == 0 { identical(@boats[id], Boat { ..before, orders: retimed }) }
+  claim if before.orders is some(was) {
+    @boats[id].orders is some(now)
+      and now.start == (if leg == 0 { start } else { was.start })
+      and every index, onward in was.later {
+        now.later[index].start == if index + 1 == leg { start } else { onward.start }
+      }
+  }
 
   if edit @boats[id].orders is some(orders) {
     if leg == 0 { orders.start = start } else { orders.later[leg - 1].start = start }
   }
-}
-
-pub fn Harbor.cancel_orders(edit self, id: Int) {
-  require 0 <= id < @boats.size
-  claim changes_only(id, old self, self)
-  claim identical(@boats[id], Boat { ..old @boats[id], orders: none })
-
-  @boats[id].orders = none
 }
 
 // Gives her a whole plan that she had before, or none if she had none.

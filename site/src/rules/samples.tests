@@ -127,7 +127,7 @@ pub fn give_order(edit harbor: Harbor, id: Int, order: Order) {
       send_on(edit harbor, id, goal)
     }
     :drop_leg => harbor.keep_legs(id, max(harbor.boats[id].legs_left() - 1, 0))
-    :cancel => harbor.cancel_orders(id)
+    :cancel => harbor.keep_legs(id, 0)
     :start(start) => harbor.set_start(id, start)
   }
 }

@@ -61,7 +61,7 @@ fn with_waits(harbor: Harbor, id: Int) -> (Harbor, Advice?) {
       advice = advice_on_waiting(alone, id)
       if advice is :wait_until(start) {
         future.set_start(id, :from(start))
-        timed.set_start_of_leg(id, leg, :from(start))
+        timed.set_start(id, :from(start), leg: leg)
       } else if first_refusal is none {
         first_refusal = advice
       }
