@@ -7,6 +7,7 @@ import ./desk {
 
 with test_tabs
 
+// This is README.md's example.
 test "a whole visit is previewed, and she makes it without calling" {
   set_time_limit(2m)
   tab = open_desk()
@@ -35,7 +36,8 @@ test "a whole visit is previewed, and she makes it without calling" {
     "10:38 | Refueling at Fuel Jetty",
     "12:21 | Bound for the sea",
   ]
-  expect calls[4].starts_with("14:21 | At sea")
+  expect calls[4].starts_with("14:21 | At sea") and text_of(tab, "#landed, #mud") == "32 | 0 min"
+  expect tab.texts(css(".fleet .doing")).count(status => status.starts_with("Needs")) == 4
 }
 
 test "a load that's cut at the pump sends her on with the fuel that she has" {
